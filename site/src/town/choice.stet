@@ -1,0 +1,47 @@
+// How a household picks a shelter. Nothing here is given the true state of a road or a room.
+import ./beliefs { Beliefs }
+import ./geography { Area, Shelter }
+import ./routes { Route, quickest_routes }
+
+// People will drive a long way for a big hall, but not for a spare room that's sure to be taken.
+const minutes_worth_driving_per_bed = 3
+
+pub data Party { area: Area, size: Int, will_drive: Bool }
+
+pub data Plan { shelter: Shelter, route: Route }
+
+// Returns the most appealing of the shelters that seem to suit, or none if they'd rather stay put.
+pub fn choose_shelter(party: Party, beliefs: Beliefs) -> Plan? {
+  claim if result is some(plan) {
+    plan.route.from == party.area and plan.route.to == plan.shelter.area
+  }
+
+  // They never head for a place that they think can't hold them, or by a road that they think is
+  // shut.
+  claim if result is some(plan) { beliefs.beds_at(plan.shelter) >= party.size }
+  claim if result is some(plan) {
+    every leg in plan.route.legs { not beliefs.holds(:road(leg.road, false)) }
+  }
+
+  claim if result is some(plan) { party.will_drive or plan.shelter.area == party.area }
+
+  plans = quickest_routes(party.area, beliefs.closed_roads())
+    .map(route => Plan { shelter: route.to.shelter(), route })
+  plans.filter(plan => suits(plan, party, beliefs)).max_by(plan => appeal(plan, beliefs))
+}
+
+fn suits(plan: Plan, party: Party, beliefs: Beliefs) -> Bool {
+  beds_to_justify_drive = plan.route.minutes.ceil_div(minutes_worth_driving_per_bed)
+  is_worth_driving = beliefs.beds_at(plan.shelter) >= beds_to_justify_drive
+  is_in_reach = plan.route.legs.is_empty() or (party.will_drive and is_worth_driving)
+  is_in_reach and seems_fit(plan.shelter, party.size, beliefs)
+}
+
+pub fn seems_fit(shelter: Shelter, people: Int, beliefs: Beliefs) -> Bool {
+  beliefs.beds_at(shelter) >= people and not (shelter.area.is_riverside and beliefs.fears_flood())
+}
+
+// One more bed is worth about one more minute on the ice.
+fn appeal(plan: Plan, beliefs: Beliefs) -> Int {
+  beliefs.beds_at(plan.shelter) - plan.route.minutes
+}
