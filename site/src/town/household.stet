@@ -1,0 +1,47 @@
+// One household's state, and its record of the night.
+import ./beliefs { Report }
+import ./facts { Space }
+import ./geography { Road, Shelter }
+import ./place { Place }
+import ./roster { HouseholdId, keeper_of }
+
+pub type Goal = shelter(Shelter) | relative(HouseholdId) | home
+
+// When a household sets out because of something that was on air, `broadcast` is its number.
+pub type Event =
+  | lost_heat(address: HouseholdId)
+  | set_out(goal: Goal, broadcast: Int?)
+  | turned_back(Road)
+  | slid_off(Road)
+  | pulled_out(road: Road, helper: HouseholdId)
+  | towed(HouseholdId)
+  | admitted(Shelter)
+  | turned_away(shelter: Shelter, space: Space)
+  | came_home
+  | reached_relative(elder: HouseholdId, was_there: Bool)
+  | visited(helper: HouseholdId)
+  | taken_in(host: HouseholdId)
+  | took_in(HouseholdId)
+
+pub data Entry { at: Int, event: Event }
+
+pub data Snapshot { place: Place, is_warm: Bool }
+
+pub data Household {
+  place: Place,
+  goal: Goal? = none,
+  // The minutes since they were last warm.
+  chill: Int = 0,
+  seen: List<Report> = [],
+  diary: List<Entry> = [],
+  // There's one snapshot for each tick so far, from the start of the night.
+  trail: List<Snapshot> = [],
+}
+
+pub fn Goal.address(self, traveler: HouseholdId) -> HouseholdId {
+  match self {
+    :shelter(shelter) => keeper_of(shelter)
+    :relative(elder) => elder
+    :home => traveler
+  }
+}

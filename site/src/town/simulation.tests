@@ -1,0 +1,40 @@
+import ./roster { shelter_at }
+import ./staging { blackout, events }
+
+test "without power or batteries, only the shelters hear the station" {
+  var town = nightfall(blackout(radio: each(:missing, :plug_in, :batteries(until: 10))))
+  pass_time(edit town, 10)
+  town.air(:flood(true))
+  audience = town.broadcasts[0].audience
+  expect not audience.is_empty() and audience.all(id => shelter_at(id) is not none)
+}
+
+test "warm sleepers miss a broadcast, and cold ones lie awake and hear it" {
+  var storm = blackout()
+  storm.power_fails_at.retain((area, _) => area == :north_hill)
+  for edit traits in storm.traits { traits.bedtime = 0 }
+  var town = nightfall(storm)
+  town.air(:flood(true))
+  audience = town.broadcasts[0].audience
+  expect not audience.is_empty() and audience.all(id => 1 <= id <= 5)
+}
+
+test "gossip carries a broadcast to people with no radio, but not to those who live alone" {
+  var town = nightfall(blackout(radio: :missing))
+  town.air(:power(false))
+  pass_time(edit town, 240)
+  news = town.broadcasts[0]
+  expect news.hearings.size > 2 * news.audience.size
+  expect news.hearings.keys().all(id => not is_elder(id))
+}
+
+test "a house goes cold when its power fails, and the night ends at dawn" {
+  var storm = blackout()
+  storm.power_fails_at[:north_hill] = 60
+  var town = nightfall(storm)
+  pass_time(edit town, 9000)
+  expect town.now == 480
+  expect events(town, 1) == [:lost_heat(1)] and town.households[1].diary[0].at == 60
+  expect town.households[1].trail.size == 97
+  expect town.households[1].trail.count(snapshot => snapshot.is_warm) == 12
+}
