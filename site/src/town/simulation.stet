@@ -1,9 +1,10 @@
 // What the town does in each five minutes.
 import ./clock { dawn, tick }
 import ./household { Snapshot }
-import ./roster { HouseholdId, every_household, is_elder }
+import ./roster { HouseholdId, every_household, is_elder, keeper_of }
 import ./storm { Storm }
 import ./town { Town }
+import ./travel
 
 pub fn nightfall(take storm: Storm) -> Town {
   var town = Town(storm)
@@ -23,6 +24,17 @@ pub fn pass_time(edit town: Town, minutes: Int) {
 
 fn act(edit town: Town, id: HouseholdId) {
   if town.storm.happens(:chat, id, town.now) { chat(edit town, id) }
+  look_around(edit town, id)
+  travel.move(edit town, id)
+}
+
+// Those inside a shelter know how it stands. Its neighbors only now and then notice its windows.
+fn look_around(edit town: Town, id: HouseholdId) {
+  shelter = town.place(id).area()?.shelter() else return
+  is_inside = town.place(id) == :indoors(keeper_of(shelter))
+  if is_inside or (not is_elder(id) and town.storm.happens(:notice_shelter, id, town.now)) {
+    town.see(id, :room(shelter, town.space_at(shelter)))
+  }
 }
 
 // Old people who live alone are left out of the gossip, unless someone thinks to knock.

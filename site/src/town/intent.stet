@@ -1,0 +1,44 @@
+// Where a household means to go. It's told nothing about the town but what it feels and believes.
+import ./beliefs { Beliefs }
+import ./choice { Party, choose_shelter, seems_fit }
+import ./household { Goal }
+import ./roster { HouseholdId, home_area }
+import ./routes { Route, quickest_route }
+
+pub data Journey { goal: Goal, route: Route }
+
+// Travelers think again at every junction. They keep to their goal while it still seems possible,
+// or else try another shelter, or else go home. With no way home either, they're stranded.
+pub fn next_journey(id: HouseholdId, party: Party, goal: Goal?, beliefs: Beliefs) -> Journey? {
+  claim if result is some(journey) {
+    journey.route.from == party.area and journey.route.avoids(beliefs.closed_roads())
+  }
+
+  claim if result is some(journey) and journey.goal is :shelter(shelter) {
+    beliefs.beds_at(shelter) >= party.size
+  }
+
+  if goal is some(current)
+      and current != :home
+      and journey_to(current, id, party, beliefs) is some(journey) {
+    return journey
+  }
+
+  if choose_shelter(party, beliefs) is some(plan) {
+    return Journey { goal: :shelter(plan.shelter), route: plan.route }
+  }
+
+  journey_to(:home, id, party, beliefs)
+}
+
+fn journey_to(goal: Goal, id: HouseholdId, party: Party, beliefs: Beliefs) -> Journey? {
+  is_worthwhile = match goal {
+    :shelter(shelter) => seems_fit(shelter, party.size, beliefs)
+    :relative(elder) => not beliefs.holds(:welfare(elder, :safe))
+    :home => true
+  }
+
+  if not is_worthwhile { return none }
+  route = try quickest_route(party.area, home_area(goal.address(id)), beliefs.closed_roads())
+  Journey { goal, route }
+}

@@ -1,0 +1,144 @@
+// Setting out, driving and arriving. This is where what people believe meets what's so.
+import ./beliefs { Beliefs }
+import ./choice { Party, choose_shelter }
+import ./clock { tick }
+import ./geography { Area, Shelter }
+import ./household { Goal }
+import ./intent { next_journey }
+import ./roster { HouseholdId, home_area, is_elder, keeper_of, shelter_at, size }
+import ./routes { Leg }
+import ./town { Town }
+
+const extra_patience_if_power_is_coming = 180
+const setbacks_before_giving_up = 2
+
+pub fn move(edit town: Town, id: HouseholdId) {
+  match town.place(id) {
+    :indoors(address) => consider_leaving(edit town, id, address)
+    :outside(area) => press_on(edit town, id, area)
+    :driving(leg, minutes_along) => drive(edit town, id, leg, minutes_along + tick)
+    :ditch(_) => {}
+  }
+}
+
+pub fn has_given_up_driving(town: Town, id: HouseholdId) -> Bool {
+  setbacks = town.households[id].diary.count(
+    entry => entry.event is :turned_back(_) | :slid_off(_) | :turned_away(_, _)
+  )
+  setbacks >= setbacks_before_giving_up
+}
+
+fn party(town: Town, id: HouseholdId, area: Area) -> Party {
+  Party {
+    area,
+    size: size(id),
+    will_drive: not is_elder(id) and not has_given_up_driving(town, id),
+  }
+}
+
+fn consider_leaving(edit town: Town, id: HouseholdId, address: HouseholdId) {
+  area = home_area(address)
+  is_keeping_shelter = address == id and shelter_at(address) is not none and town.is_warm(id)
+  overdue = town.households[id].chill - town.storm.traits[id].patience
+  if is_keeping_shelter or (overdue < 0 and not area.is_riverside) { return }
+
+  beliefs = town.beliefs(id)
+  is_too_cold = overdue
+    >= if beliefs.expects_power() { extra_patience_if_power_is_coming } else { 0 }
+  if not is_too_cold and not (area.is_riverside and beliefs.fears_flood()) { return }
+  plan = choose_shelter(party(town, id, area), beliefs) else return
+  set_out(edit town, id, area, :shelter(plan.shelter))
+}
+
+pub fn set_out(edit town: Town, id: HouseholdId, area: Area, goal: Goal) {
+  town.note(id, :set_out(goal, broadcast_behind(goal, town.beliefs(id), town, id)))
+  town.households[id].goal = goal
+  town.households[id].place = :outside(area)
+}
+
+fn broadcast_behind(goal: Goal, beliefs: Beliefs, town: Town, id: HouseholdId) -> Int? {
+  :shelter(shelter) = goal else return none
+  reason = try beliefs.latest(:room(shelter))
+  town.broadcasts.find_where(
+    broadcast => broadcast.has_reached(id) and broadcast.report() == reason
+  )
+}
+
+fn press_on(edit town: Town, id: HouseholdId, area: Area) {
+  goal = town.households[id].goal
+  journey = next_journey(id, party(town, id, area), goal, town.beliefs(id)) else {
+    town.households[id].goal = none
+    return
+  }
+
+  if goal != journey.goal { set_out(edit town, id, area, journey.goal) }
+  if journey.route.legs.first() is some(leg) {
+    town.households[id].place = :driving(leg, 0)
+  } else {
+    arrive(edit town, id, journey.goal)
+  }
+}
+
+// Whatever has fallen across a road lies halfway along it.
+fn drive(edit town: Town, id: HouseholdId, leg: Leg, minutes_along: Int) {
+  road = leg.road
+  town.households[id].place = :driving(leg, minutes_along)
+  if minutes_along == road.minutes {
+    town.households[id].place = :outside(leg.to())
+    press_on(edit town, id, leg.to())
+  } else if minutes_along == road.minutes / 2 {
+    is_open = town.storm.is_open(road, town.now)
+    town.see(id, :road(road, is_open))
+    if not is_open { brake(edit town, id, leg) }
+  }
+}
+
+fn brake(edit town: Town, id: HouseholdId, leg: Leg) {
+  if town.storm.happens(:skid, id, town.now) {
+    town.households[id].place = :ditch(leg)
+    town.note(id, :slid_off(leg.road))
+  } else {
+    turn_around(edit town, id, leg)
+    town.note(id, :turned_back(leg.road))
+  }
+}
+
+pub fn turn_around(edit town: Town, id: HouseholdId, leg: Leg) {
+  town.households[id].place = :driving(Leg { road: leg.road, from: leg.to() }, leg.road.minutes / 2)
+}
+
+fn arrive(edit town: Town, id: HouseholdId, goal: Goal) {
+  town.households[id].goal = none
+  match goal {
+    :shelter(shelter) => ask_for_beds(edit town, id, shelter)
+    :relative(elder) => find_relative(edit town, id, elder)
+    :home => {
+      town.households[id].place = :indoors(id)
+      town.note(id, :came_home)
+    }
+  }
+}
+
+// A family is never split up, so it's turned away unless there's a bed for each of them.
+fn ask_for_beds(edit town: Town, id: HouseholdId, shelter: Shelter) {
+  space = town.space_at(shelter)
+  if space is :beds(free) and free >= size(id) {
+    town.households[id].place = :indoors(keeper_of(shelter))
+    town.note(id, :admitted(shelter))
+  } else {
+    town.note(id, :turned_away(shelter, space))
+  }
+
+  town.see(id, :room(shelter, town.space_at(shelter)))
+}
+
+// If nobody's in, there's a note on the door.
+fn find_relative(edit town: Town, id: HouseholdId, elder: HouseholdId) {
+  was_there = town.place(elder) == :indoors(elder)
+  town.note(id, :reached_relative(elder, was_there))
+  town.see(id, :welfare(elder, :safe))
+  if was_there {
+    town.households[id].place = :indoors(elder)
+    town.tell(id, elder)
+  }
+}

@@ -1,0 +1,92 @@
+import ./roster { every_household, headcount }
+import ./simulation { nightfall, pass_time }
+import ./staging { air_to, blackout, events }
+import ./storm { Storm }
+
+// They're a family of four in the Village.
+const patels = 31
+
+fn only_patels_restless() -> Storm {
+  var storm = blackout()
+  storm.traits[patels].patience = 5
+  storm.heat_fails_at[:church] = 0
+  storm
+}
+
+test "a family that hears of a shelter drives there" {
+  var town = nightfall(only_patels_restless())
+  air_to(edit town, patels, :room(:gym, :beds(36)))
+  pass_time(edit town, 25)
+  expect town.place(patels) == :driving(Leg { road: :iron_bridge, from: :village }, 15)
+  pass_time(edit town, 5)
+  expect events(town, patels)[1..] == [:set_out(:shelter(:gym), 0), :admitted(:gym)]
+  expect town.space_at(:gym) == :beds(32)
+}
+
+test "they drive onto a closed bridge unless they've been warned" {
+  var storm = only_patels_restless()
+  storm.road_closes_at[:iron_bridge] = 0
+  var town = nightfall(storm)
+  is_warned = each(false, true)
+  if is_warned { air_to(edit town, patels, :road(:iron_bridge, false)) }
+  air_to(edit town, patels, :room(:gym, :beds(36)))
+  pass_time(edit town, 70)
+  expect events(town, patels).any(event => event is :turned_back(_) | :slid_off(_)) != is_warned
+  expect town.is_warm(patels) == is_warned
+}
+
+test "a correction on the car radio turns them round" {
+  var town = nightfall(only_patels_restless())
+  air_to(edit town, patels, :room(:lodge, :plenty))
+  pass_time(edit town, 15)
+  air_to(edit town, patels, :room(:lodge, :full))
+  pass_time(edit town, 120)
+  expect events(town, patels)[2..] == [:set_out(:home, none), :came_home]
+}
+
+test "after two wasted trips they won't drive again, even to a good shelter" {
+  var storm = only_patels_restless()
+  for shelter in [Shelter.gym, Shelter.grange] { storm.heat_fails_at[shelter] = 0 }
+  var town = nightfall(storm)
+  for shelter in [Shelter.gym, Shelter.grange, Shelter.diner] {
+    air_to(edit town, patels, :room(shelter, :plenty))
+    pass_time(edit town, 80)
+  }
+
+  expect events(town, patels).count(event => event is :turned_away(_, :unheated)) == 2
+  expect town.place(patels) == :indoors(patels)
+}
+
+fn people_drawn_to_cottage(is_counted: Bool) -> Int {
+  var storm = blackout()
+  for edit traits in storm.traits { traits.patience = 5 }
+  var town = nightfall(storm)
+  town.air(:room(:cottage, if is_counted { :beds(6) } else { :plenty }))
+  pass_time(edit town, 90)
+  expect 0 < headcount(town.guests(keeper_of(:cottage))) <= 6
+  headcount(every_household.filter(id => events(town, id).has(:set_out(:shelter(:cottage), 0))))
+}
+
+test "one generous offer draws over thirty people to six beds, and a counted one only the neighbors" {
+  expect people_drawn_to_cottage(false) > 30
+  expect people_drawn_to_cottage(true) <= 14
+}
+
+test "word that the power is coming back keeps a cold family at home for three more hours" {
+  var town = nightfall(only_patels_restless())
+  air_to(edit town, patels, :power(true))
+  air_to(edit town, patels, :room(:gym, :plenty))
+  pass_time(edit town, 300)
+  expect town.households[patels].diary[1].at == 185
+}
+
+test "fear of the dam drives a family out of a warm house by the river" {
+  benoits = 49
+  var town = nightfall(Storm { ..blackout(), power_fails_at: Map() })
+  air_to(edit town, benoits, :room(:gym, :beds(36)))
+  pass_time(edit town, 60)
+  expect events(town, benoits).is_empty()
+  air_to(edit town, benoits, :flood(true))
+  pass_time(edit town, 5)
+  expect events(town, benoits) == [:set_out(:shelter(:gym), 0)]
+}
