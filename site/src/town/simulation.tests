@@ -38,3 +38,13 @@ test "a house goes cold when its power fails, and the night ends at dawn" {
   expect town.households[1].trail.size == 97
   expect town.households[1].trail.count(snapshot => snapshot.is_warm) == 12
 }
+
+test "a radio that's switched on later doesn't bring what was missed" {
+  var storm = blackout()
+  storm.traits[1].half_hours_switched_off = [0]
+  var town = nightfall(storm)
+  town.air(:flood(true))
+  town.now = 30
+  town.air(:power(true))
+  expect town.beliefs(1).expects_power() and not town.beliefs(1).fears_flood()
+}

@@ -1,7 +1,4 @@
 // Storms that are simple enough for a test to work out what should happen.
-import ./clock { dawn, tick }
-import ./facts { Fact }
-import ./simulation { pass_time }
 import ./geography { Area }
 import ./household { Event }
 import ./roster { HouseholdId, every_household }
@@ -28,10 +25,4 @@ pub fn blackout(radio: Radio = :batteries(until: 600)) -> Storm {
 
 pub fn events(town: Town, id: HouseholdId) -> List<Event> {
   town.households[id].diary.map(entry => entry.event)
-}
-
-// Airs a fact as soon as this household has its radio on.
-pub fn air_to(edit town: Town, id: HouseholdId, fact: Fact) {
-  while not town.is_listening(id) and town.now < dawn { pass_time(edit town, tick) }
-  town.air(fact)
 }

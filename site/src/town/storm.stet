@@ -12,7 +12,17 @@ pub type Radio = missing | plug_in | batteries(until: Int)
 
 // Each neighborhood has one handy household, with a woodstove and a tractor. `patience` is how many
 // minutes of cold a household will sit through before it looks for somewhere else.
-pub data Traits { radio: Radio, is_handy: Bool, patience: Int, bedtime: Int }
+pub data Traits {
+  radio: Radio,
+  half_hours_switched_off: List<Int> = [],
+  is_handy: Bool,
+  patience: Int,
+  bedtime: Int,
+}
+
+pub fn Traits.has_radio_on(self, now: Int) -> Bool { not @half_hours_switched_off.has(now / 30) }
+
+pub type TraitsOfEveryone = List<Traits> where it.size == household_count
 
 pub data Rumor { fact: Fact, at: Int }
 
@@ -23,7 +33,7 @@ pub data Storm {
   power_fails_at: Map<Area, Int>,
   road_closes_at: Map<Road, Int>,
   heat_fails_at: Map<Shelter, Int>,
-  traits: List<Traits>,
+  traits: TraitsOfEveryone,
   rumors: List<Rumor>,
   worries: List<Worry>,
 }
@@ -67,6 +77,7 @@ fn draw_neighborhood(edit rng: Rng, area: Area) -> List<Traits> {
     } else {
       draw_radio(edit rng)
     },
+    half_hours_switched_off: List.filled_by(3, _ => rng.below(16)),
     is_handy: id == handy,
     patience: draw_minute(edit rng, 10, 70),
     bedtime: if id == handy { 600 } else { draw_minute(edit rng, 60, 240) },
@@ -124,7 +135,6 @@ pub fn Storm.has_heat(self, shelter: Shelter, now: Int) -> Bool {
 
 // The things that are left to luck, with the chance of each, every time that it could happen.
 pub table Chance        | percent: Int {
-  tune_in               | 75
   chat                  | 9
   notice_shelter        | 1
   skid                  | 35

@@ -10,13 +10,12 @@ import ./roster {
 }
 import ./storm { Storm }
 
-// People turn the radio on or off about this often, to save batteries or to get some rest.
-const listening_spell = 30
+pub type Households = List<Household> where it.size == household_count
 
 pub type Town {
   pub readonly storm: Storm,
   pub now: Int = 0,
-  pub households: List<Household>,
+  pub households: Households,
   pub readonly broadcasts: List<Broadcast> = [],
 }
 
@@ -70,7 +69,7 @@ pub fn Town.is_awake(self, id: HouseholdId) -> Bool {
 }
 
 pub fn Town.is_listening(self, id: HouseholdId) -> Bool {
-  @has_working_radio(id) and @is_awake(id) and @storm.happens(:tune_in, id, @now / listening_spell)
+  @has_working_radio(id) and @is_awake(id) and @storm.traits[id].has_radio_on(@now)
 }
 
 // What they've seen comes last, so that it outweighs a broadcast from the same minute.

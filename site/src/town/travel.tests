@@ -1,6 +1,6 @@
 import ./roster { every_household, headcount }
 import ./simulation { nightfall, pass_time }
-import ./staging { air_to, blackout, events }
+import ./staging { blackout, events }
 import ./storm { Storm }
 
 // They're a family of four in the Village.
@@ -15,7 +15,7 @@ fn only_patels_restless() -> Storm {
 
 test "a family that hears of a shelter drives there" {
   var town = nightfall(only_patels_restless())
-  air_to(edit town, patels, :room(:gym, :beds(36)))
+  town.air(:room(:gym, :beds(36)))
   pass_time(edit town, 25)
   expect town.place(patels) == :driving(Leg { road: :iron_bridge, from: :village }, 15)
   pass_time(edit town, 5)
@@ -28,8 +28,8 @@ test "they drive onto a closed bridge unless they've been warned" {
   storm.road_closes_at[:iron_bridge] = 0
   var town = nightfall(storm)
   is_warned = each(false, true)
-  if is_warned { air_to(edit town, patels, :road(:iron_bridge, false)) }
-  air_to(edit town, patels, :room(:gym, :beds(36)))
+  if is_warned { town.air(:road(:iron_bridge, false)) }
+  town.air(:room(:gym, :beds(36)))
   pass_time(edit town, 70)
   expect events(town, patels).any(event => event is :turned_back(_) | :slid_off(_)) != is_warned
   expect town.is_warm(patels) == is_warned
@@ -37,9 +37,9 @@ test "they drive onto a closed bridge unless they've been warned" {
 
 test "a correction on the car radio turns them round" {
   var town = nightfall(only_patels_restless())
-  air_to(edit town, patels, :room(:lodge, :plenty))
+  town.air(:room(:lodge, :plenty))
   pass_time(edit town, 15)
-  air_to(edit town, patels, :room(:lodge, :full))
+  town.air(:room(:lodge, :full))
   pass_time(edit town, 120)
   expect events(town, patels)[2..] == [:set_out(:home, none), :came_home]
 }
@@ -49,7 +49,7 @@ test "after two wasted trips they won't drive again, even to a good shelter" {
   for shelter in [Shelter.gym, Shelter.grange] { storm.heat_fails_at[shelter] = 0 }
   var town = nightfall(storm)
   for shelter in [Shelter.gym, Shelter.grange, Shelter.diner] {
-    air_to(edit town, patels, :room(shelter, :plenty))
+    town.air(:room(shelter, :plenty))
     pass_time(edit town, 80)
   }
 
@@ -74,8 +74,8 @@ test "one generous offer draws over thirty people to six beds, and a counted one
 
 test "word that the power is coming back keeps a cold family at home for three more hours" {
   var town = nightfall(only_patels_restless())
-  air_to(edit town, patels, :power(true))
-  air_to(edit town, patels, :room(:gym, :plenty))
+  town.air(:power(true))
+  town.air(:room(:gym, :plenty))
   pass_time(edit town, 300)
   expect town.households[patels].diary[1].at == 185
 }
@@ -83,10 +83,10 @@ test "word that the power is coming back keeps a cold family at home for three m
 test "fear of the dam drives a family out of a warm house by the river" {
   benoits = 49
   var town = nightfall(Storm { ..blackout(), power_fails_at: Map() })
-  air_to(edit town, benoits, :room(:gym, :beds(36)))
+  town.air(:room(:gym, :beds(36)))
   pass_time(edit town, 60)
   expect events(town, benoits).is_empty()
-  air_to(edit town, benoits, :flood(true))
+  town.air(:flood(true))
   pass_time(edit town, 5)
   expect events(town, benoits) == [:set_out(:shelter(:gym), 0)]
 }
