@@ -1,5 +1,6 @@
 // What the town does in each five minutes.
 import ./clock { dawn, tick }
+import ./helping
 import ./household { Snapshot }
 import ./roster { HouseholdId, every_household, is_elder, keeper_of }
 import ./storm { Storm }
@@ -17,6 +18,7 @@ pub fn pass_time(edit town: Town, minutes: Int) {
   until = min(town.now + minutes, dawn)
   while town.now < until {
     town.now += tick
+    helping.send_worried_relatives(edit town)
     for id in every_household { act(edit town, id) }
     for id in every_household { take_stock(edit town, id) }
   }
@@ -25,6 +27,7 @@ pub fn pass_time(edit town: Town, minutes: Int) {
 fn act(edit town: Town, id: HouseholdId) {
   if town.storm.happens(:chat, id, town.now) { chat(edit town, id) }
   look_around(edit town, id)
+  helping.answer_appeals(edit town, id)
   travel.move(edit town, id)
 }
 

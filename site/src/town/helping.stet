@@ -1,0 +1,65 @@
+// What people do about each other: knocking on doors, towing cars and going to look for relatives.
+import ./facts { Welfare }
+import ./roster { HouseholdId, headcount, home_area, is_elder, size }
+import ./storm { Chance }
+import ./town { Town }
+import ./travel
+
+pub const places_by_a_stove = 5
+const minutes_before_going_to_look = 120
+
+// A handy household acts on each appeal that it has heard, if it's near enough to help.
+pub fn answer_appeals(edit town: Town, helper: HouseholdId) {
+  if not town.storm.traits[helper].is_handy or town.place(helper) != :indoors(helper) { return }
+  beliefs = town.beliefs(helper)
+  for report in beliefs.reports {
+    :welfare(id, welfare) = report.fact else continue
+    chance = chance_of_finding(welfare) else continue
+    if beliefs.latest(:welfare(id)) != report or not town.storm.happens(chance, helper, town.now) {
+      continue
+    }
+
+    if welfare is :in_ditch(_) { tow(edit town, helper, id) } else { knock(edit town, helper, id) }
+  }
+}
+
+fn chance_of_finding(welfare: Welfare) -> Chance? {
+  match welfare {
+    :safe => none
+    :needs_visit(has_address) => if has_address { :find_door } else { :find_door_by_name }
+    :in_ditch(road) => if road is none { :find_car_by_searching } else { :find_car }
+  }
+}
+
+fn knock(edit town: Town, helper: HouseholdId, id: HouseholdId) {
+  if id == helper or home_area(id) != home_area(helper) or town.place(id) != :indoors(id) { return }
+  town.tell(helper, id)
+  town.see(helper, :welfare(id, :safe))
+  has_room = headcount(town.guests(helper)) + size(id) <= places_by_a_stove
+  if has_room and (is_elder(id) or not town.is_warm(id)) {
+    town.households[id].place = :indoors(helper)
+    town.note(id, :taken_in(helper))
+    town.note(helper, :took_in(id))
+  } else {
+    town.note(id, :visited(helper))
+  }
+}
+
+fn tow(edit town: Town, helper: HouseholdId, id: HouseholdId) {
+  :ditch(leg) = town.place(id) else return
+  if not leg.road.touches(home_area(helper)) { return }
+  travel.turn_around(edit town, id, leg)
+  town.see(helper, :welfare(id, :safe))
+  town.note(id, :pulled_out(leg.road, helper))
+  town.note(helper, :towed(id))
+}
+
+// A relative who has had no good news goes to see for themselves, even from a warm bed.
+pub fn send_worried_relatives(edit town: Town) {
+  for worry in copy town.storm.worries {
+    if town.now != worry.at + minutes_before_going_to_look { continue }
+    :indoors(address) = town.place(worry.relative) else continue
+    if town.beliefs(worry.relative).holds(:welfare(worry.elder, :safe)) { continue }
+    travel.set_out(edit town, worry.relative, home_area(address), :relative(worry.elder))
+  }
+}

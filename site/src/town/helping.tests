@@ -1,0 +1,48 @@
+import ./routes { Leg }
+import ./simulation { nightfall, pass_time }
+import ./staging { blackout, events }
+import ./storm { Worry }
+
+// The first three live on North Hill.
+const keenes = 1
+const marchettis = 4
+const orpha = 5
+const patels = 31
+
+fn town_with_handy_keenes() -> Town {
+  var storm = blackout()
+  storm.traits[keenes].is_handy = true
+  storm.worries = [Worry { relative: patels, elder: orpha, at: 0 }]
+  nightfall(storm)
+}
+
+test "a neighbor who hears an appeal takes people in, until there's no room by the stove" {
+  var town = town_with_handy_keenes()
+  for id in [orpha, marchettis, patels] {
+    town.air(:welfare(id, :needs_visit(true)))
+    pass_time(edit town, 35)
+  }
+
+  expect town.guests(keenes) == [orpha] and town.is_warm(orpha)
+  expect events(town, marchettis)[1..] == [:visited(keenes)]
+  expect events(town, patels) == [:lost_heat(patels)]
+}
+
+test "a relative drives across town after two hours, unless they hear that all's well" {
+  var town = town_with_handy_keenes()
+  is_reassured = each(false, true)
+  if is_reassured { town.air(:welfare(orpha, :safe)) }
+  pass_time(edit town, 170)
+  expect town.place(patels) == :indoors(if is_reassured { patels } else { orpha })
+}
+
+test "a car stays in the ditch until someone with a tractor hears of it" {
+  var town = town_with_handy_keenes()
+  town.households[marchettis].place = :ditch(Leg { road: :ridge_road, from: :north_hill })
+  pass_time(edit town, 120)
+  expect town.place(marchettis) is :ditch(_)
+  town.air(:welfare(marchettis, :in_ditch(:ridge_road)))
+  pass_time(edit town, 45)
+  expect events(town, marchettis).has(:pulled_out(:ridge_road, keenes))
+  expect town.place(marchettis) is :indoors(_)
+}
