@@ -81,3 +81,8 @@ pub fn reports_heard(broadcasts: [Broadcast], id: HouseholdId) -> List<Report> {
 
   reports
 }
+
+// Whether the station has spoken on the same subject since.
+pub fn is_superseded(broadcasts: [Broadcast], index: Int) -> Bool {
+  broadcasts[index + 1..].any(later => later.fact.subject() == broadcasts[index].fact.subject())
+}

@@ -6,7 +6,7 @@ import ./town { Town }
 import ./travel
 
 pub const places_by_a_stove = 5
-const minutes_before_going_to_look = 120
+pub const minutes_before_going_to_look = 120
 
 // A handy household acts on each appeal that it has heard, if it's near enough to help.
 pub fn answer_appeals(edit town: Town, helper: HouseholdId) {

@@ -1,0 +1,59 @@
+// Someone on the phone, and what they've said so far.
+import ../town/facts { Fact, Subject }
+import ../town/place { Place }
+import ../town/roster { HouseholdId }
+import ../town/sight { in_view_of }
+
+// The more urgent kinds get a free line first. A kind of call about one subject isn't made again
+// until `minutes_apart` have passed.
+pub table Kind | urgency: Int | minutes_apart: Int {
+  offer        | 70           | 150
+  rumor        | 50           | 480
+  witness      | 40           | 180
+  objection    | 60           | 120
+  worried      | 50           | 80
+  freezing     | 10           | 240
+  stuck        | 80           | 90
+  swamped      | 90           | 120
+  turned_away  | 30           | 120
+  heat_failed  | 90           | 480
+  thanks       | 10           | 200
+  took_in      | 70           | 480
+  towed        | 30           | 480
+  searched     | 20           | 480
+  waiting      | 40           | 120
+  fled         | 40           | 120
+}
+
+pub type Question = press | look(Subject)
+
+pub data Call {
+  kind: Kind,
+  caller: HouseholdId,
+  place: Place,
+  at: Int,
+  says: Fact,
+  // How many people have come to the door of a caller who's been swamped.
+  crowd: Int = 0,
+  // The minutes that they've been left on hold since the host last spoke to them.
+  waited: Int = 0,
+  answers: List<(Question, Fact)> = [],
+}
+
+// What would go out if they were put on air, which is more exact once they've been pressed.
+pub fn Call.message(self) -> Fact {
+  if @answers.first_where(((question, _)) => question == :press) is some((_, fact)) {
+    fact
+  } else {
+    @says
+  }
+}
+
+pub fn Call.open_questions(self) -> List<Question> {
+  var questions: List<Question> = [:press]
+  if @place.area() is some(area) {
+    questions += in_view_of(area).map(subject => Question.look(subject))
+  }
+
+  questions.filter(question => not @answers.any(((asked, _)) => asked == question))
+}

@@ -1,0 +1,47 @@
+import ../town/routes { Leg }
+import ../town/simulation { nightfall, pass_time }
+import ../town/staging { blackout }
+
+fn said(town: Town, kind: Kind) -> List<Fact> {
+  would_be_calls(town).filter(call => call.kind == kind).map(call => call.says)
+}
+
+test "keepers offer plenty of room, unless they have no heat" {
+  var storm = blackout()
+  storm.heat_fails_at[:gym] = 20
+  var town = nightfall(storm)
+  expect said(town, :offer) == Shelter.all.map(shelter => Fact.room(shelter, :plenty))
+  pass_time(edit town, 20)
+  expect said(town, :offer).size == 8
+  expect said(town, :heat_failed) == [:room(:gym, :unheated)]
+}
+
+test "a swamped keeper rings back with the size of the crowd" {
+  var storm = blackout()
+
+  // The Patels, the Cobbs and the Royces are four people each.
+  for id in [31, 34, 38] { storm.traits[id].patience = 5 }
+  var town = nightfall(storm)
+  town.air(:room(:cottage, :plenty))
+  pass_time(edit town, 60)
+  swamped = would_be_calls(town).filter(call => call.kind == :swamped)
+  expect swamped.map(call => (call.caller, call.crowd)) == [(48, 12)]
+  expect said(town, :thanks) == [:room(:cottage, :plenty)]
+}
+
+test "someone objects to a false report, but not to a true one or one that's been corrected" {
+  var town = nightfall(blackout())
+  town.air(:road(:causeway, false))
+  town.air(:road(:main_street, true))
+  expect said(town, :objection).is_empty()
+  pass_time(edit town, 35)
+  expect said(town, :objection) == [:road(:causeway, true)]
+  town.air(:road(:causeway, true))
+  expect said(town, :objection).is_empty()
+}
+
+test "a driver in a ditch rings, but doesn't think to say where" {
+  var town = nightfall(blackout())
+  town.households[31].place = :ditch(Leg { road: :iron_bridge, from: :village })
+  expect said(town, :stuck) == [:welfare(31, :in_ditch(none))]
+}
