@@ -1,0 +1,121 @@
+// A night's show: the town, the phones, and the moves that the host can make.
+import ../town/broadcast { is_superseded }
+import ../town/clock { dawn, tick }
+import ../town/facts { Fact }
+import ../town/roster { HouseholdId }
+import ../town/sight { truth }
+import ../town/simulation { nightfall, pass_time }
+import ../town/storm { Storm, StormNumber }
+import ../town/town { Town }
+import ./call { Call, Question }
+import ./switchboard { Line, Switchboard }
+
+pub type Move =
+  | air(Line)
+  | ask(Line, Question)
+  | hang_up(Line)
+  | correct(segment: Int)
+  | read_note(note: Int)
+  | play_record
+  | sign_off
+
+pub fn Move.minutes(self) -> Int {
+  match self {
+    :hang_up(_) => 0
+    :ask(_, _) | :correct(_) => 5
+    :air(_) | :read_note(_) => 10
+    :play_record => 15
+    :sign_off => dawn
+  }
+}
+
+pub type Voice = caller(Call) | correction | bulletin
+
+// The station's own record of a broadcast, which can't say who heard it.
+pub data Segment { at: Int, fact: Fact, voice: Voice }
+
+// What a caller saw when the host asked them to look.
+pub data Note { at: Int, fact: Fact, witness: HouseholdId, was_read: Bool = false }
+
+pub type Night {
+  pub readonly town: Town,
+  pub readonly board: Switchboard,
+  pub readonly log: List<Segment> = [],
+  pub readonly notes: List<Note> = [],
+}
+
+pub fn Night.new(take storm: Storm) -> Night {
+  town = nightfall(storm)
+  Night { board: Switchboard(town), town }
+}
+
+pub fn replay(number: StormNumber, moves: [Move]) -> Night {
+  var night = Night(Storm(number))
+  for move in moves { night.play(move) }
+  night
+}
+
+pub fn Night.is_over(self) -> Bool { @town.now >= dawn }
+
+pub fn Night.allows(self, move: Move) -> Bool {
+  not @is_over() and match move {
+    :air(line) | :hang_up(line) => @board.lines[line] is not none
+    :ask(line, question) => @board.lines[line] is some(call) and call.open_questions().has(question)
+    :correct(segment) => 0 <= segment < @log.size and not is_superseded(@town.broadcasts, segment)
+    :read_note(index) => @notes.get(index) is some(note) and not note.was_read
+    :play_record | :sign_off => true
+  }
+}
+
+// A move that isn't allowed does nothing, and takes no time.
+pub fn Night.play(edit self, move: Move) {
+  if not @allows(move) { return }
+  match move {
+    :air(line) => @put_on_air(line)
+    :ask(line, question) => @ask(line, question)
+    :hang_up(line) => @board.hang_up(line)
+    :correct(segment) => @broadcast(@log[segment].fact.correction(), :correction)
+    :read_note(index) => {
+      @notes[index].was_read = true
+      @broadcast(@notes[index].fact, :bulletin)
+    }
+    :play_record | :sign_off => {}
+  }
+
+  @spend(move.minutes(), if move is :ask(line, _) { line } else { none })
+}
+
+fn Night.broadcast(edit self, take fact: Fact, take voice: Voice) {
+  @town.air(fact)
+  @log.push(Segment { at: @town.now, fact, voice })
+}
+
+fn Night.put_on_air(edit self, line: Line) {
+  call = copy @board.lines[line] else return
+  @broadcast(call.message(), :caller(call))
+  @board.hang_up(line)
+}
+
+fn Night.ask(edit self, line: Line, question: Question) {
+  call = copy @board.lines[line] else return
+  fact = answer(call, question, @town)
+  @board.record_answer(line, question, fact)
+  if question is :look(subject) {
+    @notes.retain(note => note.fact.subject() != subject)
+    @notes.push(Note { at: @town.now, fact, witness: call.caller })
+  }
+}
+
+// Nobody lies to the host, but they can only add to what they know at first hand.
+fn answer(call: Call, question: Question, town: Town) -> Fact {
+  if question is :look(subject) { return truth(town, subject) }
+  if call.says is :welfare(id, :needs_visit(_)) { return :welfare(id, :needs_visit(true)) }
+  if call.kind is :offer | :thanks | :stuck { truth(town, call.says.subject()) } else { call.says }
+}
+
+fn Night.spend(edit self, minutes: Int, talking_to: Line?) {
+  for _ in 0..min(minutes, dawn - @town.now) / tick {
+    pass_time(edit @town, tick)
+    @board.advance(@town, talking_to)
+  }
+}

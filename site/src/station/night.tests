@@ -1,0 +1,55 @@
+import ../town/geography { Shelter }
+import ../town/staging { blackout }
+
+// In a plain blackout, all six lines are keepers with offers.
+fn offered_shelter(night: Night, line: Line) -> Shelter {
+  some(:room(shelter, :plenty)) = night.board.lines[line]?.says else panic("that isn't an offer")
+  shelter
+}
+
+test "a private question reaches nobody, but makes the offer exact when it's aired" {
+  var night = Night(blackout())
+  shelter = offered_shelter(night, 2)
+  night.play(:ask(2, :press))
+  expect night.town.broadcasts.is_empty() and night.town.now == 5
+  night.play(:air(2))
+  expect night.town.broadcasts.map(sent => (sent.at, sent.fact))
+    == [(5, :room(shelter, :beds(shelter.beds)))]
+  expect night.town.now == 15
+}
+
+test "only the latest word on a subject can be corrected" {
+  var night = Night(blackout())
+  shelter = offered_shelter(night, 0)
+  for move in [Move.air(0), Move.correct(0), Move.correct(0)] { night.play(move) }
+  expect night.log.map(segment => segment.fact) == [:room(shelter, :plenty), :room(shelter, :full)]
+  expect night.town.now == 15
+}
+
+test "a caller can look only at what's near, and the note can be read once" {
+  var night = Night(blackout())
+  near = offered_shelter(night, 0)
+  expect not night.allows(:ask(0, :look(:room(offered_shelter(night, 1)))))
+  for move in [Move.ask(0, :look(:room(near))), Move.read_note(0), Move.read_note(0)] {
+    night.play(move)
+  }
+
+  expect night.log.map(segment => segment.fact) == [:room(near, :beds(near.beds))]
+}
+
+test "callers hang up after an hour on hold, unless the host has spoken to them" {
+  var night = Night(blackout())
+  for _ in 0..3 { night.play(:play_record) }
+  night.play(:air(5))
+  expect night.board.lines.count(line => line?.at == 0) == 5
+  night.play(:ask(3, :press))
+  expect night.board.lines.count(line => line?.at == 0) == 1 and night.board.lines[3]?.at == 0
+}
+
+test "nothing happens after dawn" (move: Move) {
+  var night = Night(blackout())
+  night.town.now = dawn - tick
+  night.play(:play_record)
+  night.play(move)
+  expect night.town.now == dawn and night.log.is_empty() and night.notes.is_empty()
+}

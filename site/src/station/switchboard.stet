@@ -1,0 +1,78 @@
+// The six phone lines.
+import ../town/clock { tick }
+import ../town/facts { Fact }
+import ../town/town { Town }
+import ./call { Call, Question }
+import ./callers { would_be_calls }
+
+pub const line_count = 6
+pub const minutes_callers_hold = 60
+
+pub type Line = Int where 0 <= it < line_count
+
+pub type Switchboard { pub readonly lines: [Call?; line_count], history: List<Call> = [] }
+
+// Every line is already ringing when the show starts.
+pub fn Switchboard.new(town: Town) -> Switchboard {
+  var board = Switchboard { lines: [none; line_count] }
+  for _ in 0..line_count { board.ring(town) }
+  board
+}
+
+// Moves on by one tick. A caller who's talking to the host doesn't hang up.
+pub fn Switchboard.advance(edit self, town: Town, talking_to: Line?) {
+  for line in 0..line_count {
+    if line == talking_to { continue }
+    if edit @lines[line] is some(call) { call.waited += tick }
+    if @lines[line] is some(call) and has_given_up(call, town) { @lines[line] = none }
+  }
+
+  @ring(town)
+}
+
+fn has_given_up(call: Call, town: Town) -> Bool {
+  call.waited >= minutes_callers_hold or town.place(call.caller) != call.place
+}
+
+pub fn Switchboard.hang_up(edit self, line: Line) { @lines[line] = none }
+
+pub fn Switchboard.record_answer(edit self, line: Line, question: Question, answer: Fact) {
+  if edit @lines[line] is some(call) {
+    call.answers.push((question, answer))
+    call.waited = 0
+  }
+}
+
+fn Switchboard.ring(edit self, town: Town) {
+  line = @lines.find_where(call => call is none) else return
+  dialing = would_be_calls(town).filter(one => @is_new(one))
+  highest = dialing.map(one => @priority(one)).max()
+  call =
+    town.storm.pick(dialing.filter(one => @priority(one) == highest), line, town.now) else return
+  @history.push(call)
+  @lines[line] = call
+}
+
+fn Switchboard.holding(self) -> List<Call> { @lines.filter_map(call => call) }
+
+fn Switchboard.is_new(self, call: Call) -> Bool {
+  subject = call.says.subject()
+  is_holding = @lines.any(
+    line => line is some(other) and (other.caller == call.caller or other.says == call.says)
+  )
+  is_repeat = @history.any(
+    other => other.kind == call.kind
+      and other.says.subject() == subject
+      and call.at < other.at + call.kind.minutes_apart
+  )
+  not is_holding and not is_repeat
+}
+
+// A kind of call that hasn't been heard for a while goes first, which keeps the show varied.
+fn Switchboard.priority(self, call: Call) -> Int {
+  last_of_kind = @history.last_where(other => other.kind == call.kind)
+  freshness = min(call.at - (last_of_kind?.at else -90), 90)
+  alike_on_hold = @holding().count(other => other.kind == call.kind)
+  earlier_calls = @history.count(other => other.caller == call.caller)
+  call.kind.urgency + freshness - 30 * alike_on_hold - 20 * earlier_calls
+}
