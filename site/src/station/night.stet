@@ -22,9 +22,8 @@ pub type Move =
 pub fn Move.minutes(self) -> Int {
   match self {
     :hang_up(_) => 0
-    :ask(_, _) | :correct(_) => 5
-    :air(_) | :read_note(_) => 10
-    :play_record => 15
+    :ask(_, _) | :correct(_) | :read_note(_) => 5
+    :air(_) | :play_record => 15
     :sign_off => dawn
   }
 }

@@ -15,7 +15,7 @@ test "a private question reaches nobody, but makes the offer exact when it's air
   night.play(:air(2))
   expect night.town.broadcasts.map(sent => (sent.at, sent.fact))
     == [(5, :room(shelter, :beds(shelter.beds)))]
-  expect night.town.now == 15
+  expect night.town.now == 20
 }
 
 test "only the latest word on a subject can be corrected" {
@@ -23,7 +23,7 @@ test "only the latest word on a subject can be corrected" {
   shelter = offered_shelter(night, 0)
   for move in [Move.air(0), Move.correct(0), Move.correct(0)] { night.play(move) }
   expect night.log.map(segment => segment.fact) == [:room(shelter, :plenty), :room(shelter, :full)]
-  expect night.town.now == 15
+  expect night.town.now == 20
 }
 
 test "a caller can look only at what's near, and the note can be read once" {
@@ -39,8 +39,10 @@ test "a caller can look only at what's near, and the note can be read once" {
 
 test "callers hang up after an hour on hold, unless the host has spoken to them" {
   var night = Night(blackout())
-  for _ in 0..3 { night.play(:play_record) }
-  night.play(:air(5))
+  for move in [Move.air(5), :correct(0), :correct(1), :play_record, :play_record] {
+    night.play(move)
+  }
+
   expect night.board.lines.count(line => line?.at == 0) == 5
   night.play(:ask(3, :press))
   expect night.board.lines.count(line => line?.at == 0) == 1 and night.board.lines[3]?.at == 0

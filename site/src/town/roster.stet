@@ -11,7 +11,7 @@ pub data Family { surname: Text, names: List<Text> }
 
 // Each neighborhood has six, in the order of Area. The first keeps its shelter, and the last is
 // someone old who lives alone.
-const families: List<Family> = [
+pub const families: List<Family> = [
   // North Hill
   named("Thibault", "Armand Lucille"),
   named("Keene", "Dale Joanne Cody Beth"),

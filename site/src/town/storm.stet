@@ -137,7 +137,7 @@ pub fn Storm.has_heat(self, shelter: Shelter, now: Int) -> Bool {
 pub table Chance        | percent: Int {
   chat                  | 9
   notice_shelter        | 1
-  skid                  | 35
+  skid                  | 22
   find_door             | 50
   find_door_by_name     | 4
   find_car              | 50

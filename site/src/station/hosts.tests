@@ -1,0 +1,134 @@
+// Whole nights, played by hosts of different habits, and then audited against the three rules.
+import random
+import ../town/census { Fate, tally }
+import ../town/outcome { hours_of_cold, last_frame, roll_at, silent_night }
+import ../town/geography { Shelter }
+import ../town/place { Place }
+import ../town/roster { HouseholdId, keeper_of }
+import ../town/town { Town }
+import ../town/storm { Storm, StormNumber }
+import ./call { Call }
+import ./night { Move, Night }
+import ./switchboard { Line, line_count }
+
+pub type Host = careless | careful | erratic
+
+fn most_pressing_line(night: Night, host: Host) -> Line? {
+  lines = List
+    .filled_by(line_count, line => Line(line))
+    .filter(line => night.board.lines[line] is not none)
+  if host == :careless {
+    return lines.min_by(line => night.board.lines[line]?.at else 0)
+  }
+
+  lines.max_by(line => night.board.lines[line].map(call => usefulness(call)) else 0)
+}
+
+fn usefulness(call: Call) -> Int {
+  is_big_offer = call.kind == :offer and call.says is :room(shelter, _) and shelter.beds > 10
+  if is_big_offer or call.kind == :witness { 100 } else { call.kind.urgency }
+}
+
+fn careful_move(line: Line, call: Call) -> Move {
+  if call.kind is :rumor | :waiting | :fled | :towed | :searched { return :hang_up(line) }
+  is_vague = call.kind is :offer | :thanks | :worried | :freezing | :stuck
+  if is_vague and call.answers.is_empty() { :ask(line, :press) } else { :air(line) }
+}
+
+pub fn play_night(number: StormNumber, host: Host) -> Night {
+  var night = Night(Storm(number)), rng = random.new(number)
+  while not night.is_over() {
+    var move = Move.play_record
+    if most_pressing_line(night, host) is some(line) and night.board.lines[line] is some(call) {
+      whims: List<Move> = [
+        :air(line),
+        :correct(rng.below(night.log.size + 1)),
+        :read_note(rng.below(3)),
+        :ask(line, rng.choice(call.open_questions()) else :press),
+      ]
+      move = match host {
+        :careless => :air(line)
+        :careful => careful_move(line, call)
+        :erratic => whims[rng.below(whims.size)]
+      }
+    }
+
+    night.play(move)
+  }
+
+  night
+}
+
+// Where a household was as a tick began and as it ended. It may have talked at either.
+fn places_during(town: Town, id: HouseholdId, minute: Int) -> List<Place> {
+  town.households[id].trail[minute / 5 - 1..minute / 5 + 1].map(snapshot => snapshot.place)
+}
+
+// This works from the record of the night, and shares nothing with Town.is_listening.
+fn could_listen(town: Town, id: HouseholdId, minute: Int) -> Bool {
+  (snapshot, traits) = (town.households[id].trail[minute / 5], town.storm.traits[id])
+  if traits.half_hours_switched_off.has(minute / 30) { return false }
+  if snapshot.is_warm and minute >= traits.bedtime { return false }
+  :indoors(address) = snapshot.place else return snapshot.place is not :outside(_)
+  if address % 6 == 0 and snapshot.is_warm { return true }
+  if traits.radio is :batteries(until) { return minute < until }
+  traits.radio == :plug_in
+    and snapshot.place.area() is some(area)
+    and town.storm.has_power(area, minute)
+}
+
+fn audit_hearings(town: Town) {
+  for broadcast in town.broadcasts {
+    for id in 0..54 {
+      expect (broadcast.hearings.get(id)?.source == :radio) == could_listen(town, id, broadcast.at)
+    }
+
+    for id, hearing in broadcast.hearings {
+      :neighbor(chat) = hearing.source else continue
+      areas = places_during(town, id, hearing.at).filter_map(place => place.area())
+      expect places_during(town, chat.teller, hearing.at)
+        .any(place => place.area() is some(area) and areas.has(area))
+    }
+  }
+}
+
+fn audit_trips(town: Town) {
+  for id, household in town.households {
+    for entry in household.diary {
+      :set_out(goal, some(cause)) = entry.event else continue
+      broadcast = town.broadcasts[cause]
+      expect broadcast.hearings.get(id) is some(hearing) and hearing.at <= entry.at
+      expect broadcast.fact is :room(shelter, :plenty | :beds(_)) and goal == :shelter(shelter)
+    }
+  }
+}
+
+fn audit_roll(town: Town) {
+  for frame in 0..=last_frame {
+    roll = roll_at(town, frame)
+    expect Set.of(roll.map(line => line.resident)).size == 145
+    expect Fate.all.sum(fate => tally(roll, fate)) == 145
+    for shelter in Shelter.all {
+      // Every keeper's household is two people.
+      expect roll.count(line => line.place == :indoors(keeper_of(shelter))) <= shelter.beds + 2
+    }
+  }
+}
+
+test "every night keeps the rules, and no shelter is ever overfull" (
+  number: StormNumber,
+  host: Host,
+) {
+  town = play_night(number, host).town
+  audit_hearings(town)
+  audit_trips(town)
+  audit_roll(town)
+}
+
+test "over ten storms, care does better than haste, and haste better than silence" {
+  numbers = List.filled_by(10, i => StormNumber(i + 1))
+  careful = numbers.sum(number => hours_of_cold(play_night(number, :careful).town))
+  careless = numbers.sum(number => hours_of_cold(play_night(number, :careless).town))
+  silent = numbers.sum(number => hours_of_cold(silent_night(Storm(number))))
+  expect careful * 115 < careless * 100 and careless < silent
+}

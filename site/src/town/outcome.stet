@@ -1,0 +1,54 @@
+// The figures that dawn reveals. A frame is one tick of the night, counted from 0.
+import ./census { Line, roll_call }
+import ./clock { dawn, tick }
+import ./roster { HouseholdId, every_household, families, headcount }
+import ./simulation { nightfall, pass_time }
+import ./storm { Storm }
+import ./town { Town }
+
+pub const last_frame = dawn / tick
+
+pub fn roll_at(town: Town, frame: Int) -> List<Line> {
+  roll_call(families, town.households.map(household => household.trail[frame]))
+}
+
+// How many people were cold in each frame.
+pub fn people_in_the_cold(town: Town) -> List<Int> {
+  List.filled_by(
+    town.now / tick + 1,
+    frame => headcount(every_household.filter(id => not town.households[id].trail[frame].is_warm)),
+  )
+}
+
+// Each frame stands for the five minutes that follow it, so the last doesn't count.
+pub fn minutes_cold(town: Town, id: HouseholdId) -> Int {
+  town.households[id].trail[..town.now / tick].count(snapshot => not snapshot.is_warm) * tick
+}
+
+// Everybody's time in the cold added up, to the nearest hour.
+pub fn hours_of_cold(town: Town) -> Int {
+  (every_household.sum(id => minutes_cold(town, id) * headcount([id])) + 30) / 60
+}
+
+// The same storm, as it would have gone if the station had only played records.
+pub fn silent_night(take storm: Storm) -> Town {
+  var town = nightfall(storm)
+  pass_time(edit town, dawn)
+  town
+}
+
+// These count people, and not households.
+pub data Reach { listened: Int, were_told: Int, set_out: Int }
+
+pub fn reach(town: Town, broadcast: Int) -> Reach {
+  hearings = town.broadcasts[broadcast].hearings
+  Reach {
+    listened: headcount(hearings.keys().filter(id => hearings.get(id)?.source == :radio)),
+    were_told: headcount(hearings.keys().filter(id => hearings.get(id)?.source != :radio)),
+    set_out: headcount(every_household.filter(id => was_sent_by(town, id, broadcast))),
+  }
+}
+
+pub fn was_sent_by(town: Town, id: HouseholdId, broadcast: Int) -> Bool {
+  town.households[id].diary.any(entry => entry.event is :set_out(_, cause) and cause == broadcast)
+}
