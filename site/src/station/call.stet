@@ -15,6 +15,7 @@ pub table Kind | urgency: Int | minutes_apart: Int {
   freezing     | 10           | 240
   stuck        | 80           | 90
   swamped      | 90           | 120
+  turned_back  | 40           | 180
   turned_away  | 30           | 120
   heat_failed  | 90           | 480
   thanks       | 10           | 200

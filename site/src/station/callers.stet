@@ -138,7 +138,7 @@ fn recent_news(town: Town, id: HouseholdId) -> List<Call> {
 
 fn call_about(town: Town, id: HouseholdId, event: Event) -> Call? {
   match event {
-    :turned_back(road) | :pulled_out(road, _) => dial(town, id, :witness, :road(road, false))
+    :turned_back(road) | :pulled_out(road, _) => dial(town, id, :turned_back, :road(road, false))
     :turned_away(shelter, :unheated) => dial(town, id, :turned_away, :room(shelter, :unheated))
     :turned_away(shelter, _) => dial(town, id, :turned_away, :room(shelter, :full))
     :admitted(shelter) => from_guest(town, id, shelter)

@@ -1,0 +1,28 @@
+import ../station/call { Kind }
+import ../station/hosts { Host, play_night }
+import ./questions { reply }
+
+fn call_of(kind: Kind, says: Fact) -> Call {
+  Call { kind, caller: 31, place: :indoors(31), at: 0, says }
+}
+
+test "only a question tells a rumor from an eyewitness" {
+  fact = Fact.road(:causeway, false)
+  (rumor, witness) = (call_of(:rumor, fact), call_of(:witness, fact))
+  expect opening(rumor) == opening(witness)
+  expect reply(rumor, :press, fact).starts_with("Well, not with my own eyes.")
+  expect reply(witness, :press, fact) == "With my own two eyes."
+}
+
+test "a swamped keeper says how many came" {
+  expect opening(Call { ..call_of(:swamped, :room(:cottage, :full)), crowd: 31 })
+    .contains("31 people")
+}
+
+test "every caller names the road, the shelter or the people that they're ringing about" {
+  for segment in play_night(each(1..=3), each(Host.careless, Host.erratic)).log {
+    :caller(call) = segment.voice else continue
+    if call.says is :power(_) { continue }
+    expect opening(call).lower_ascii().contains(subject_name(call.says.subject()).lower_ascii())
+  }
+}
