@@ -50,10 +50,13 @@ pub fn Call.message(self) -> Fact {
   }
 }
 
+// A caller can be pressed on their own story, or asked to look at anything else that's near.
 pub fn Call.open_questions(self) -> List<Question> {
   var questions: List<Question> = [:press]
   if @place.area() is some(area) {
-    questions += in_view_of(area).map(subject => Question.look(subject))
+    questions += in_view_of(area)
+      .filter(subject => subject != @says.subject())
+      .map(subject => Question.look(subject))
   }
 
   questions.filter(question => not @answers.any(((asked, _)) => asked == question))

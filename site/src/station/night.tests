@@ -28,13 +28,13 @@ test "only the latest word on a subject can be corrected" {
 
 test "a caller can look only at what's near, and the note can be read once" {
   var night = Night(blackout())
-  near = offered_shelter(night, 0)
+  near = offered_shelter(night, 0).area.roads()[0]
   expect not night.allows(:ask(0, :look(:room(offered_shelter(night, 1)))))
-  for move in [Move.ask(0, :look(:room(near))), Move.read_note(0), Move.read_note(0)] {
+  for move in [Move.ask(0, :look(:road(near))), Move.read_note(0), Move.read_note(0)] {
     night.play(move)
   }
 
-  expect night.log.map(segment => segment.fact) == [:room(near, :beds(near.beds))]
+  expect night.log.map(segment => segment.fact) == [:road(near, true)]
 }
 
 test "callers hang up after an hour on hold, unless the host has spoken to them" {

@@ -70,7 +70,7 @@ fn Switchboard.is_new(self, call: Call) -> Bool {
 
 // A kind of call that hasn't been heard for a while goes first, which keeps the show varied.
 fn Switchboard.priority(self, call: Call) -> Int {
-  last_of_kind = @history.last_where(other => other.kind == call.kind)
+  last_of_kind: read Call? = @history.last_where(other => other.kind == call.kind)
   freshness = min(call.at - (last_of_kind?.at else -90), 90)
   alike_on_hold = @holding().count(other => other.kind == call.kind)
   earlier_calls = @history.count(other => other.caller == call.caller)

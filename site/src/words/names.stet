@@ -54,3 +54,10 @@ pub fn people(count: Int) -> Text { count.with_noun("person", "people") }
 expect [3, 5, 31].map(id => household_name(id)) == ["the Hatches", "Orpha Ames", "the Patels"]
 expect capitalized(whereabouts(31, :indoors(36))) == "At the school gym on School Hill"
 expect whereabouts(31, :indoors(31)) == "at home in the Village"
+
+pub fn duration(minutes: Int) -> Text {
+  if minutes < 60 { return "{minutes} min" }
+  if minutes % 60 == 0 { "{minutes / 60} h" } else { "{minutes / 60} h {minutes % 60} min" }
+}
+
+expect [0, 60, 135].map(duration) == ["0 min", "1 h", "2 h 15 min"]

@@ -5,7 +5,7 @@ import ./dialogue { one_of }
 import ./scripts { headline, street_address, subject_name }
 
 pub fn wording(call: Call, question: Question) -> Text {
-  if question is :look(subject) { return "Could you take a look at {subject_name(subject)}?" }
+  if question is :look(subject) { return "Can you see {subject_name(subject)}?" }
   match call.kind {
     :offer | :thanks => "How many beds are there, really?"
     :worried | :freezing => "What's the address?"

@@ -48,7 +48,7 @@ pub fn subject_name(subject: Subject) -> Text {
     :room(shelter) => shelter.title
     :welfare(id) => household_name(id)
     :flood => "the dam"
-    :power => "the power company's yard"
+    :power => "the power crews"
   }
 }
 

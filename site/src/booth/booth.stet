@@ -1,0 +1,29 @@
+// The radio station, from ten until dawn.
+import ../game
+import ../town/clock { dawn, time_of_night }
+import ../words/names { duration }
+import ./desk { Desk }
+import ./phones { Phones }
+import ./skyline { Skyline }
+
+pub view Booth() {
+  live now = game.night.town.now
+
+  <main class="booth dark">
+    <header>
+      <Skyline storm={game.night.town.storm} now={@now}/>
+      <hgroup>
+        <h1>"The Ice Storm Call-In"</h1>
+        <p class="eyebrow">"WTMK 1240 AM · Tamarack Falls"</p>
+      </hgroup>
+      <span class="sign" class.lit={game.desk == :aired} aria-hidden="true">"ON AIR"</span>
+      <p class="clock">
+        <time>{time_of_night(@now)}</time><small>"{duration(dawn - @now)} to dawn"</small>
+      </p>
+    </header>
+    <Phones/>
+    <div class="console">
+      <Desk/>
+    </div>
+  </main>
+}

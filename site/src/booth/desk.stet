@@ -1,0 +1,112 @@
+// The middle of the booth: the caller who's on the line, or whatever has just gone out.
+import icons { Icon }
+import ../game
+import ../station/call { Call }
+import ../station/night { Move, Segment }
+import ../station/switchboard { Line }
+import ../town/clock { time_of_night }
+import ../words/dialogue { opening }
+import ../words/names { full_name, whereabouts }
+import ../words/questions { reply, wording }
+import ../words/scripts { bulletin_script, correction_script, headline, record_at }
+import ./props { Microphone, Turntable }
+
+pub view Desk() {
+  <section class="panel desk" id="desk" tabindex="-1" aria-label="Your desk">
+    <div class="scene" aria-live="polite">
+      match game.desk {
+        :welcome => <Welcome/>
+        :call(line) => if game.night.board.lines[line] is some(call) {
+          <Conversation line={line} call={call}/>
+        }
+        :aired => if game.night.log.last() is some(segment) { <Aired segment={segment}/> }
+        :record(started_at) => <Interlude title="Now playing" detail={record_at(started_at)}/>
+        :hung_up => <Interlude title="Click." detail="Nobody else heard a word of that."/>
+      }
+    </div>
+    if game.desk is not :call(_) {
+      <footer>
+        <span>"Pick up a blinking line, or"</span>
+        <MoveButton move={:play_record} label="Play a record"/>
+      </footer>
+    }
+  </section>
+}
+
+// A move can't be undone, so the second half of a double click is ignored.
+view MoveButton(move: Move, label: Str, ...button) {
+  <button ... aria-label={label} on.click={if event.click_count <= 1 { game.play(move) }}>
+    if move is :air(_) | :correct(_) | :read_note(_) { <Icon name={icons.mic}/> }
+    {label}
+    if move.minutes() > 0 { <small class="cost">"{move.minutes()} min"</small> }
+  </button>
+}
+
+view Welcome() {
+  <div class="with-prop">
+    <Microphone is_live={false}/>
+    <div>
+      <h2>"You're the only station left."</h2>
+      <p>
+        "The lines are coming down all over Tamarack Falls, and 145 people have to stay warm until six. Whoever has a radio on will believe what you air, and act on it."
+      </p>
+      <p>
+        "Put a caller straight on, or question them in private first. You won't see what comes of it until dawn, unless somebody rings to tell you."
+      </p>
+    </div>
+  </div>
+}
+
+view Conversation(line: Line, call: Call) {
+  <header>
+    <p class="eyebrow private">
+      "Line {line + 1} · off the air · rang at {time_of_night(call.at)}"
+    </p>
+    <h2>{full_name(call.caller)} " " <small>{whereabouts(call.caller, call.place)}</small></h2>
+  </header>
+  <blockquote>"“{opening(call)}”"</blockquote>
+  for i, (question, answer) in call.answers key i {
+    <p class="exchange">
+      <span>{wording(call, question)}</span> " " <q>{reply(call, question, answer)}</q>
+    </p>
+  }
+  <div class="questions" role="group" aria-label="Ask in private">
+    for question in call.open_questions() key wording(call, question) {
+      <MoveButton class="question" move={:ask(line, question)} label={wording(call, question)}/>
+    }
+  </div>
+  <div class="decision">
+    <p>
+      "Listeners would hear: " <strong class="message">{headline(call.message())}</strong>
+    </p>
+    <MoveButton class="on-air" move={:air(line)} label="Put on air"/>
+    <MoveButton move={:hang_up(line)} label="Hang up"/>
+  </div>
+}
+
+view Aired(segment: Segment) {
+  <div class="with-prop">
+    <Microphone is_live={true}/>
+    <div>
+      <p class="eyebrow live">"On air at {time_of_night(segment.at)}"</p>
+      <h2>{headline(segment.fact)}</h2>
+      <p class="script">
+        match segment.voice {
+          :caller(
+            call
+          ) => "“That was {full_name(call.caller)}, {whereabouts(call.caller, call.place)}. You're listening to WTMK. Stay with us.”"
+          :correction => "“{correction_script(segment.fact)}”"
+          :bulletin => "“{bulletin_script(segment.fact)}”"
+        }
+      </p>
+      <p class="muted">"It's out there now. There's no telling who heard."</p>
+    </div>
+  </div>
+}
+
+view Interlude(title: Str, detail: Str) {
+  <div class="with-prop">
+    <Turntable/>
+    <div><h2>{title}</h2><p class="script">{detail}</p></div>
+  </div>
+}

@@ -1,0 +1,25 @@
+// The night that's being played, and what the host has in front of them.
+import ./station/night { Move, Night }
+import ./station/switchboard { Line }
+import ./town/storm { Storm }
+
+pub type Desk = welcome | call(Line) | aired | record(started_at: Int) | hung_up
+
+pub var night = Night(Storm(1))
+pub var desk = Desk.welcome
+
+pub fn pick_up(line: Line) {
+  if @night.board.lines[line] is not none { @desk = :call(line) }
+}
+
+pub fn play(move: Move) {
+  if not @night.allows(move) { return }
+  @desk = match move {
+    :ask(line, _) => :call(line)
+    :air(_) | :correct(_) | :read_note(_) => :aired
+    :hang_up(_) => :hung_up
+    :play_record | :sign_off => :record(@night.town.now)
+  }
+
+  @night.play(move)
+}
