@@ -56,3 +56,36 @@ test "a double click makes only one move" {
   tab.double_click("Play a record")
   expect tab.texts(css(".clock time")) == ["10:15 PM"]
 }
+
+test "a correction is shown before it's read, and strikes out what it replaces" {
+  tab = open_tab("/")
+  tab.click(css("#line-3"))
+  tab.click("Put on air")
+  tab.click("Correct: Ridge Road is closed")
+  expect tab.has_text(css(".script"), "Ridge Road is open")
+  tab.click("Never mind")
+  expect tab.texts(css(".air-log li span")) == ["Ridge Road is closed"]
+  tab.click("Correct: Ridge Road is closed")
+  tab.click("Read it on air")
+  expect tab.texts(css(".air-log small")) == ["10:15 PM · correction", "10:00 PM"]
+  expect tab.texts(css(".air-log li span")) == ["Ridge Road is open"]
+  expect tab.texts(css(".air-log s")) == ["Ridge Road is closed"]
+}
+
+test "what a caller sees goes on the notepad, and stays off the air until it's read" {
+  tab = open_tab("/")
+  tab.click(css("#line-2"))
+  tab.click("Can you see Ridge Road?")
+  tab.click("Can you see Cider Lane?")
+  expect tab.texts(css(".notepad li span")) == ["Cider Lane is closed", "Ridge Road is open"]
+  expect tab.count(css(".air-log li")) == 0
+  tab.click("Read out: Ridge Road is open")
+  tab.click("Read it on air")
+  expect tab.texts(css(".notepad li span")) == ["Cider Lane is closed"]
+  expect tab.texts(css(".air-log li span")) == ["Ridge Road is open"]
+
+  tab.click(css("#line-3"))
+  expect tab.texts(css(".conflict")) == ["At 10:10 PM you told them that Ridge Road is open."]
+  tab.click(css("#line-4"))
+  expect tab.count(css(".conflict")) == 0
+}

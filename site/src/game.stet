@@ -3,7 +3,15 @@ import ./station/night { Move, Night }
 import ./station/switchboard { Line }
 import ./town/storm { Storm }
 
-pub type Desk = welcome | call(Line) | aired | record(started_at: Int) | hung_up
+// A script is a correction or a note that the host is looking over, before deciding to read it.
+pub type Desk =
+  | welcome
+  | call(Line)
+  | script(Move)
+  | aired
+  | record(started_at: Int)
+  | hung_up
+  | idle
 
 pub var night = Night(Storm(1))
 pub var desk = Desk.welcome
@@ -11,6 +19,10 @@ pub var desk = Desk.welcome
 pub fn pick_up(line: Line) {
   if @night.board.lines[line] is not none { @desk = :call(line) }
 }
+
+pub fn prepare(move: Move) { @desk = :script(move) }
+
+pub fn put_aside() { @desk = :idle }
 
 pub fn play(move: Move) {
   if not @night.allows(move) { return }

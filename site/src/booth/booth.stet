@@ -3,6 +3,7 @@ import ../game
 import ../town/clock { dawn, time_of_night }
 import ../words/names { duration }
 import ./desk { Desk }
+import ./papers { Papers }
 import ./phones { Phones }
 import ./skyline { Skyline }
 
@@ -24,6 +25,7 @@ pub view Booth() {
     <Phones/>
     <div class="console">
       <Desk/>
+      <Papers/>
     </div>
   </main>
 }

@@ -43,6 +43,7 @@ blockquote, .script {
 footer { justify-content: end }
 .decision p { flex-basis: 100% }
 .decision button { min-height: 42px }
+.conflict { color: var(--red); font-size: 0.9rem }
 .message { color: var(--amber) }
 .on-air { padding-inline: 20px; border-color: #ff8b7a; background: #bf2f22; color: white; font-weight: 700 }
 .on-air:hover { background: #d63a2b; box-shadow: 0 0 18px #ff5b4a66 }

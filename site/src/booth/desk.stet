@@ -5,10 +5,11 @@ import ../station/call { Call }
 import ../station/night { Move, Segment }
 import ../station/switchboard { Line }
 import ../town/clock { time_of_night }
+import ../town/facts { Fact }
 import ../words/dialogue { opening }
 import ../words/names { full_name, whereabouts }
 import ../words/questions { reply, wording }
-import ../words/scripts { bulletin_script, correction_script, headline, record_at }
+import ../words/scripts { bulletin_script, correction_script, headline, record_at, statement }
 import ./props { Microphone, Turntable }
 
 pub view Desk() {
@@ -19,12 +20,14 @@ pub view Desk() {
         :call(line) => if game.night.board.lines[line] is some(call) {
           <Conversation line={line} call={call}/>
         }
+        :script(move) => <Script move={move}/>
         :aired => if game.night.log.last() is some(segment) { <Aired segment={segment}/> }
         :record(started_at) => <Interlude title="Now playing" detail={record_at(started_at)}/>
+        :idle => <Interlude title="Take a breath." detail="The clock waits until you make a move."/>
         :hung_up => <Interlude title="Click." detail="Nobody else heard a word of that."/>
       }
     </div>
-    if game.desk is not :call(_) {
+    if game.desk is not :call(_) | :script(_) {
       <footer>
         <span>"Pick up a blinking line, or"</span>
         <MoveButton move={:play_record} label="Play a record"/>
@@ -79,8 +82,38 @@ view Conversation(line: Line, call: Call) {
     <p>
       "Listeners would hear: " <strong class="message">{headline(call.message())}</strong>
     </p>
+    <Conflict message={call.message()}/>
     <MoveButton class="on-air" move={:air(line)} label="Put on air"/>
     <MoveButton move={:hang_up(line)} label="Hang up"/>
+    <button class="ghost" on.click={game.put_aside()}>"Hold"</button>
+  </div>
+}
+
+view Conflict(message: Fact) {
+  if game.night.last_aired(message.subject()) is some(earlier)
+      and earlier.fact.contradicts(message) {
+    <p class="conflict">
+      "At {time_of_night(earlier.at)} you told them that {statement(earlier.fact)}."
+    </p>
+  }
+}
+
+view Script(move: Move) {
+  <div class="with-prop">
+    <Microphone is_live={false}/>
+    <div>
+      <p class="eyebrow private">"Ready to read · off the air"</p>
+      <p class="script">
+        if move is :correct(index) {
+          "“{correction_script(game.night.log[index].fact.correction())}”"
+        }
+        if move is :read_note(index) { "“{bulletin_script(game.night.notes[index].fact)}”" }
+      </p>
+    </div>
+  </div>
+  <div class="decision">
+    <MoveButton class="on-air" move={move} label="Read it on air"/>
+    <button class="ghost" on.click={game.put_aside()}>"Never mind"</button>
   </div>
 }
 

@@ -1,7 +1,7 @@
 // A night's show: the town, the phones, and the moves that the host can make.
 import ../town/broadcast { is_superseded }
 import ../town/clock { dawn, tick }
-import ../town/facts { Fact }
+import ../town/facts { Fact, Subject }
 import ../town/roster { HouseholdId }
 import ../town/sight { truth }
 import ../town/simulation { nightfall, pass_time }
@@ -117,4 +117,9 @@ fn Night.spend(edit self, minutes: Int, talking_to: Line?) {
     pass_time(edit @town, tick)
     @board.advance(@town, talking_to)
   }
+}
+
+// The station's latest word on a subject.
+pub fn Night.last_aired(self, subject: Subject) -> Segment? {
+  @log.last_where(segment => segment.fact.subject() == subject)
 }
