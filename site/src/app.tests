@@ -89,3 +89,22 @@ test "what a caller sees goes on the notepad, and stays off the air until it's r
   tab.click(css("#line-4"))
   expect tab.count(css(".conflict")) == 0
 }
+
+test "the wall map shows what was aired, even if it's false, and nothing else" {
+  tab = open_tab("/")
+  expect tab.count(css(".barrier")) == 0
+  tab.click(css("#line-3"))
+  tab.click("Put on air")
+  expect tab.attribute(css(".barrier"), "data-road") == "ridge_road"
+  tab.click(css("#line-1"))
+  tab.click("Put on air")
+  tab.click(css("#line-5"))
+  expect tab.texts(css(".pin.caller .area")) == ["School Hill"]
+  tab.click("How many beds are there, really?")
+  tab.click("Put on air")
+  expect tab.texts(css(".pin .beds")) == ["lots", "?", "?", "?", "?", "?", "36", "?", "?"]
+  tab.click("Correct: Ridge Road is closed")
+  tab.click("Read it on air")
+  expect tab.count(css(".barrier")) == 0
+    and tab.attribute(css("path.open"), "data-road") == "ridge_road"
+}

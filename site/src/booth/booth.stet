@@ -6,6 +6,7 @@ import ./desk { Desk }
 import ./papers { Papers }
 import ./phones { Phones }
 import ./skyline { Skyline }
+import ./wall_map { WallMap }
 
 pub view Booth() {
   live now = game.night.town.now
@@ -25,6 +26,7 @@ pub view Booth() {
     <Phones/>
     <div class="console">
       <Desk/>
+      <WallMap/>
       <Papers/>
     </div>
   </main>
