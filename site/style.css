@@ -28,6 +28,15 @@ h2 { font-family: var(--serif) }
 .panel { padding: 14px 16px; border: 1px solid var(--edge); border-radius: 12px; background: var(--panel) }
 .eyebrow { color: var(--dim); font: 700 0.72rem/1.6 var(--mono); letter-spacing: 0.1em; text-transform: uppercase }
 
+/* Warm fates get warm colors. */
+.fate-warm_at_home { --tone: #e9a820 }
+.fate-in_shelter { --tone: #e2621b }
+.fate-with_neighbors { --tone: #c2336b }
+.fate-in_cold_house { --tone: #4a97d9 }
+.fate-on_the_ice { --tone: #232f7a }
+
+.swatch::before { content: ""; display: inline-block; width: 10px; height: 10px; margin-right: 6px; border-radius: 50%; background: var(--tone) }
+
 @keyframes appear {
   from { opacity: 0; translate: 0 6px }
 }

@@ -1,5 +1,7 @@
 import ./booth/booth { Booth }
+import ./dawn/dawn { Dawn }
+import ./game
 
 view Page() {
-  <Booth/>
+  if game.night.is_over() { <Dawn/> } else { <Booth/> }
 }

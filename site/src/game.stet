@@ -1,7 +1,7 @@
 // The night that's being played, and what the host has in front of them.
 import ./station/night { Move, Night }
 import ./station/switchboard { Line }
-import ./town/storm { Storm }
+import ./town/storm { Storm, StormNumber }
 
 // A script is a correction or a note that the host is looking over, before deciding to read it.
 pub type Desk =
@@ -15,6 +15,13 @@ pub type Desk =
 
 pub var night = Night(Storm(1))
 pub var desk = Desk.welcome
+
+pub fn start(number: StormNumber) {
+  @night = Night(Storm(number))
+  @desk = :welcome
+}
+
+pub fn start_next_storm() { start(StormNumber.of(@night.town.storm.number + 1) else 1) }
 
 pub fn pick_up(line: Line) {
   if @night.board.lines[line] is not none { @desk = :call(line) }

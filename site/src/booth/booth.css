@@ -34,6 +34,9 @@ time { color: var(--amber); font: 700 1.8rem/1.1 var(--mono); text-shadow: 0 0 1
 
 .console { display: grid; grid-template-columns: minmax(0, 11fr) minmax(0, 9fr) minmax(0, 5fr); gap: 12px; min-height: 460px }
 
+footer { display: flex; flex-wrap: wrap; gap: 4px; align-items: center; color: var(--dim); font-size: 0.85rem }
+footer span { margin-right: auto }
+
 @media (max-width: 1050px) {
   .console { grid-template-columns: minmax(0, 1fr) }
 }

@@ -1,4 +1,5 @@
 // The radio station, from ten until dawn.
+import widgets/dialog
 import ../game
 import ../town/clock { dawn, time_of_night }
 import ../words/names { duration }
@@ -29,5 +30,20 @@ pub view Booth() {
       <WallMap/>
       <Papers/>
     </div>
+    <footer>
+      <span>"Storm no. {game.night.town.storm.number}. The clock moves only when you do."</span>
+      <button class="ghost small" on.click={await sign_off()}>"Sign off"</button>
+    </footer>
+    <dialog.ConfirmDialog/>
   </main>
+}
+
+fn sign_off() {
+  is_sure = await dialog.confirm(
+    "Sign off for the night?",
+    detail: "The town will have to manage on what it's heard so far.",
+    accept: "Play records until dawn",
+    decline: "Stay on the air",
+  )
+  if is_sure { game.play(:sign_off) }
 }

@@ -15,11 +15,11 @@ text { text-anchor: middle }
 .open { fill: none; stroke: var(--green); stroke-width: 9 }
 .spotlight { fill: none; stroke: var(--amber); stroke-opacity: 0.55; stroke-width: 24 }
 
-.room { --pin: #1f7a53 }
-.shut { --pin: #bf2f22 }
-.topic { --pin: var(--amber) }
+.room { --tone: #1f7a53 }
+.shut { --tone: #bf2f22 }
+.topic { --tone: var(--amber) }
 
-.pin circle { fill: var(--pin, #2a3449); transition: fill 0.5s }
+.pin circle { fill: var(--tone, #2a3449); transition: fill 0.5s }
 .pin.caller circle { stroke: white; stroke-width: 7 }
 .beds { fill: white; font-size: 29px; font-weight: 700 }
 .area, .shelter { paint-order: stroke; stroke: var(--panel); stroke-linejoin: round; stroke-width: 9 }
@@ -27,5 +27,4 @@ text { text-anchor: middle }
 .shelter { fill: #b4c0d6; font-size: 28px }
 
 .key { display: flex; flex-wrap: wrap; gap: 2px 14px; color: var(--dim); font-size: 0.8rem }
-.key span::before { content: ""; display: inline-block; width: 10px; height: 10px; margin-right: 5px; border-radius: 50%; background: var(--pin) }
 .key .caller::before { box-shadow: inset 0 0 0 2px white }

@@ -32,10 +32,10 @@ pub view WallMap() {
       }
     </svg>
     <p class="key">
-      <span class="room">"Beds"</span>
-      <span class="shut">"Full or closed"</span>
-      <span class="caller">"Your caller"</span>
-      <span class="topic">"Their news"</span>
+      <span class="swatch room">"Beds"</span>
+      <span class="swatch shut">"Full or closed"</span>
+      <span class="swatch caller">"Your caller"</span>
+      <span class="swatch topic">"Their news"</span>
     </p>
   </section>
 }

@@ -1,0 +1,97 @@
+import test_tabs { BrowserTab, css, open_tab, wait }
+import ../station/night { replay }
+import ../town/roster { families }
+import ../town/town { Town }
+
+with test_tabs
+
+fn sign_off(tab: BrowserTab) {
+  tab.click("Sign off")
+  tab.click("Play records until dawn")
+}
+
+// The Thibaults' offer goes out unquestioned, then the gym's, and then nothing more.
+fn host_a_short_show() -> BrowserTab {
+  tab = open_tab("/")
+  for line in ["#line-1", "#line-5"] {
+    tab.click(css(line))
+    tab.click("Put on air")
+  }
+
+  sign_off(tab)
+  tab
+}
+
+fn town_after_short_show() -> Town { replay(1, [:air(0), :air(4), :sign_off]).town }
+
+fn count_people(is_counted: fn(Int) -> Bool) -> Int {
+  var total = 0
+  for id, family in families {
+    if is_counted(id) { total += family.names.size }
+  }
+
+  total
+}
+
+test "signing off can be called off" {
+  tab = open_tab("/")
+  tab.click("Sign off")
+  tab.click("Stay on the air")
+  expect tab.texts(css(".clock time")) == ["10:00 PM"]
+}
+
+test "a host who says nothing gets just the silent night" {
+  tab = open_tab("/")
+  sign_off(tab)
+  expect tab.texts(css("h1")) == ["72 of 145 are warm at sunrise."]
+  expect tab.has_text(css(".comparison"), "spent 522 hours")
+  expect tab.texts(css(".totals li")) == [
+    "48 Warm at home", "24 In a shelter", "0 With neighbors", "64 In a cold house",
+    "9 Out on the ice",
+  ]
+}
+
+test "the headline sets the host's night against the silent one" {
+  (tab, town) = (host_a_short_show(), town_after_short_show())
+  warm = count_people(id => town.is_warm(id))
+  var minutes = 0
+  for frame in 0..96 {
+    minutes += 5 * count_people(id => not town.households[id].trail[frame].is_warm)
+  }
+
+  expect warm > 72 and tab.texts(css("h1")) == ["{warm} of 145 are warm at sunrise."]
+  expect tab.has_text(css(".comparison"), "spent {(F64(minutes) / 60.0).round().to_fixed(0)} hours")
+  expect tab.has_text(css(".comparison"), "been 522 hours, with 72 warm")
+}
+
+test "the pages of the roll call name each resident once" {
+  tab = host_a_short_show()
+  var names = tab.texts(css(".roll tbody tr > :first-child"))
+  while not tab.is_disabled("Next page") {
+    tab.click("Next page")
+    names += tab.texts(css(".roll tbody tr > :first-child"))
+  }
+
+  expect names.sorted()
+    == families.flat_map(family => family.names.map(name => "{family.surname}, {name}")).sorted()
+}
+
+test "the roll call says where someone was found, and how long they were cold" {
+  tab = host_a_short_show()
+
+  // North Hill is dark from the start, and nobody thought of her.
+  tab.type(css(".roll input[type=search]"), "Orpha")
+  wait(1s)
+  expect tab.texts(css(".roll tbody tr > *"))
+    == ["Ames, Orpha", "North Hill", "In a cold house", "At home on North Hill", "8 h"]
+}
+
+test "the same storm starts the same way again, and another one doesn't" {
+  tab = host_a_short_show()
+  tab.click("Try this storm again")
+  expect tab.has_text(css("#line-2"), "Everett Quimby") and tab.count(css(".air-log li")) == 0
+  sign_off(tab)
+  tab.click("Host another storm")
+  expect tab.texts(css(".clock time")) == ["10:00 PM"]
+    and not tab.has_text(css("#line-2"), "Everett Quimby")
+}
