@@ -13,6 +13,8 @@
   animation: sunrise 2s;
 }
 
+.replay { padding: 0; overflow: hidden }
+
 @keyframes sunrise {
   from { filter: brightness(0.1) }
 }

@@ -1,15 +1,25 @@
 // Six in the morning, when the host finally sees what happened.
+import extra/zoomable { Zoomable }
 import ../game
 import ../town/outcome { silent_night }
+import ./playback
 import ./roll { RollCall }
 import ./summary { Summary }
+import ./timeline { Timeline }
+import ./town_map { TownMap }
 
 pub view Dawn() {
   live town = game.night.town
   live silent = silent_night(@town.storm)
 
+  task start_at_sunrise { playback.reset() }
+
   <main class="dawn light">
     <Summary town={@town} silent={@silent}/>
+    <section class="panel replay" aria-label="A map of the night">
+      <Timeline town={@town} silent={@silent}/>
+      <Zoomable label="Tamarack Falls" most={4.0}><TownMap town={@town}/></Zoomable>
+    </section>
     <RollCall town={@town}/>
   </main>
 }

@@ -95,3 +95,43 @@ test "the same storm starts the same way again, and another one doesn't" {
   expect tab.texts(css(".clock time")) == ["10:00 PM"]
     and not tab.has_text(css("#line-2"), "Everett Quimby")
 }
+
+test "the map has a dot for everyone, and shows the true state of things at any hour" {
+  (tab, town) = (host_a_short_show(), town_after_short_show())
+  for (frame, time, closed_roads) in [(0, "10:00 PM", 2), (20, "11:40 PM", 3), (96, "6:00 AM", 5)] {
+    tab.type("Time of night", "{frame}")
+    cold = count_people(id => not town.households[id].trail[frame].is_warm)
+    expect tab.texts(css(".timeline time")) == [time] and tab.is_visible("{cold} in the cold")
+    expect tab.count(css(".resident")) == 145 and tab.count(css(".barrier")) == closed_roads
+    expect tab.count(css(".resident.fate-in_cold_house, .resident.fate-on_the_ice")) == cold
+    expect (tab.attribute(css(".timeline > svg polygon"), "points") else "").contains(
+      " {frame},-{cold} "
+    )
+  }
+
+  // Nine woodstoves and seven shelters are still going at dawn.
+  expect tab.count(css(".building.heated")) == 16
+  expect tab.is_visible("73 if you'd said nothing")
+  expect (tab.attribute(css(".timeline polyline"), "points") else "").ends_with(" 96,-73")
+}
+
+test "the replay starts at ten, can be paused, and stops at dawn" {
+  tab = host_a_short_show()
+  tab.click("Replay the night")
+  wait(3100ms)
+  tab.click("Pause")
+  wait(2s)
+  expect tab.texts(css(".timeline time")) == ["11:00 PM"]
+  tab.click("Replay the night")
+  wait(30s)
+  expect tab.texts(css(".timeline time")) == ["6:00 AM"] and tab.is_visible("Replay the night")
+}
+
+test "a replay that's left running doesn't carry over to the next dawn" {
+  tab = host_a_short_show()
+  tab.click("Replay the night")
+  tab.click("Try this storm again")
+  sign_off(tab)
+  wait(1s)
+  expect tab.texts(css(".timeline time")) == ["6:00 AM"]
+}

@@ -4,7 +4,9 @@ import random { Rng }
 import ./clock { tick }
 import ./facts { Fact }
 import ./geography { Area, Road, Shelter }
-import ./roster { HouseholdId, elder_of, household_count, households_of, is_elder }
+import ./roster {
+  HouseholdId, elder_of, home_area, household_count, households_of, is_elder, shelter_at,
+}
 
 pub type StormNumber = Int where 1 <= it <= 9999
 
@@ -131,6 +133,11 @@ pub fn Storm.is_open(self, road: Road, now: Int) -> Bool {
 
 pub fn Storm.has_heat(self, shelter: Shelter, now: Int) -> Bool {
   not has_come(@heat_fails_at.get(shelter), now)
+}
+
+pub fn Storm.is_heated(self, address: HouseholdId, now: Int) -> Bool {
+  if shelter_at(address) is some(shelter) { return @has_heat(shelter, now) }
+  @traits[address].is_handy or @has_power(home_area(address), now)
 }
 
 // The things that are left to luck, with the chance of each, every time that it could happen.

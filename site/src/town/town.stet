@@ -25,10 +25,7 @@ pub fn Town.new(take storm: Storm) -> Town {
 
 pub fn Town.place(self, id: HouseholdId) -> Place { @households[id].place }
 
-pub fn Town.is_heated(self, address: HouseholdId) -> Bool {
-  if shelter_at(address) is some(shelter) { return @storm.has_heat(shelter, @now) }
-  @storm.traits[address].is_handy or @storm.has_power(home_area(address), @now)
-}
+pub fn Town.is_heated(self, address: HouseholdId) -> Bool { @storm.is_heated(address, @now) }
 
 pub fn Town.is_warm(self, id: HouseholdId) -> Bool {
   @place(id) is :indoors(address) and @is_heated(address)

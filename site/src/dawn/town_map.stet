@@ -1,0 +1,72 @@
+// The town as it really was, with a dot for every resident.
+import ../map/layout { along, center, slope }
+import ../map/terrain { Barrier, Terrain }
+import ../town/geography { Area, Road }
+import ../town/outcome { roll_at }
+import ../town/roster { HouseholdId, every_household, shelter_at }
+import ../town/town { Town }
+import ../words/names { capitalized }
+import ./playback
+import ./spots { building, resident_spots }
+
+pub view TownMap(town: Town) {
+  <svg
+    class="town-map"
+    viewBox="0 0 1200 820"
+    role="img"
+    aria-label="A map of the town, with a dot for each resident"
+  >
+    <Terrain/>
+    for area in Area.all { <Neighborhood area={area}/> }
+    for road in Road.all {
+      <text
+        class="road-name"
+        y="-18"
+        transform="{along(road, 0.5).translation()} rotate({slope(road).to_fixed(0)})"
+      >
+        {road.title.strip_prefix("the ") else road.title}
+      </text>
+      if not town.storm.is_open(road, playback.minute) { <Barrier road={road}/> }
+    }
+    for address in every_household {
+      <Building address={address} is_heated={town.storm.is_heated(address, playback.minute)}/>
+    }
+    <Residents town={town}/>
+  </svg>
+}
+
+view Neighborhood(area: Area) {
+  <g transform={center(area).translation()}>
+    <circle class="clearing" r="94"/>
+    <text class="area-name" y="-92">{capitalized(area.title)}</text>
+    <text class="shelter-name" y="104">
+      "{capitalized(area.shelter().title)}, {area.shelter().beds} beds"
+    </text>
+  </g>
+}
+
+view Building(address: HouseholdId, is_heated: Bool) {
+  scale = if shelter_at(address) is none { 1.0 } else { 1.25 }
+
+  <g
+    class="building"
+    class.heated={is_heated}
+    transform="{building(address).translation()} scale({scale})"
+  >
+    <path d="M-9 9V-2h-3L0-13 12-2H9V9z"/>
+    <rect x="-4" y="-3" width="8" height="8"/>
+  </g>
+}
+
+view Residents(town: Town) {
+  live roll = roll_at(town, playback.frame)
+  live spots = resident_spots(@roll)
+
+  for i, line in @roll key i {
+    <circle
+      class="resident fate-{line.fate.name}"
+      r="5"
+      style.translate="{@spots[i].x.round()}px {@spots[i].y.round()}px"
+    />
+  }
+}
