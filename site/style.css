@@ -37,6 +37,14 @@ h2 { font-family: var(--serif) }
 
 .swatch::before { content: ""; display: inline-block; width: 10px; height: 10px; margin-right: 6px; border-radius: 50%; background: var(--tone) }
 
+/* A list of timed entries beside the dawn map, each of which is a button. */
+.entries { flex: 1; min-height: 0; margin-inline: -8px; padding: 0; overflow-y: auto; list-style: none; scrollbar-width: thin }
+.entries li { margin: 0 }
+.entries button { display: grid; grid-template-columns: 4.4rem 1fr; gap: 0 6px; align-items: baseline; width: 100%; padding: 5px 8px; border-radius: 6px; font-size: 0.92rem; line-height: 1.3; text-align: left; white-space: normal }
+.entries button:hover, .entries [aria-pressed="true"] { background: #fbe9cf }
+.entries time { color: var(--dim); font: 0.8rem var(--mono) }
+.entries .to-come { opacity: 0.45 }
+
 @keyframes appear {
   from { opacity: 0; translate: 0 6px }
 }

@@ -4,7 +4,7 @@
   --dim: #5d6577;
 
   display: grid;
-  grid-template-columns: minmax(0, 1fr);
+  grid-template-columns: minmax(0, 1fr) 400px;
   gap: 16px;
   min-height: 100dvh;
   padding: 24px max(12px, 50vw - 660px) 48px;
@@ -13,7 +13,16 @@
   animation: sunrise 2s;
 }
 
+.dawn > :global(header), .dawn > :global(.roll) { grid-column: 1 / -1 }
 .replay { padding: 0; overflow: hidden }
+
+/* The stories scroll within the height of the map. */
+aside { display: flex; flex-direction: column; gap: 10px; contain: size }
+
+@media (max-width: 1050px) {
+  .dawn { grid-template-columns: minmax(0, 1fr) }
+  aside { height: 520px }
+}
 
 @keyframes sunrise {
   from { filter: brightness(0.1) }

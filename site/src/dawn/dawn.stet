@@ -2,6 +2,8 @@
 import extra/zoomable { Zoomable }
 import ../game
 import ../town/outcome { silent_night }
+import ./focus
+import ./household_story { HouseholdStory }
 import ./playback
 import ./roll { RollCall }
 import ./summary { Summary }
@@ -12,7 +14,10 @@ pub view Dawn() {
   live town = game.night.town
   live silent = silent_night(@town.storm)
 
-  task start_at_sunrise { playback.reset() }
+  task start_at_sunrise {
+    playback.reset()
+    focus.reset(@town)
+  }
 
   <main class="dawn light">
     <Summary town={@town} silent={@silent}/>
@@ -20,6 +25,7 @@ pub view Dawn() {
       <Timeline town={@town} silent={@silent}/>
       <Zoomable label="Tamarack Falls" most={4.0}><TownMap town={@town}/></Zoomable>
     </section>
+    <aside class="panel" id="stories"><HouseholdStory town={@town}/></aside>
     <RollCall town={@town}/>
   </main>
 }

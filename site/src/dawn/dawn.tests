@@ -135,3 +135,21 @@ test "a replay that's left running doesn't carry over to the next dawn" {
   wait(1s)
   expect tab.texts(css(".timeline time")) == ["6:00 AM"]
 }
+
+test "a household can be followed from the map, the list or the roll call" {
+  tab = host_a_short_show()
+  tab.click("Ames, Orpha")
+  expect tab.texts(css(".ending")) == ["Orpha. Found at home on North Hill. Time in the cold: 8 h."]
+  tab.click(css("#address-0"))
+  expect tab.attribute(css(".followed"), "transform") == "translate(125.0 135.0)"
+  expect tab.count(css(".entries li")) == 0
+  tab.click("Show everything they heard")
+  expect tab.texts(css(".entries li")) == [
+    "10:00 PM Heard on the radio that the Thibault farm has plenty of room.",
+    "10:15 PM Heard on the radio that the school gym has plenty of room.",
+  ]
+  tab.click(css(".entries li:last-child button"))
+  expect tab.texts(css(".timeline time")) == ["10:15 PM"]
+  tab.type("Household", "The Keenes")
+  expect tab.has_text(css(".ending"), "Dale, Joanne, Cody, Beth.")
+}

@@ -6,6 +6,7 @@ import ../town/outcome { last_frame, minutes_cold, roll_at }
 import ../town/roster { HouseholdId, family, home_area }
 import ../town/town { Town }
 import ../words/names { capitalized, duration, whereabouts }
+import ./focus
 
 pub data Row {
   household: HouseholdId,
@@ -30,6 +31,11 @@ fn row_for(line: Line, town: Town) -> Row {
   }
 }
 
+fn show_story(id: HouseholdId) {
+  focus.follow_household(id)
+  Window.scroll_into_view("stories")
+}
+
 pub view RollCall(town: Town) {
   live columns = [
     data_table.column("name", "Resident"),
@@ -46,6 +52,7 @@ pub view RollCall(town: Town) {
     <DataTable table={@table} label="Residents">
       view cell(row, field) {
         match field {
+          "name" => <button class="link" on.click={show_story(row.household)}>{row.name}</button>
           "minutes_cold" => "{duration(row.minutes_cold)}"
           else => "{@table.cell_text(row, field)}"
         }

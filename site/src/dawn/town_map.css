@@ -21,3 +21,7 @@ text { fill: var(--lettering); paint-order: stroke; stroke: #f5f3f4; stroke-line
 .building.heated rect { fill: #ffd257 }
 
 .resident { fill: var(--tone); stroke: white; transition: translate 0.25s linear, fill 0.25s }
+.resident, .building { cursor: pointer }
+
+.footsteps, .followed { fill: none; stroke: #1f2637; stroke-linejoin: round; stroke-width: 2.5; pointer-events: none }
+.footsteps { stroke-opacity: 0.45 }

@@ -2,12 +2,14 @@
 import ../map/layout { along, center, slope }
 import ../map/terrain { Barrier, Terrain }
 import ../town/geography { Area, Road }
+import ../town/household { Snapshot }
 import ../town/outcome { roll_at }
 import ../town/roster { HouseholdId, every_household, shelter_at }
 import ../town/town { Town }
 import ../words/names { capitalized }
+import ./focus
 import ./playback
-import ./spots { building, resident_spots }
+import ./spots { building, position, resident_spots }
 
 pub view TownMap(town: Town) {
   <svg
@@ -31,6 +33,7 @@ pub view TownMap(town: Town) {
     for address in every_household {
       <Building address={address} is_heated={town.storm.is_heated(address, playback.minute)}/>
     }
+    <Footsteps trail={town.households[focus.household].trail}/>
     <Residents town={town}/>
   </svg>
 }
@@ -51,11 +54,23 @@ view Building(address: HouseholdId, is_heated: Bool) {
   <g
     class="building"
     class.heated={is_heated}
+    id="address-{address}"
+    on.click={focus.follow_household(address)}
     transform="{building(address).translation()} scale({scale})"
   >
     <path d="M-9 9V-2h-3L0-13 12-2H9V9z"/>
     <rect x="-4" y="-3" width="8" height="8"/>
   </g>
+}
+
+view Footsteps(trail: [Snapshot]) {
+  live steps = trail[..playback.frame + 1].map(snapshot => position(snapshot.place))
+
+  <polyline
+    class="footsteps"
+    points={@steps.map(step => "{step.x.round()},{step.y.round()}").join(" ")}
+  />
+  <circle class="followed" r="34" transform={@steps[playback.frame].translation()}/>
 }
 
 view Residents(town: Town) {
@@ -66,6 +81,7 @@ view Residents(town: Town) {
     <circle
       class="resident fate-{line.fate.name}"
       r="5"
+      on.click={focus.follow_household(line.resident.household)}
       style.translate="{@spots[i].x.round()}px {@spots[i].y.round()}px"
     />
   }

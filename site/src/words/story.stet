@@ -1,0 +1,57 @@
+// A household's night, told in order.
+import ../town/household { Event }
+import ../town/outcome { was_sent_by }
+import ../town/roster { HouseholdId, shelter_at }
+import ../town/town { Town }
+import ./names { building_name, capitalized, household_name }
+import ./scripts { statement }
+
+// Talk is in the background unless it sent the household somewhere.
+pub data Passage { at: Int, text: Text, is_background: Bool = false }
+
+pub fn story_of(town: Town, id: HouseholdId) -> List<Passage> {
+  var passages = List<Passage>()
+  for index, broadcast in town.broadcasts {
+    hearing = broadcast.hearings.get(id) else continue
+    how = match hearing.source {
+      :radio => "on the radio"
+      :neighbor(chat) => "from {household_name(chat.teller)}"
+    }
+
+    text = "Heard {how} that {statement(broadcast.fact)}."
+    passages.push(Passage { at: hearing.at, text, is_background: not was_sent_by(town, id, index) })
+  }
+
+  for entry in town.households[id].diary {
+    passages.push(Passage { at: entry.at, text: narrate(entry.event) })
+  }
+
+  passages.sorted_by(passage => passage.at)
+}
+
+fn narrate(event: Event) -> Text {
+  match event {
+    :lost_heat(address) if shelter_at(address) is none =>
+      "No power, and no heat, at {building_name(address)}."
+    :lost_heat(address) => "The heat failed at {building_name(address)}."
+    :set_out(:shelter(shelter), some(_)) => "Set out for {shelter.title}."
+    :set_out(:shelter(shelter), none) =>
+      "Set out for {shelter.title}, having seen that it had room."
+    :set_out(:relative(elder), _) =>
+      "Had no good news of {household_name(elder)}, and went to look."
+    :set_out(:home, _) => "Gave up, and made for home."
+    :turned_back(road) => "Found {road.title} blocked, and turned back."
+    :slid_off(road) => "Braked for fallen wires on {road.title}, and slid into the ditch."
+    :pulled_out(_, helper) => "Pulled out by {household_name(helper)}."
+    :towed(driver) => "Took the tractor out for {household_name(driver)}."
+    :admitted(shelter) => "Got in at {shelter.title}."
+    :turned_away(shelter, :unheated) => "Found {shelter.title} dark and cold."
+    :turned_away(shelter, _) => "Turned away from {shelter.title}, for lack of beds."
+    :came_home => "Got home."
+    :reached_relative(elder, true) => "Found {household_name(elder)} at home."
+    :reached_relative(elder, false) => "Found that {household_name(elder)} had already left."
+    :visited(helper) => "{capitalized(household_name(helper))} knocked, and passed on the news."
+    :taken_in(host) => "Taken in by {household_name(host)}, who have a woodstove."
+    :took_in(guest) => "Fetched {household_name(guest)} in by the stove."
+  }
+}

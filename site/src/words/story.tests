@@ -1,0 +1,24 @@
+import ../town/simulation { nightfall, pass_time }
+import ../town/staging { blackout }
+
+test "a story says who passed the news on, and what came of it" {
+  var storm = blackout(radio: :missing)
+  storm.traits[1].patience = 5
+  var town = nightfall(storm)
+  town.air(:room(:grange, :plenty))
+  town.air(:power(false))
+  town.now = 5
+  town.tell(0, 1)
+  pass_time(edit town, 60)
+  story = story_of(town, 1)
+  expect story
+      .filter(passage => not passage.is_background)
+      .map(passage => "{passage.at} {passage.text}")
+    == [
+      "0 No power, and no heat, at the Keene house.",
+      "5 Heard from the Thibaults that the Grange hall has plenty of room.",
+      "10 Set out for the Grange hall.",
+      "35 Got in at the Grange hall.",
+    ]
+  expect story.count(passage => passage.is_background) == 1
+}
