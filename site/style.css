@@ -35,6 +35,11 @@ h2 { font-family: var(--serif) }
 .fate-in_cold_house { --tone: #4a97d9 }
 .fate-on_the_ice { --tone: #232f7a }
 
+/* While a broadcast is being followed, these take the place of the fates' colors. */
+.by-radio { --tone: #0f8a5f }
+.by-neighbor { --tone: #9a4fd6 }
+.unaware { --tone: #b9bdc7 }
+
 .swatch::before { content: ""; display: inline-block; width: 10px; height: 10px; margin-right: 6px; border-radius: 50%; background: var(--tone) }
 
 /* A list of timed entries beside the dawn map, each of which is a button. */

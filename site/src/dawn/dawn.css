@@ -17,7 +17,8 @@
 .replay { padding: 0; overflow: hidden }
 
 /* The stories scroll within the height of the map. */
-aside { display: flex; flex-direction: column; gap: 10px; contain: size }
+aside { display: grid; grid-template: auto minmax(0, 1fr) / minmax(0, 1fr); contain: size }
+.lens { display: flex; flex-direction: column; gap: 10px }
 
 @media (max-width: 1050px) {
   .dawn { grid-template-columns: minmax(0, 1fr) }

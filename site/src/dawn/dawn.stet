@@ -1,8 +1,10 @@
 // Six in the morning, when the host finally sees what happened.
 import extra/zoomable { Zoomable }
+import widgets/tabs
 import ../game
 import ../town/outcome { silent_night }
-import ./focus
+import ./broadcast_list { BroadcastList }
+import ./focus { Lens }
 import ./household_story { HouseholdStory }
 import ./playback
 import ./roll { RollCall }
@@ -25,7 +27,23 @@ pub view Dawn() {
       <Timeline town={@town} silent={@silent}/>
       <Zoomable label="Tamarack Falls" most={4.0}><TownMap town={@town}/></Zoomable>
     </section>
-    <aside class="panel" id="stories"><HouseholdStory town={@town}/></aside>
+    <aside class="panel" id="stories">
+      <tabs.Tabs
+        id="lens"
+        aria-label="Follow"
+        items={Lens.all}
+        selected={focus.lens}
+        on.select={focus.look_through(value)}
+      >
+        view label(lens) { {lens.label} }
+      </tabs.Tabs>
+      <tabs.Panel id="lens" class="lens">
+        match focus.lens {
+          :households => <HouseholdStory town={@town}/>
+          :broadcasts => <BroadcastList town={@town}/>
+        }
+      </tabs.Panel>
+    </aside>
     <RollCall town={@town}/>
   </main>
 }

@@ -153,3 +153,35 @@ test "a household can be followed from the map, the list or the roll call" {
   tab.type("Household", "The Keenes")
   expect tab.has_text(css(".ending"), "Dale, Joanne, Cody, Beth.")
 }
+
+test "a broadcast starts with its listeners on the map, and has spread by dawn" {
+  (tab, town) = (host_a_short_show(), town_after_short_show())
+  offer = town.broadcasts[1]
+  listening = count_people(id => offer.audience.has(id))
+  told = count_people(id => offer.has_reached(id)) - listening
+  went = count_people(
+    id => town.households[id].diary.any(entry => entry.event == :set_out(:shelter(:gym), 1))
+  )
+  tab.click("Your broadcasts")
+  expect tab.texts(css(".entries small"))[1]
+    == "{listening} listening, {told} told later, {went} set out"
+  tab.click(css(".entries li:last-child button"))
+  expect tab.count(css(".resident.by-radio")) == listening
+    and tab.count(css(".resident.by-neighbor")) == 0
+  tab.type("Time of night", "96")
+  expect tab.count(css(".resident.by-neighbor")) == told
+  expect tab.count(css(".resident.unaware")) == 145 - listening - told
+}
+
+test "dawn marks the rumor as untrue, and not the eyewitness" {
+  tab = open_tab("/")
+  for line in ["#line-3", "#line-4"] {
+    tab.click(css(line))
+    tab.click("Put on air")
+  }
+
+  sign_off(tab)
+  tab.click("Your broadcasts")
+  expect tab.texts(css(".entries button > span"))
+    == ["Ridge Road is closed untrue", "Cider Lane is closed"]
+}

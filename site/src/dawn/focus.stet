@@ -1,12 +1,27 @@
-// Whose night the dawn map is following.
+// What the dawn map is following: one household, or one broadcast.
 import ../town/roster { HouseholdId, every_household }
 import ../town/town { Town }
 
-pub var household: HouseholdId = 0
+pub table Lens | label: Str {
+  households   | "Their nights"
+  broadcasts   | "Your broadcasts"
+}
 
-pub fn follow_household(id: HouseholdId) { @household = id }
+pub var lens = Lens.households
+pub var household: HouseholdId = 0
+pub var broadcast = 0
+
+pub fn look_through(chosen: Lens) { @lens = chosen }
+
+pub fn follow_broadcast(index: Int) { @broadcast = index }
+
+pub fn follow_household(id: HouseholdId) {
+  @lens = :households
+  @household = id
+}
 
 // Dawn opens on whoever had the most eventful night.
 pub fn reset(town: Town) {
+  follow_broadcast(0)
   follow_household(every_household.max_by(id => town.households[id].diary.size) else 0)
 }

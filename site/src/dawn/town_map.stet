@@ -1,6 +1,7 @@
 // The town as it really was, with a dot for every resident.
 import ../map/layout { along, center, slope }
 import ../map/terrain { Barrier, Terrain }
+import ../town/broadcast { Source }
 import ../town/geography { Area, Road }
 import ../town/household { Snapshot }
 import ../town/outcome { roll_at }
@@ -33,7 +34,9 @@ pub view TownMap(town: Town) {
     for address in every_household {
       <Building address={address} is_heated={town.storm.is_heated(address, playback.minute)}/>
     }
-    <Footsteps trail={town.households[focus.household].trail}/>
+    if focus.lens == :households {
+      <Footsteps trail={town.households[focus.household].trail}/>
+    }
     <Residents town={town}/>
   </svg>
 }
@@ -73,13 +76,24 @@ view Footsteps(trail: [Snapshot]) {
   <circle class="followed" r="34" transform={@steps[playback.frame].translation()}/>
 }
 
+// How a household had heard the broadcast that's being followed, by the moment that's shown.
+fn source_so_far(town: Town, id: HouseholdId) -> Source? {
+  if focus.lens != :broadcasts { return none }
+  hearing = try (try town.broadcasts.get(focus.broadcast)).hearings.get(id)
+  if hearing.at <= playback.minute { hearing.source } else { none }
+}
+
 view Residents(town: Town) {
   live roll = roll_at(town, playback.frame)
   live spots = resident_spots(@roll)
 
   for i, line in @roll key i {
+    source = source_so_far(town, line.resident.household)
     <circle
       class="resident fate-{line.fate.name}"
+      class.by-radio={source is some(:radio)}
+      class.by-neighbor={source is some(:neighbor(_))}
+      class.unaware={focus.lens == :broadcasts and source is none}
       r="5"
       on.click={focus.follow_household(line.resident.household)}
       style.translate="{@spots[i].x.round()}px {@spots[i].y.round()}px"

@@ -1,4 +1,5 @@
 // The figures that dawn reveals. A frame is one tick of the night, counted from 0.
+import ./broadcast { Broadcast }
 import ./census { Line, roll_call }
 import ./clock { dawn, tick }
 import ./roster { HouseholdId, every_household, families, headcount }
@@ -51,4 +52,15 @@ pub fn reach(town: Town, broadcast: Int) -> Reach {
 
 pub fn was_sent_by(town: Town, id: HouseholdId, broadcast: Int) -> Bool {
   town.households[id].diary.any(entry => entry.event is :set_out(_, cause) and cause == broadcast)
+}
+
+// This judges only what the storm settles, and not how many beds were left or how someone was
+// doing.
+pub fn was_false(broadcast: Broadcast, storm: Storm) -> Bool {
+  match broadcast.fact {
+    :road(road, is_open) => is_open != storm.is_open(road, broadcast.at)
+    :room(shelter, space) => space.imagined_beds() > 0 and not storm.has_heat(shelter, broadcast.at)
+    :flood(is_rumored) | :power(is_rumored) => is_rumored
+    :welfare(_, _) => false
+  }
 }
