@@ -1,6 +1,6 @@
 // These play storm 1, in which the first line is the Thibaults, who have eight beds. Line 3 has a
 // false rumor that Ridge Road is closed, and line 4 has seen that Cider Lane is.
-import test_tabs { css, open_tab }
+import test_tabs { css, open_tab, wait }
 
 with test_tabs
 
@@ -107,4 +107,18 @@ test "the wall map shows what was aired, even if it's false, and nothing else" {
   tab.click("Read it on air")
   expect tab.count(css(".barrier")) == 0
     and tab.attribute(css("path.open"), "data-road") == "ridge_road"
+}
+
+test "on a phone, nothing spills sideways and a correction comes into view" {
+  tab = open_tab("/")
+  tab.resize(390, 700)
+  tab.click(css("#line-3"))
+  tab.click("Put on air")
+  tab.click("Correct: Ridge Road is closed")
+  wait(1s)
+  expect 0.0 <= tab.bounding_box(css(".script")).y < 700.0
+  expect not tab.overflows_horizontally(css("html"))
+  tab.click("Sign off")
+  tab.click("Play records until dawn")
+  expect not tab.overflows_horizontally(css("html"))
 }

@@ -32,7 +32,7 @@ h1 { color: #f7ecd6; font-size: 1.7rem; line-height: 1.1 }
 time { color: var(--amber); font: 700 1.8rem/1.1 var(--mono); text-shadow: 0 0 14px #ffb34788; white-space: nowrap }
 .clock small { color: #c9d4e8 }
 
-.console { display: grid; grid-template-columns: minmax(0, 11fr) minmax(0, 9fr) minmax(0, 5fr); gap: 12px; min-height: 460px }
+.console { display: grid; grid-template-columns: minmax(0, 11fr) minmax(0, 9fr) minmax(0, 5fr); gap: 12px; min-height: clamp(400px, 100dvh - 335px, 560px) }
 
 footer { display: flex; flex-wrap: wrap; gap: 4px; align-items: center; color: var(--dim); font-size: 0.85rem }
 footer span { margin-right: auto }

@@ -8,7 +8,7 @@
 
 .scene { display: flex; flex: 1; flex-direction: column; gap: 12px }
 h2 { font-size: 1.5rem; line-height: 1.2 }
-h2 small { color: var(--dim); font: 400 0.9rem var(--font-sans); letter-spacing: 0 }
+h2 small { display: inline-block; color: var(--dim); font: 400 0.9rem var(--font-sans); letter-spacing: 0 }
 .private { color: var(--green) }
 .live { color: var(--red) }
 

@@ -13,6 +13,13 @@ import ../words/scripts { bulletin_script, correction_script, headline, record_a
 import ./props { Microphone, Turntable }
 
 pub view Desk() {
+  // On a small screen, the desk may be out of sight of the button that was pressed.
+  task come_into_view {
+    restart on game.desk
+
+    if game.desk is :call(_) | :script(_) { Window.scroll_into_view("desk") }
+  }
+
   <section class="panel desk" id="desk" tabindex="-1" aria-label="Your desk">
     <div class="scene" aria-live="polite">
       match game.desk {

@@ -6,7 +6,7 @@ import ../station/call { Call }
 import ../town/facts { Space, Subject }
 import ../town/geography { Area, Road }
 import ../town/roster { home_area }
-import ../words/names { capitalized }
+import ../words/names { capitalized, map_label }
 
 pub view WallMap() {
   live call: Call? = if game.desk is :call(line) { game.night.board.lines[line] } else { none }
@@ -72,9 +72,7 @@ view Pin(area: Area, has_caller: Bool) {
     <circle r="38"/>
     <text class="beds" y="10">{pin_label(@space)}</text>
     <text class="area" y="-52">{capitalized(area.title)}</text>
-    <text class="shelter" y="70">
-      {capitalized(area.shelter().title.strip_prefix("the ") else area.shelter().title)}
-    </text>
+    <text class="shelter" y="70">{map_label(area.shelter().title)}</text>
   </g>
 }
 

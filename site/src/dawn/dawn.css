@@ -1,10 +1,12 @@
 .dawn {
   --panel: #fffdf9;
+  --background: var(--panel);
   --edge: #ddd5cb;
   --dim: #5d6577;
 
   display: grid;
-  grid-template-columns: minmax(0, 1fr) 400px;
+  /* The map is no wider than lets it fit on the screen together with its slider. */
+  grid-template-columns: minmax(0, max(640px, 146dvh - 200px)) minmax(380px, 1fr);
   gap: 16px;
   min-height: 100dvh;
   padding: 24px max(12px, 50vw - 660px) 48px;
@@ -18,7 +20,7 @@
 
 /* The stories scroll within the height of the map. */
 aside { display: grid; grid-template: auto minmax(0, 1fr) / minmax(0, 1fr); contain: size }
-.lens { display: flex; flex-direction: column; gap: 10px }
+.lens { display: flex; flex-direction: column; gap: 10px; padding-top: 12px }
 
 @media (max-width: 1050px) {
   .dawn { grid-template-columns: minmax(0, 1fr) }

@@ -1,5 +1,5 @@
 // Where each building and each resident is drawn.
-import ../map/layout { Point, along, center }
+import ../map/layout { Point, along, center, slope }
 import ../town/census { Line }
 import ../town/place { Place }
 import ../town/roster { HouseholdId, home_area, households_per_area, shelter_at }
@@ -47,9 +47,9 @@ fn huddle(middle: Point, rank: Int) -> Point {
 pub fn position(place: Place) -> Point {
   match place {
     :indoors(address) => building(address)
-    :outside(area) => center(area).toward(0.5, 72.0)
+    :outside(area) => center(area).toward(0.5, 66.0)
     :driving(leg, minutes_along) => on_road(leg, F64(minutes_along) / F64(leg.road.minutes))
-    :ditch(leg) => on_road(leg, 0.3).toward(0.38, 20.0)
+    :ditch(leg) => on_road(leg, 0.4).toward(0.5 + slope(leg.road) / 360.0, 30.0)
   }
 }
 

@@ -9,7 +9,7 @@ fn warm_at_dawn(town: Town) -> Int { roll_at(town, last_frame).count(line => lin
 fn verdict(hours: Int, silent_hours: Int) -> Text {
   if hours > silent_hours { return "The town would have been warmer with the radio off." }
   match (silent_hours - hours) * 100 / max(silent_hours, 1) {
-    0..=9 => "The town was mostly on its own."
+    0..=9 => "All told, the station made little difference."
     10..=29 => "You helped, here and there."
     30..=44 => "A good night's work."
     45..=57 => "Your coffee at Rosie's is free from now on."

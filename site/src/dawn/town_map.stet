@@ -7,7 +7,7 @@ import ../town/household { Snapshot }
 import ../town/outcome { roll_at }
 import ../town/roster { HouseholdId, every_household, shelter_at }
 import ../town/town { Town }
-import ../words/names { capitalized }
+import ../words/names { capitalized, map_label }
 import ./focus
 import ./playback
 import ./spots { building, position, resident_spots }
@@ -24,10 +24,10 @@ pub view TownMap(town: Town) {
     for road in Road.all {
       <text
         class="road-name"
-        y="-18"
+        y="-20"
         transform="{along(road, 0.5).translation()} rotate({slope(road).to_fixed(0)})"
       >
-        {road.title.strip_prefix("the ") else road.title}
+        {map_label(road.title)}
       </text>
       if not town.storm.is_open(road, playback.minute) { <Barrier road={road}/> }
     }
@@ -45,8 +45,8 @@ view Neighborhood(area: Area) {
   <g transform={center(area).translation()}>
     <circle class="clearing" r="94"/>
     <text class="area-name" y="-92">{capitalized(area.title)}</text>
-    <text class="shelter-name" y="104">
-      "{capitalized(area.shelter().title)}, {area.shelter().beds} beds"
+    <text class="shelter-name" y="97">
+      "{map_label(area.shelter().title)}, {area.shelter().beds} beds"
     </text>
   </g>
 }

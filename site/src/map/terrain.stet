@@ -27,7 +27,9 @@ pub view Terrain() {
     <path class="river" d="M612 30C570 170 690 270 668 420S545 620 590 830"/>
     <path class="lake" d="M520 0q14 40 60 44h58q50-6 66-44z"/>
     <path class="dam" d="M576 46h66"/>
-    for road in Road.all { <path class="road" d={road_path(road)}/> }
+    for road in Road.all {
+      <path class="road" d={road_path(road)}><title>{road.title}</title></path>
+    }
     <path
       class="mast"
       d="M1040 690l20-90 20 90m-35-22h30m-25-23h20M1044 588a22 22 0 0 0 0 26m32-26a22 22 0 0 1 0 26"

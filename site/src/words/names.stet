@@ -61,3 +61,6 @@ pub fn duration(minutes: Int) -> Text {
 }
 
 expect [0, 60, 135].map(duration) == ["0 min", "1 h", "2 h 15 min"]
+
+// A name as it's printed on a map.
+pub fn map_label(title: Str) -> Text { capitalized(title.strip_prefix("the ") else title) }
