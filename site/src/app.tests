@@ -122,3 +122,38 @@ test "on a phone, nothing spills sideways and a correction comes into view" {
   tab.click("Play records until dawn")
   expect not tab.overflows_horizontally(css("html"))
 }
+
+test "a reload carries on from the same minute, with the same callers and papers" {
+  tab = open_tab("/")
+  tab.click(css("#line-2"))
+  tab.click("Can you see Ridge Road?")
+  tab.click("Put on air")
+  parts = css(".clock, .phone, .papers li")
+  shown = tab.texts(parts)
+  tab.reload()
+  expect shown.size == 9 and tab.texts(parts) == shown
+}
+
+test "two tabs share one night, and a call that's taken in one leaves the other's desk" {
+  (one, other) = (open_tab("/"), open_tab("/"))
+  one.click(css("#line-1"))
+  other.click(css("#line-1"))
+  one.click("Put on air")
+  wait(1s)
+  expect not other.is_visible("Put on air")
+  other.click("Play a record")
+  wait(1s)
+  expect one.texts(css(".clock time")) == ["10:30 PM"] and one.count(css(".air-log li")) == 1
+}
+
+test "a damaged save starts a new night" {
+  tab = open_tab("/")
+  tab.click("Play a record")
+  tab.store(
+    :local,
+    "night",
+    each("ice", `{"storm":0}`, `{"moves":[{"air":9}]}`, `{"moves":[{"correct":-1}]}`),
+  )
+  tab.reload()
+  expect tab.texts(css(".clock time")) == ["10:00 PM"]
+}

@@ -1,5 +1,7 @@
 // The night that's being played, and what the host has in front of them.
-import ./station/night { Move, Night }
+import json { Json }
+import storage
+import ./station/night { Move, Night, replay }
 import ./station/switchboard { Line }
 import ./town/storm { Storm, StormNumber }
 
@@ -13,12 +15,24 @@ pub type Desk =
   | hung_up
   | idle
 
-pub var night = Night(Storm(1))
+// A storm's number and the host's moves are enough to play the whole night out again.
+data Saved is Json { storm: StormNumber = 1, moves: List<Move> = [] }
+
+live saved = storage.slot("night", Saved {}, on.outside_change: catch_up())
+
+pub var night = replay(@saved.value.storm, @saved.value.moves)
 pub var desk = Desk.welcome
+
+// Another tab has moved the night on.
+fn catch_up() {
+  @night = replay(@saved.value.storm, @saved.value.moves)
+  @desk = :idle
+}
 
 pub fn start(number: StormNumber) {
   @night = Night(Storm(number))
   @desk = :welcome
+  @saved.set(Saved { storm: number })
 }
 
 pub fn start_next_storm() { start(StormNumber.of(@night.town.storm.number + 1) else 1) }
@@ -41,4 +55,5 @@ pub fn play(move: Move) {
   }
 
   @night.play(move)
+  @saved.set(Saved { ..@saved.value, moves: @saved.value.moves + [move] })
 }

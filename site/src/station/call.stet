@@ -1,4 +1,5 @@
 // Someone on the phone, and what they've said so far.
+import json { Json }
 import ../town/facts { Fact, Subject }
 import ../town/place { Place }
 import ../town/roster { HouseholdId }
@@ -27,6 +28,8 @@ pub table Kind | urgency: Int | minutes_apart: Int {
 }
 
 pub type Question = press | look(Subject)
+
+Question is Json
 
 pub data Call {
   kind: Kind,

@@ -1,4 +1,5 @@
 // A night's show: the town, the phones, and the moves that the host can make.
+import json { Json }
 import ../town/broadcast { is_superseded }
 import ../town/clock { dawn, tick }
 import ../town/facts { Fact, Subject }
@@ -18,6 +19,8 @@ pub type Move =
   | read_note(note: Int)
   | play_record
   | sign_off
+
+Move is Json
 
 pub fn Move.minutes(self) -> Int {
   match self {

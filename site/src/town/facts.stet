@@ -1,4 +1,5 @@
 // The things that can be said about the night, whether or not they're true.
+import json { Json }
 import ./geography { Road, Shelter }
 import ./roster { HouseholdId }
 
@@ -16,6 +17,8 @@ pub type Fact =
 
 // A newer fact replaces an older one that has the same subject.
 pub type Subject = road(Road) | room(Shelter) | welfare(HouseholdId) | flood | power
+
+Subject is Json
 
 pub fn Fact.subject(self) -> Subject {
   match self {

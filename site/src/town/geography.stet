@@ -1,5 +1,6 @@
 // Tamarack Falls: its neighborhoods, the roads between them, and the places that might take people
 // in.
+import json { Json }
 
 pub table Area | title: Str     | is_riverside: Bool {
   north_hill   | "North Hill"   | false
@@ -30,6 +31,8 @@ pub table Road   | title: Str           | start: Area  | end: Area    | minutes:
   ledge_road     | "Ledge Road"         | :school_hill | :quarry_end  | 30
 }
 
+Road is Json
+
 // The beds are for guests, so they don't count the household that keeps the place.
 pub table Shelter | title: Str            | area: Area   | beds: Int | is_hall: Bool {
   farm            | "the Thibault farm"   | :north_hill  | 8         | false
@@ -42,6 +45,8 @@ pub table Shelter | title: Str            | area: Area   | beds: Int | is_hall: 
   diner           | "Rosie's Diner"       | :depot       | 14        | false
   cottage         | "the Pruitt house"    | :flats       | 6         | false
 }
+
+Shelter is Json
 
 pub fn Road.touches(self, area: Area) -> Bool { @start == area or @end == area }
 
