@@ -157,3 +157,22 @@ test "a damaged save starts a new night" {
   tab.reload()
   expect tab.texts(css(".clock time")) == ["10:00 PM"]
 }
+
+test "the show can be run from the keyboard" {
+  tab = open_tab("/")
+
+  // The first three find nobody on the line, and the repeats find nothing left to do.
+  for key in ["a", "q", "h", "1", "q", "q", "a", "a", "3", "h", "3", "a", "r"] { tab.press(key) }
+  expect tab.texts(css(".air-log li span")) == ["The Thibault farm has room for 8"]
+  expect tab.texts(css(".clock time")) == ["10:35 PM"]
+}
+
+test "the keys do nothing while the handbook is open" {
+  tab = open_tab("/")
+  tab.click("How to host")
+  tab.press("r")
+  tab.click("Back to the phones")
+  expect tab.texts(css(".clock time")) == ["10:00 PM"]
+}
+
+test "no run of clicks and reloads breaks the page" { open_tab("/").run_random_steps(120) }

@@ -1,18 +1,30 @@
 // The radio station, from ten until dawn.
 import widgets/dialog
+import widgets/shortcuts
 import ../game
 import ../town/clock { dawn, time_of_night }
 import ../words/names { duration }
 import ./desk { Desk }
+import ./handbook { Handbook }
+import ./keys { commands, run_shortcut }
 import ./papers { Papers }
 import ./phones { Phones }
 import ./skyline { Skyline }
 import ./wall_map { WallMap }
 
 pub view Booth() {
+  var listener = shortcuts.Listener()
+  var shows_handbook = false
   live now = game.night.town.now
 
-  <main class="booth dark">
+  <main
+    class="booth dark"
+    on.keydown={
+      if not event.repeat and @listener.press(event, commands) is some(shortcut) {
+        run_shortcut(shortcut)
+      }
+    }
+  >
     <header>
       <Skyline storm={game.night.town.storm} now={@now}/>
       <hgroup>
@@ -32,8 +44,10 @@ pub view Booth() {
     </div>
     <footer>
       <span>"Storm no. {game.night.town.storm.number}. The clock moves only when you do."</span>
+      <button class="ghost small" on.click={@shows_handbook = true}>"How to host"</button>
       <button class="ghost small" on.click={await sign_off()}>"Sign off"</button>
     </footer>
+    if @shows_handbook { <Handbook on.close={@shows_handbook = false}/> }
     <dialog.ConfirmDialog/>
   </main>
 }

@@ -1,0 +1,31 @@
+// The advice that the day host left.
+import widgets/dialog
+import widgets/shortcuts
+import ./keys { desk_commands }
+
+pub view Handbook(on.close) {
+  <dialog.Dialog aria-label="How to host" on.close={on.close()}>
+    <div class="stack">
+      <h2>"A note from the day host"</h2>
+      <p>
+        <strong>"Make them count their beds. "</strong>
+        "“Plenty of room” brings people from all over town. A small number brings only those nearby. The four halls hold the most, if they have heat."
+      </p>
+      <p>
+        <strong>"Ask who saw it. "</strong>
+        "Some rumors are true. A caller who lives nearby can go and look, and reading out your note is quicker than airing a call."
+      </p>
+      <p>
+        <strong>"Get the address. "</strong>
+        "Every neighborhood has someone with a stove and a tractor, and they'll come sooner if they know where to go."
+      </p>
+      <p>
+        <strong>"Not everyone's listening. "</strong>
+        "Batteries die and people doze. A correction may never catch up with the mistake."
+      </p>
+      <p>"Callers hold for up to an hour. The keys 1 to 6 pick up a line."</p>
+      <shortcuts.Sheet commands={desk_commands}/>
+      <button on.click={on.close()}>"Back to the phones"</button>
+    </div>
+  </dialog.Dialog>
+}
