@@ -176,3 +176,20 @@ test "the keys do nothing while the handbook is open" {
 }
 
 test "no run of clicks and reloads breaks the page" { open_tab("/").run_random_steps(120) }
+
+test "a whole night can be hosted with the sound on, and ends at dawn" {
+  set_time_limit(120s)
+  tab = open_tab("/")
+  tab.click("Turn sound on")
+  for turn in 0..32 {
+    expect tab.count(css(".resident")) == 0
+    line = turn % 6 + 1
+    tab.press("{line}")
+    tab.press(if tab.is_disabled(css("#line-{line}")) { "r" } else { "a" })
+  }
+
+  expect tab.count(css(".resident")) == 145
+  headline = tab.texts(css("h1"))
+  tab.reload()
+  expect tab.texts(css("h1")) == headline
+}

@@ -1,6 +1,7 @@
 // The night that's being played, and what the host has in front of them.
 import json { Json }
 import storage
+import ./sound
 import ./station/night { Move, Night, replay }
 import ./station/switchboard { Line }
 import ./town/storm { Storm, StormNumber }
@@ -54,6 +55,7 @@ pub fn play(move: Move) {
     :play_record | :sign_off => :record(@night.town.now)
   }
 
+  sound.accompany(move)
   @night.play(move)
   @saved.set(Saved { ..@saved.value, moves: @saved.value.moves + [move] })
 }

@@ -2,6 +2,7 @@
 import widgets/dialog
 import widgets/shortcuts
 import ../game
+import ../sound
 import ../town/clock { dawn, time_of_night }
 import ../words/names { duration }
 import ./desk { Desk }
@@ -44,6 +45,9 @@ pub view Booth() {
     </div>
     <footer>
       <span>"Storm no. {game.night.town.storm.number}. The clock moves only when you do."</span>
+      <button class="ghost small" on.click={sound.toggle()}>
+        if sound.is_on { "Turn sound off" } else { "Turn sound on" }
+      </button>
       <button class="ghost small" on.click={@shows_handbook = true}>"How to host"</button>
       <button class="ghost small" on.click={await sign_off()}>"Sign off"</button>
     </footer>
