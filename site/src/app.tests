@@ -175,7 +175,10 @@ test "the keys do nothing while the handbook is open" {
   expect tab.texts(css(".clock time")) == ["10:00 PM"]
 }
 
-test "no run of clicks and reloads breaks the page" { open_tab("/").run_random_steps(120) }
+test "no run of clicks and reloads breaks the page" {
+  set_time_limit(120s)
+  open_tab("/").run_random_steps(120)
+}
 
 test "a whole night can be hosted with the sound on, and ends at dawn" {
   set_time_limit(120s)

@@ -25,6 +25,9 @@ pub fn choose_shelter(party: Party, beliefs: Beliefs) -> Plan? {
 
   claim if result is some(plan) { party.will_drive or plan.shelter.area == party.area }
 
+  // Nor do they stay put when they believe in a safe bed just around the corner.
+  claim if seems_fit(party.area.shelter(), party.size, beliefs) { result is not none }
+
   plans = quickest_routes(party.area, beliefs.closed_roads())
     .map(route => Plan { shelter: route.to.shelter(), route })
   plans.filter(plan => suits(plan, party, beliefs)).max_by(plan => appeal(plan, beliefs))

@@ -35,6 +35,8 @@ fn Route.extended(self, road: Road) -> Route {
 pub fn quickest_routes(from: Area, closed: [Road]) -> List<Route> {
   claim every route in result { route.from == from and route.avoids(closed) }
 
+  claim result.size > 0 and result[0].legs.is_empty()
+
   var found: List<Route> = [Route { from, to: from }]
   while nearest_new_area(found, closed) is some(route) { found.push(route) }
   found
