@@ -1,4 +1,5 @@
-// The town as it really was, with a dot for every resident.
+// The town as it really was, with a dot for every resident. Clicking on it is only a shortcut,
+// since the list beside it does the same from the keyboard.
 import ../map/layout { along, center, slope }
 import ../map/terrain { Barrier, Terrain }
 import ../town/broadcast { Source }
@@ -58,6 +59,7 @@ view Building(address: HouseholdId, is_heated: Bool) {
     class="building"
     class.heated={is_heated}
     id="address-{address}"
+    role="presentation"
     on.click={focus.follow_household(address)}
     transform="{building(address).translation()} scale({scale})"
   >
@@ -95,6 +97,7 @@ view Residents(town: Town) {
       class.by-neighbor={source is some(:neighbor(_))}
       class.unaware={focus.lens == :broadcasts and source is none}
       r="5"
+      role="presentation"
       on.click={focus.follow_household(line.resident.household)}
       style.translate="{@spots[i].x.round()}px {@spots[i].y.round()}px"
     />

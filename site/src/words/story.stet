@@ -10,23 +10,23 @@ import ./scripts { statement }
 pub data Passage { at: Int, text: Text, is_background: Bool = false }
 
 pub fn story_of(town: Town, id: HouseholdId) -> List<Passage> {
-  var passages = List<Passage>()
+  var gossip = List<Passage>(), radio = List<Passage>()
   for index, broadcast in town.broadcasts {
     hearing = broadcast.hearings.get(id) else continue
-    how = match hearing.source {
-      :radio => "on the radio"
-      :neighbor(chat) => "from {household_name(chat.teller)}"
+    (at, news) = (hearing.at, statement(broadcast.fact))
+    is_background = not was_sent_by(town, id, index)
+    if hearing.source is :neighbor(chat) {
+      text = "Heard from {household_name(chat.teller)} that {news}."
+      gossip.push(Passage { at, text, is_background })
+    } else {
+      radio.push(Passage { at, text: "Heard on the radio that {news}.", is_background })
     }
-
-    text = "Heard {how} that {statement(broadcast.fact)}."
-    passages.push(Passage { at: hearing.at, text, is_background: not was_sent_by(town, id, index) })
   }
 
-  for entry in town.households[id].diary {
-    passages.push(Passage { at: entry.at, text: narrate(entry.event) })
-  }
-
-  passages.sorted_by(passage => passage.at)
+  // Within one minute, people talk, then they act, and then the station speaks.
+  events =
+    town.households[id].diary.map(entry => Passage { at: entry.at, text: narrate(entry.event) })
+  (gossip + events + radio).sorted_by(passage => passage.at)
 }
 
 fn narrate(event: Event) -> Text {

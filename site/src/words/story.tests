@@ -22,3 +22,9 @@ test "a story says who passed the news on, and what came of it" {
     ]
   expect story.count(passage => passage.is_background) == 1
 }
+
+test "what happened before a broadcast is told before it" {
+  var town = nightfall(blackout())
+  town.air(:flood(false))
+  expect story_of(town, 1).map(passage => passage.text.first_bytes(8)) == ["No power", "Heard on"]
+}
