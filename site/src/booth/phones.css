@@ -60,7 +60,7 @@ strong { font-size: 0.92rem }
 .impatient .patience { background: var(--red) }
 
 @keyframes blink {
-  55%, 80% { background: #a3763a; box-shadow: inset 0 -4px 0 #0003 }
+  55%, 80% { opacity: 0.55 }
 }
 
 @media (max-width: 1050px) {
