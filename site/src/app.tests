@@ -196,3 +196,11 @@ test "a whole night can be hosted with the sound on, and ends at dawn" {
   tab.reload()
   expect tab.texts(css("h1")) == headline
 }
+
+test "the lights go out in the window as the power fails" {
+  tab = open_tab("/")
+  for lit in [6, 6, 5, 4] {
+    expect tab.count(css(`header ellipse[opacity="1"]`)) == lit
+    tab.click("Play a record")
+  }
+}

@@ -185,3 +185,14 @@ test "dawn marks the rumor as untrue, and not the eyewitness" {
   expect tab.texts(css(".entries button > span"))
     == ["Ridge Road is closed untrue", "Cider Lane is closed"]
 }
+
+test "a resident's dot moves from their home to where they sheltered" {
+  tab = host_a_short_show()
+
+  // The third dot is Dale Keene's, who by 11:40 has walked to the farm at (125, 135).
+  dale = css(".followed + circle + circle + circle")
+  tab.type("Time of night", "20")
+  expect (tab.attribute(dale, "style") else "").contains("120px 113px")
+  tab.type("Time of night", "0")
+  expect (tab.attribute(dale, "style") else "").contains("174px 125px")
+}

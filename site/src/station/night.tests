@@ -1,4 +1,5 @@
 import ../town/geography { Shelter }
+import ../town/routes { Leg }
 import ../town/staging { blackout }
 
 // In a plain blackout, all six lines are keepers with offers.
@@ -54,4 +55,27 @@ test "nothing happens after dawn" (move: Move) {
   night.play(:play_record)
   night.play(move)
   expect night.town.now == dawn and night.log.is_empty() and night.notes.is_empty()
+}
+
+test "pressing gets a road from a driver, and an address from a relative" {
+  var town = nightfall(blackout())
+  town.households[31].place = :ditch(Leg { road: :causeway, from: :depot })
+  driver = Call {
+    kind: :stuck,
+    caller: 31,
+    place: town.place(31),
+    at: 0,
+    says: :welfare(31, :in_ditch(none)),
+  }
+
+  relative = Call {
+    kind: :worried,
+    caller: 32,
+    place: town.place(32),
+    at: 0,
+    says: :welfare(5, :needs_visit(false)),
+  }
+
+  expect answer(driver, :press, town) == :welfare(31, :in_ditch(:causeway))
+  expect answer(relative, :press, town) == :welfare(5, :needs_visit(true))
 }

@@ -46,3 +46,11 @@ test "a car stays in the ditch until someone with a tractor hears of it" {
   expect events(town, marchettis).has(:pulled_out(:ridge_road, keenes))
   expect town.place(marchettis) is :indoors(_)
 }
+
+test "a tractor doesn't cross town" {
+  var town = town_with_handy_keenes()
+  town.households[marchettis].place = :ditch(Leg { road: :causeway, from: :depot })
+  town.air(:welfare(marchettis, :in_ditch(:causeway)))
+  pass_time(edit town, 120)
+  expect town.place(marchettis) is :ditch(_)
+}

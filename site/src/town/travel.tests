@@ -90,3 +90,24 @@ test "fear of the dam drives a family out of a warm house by the river" {
   pass_time(edit town, 5)
   expect events(town, benoits) == [:set_out(:shelter(:gym), 0)]
 }
+
+test "someone old and alone will walk to a shelter, but won't drive to one" {
+  winifred = 35
+  var storm = blackout()
+  storm.traits[winifred].patience = 5
+  var town = nightfall(storm)
+  shelter = each(Shelter.church, Shelter.gym)
+  town.air(:room(shelter, :plenty))
+  pass_time(edit town, 60)
+  expect town.is_warm(winifred) == (shelter == :church)
+}
+
+test "people trust their eyes over a broadcast from the same minute, but not over a later one" {
+  var town = nightfall(blackout())
+  town.see(patels, :road(:causeway, false))
+  town.air(:road(:causeway, true))
+  expect town.beliefs(patels).closed_roads() == [:causeway]
+  pass_time(edit town, 5)
+  town.air(:road(:causeway, true))
+  expect town.beliefs(patels).closed_roads().is_empty()
+}
