@@ -25,7 +25,9 @@ pub fn would_be_calls(town: Town) -> List<Call> {
     + objections(town)
     + every_household.flat_map(id => recent_news(town, id))
     + every_household.filter_map(id => trouble(town, id))
-  calls.filter(call => not is_elder(call.caller) and call.place is :indoors(_) | :ditch(_))
+  calls.filter(
+    call => not is_elder(call.caller) and (call.place is :indoors(_) or call.kind == :stuck)
+  )
 }
 
 fn dial(town: Town, caller: HouseholdId, kind: Kind, says: Fact) -> Call {

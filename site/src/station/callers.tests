@@ -40,8 +40,11 @@ test "someone objects to a false report, but not to a true one or one that's bee
   expect said(town, :objection).is_empty()
 }
 
-test "a driver in a ditch rings, but doesn't think to say where" {
+test "a driver in a ditch rings about nothing else, but doesn't think to say where" {
   var town = nightfall(blackout())
   town.households[31].place = :ditch(Leg { road: :iron_bridge, from: :village })
+  town.now = 5
+  town.note(31, :turned_back(:cider_lane))
+  expect said(town, :turned_back).is_empty()
   expect said(town, :stuck) == [:welfare(31, :in_ditch(none))]
 }

@@ -31,13 +31,14 @@ fn act(edit town: Town, id: HouseholdId) {
   travel.move(edit town, id)
 }
 
-// Those inside a shelter know how it stands. Its neighbors only now and then notice its windows.
+// Those inside a shelter know how it stands, and anyone who's stranded nearby goes to look. Its
+// neighbors only now and then notice its windows.
 fn look_around(edit town: Town, id: HouseholdId) {
   shelter = town.place(id).area()?.shelter() else return
   is_inside = town.place(id) == :indoors(keeper_of(shelter))
-  if is_inside or (not is_elder(id) and town.storm.happens(:notice_shelter, id, town.now)) {
-    town.see(id, :room(shelter, town.space_at(shelter)))
-  }
+  is_stranded = town.place(id) is :outside(_) and town.households[id].goal is none
+  notices = not is_elder(id) and town.storm.happens(:notice_shelter, id, town.now)
+  if is_inside or is_stranded or notices { town.see(id, :room(shelter, town.space_at(shelter))) }
 }
 
 // Old people who live alone are left out of the gossip, unless someone thinks to knock.
