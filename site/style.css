@@ -23,7 +23,7 @@ body {
 
 h1, h2, h3, p, ul, ol, dl, dd, figure { margin: 0 }
 h2 { font-family: var(--serif) }
-.booth { --background: #0b0f19; --secondary: #283146; --muted-foreground: var(--dim) }
+.booth { --background: #0b0f19; --secondary: #283146; --popover: var(--panel); --muted-foreground: var(--dim) }
 
 .panel { padding: 14px 16px; border: 1px solid var(--edge); border-radius: 12px; background: var(--panel) }
 .eyebrow { color: var(--dim); font: 700 0.72rem/1.6 var(--mono); letter-spacing: 0.1em; text-transform: uppercase }

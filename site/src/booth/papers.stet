@@ -65,7 +65,7 @@ view LogEntry(index: Int, segment: Segment) {
         aria-label="Correct: {headline(segment.fact)}"
         on.click={game.prepare(:correct(index))}
       >
-        "Correct"
+        "Correct…"
       </button>
     }
   </li>

@@ -6,8 +6,9 @@ import ../town/town { Town }
 
 fn warm_at_dawn(town: Town) -> Int { roll_at(town, last_frame).count(line => line.fate.is_warm) }
 
-fn verdict(hours: Int, silent_hours: Int) -> Text {
+fn verdict(hours: Int, silent_hours: Int, on_the_ice: Int) -> Text {
   if hours > silent_hours { return "The town would have been warmer with the radio off." }
+  if on_the_ice >= 25 { return "Too many people were left out on the ice." }
   match (silent_hours - hours) * 100 / max(silent_hours, 1) {
     0..=9 => "All told, the station made little difference."
     10..=29 => "You helped, here and there."
@@ -17,7 +18,9 @@ fn verdict(hours: Int, silent_hours: Int) -> Text {
   }
 }
 
-expect verdict(501, 500).contains("radio off") and verdict(250, 500).contains("coffee")
+expect verdict(501, 500, 0).contains("radio off")
+expect verdict(250, 500, 0).contains("coffee")
+expect verdict(250, 500, 38).contains("on the ice")
 
 pub view Summary(town: Town, silent: Town) {
   live roll = roll_at(town, last_frame)
@@ -29,8 +32,8 @@ pub view Summary(town: Town, silent: Town) {
       <p class="eyebrow">"6:00 AM · Tamarack Falls · storm no. {town.storm.number}"</p>
       <h1 tabindex="-1" autofocus>"{warm_at_dawn(town)} of {@roll.size} are warm at sunrise."</h1>
       <p class="comparison">
-        <strong>{verdict(@hours, @silent_hours)}</strong>
-        " Between them, they spent {@hours} hours in the cold. Had you only played records, it would have been {@silent_hours} hours, with {warm_at_dawn(silent)} warm by now."
+        <strong>{verdict(@hours, @silent_hours, tally(@roll, :on_the_ice))}</strong>
+        " Between them, the townspeople spent {@hours} hours in the cold. Had you only played records, it would have been {@silent_hours} hours, with {warm_at_dawn(silent)} warm by now."
       </p>
     </div>
     <div class="row">
