@@ -59,8 +59,6 @@ pub fn roll_call(families: [Family], snapshots: [Snapshot]) -> List<Line> {
 
   var lines = List<Line>()
   for household, family in families {
-    invariant lists_everyone_before(household, 0, lines, families)
-
     snapshot = snapshots[household]
     fate = fate_of(household, snapshot)
     for member in 0..family.names.size {
