@@ -2,6 +2,7 @@ import ./routes { Leg }
 import ./simulation { nightfall, pass_time }
 import ./staging { blackout, events }
 import ./storm { Worry }
+import ./town { air_to }
 
 // The first three live on North Hill.
 const keenes = 1
@@ -53,4 +54,11 @@ test "a tractor doesn't cross town" {
   town.air(:welfare(marchettis, :in_ditch(:causeway)))
   pass_time(edit town, 120)
   expect town.place(marchettis) is :ditch(_)
+}
+
+test "a relative who missed the good news still goes to look" {
+  var town = town_with_handy_keenes()
+  air_to(edit town, :welfare(orpha, :safe), [keenes, orpha])
+  pass_time(edit town, 170)
+  expect town.place(patels) == :indoors(orpha)
 }

@@ -1,7 +1,10 @@
+import ./geography { Road }
 import ./roster { every_household, headcount }
 import ./simulation { nightfall, pass_time }
 import ./staging { blackout, events }
 import ./storm { Storm }
+import ./town { air_to }
+import ./facts { Fact }
 
 // They're a family of four in the Village.
 const patels = 31
@@ -118,4 +121,30 @@ test "a stranded family tries the nearest door" {
   for road in Area.flats.roads() { town.see(patels, :road(road, false)) }
   pass_time(edit town, 5)
   expect events(town, patels)[1..] == [:set_out(:shelter(:cottage), none), :admitted(:cottage)]
+}
+
+// Everyone else is listening, but has no time to pass it on before the next move.
+fn air_to_all_but(edit town: Town, id: HouseholdId, fact: Fact) {
+  air_to(edit town, fact, every_household.filter(other => other != id))
+}
+
+test "a warning that they missed doesn't change their way, and nor does a missed correction" {
+  var town = nightfall(only_patels_restless())
+  town.air(:room(:gym, :beds(36)))
+  is_warned = each(false, true)
+  if is_warned { town.air(:road(:iron_bridge, false)) }
+  pass_time(edit town, 5)
+  air_to_all_but(edit town, patels, :road(:iron_bridge, is_warned))
+  move(edit town, patels)
+  road: Road = if is_warned { :cider_lane } else { :iron_bridge }
+  expect town.place(patels) == :driving(Leg { road, from: :village }, 0)
+}
+
+test "a family by the river sleeps through a dam rumor that it never heard" {
+  benoits = 49
+  var town = nightfall(Storm { ..blackout(), power_fails_at: Map() })
+  town.air(:room(:gym, :beds(36)))
+  air_to_all_but(edit town, benoits, :flood(true))
+  move(edit town, benoits)
+  expect town.place(benoits) == :indoors(benoits)
 }

@@ -1,0 +1,42 @@
+// Whole nights again, with the air full of broadcasts that nobody hears.
+import random { Rng }
+import ../town/clock { dawn, tick }
+import ../town/facts { Fact, Space, Welfare }
+import ../town/geography { Road, Shelter }
+import ../town/roster { HouseholdId, household_count }
+import ../town/simulation { nightfall, pass_time }
+import ../town/storm { Storm, StormNumber }
+import ../town/town { air_to }
+import ./hosts { Host, play_night }
+
+// One fact of each kind, and one more about someone whose relative is worried.
+fn noise(edit rng: Rng, storm: Storm) -> List<Fact> {
+  spaces: List<Space> = [:plenty, :beds(6), :full, :unheated]
+  welfares: List<Welfare> = [:safe, :needs_visit(true), :in_ditch(:causeway)]
+  [
+    :road(Road.all[rng.below(Road.all.size)], rng.below(2) == 0),
+    :room(Shelter.all[rng.below(Shelter.all.size)], spaces[rng.below(4)]),
+    :welfare(HouseholdId(rng.below(household_count)), welfares[rng.below(3)]),
+    :welfare(storm.worries[rng.below(storm.worries.size)].elder, welfares[rng.below(2)]),
+    :flood(rng.below(2) == 0),
+    :power(rng.below(2) == 0),
+  ]
+}
+
+test "broadcasts that nobody hears change nobody's night" (number: StormNumber, host: Host) {
+  night = play_night(number, host)
+  var noisy = nightfall(Storm(number)), rng = random.new(number)
+  while noisy.now < dawn {
+    for segment in night.log {
+      if segment.at == noisy.now { noisy.air(segment.fact) }
+    }
+
+    facts = noise(edit rng, noisy.storm)
+    for fact in rng.sample(facts, 2) { air_to(edit noisy, fact, []) }
+    pass_time(edit noisy, tick)
+  }
+
+  for id, household in night.town.households {
+    expect noisy.households[id].trail == household.trail
+  }
+}
