@@ -1,6 +1,6 @@
 // Who has reason to ring the station just now. These calls are how the host learns what came of a
 // broadcast.
-import ../town/broadcast { is_superseded }
+import ../town/broadcast { is_last_heard }
 import ../town/facts { Fact }
 import ../town/geography { Area, Shelter }
 import ../town/helping { minutes_before_going_to_look }
@@ -110,18 +110,16 @@ fn worries(town: Town) -> List<Call> {
   calls
 }
 
-// Someone who has heard the station's latest word on a subject, and can see that it's wrong.
+// Someone who can see that the last word they heard on a subject is wrong. They can't know of a
+// correction that they missed.
 fn objections(town: Town) -> List<Call> {
   var calls = List<Call>()
   for i, broadcast in town.broadcasts {
-    subject = broadcast.fact.subject()
-    if town.now < broadcast.at + minutes_before_objecting or is_superseded(town.broadcasts, i) {
-      continue
-    }
-
-    fact = truth(town, subject)
+    if town.now < broadcast.at + minutes_before_objecting { continue }
+    fact = truth(town, broadcast.fact.subject())
     if not fact.contradicts(broadcast.fact) { continue }
-    objector = onlookers(town, fact).first_where(id => broadcast.has_reached(id)) else continue
+    objector =
+      onlookers(town, fact).first_where(id => is_last_heard(town.broadcasts, i, id)) else continue
     calls.push(dial(town, objector, :objection, fact))
   }
 

@@ -1,6 +1,7 @@
 import ../town/routes { Leg }
 import ../town/simulation { nightfall, pass_time }
 import ../town/staging { blackout }
+import ../town/town { air_to }
 
 fn said(town: Town, kind: Kind) -> List<Fact> {
   would_be_calls(town).filter(call => call.kind == kind).map(call => call.says)
@@ -47,4 +48,15 @@ test "a driver in a ditch rings about nothing else, but doesn't think to say whe
   town.note(31, :turned_back(:cider_lane))
   expect said(town, :turned_back).is_empty()
   expect said(town, :stuck) == [:welfare(31, :in_ditch(none))]
+}
+
+test "someone who missed a correction still objects to what they heard" {
+  var town = nightfall(blackout())
+  town.air(:road(:causeway, false))
+  pass_time(edit town, 35)
+
+  // The Finches, the Oakeses, the Silvas and the McCabes all overlook it from Depot Square.
+  air_to(edit town, :road(:causeway, true), [43, 44])
+  objections = would_be_calls(town).filter(call => call.kind == :objection)
+  expect objections.map(call => call.caller) == [45]
 }

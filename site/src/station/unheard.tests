@@ -7,6 +7,7 @@ import ../town/roster { HouseholdId, household_count }
 import ../town/simulation { nightfall, pass_time }
 import ../town/storm { Storm, StormNumber }
 import ../town/town { air_to }
+import ./callers { would_be_calls }
 import ./hosts { Host, play_night }
 
 // One fact of each kind, and one more about someone whose relative is worried.
@@ -23,17 +24,23 @@ fn noise(edit rng: Rng, storm: Storm) -> List<Fact> {
   ]
 }
 
-test "broadcasts that nobody hears change nobody's night" (number: StormNumber, host: Host) {
+test "broadcasts that nobody hears change nobody's night, and nobody's calls" (
+  number: StormNumber,
+  host: Host,
+) {
   night = play_night(number, host)
-  var noisy = nightfall(Storm(number)), rng = random.new(number)
+  var quiet = nightfall(Storm(number)), noisy = nightfall(Storm(number)), rng = random.new(number)
   while noisy.now < dawn {
-    for segment in night.log {
-      if segment.at == noisy.now { noisy.air(segment.fact) }
+    for segment in night.log.filter(segment => segment.at == noisy.now) {
+      quiet.air(segment.fact)
+      noisy.air(segment.fact)
     }
 
     facts = noise(edit rng, noisy.storm)
     for fact in rng.sample(facts, 2) { air_to(edit noisy, fact, []) }
+    pass_time(edit quiet, tick)
     pass_time(edit noisy, tick)
+    expect would_be_calls(noisy) == would_be_calls(quiet)
   }
 
   for id, household in night.town.households {

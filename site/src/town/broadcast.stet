@@ -86,3 +86,12 @@ pub fn reports_heard(broadcasts: [Broadcast], id: HouseholdId) -> List<Report> {
 pub fn is_superseded(broadcasts: [Broadcast], index: Int) -> Bool {
   broadcasts[index + 1..].any(later => later.fact.subject() == broadcasts[index].fact.subject())
 }
+
+// Whether this reached a household, and nothing later on the same subject has.
+pub fn is_last_heard(broadcasts: [Broadcast], index: Int, id: HouseholdId) -> Bool {
+  subject = broadcasts[index].fact.subject()
+  broadcasts[index].has_reached(id)
+    and not broadcasts[index + 1..].any(
+      later => later.has_reached(id) and later.fact.subject() == subject
+    )
+}
