@@ -1,14 +1,24 @@
 // How a household picks a shelter. Nothing here is given the true state of a road or a room.
 import ./beliefs { Beliefs }
 import ./geography { Area, Shelter }
+import ./roster { HouseholdSize }
 import ./routes { Route, quickest_routes }
 
 // People will drive a long way for a big hall, but not for a spare room that's sure to be taken.
 const minutes_worth_driving_per_bed = 3
 
-pub data Party { area: Area, size: Int, will_drive: Bool }
+pub data Party { area: Area, size: HouseholdSize, will_drive: Bool }
 
 pub data Plan { shelter: Shelter, route: Route }
+
+pub spec fn seems_safe(shelter: Shelter, people: Int, beliefs: Beliefs) -> Bool {
+  beliefs.has_word_of_beds(shelter, people)
+    and not (shelter.area.is_riverside and beliefs.newest_word_is(:flood(true)))
+}
+
+pub spec fn seems_open(route: Route, beliefs: Beliefs) -> Bool {
+  every leg in route.legs { not beliefs.newest_word_is(:road(leg.road, false)) }
+}
 
 // Returns the most appealing of the shelters that seem to suit, or none if they'd rather stay put.
 pub fn choose_shelter(party: Party, beliefs: Beliefs) -> Plan? {
@@ -18,15 +28,13 @@ pub fn choose_shelter(party: Party, beliefs: Beliefs) -> Plan? {
 
   // They never head for a place that they think can't hold them, or by a road that they think is
   // shut.
-  claim if result is some(plan) { beliefs.beds_at(plan.shelter) >= party.size }
-  claim if result is some(plan) {
-    every leg in plan.route.legs { not beliefs.holds(:road(leg.road, false)) }
-  }
+  claim if result is some(plan) { seems_safe(plan.shelter, party.size, beliefs) }
+  claim if result is some(plan) { seems_open(plan.route, beliefs) }
 
   claim if result is some(plan) { party.will_drive or plan.shelter.area == party.area }
 
   // Nor do they stay put when they believe in a safe bed just around the corner.
-  claim if seems_fit(party.area.shelter(), party.size, beliefs) { result is not none }
+  claim if seems_safe(party.area.shelter(), party.size, beliefs) { result is not none }
 
   plans = quickest_routes(party.area, beliefs.closed_roads())
     .map(route => Plan { shelter: route.to.shelter(), route })
@@ -40,7 +48,9 @@ fn suits(plan: Plan, party: Party, beliefs: Beliefs) -> Bool {
   is_in_reach and seems_fit(plan.shelter, party.size, beliefs)
 }
 
-pub fn seems_fit(shelter: Shelter, people: Int, beliefs: Beliefs) -> Bool {
+pub fn seems_fit(shelter: Shelter, people: HouseholdSize, beliefs: Beliefs) -> Bool {
+  claim result == seems_safe(shelter, people, beliefs)
+
   beliefs.beds_at(shelter) >= people and not (shelter.area.is_riverside and beliefs.fears_flood())
 }
 

@@ -30,6 +30,17 @@ pub fn Fact.subject(self) -> Subject {
   }
 }
 
+// So word of one road never replaces word of another, or of anything else.
+pub proof fn subjects_are_apart(one: Fact, other: Fact) {
+  claim (one.subject() == other.subject()) == match one {
+    :road(road, _) => other is :road(second, _) and second == road
+    :room(shelter, _) => other is :room(second, _) and second == shelter
+    :welfare(household, _) => other is :welfare(second, _) and second == household
+    :flood(_) => other is :flood(_)
+    :power(_) => other is :power(_)
+  }
+}
+
 // How many beds a listener takes this to mean.
 pub fn Space.imagined_beds(self) -> Int {
   match self {

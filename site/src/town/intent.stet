@@ -1,6 +1,6 @@
 // Where a household means to go. It's told nothing about the town but what it feels and believes.
 import ./beliefs { Beliefs }
-import ./choice { Party, choose_shelter, seems_fit }
+import ./choice { Party, choose_shelter, seems_fit, seems_open, seems_safe }
 import ./household { Goal }
 import ./roster { HouseholdId, home_area }
 import ./routes { Route, quickest_route }
@@ -11,11 +11,17 @@ pub data Journey { goal: Goal, route: Route }
 // or else try another shelter, or else go home. With no way home either, they're stranded.
 pub fn next_journey(id: HouseholdId, party: Party, goal: Goal?, beliefs: Beliefs) -> Journey? {
   claim if result is some(journey) {
-    journey.route.from == party.area and journey.route.avoids(beliefs.closed_roads())
+    journey.route.from == party.area
+      and journey.route.to == home_area(journey.goal.address(id))
+      and seems_open(journey.route, beliefs)
   }
 
   claim if result is some(journey) and journey.goal is :shelter(shelter) {
-    beliefs.beds_at(shelter) >= party.size
+    seems_safe(shelter, party.size, beliefs)
+  }
+
+  claim if seems_safe(party.area.shelter(), party.size, beliefs) {
+    result is some(journey) and journey.goal != :home
   }
 
   if goal is some(current)

@@ -7,6 +7,9 @@ pub const household_count = 54
 // A household's number is also the address of its home.
 pub type HouseholdId = Int where 0 <= it < household_count
 
+// No family below is larger than five.
+pub type HouseholdSize = Int where 1 <= it <= 5
+
 pub data Family { surname: Text, names: List<Text> }
 
 // Each neighborhood has six, in the order of Area. The first keeps its shelter, and the last is
@@ -86,7 +89,7 @@ pub const every_household: List<HouseholdId> =
 
 pub fn family(id: HouseholdId) -> read Family { families[id] }
 
-pub fn size(id: HouseholdId) -> Int { families[id].names.size }
+pub fn size(id: HouseholdId) -> HouseholdSize { families[id].names.size }
 
 pub fn headcount(households: [HouseholdId]) -> Int { households.sum(size) }
 
