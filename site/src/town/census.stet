@@ -16,7 +16,26 @@ pub data Resident { household: Int, member: Int }
 
 pub data Line { resident: Resident, place: Place, fate: Fate }
 
+// What each fate means. Every sixth address is a shelter, whose keepers are at home in it.
+pub spec fn is_fate_of(household: Int, snapshot: Snapshot, fate: Fate) -> Bool {
+  match fate {
+    :warm_at_home =>
+      snapshot.is_warm and snapshot.place is :indoors(address) and address == household
+    :in_shelter => snapshot.is_warm
+      and snapshot.place is :indoors(address)
+      and address != household
+      and address % 6 == 0
+    :with_neighbors => snapshot.is_warm
+      and snapshot.place is :indoors(address)
+      and address != household
+      and address % 6 != 0
+    :in_cold_house => not snapshot.is_warm and snapshot.place is :indoors(_)
+    :on_the_ice => snapshot.place is :outside(_) | :driving(_, _) | :ditch(_)
+  }
+}
+
 pub fn fate_of(household: Int, snapshot: Snapshot) -> Fate {
+  claim every fate: Fate { (result == fate) == is_fate_of(household, snapshot, fate) }
   claim result.is_warm == (snapshot.is_warm and snapshot.place is :indoors(_))
 
   :indoors(address) = snapshot.place else return :on_the_ice
@@ -25,7 +44,7 @@ pub fn fate_of(household: Int, snapshot: Snapshot) -> Fate {
   if shelter_at(address) is none { :with_neighbors } else { :in_shelter }
 }
 
-spec fn lives_here(resident: Resident, families: [Family]) -> Bool {
+pub spec fn lives_here(resident: Resident, families: [Family]) -> Bool {
   0 <= resident.household < families.size
     and 0 <= resident.member < families[resident.household].names.size
 }
@@ -44,6 +63,14 @@ spec fn lists_everyone_before(
   }
 }
 
+// This counts only the first few households, as many as it's told.
+spec fn people_with(fate: Fate, households: Int, families: [Family], snapshots: [Snapshot]) -> Int {
+  require 0 <= households <= families.size, snapshots.size == families.size
+
+  range_list(0, households)
+    .sum(id => if is_fate_of(id, snapshots[id], fate) { families[id].names.size } else { 0 })
+}
+
 pub fn roll_call(families: [Family], snapshots: [Snapshot]) -> List<Line> {
   require snapshots.size == families.size
 
@@ -54,15 +81,31 @@ pub fn roll_call(families: [Family], snapshots: [Snapshot]) -> List<Line> {
   }
 
   claim every line in result {
-    snapshots.get(line.resident.household) is some(snapshot) and line.place == snapshot.place
+    snapshots.get(line.resident.household) is some(snapshot)
+      and line.place == snapshot.place
+      and is_fate_of(line.resident.household, snapshot, line.fate)
+  }
+
+  // Each of dawn's totals is the number of people in the households that had that fate.
+  claim every fate: Fate {
+    tally(result, fate) == people_with(fate, families.size, families, snapshots)
   }
 
   var lines = List<Line>()
   for household, family in families {
+    invariant every kind: Fate {
+      tally(lines, kind) == people_with(kind, household, families, snapshots)
+    }
+
     snapshot = snapshots[household]
     fate = fate_of(household, snapshot)
     for member in 0..family.names.size {
       invariant lists_everyone_before(household, member, lines, families)
+      invariant every kind: Fate {
+        tally(lines, kind)
+          == people_with(kind, household, families, snapshots)
+            + if kind == fate { member } else { 0 }
+      }
 
       lines.push(Line { resident: Resident { household, member }, place: snapshot.place, fate })
     }

@@ -1,6 +1,6 @@
 // The figures that dawn reveals. A frame is one tick of the night, counted from 0.
 import ./broadcast { Broadcast }
-import ./census { Line, roll_call }
+import ./census { Line, Resident, is_fate_of, lives_here, roll_call }
 import ./clock { dawn, tick }
 import ./roster { HouseholdId, every_household, families, headcount }
 import ./simulation { nightfall, pass_time }
@@ -10,6 +10,19 @@ import ./town { Town }
 pub const last_frame = dawn / tick
 
 pub fn roll_at(town: Town, frame: Int) -> List<Line> {
+  claim every resident: Resident {
+    result.count(line => line.resident == resident)
+      == if lives_here(resident, families) { 1 } else { 0 }
+  }
+
+  // Each line comes from that household's own record of that moment.
+  claim every line in result {
+    town.households.get(line.resident.household) is some(household)
+      and household.trail.get(frame) is some(snapshot)
+      and line.place == snapshot.place
+      and is_fate_of(line.resident.household, snapshot, line.fate)
+  }
+
   roll_call(families, town.households.map(household => household.trail[frame]))
 }
 
