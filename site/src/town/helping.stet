@@ -13,6 +13,8 @@ pub fn answer_appeals(edit town: Town, helper: HouseholdId) {
   if not town.storm.traits[helper].is_handy or town.place(helper) != :indoors(helper) { return }
   beliefs = town.beliefs(helper)
   for report in beliefs.reports {
+    invariant town.place(helper) == :indoors(helper)
+
     :welfare(id, welfare) = report.fact else continue
     chance = chance_of_finding(welfare) else continue
     if beliefs.latest(:welfare(id)) != report or not town.storm.happens(chance, helper, town.now) {
@@ -32,6 +34,8 @@ fn chance_of_finding(welfare: Welfare) -> Chance? {
 }
 
 fn knock(edit town: Town, helper: HouseholdId, id: HouseholdId) {
+  proved require town.place(helper) == :indoors(helper)
+
   if id == helper or home_area(id) != home_area(helper) or town.place(id) != :indoors(id) { return }
   town.tell(helper, id)
   town.see(helper, :welfare(id, :safe))
@@ -46,6 +50,8 @@ fn knock(edit town: Town, helper: HouseholdId, id: HouseholdId) {
 }
 
 fn tow(edit town: Town, helper: HouseholdId, id: HouseholdId) {
+  proved require town.place(helper) == :indoors(helper)
+
   :ditch(leg) = town.place(id) else return
   if not leg.road.touches(home_area(helper)) { return }
   travel.turn_around(edit town, id, leg)

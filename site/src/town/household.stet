@@ -1,5 +1,4 @@
 // One household's state, and its record of the night.
-import ./beliefs { Report }
 import ./facts { Space }
 import ./geography { Road, Shelter }
 import ./place { Place }
@@ -32,7 +31,6 @@ pub data Household {
   goal: Goal? = none,
   // The minutes since they were last warm.
   chill: Int = 0,
-  seen: List<Report> = [],
   diary: List<Entry> = [],
   // There's one snapshot for each tick so far, from the start of the night.
   trail: List<Snapshot> = [],

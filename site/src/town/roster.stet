@@ -99,7 +99,11 @@ pub fn households_of(area: Area) -> List<HouseholdId> {
   every_household.filter(id => home_area(id) == area)
 }
 
-pub fn keeper_of(shelter: Shelter) -> HouseholdId { Int(shelter.area) * households_per_area }
+pub fn keeper_of(shelter: Shelter) -> HouseholdId {
+  claim home_area(result) == shelter.area and shelter_at(result) == shelter
+
+  Int(shelter.area) * households_per_area
+}
 
 pub fn elder_of(area: Area) -> HouseholdId { (Int(area) + 1) * households_per_area - 1 }
 

@@ -12,15 +12,27 @@ import ./storm { Storm }
 
 pub type Households = List<Household> where it.size == household_count
 
+pub type Sightings = List<List<Report>> where it.size == household_count
+
+// All that anyone knows is in `broadcasts` and `seen`, which only this file can write.
 pub type Town {
   pub readonly storm: Storm,
   pub now: Int = 0,
   pub households: Households,
   pub readonly broadcasts: List<Broadcast> = [],
+  pub readonly seen: Sightings,
 }
+  claim every method except [air, tell] { identical(@broadcasts, old @broadcasts) }
+  claim every method except [see] { @seen == old @seen }
 
 pub fn Town.new(take storm: Storm) -> Town {
-  Town { storm, households: every_household.map(id => Household { place: :indoors(id) }) }
+  claim result.broadcasts.is_empty() and result.seen.all(reports => reports.is_empty())
+
+  Town {
+    storm,
+    households: every_household.map(id => Household { place: :indoors(id) }),
+    seen: List.filled(household_count, []),
+  }
 }
 
 pub fn Town.place(self, id: HouseholdId) -> Place { @households[id].place }
@@ -72,11 +84,17 @@ pub fn Town.is_listening(self, id: HouseholdId) -> Bool {
 // What they've seen comes last, so that it outweighs a broadcast from the same minute.
 pub fn Town.beliefs(self, id: HouseholdId) -> Beliefs {
   claim every report in result.reports {
-    @households[id].seen.has(report)
+    @seen[id].has(report)
       or any broadcast in @broadcasts { broadcast.has_reached(id) and broadcast.report() == report }
   }
 
-  Beliefs { reports: reports_heard(@broadcasts, id) + @households[id].seen }
+  // Nor is anything left out.
+  claim every report in @seen[id] { result.reports.has(report) }
+  claim every broadcast in @broadcasts {
+    not broadcast.has_reached(id) or result.reports.has(broadcast.report())
+  }
+
+  Beliefs { reports: reports_heard(@broadcasts, id) + @seen[id] }
 }
 
 // This and `tell` are the only two ways for a broadcast to reach anyone.
@@ -121,9 +139,30 @@ pub fn Town.tell(edit self, teller: HouseholdId, hearer: HouseholdId) {
   for edit broadcast in @broadcasts { broadcast.pass_on(chat, @now) }
 }
 
+// People see how things really stand on the road that they're driving, and at the shelter of the
+// neighborhood that they're in. "Safe" only means that they've been to see to someone, and can stop
+// worrying.
+spec fn Town.can_see(self, id: HouseholdId, fact: Fact) -> Bool {
+  match fact {
+    :road(road, is_open) =>
+      @place(id) is :driving(leg, _) and leg.road == road and is_open == @storm.is_open(road, @now)
+    :room(shelter, space) => @place(id).area() == shelter.area and space == @space_at(shelter)
+    :welfare(other, :safe) => @place(id).area() is some(area)
+      and (area == home_area(other)
+        or (@place(other) is :driving(leg, _) and leg.road.touches(area)))
+    else => false
+  }
+}
+
 pub fn Town.see(edit self, id: HouseholdId, fact: Fact) {
-  @households[id].seen.retain(report => report.fact.subject() != fact.subject())
-  @households[id].seen.push(Report { fact, at: @now })
+  proved require @can_see(id, fact)
+  claim @seen[id]
+    == (old @seen[id]).filter(report => report.fact.subject() != fact.subject())
+      + [Report { fact, at: @now }]
+  claim every other: HouseholdId { other == id or @seen[other] == (old @seen)[other] }
+
+  @seen[id].retain(report => report.fact.subject() != fact.subject())
+  @seen[id].push(Report { fact, at: @now })
 }
 
 pub fn Town.note(edit self, id: HouseholdId, event: Event) {

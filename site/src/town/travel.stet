@@ -65,6 +65,8 @@ fn broadcast_behind(goal: Goal, beliefs: Beliefs, town: Town, id: HouseholdId) -
 }
 
 fn press_on(edit town: Town, id: HouseholdId, area: Area) {
+  proved require town.place(id) == :outside(area)
+
   goal = town.households[id].goal
   journey = next_journey(id, party(town, id, area), goal, town.beliefs(id)) else {
     town.households[id].goal = none
@@ -108,6 +110,8 @@ pub fn turn_around(edit town: Town, id: HouseholdId, leg: Leg) {
 }
 
 fn arrive(edit town: Town, id: HouseholdId, goal: Goal) {
+  proved require town.place(id) == :outside(home_area(goal.address(id)))
+
   town.households[id].goal = none
   match goal {
     :shelter(shelter) => ask_for_beds(edit town, id, shelter)
@@ -121,6 +125,8 @@ fn arrive(edit town: Town, id: HouseholdId, goal: Goal) {
 
 // A family is never split up, so it's turned away unless there's a bed for each of them.
 fn ask_for_beds(edit town: Town, id: HouseholdId, shelter: Shelter) {
+  proved require town.place(id) == :outside(shelter.area)
+
   space = town.space_at(shelter)
   if space is :beds(free) and free >= size(id) {
     town.households[id].place = :indoors(keeper_of(shelter))
@@ -134,6 +140,8 @@ fn ask_for_beds(edit town: Town, id: HouseholdId, shelter: Shelter) {
 
 // If nobody's in, there's a note on the door.
 fn find_relative(edit town: Town, id: HouseholdId, elder: HouseholdId) {
+  proved require town.place(id) == :outside(home_area(elder))
+
   was_there = town.place(elder) == :indoors(elder)
   town.note(id, :reached_relative(elder, was_there))
   town.see(id, :welfare(elder, :safe))
