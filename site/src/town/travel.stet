@@ -1,7 +1,8 @@
 // Setting out, driving and arriving. This is where what people believe meets what's so.
 import ./beliefs { Beliefs }
-import ./choice { Party, choose_shelter }
+import ./choice { Party, choose_shelter, seems_safe }
 import ./clock { tick }
+import ./conduct { Outlook, destination, junction, leg_under_way }
 import ./geography { Area, Shelter }
 import ./household { Goal }
 import ./intent { next_journey }
@@ -12,7 +13,48 @@ import ./town { Town }
 const extra_patience_if_power_is_coming = 180
 const setbacks_before_giving_up = 2
 
+spec fn outlook_of(town: Town, id: HouseholdId) -> Outlook {
+  Outlook {
+    id,
+    household: town.households[id],
+    patience: town.storm.traits[id].patience,
+    is_warm: town.is_warm(id),
+    beliefs: town.beliefs(id),
+  }
+}
+
 pub fn move(edit town: Town, id: HouseholdId) {
+  spec outlook = outlook_of(old town, id)
+  spec before = outlook.household
+
+  // Whether they leave, where they go and by which road all follow from their own outlook.
+  claim if before.place is :indoors(address) {
+    if outlook.plan_to_leave(address) is some(plan) {
+      town.place(id) == :outside(home_area(address))
+        and town.households[id].goal == :shelter(plan.shelter)
+    } else {
+      identical(town, old town)
+    }
+  }
+
+  claim if junction(before.place) is some(area) { outlook.is_way_on(area, town.households[id]) }
+
+  // Between junctions they can turn round, but they keep to the same road and the same goal.
+  claim if junction(before.place) is none and leg_under_way(before.place) is some(leg) {
+    leg_under_way(town.place(id))?.road == leg.road and town.households[id].goal == before.goal
+  }
+
+  // Whatever the rules above say, nobody turns onto a road that they believe is closed, or makes
+  // for a shelter without word that it has room.
+  claim if junction(before.place) is not none and leg_under_way(town.place(id)) is some(leg) {
+    not outlook.beliefs.newest_word_is(:road(leg.road, false))
+  }
+
+  claim if destination(before, town.households[id]) is some(:shelter(shelter))
+      and before.goal != :shelter(shelter) {
+    seems_safe(shelter, size(id), outlook.beliefs)
+  }
+
   match town.place(id) {
     :indoors(address) => consider_leaving(edit town, id, address)
     :outside(area) => press_on(edit town, id, area)
@@ -29,6 +71,8 @@ pub fn has_given_up_driving(town: Town, id: HouseholdId) -> Bool {
 }
 
 fn party(town: Town, id: HouseholdId, area: Area) -> Party {
+  claim result == outlook_of(town, id).party(area)
+
   Party {
     area,
     size: size(id),
@@ -66,6 +110,7 @@ fn broadcast_behind(goal: Goal, beliefs: Beliefs, town: Town, id: HouseholdId) -
 
 fn press_on(edit town: Town, id: HouseholdId, area: Area) {
   proved require town.place(id) == :outside(area)
+  claim outlook_of(old town, id).is_way_on(area, town.households[id])
 
   goal = town.households[id].goal
   journey = next_journey(id, party(town, id, area), goal, town.beliefs(id)) else {

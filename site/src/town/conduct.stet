@@ -1,0 +1,70 @@
+// How a household ought to behave, for the claims in travel.stet. Nothing here is given the town,
+// so none of it can depend on a broadcast that went unheard, or on how a road or a room really is.
+import ./beliefs { Beliefs }
+import ./choice { Party, Plan, choose_shelter }
+import ./clock { tick }
+import ./geography { Area }
+import ./household { Goal, Household }
+import ./intent { next_journey }
+import ./place { Place }
+import ./roster { HouseholdId, home_area, is_elder, shelter_at, size }
+import ./routes { Leg }
+
+// All that a household has to go on.
+pub spec data Outlook {
+  id: HouseholdId,
+  household: Household,
+  patience: Int,
+  is_warm: Bool,
+  beliefs: Beliefs,
+}
+
+pub spec fn Outlook.party(self, area: Area) -> Party {
+  setbacks = @household.diary.count(
+    entry => entry.event is :turned_back(_) | :slid_off(_) | :turned_away(_, _)
+  )
+  Party { area, size: size(@id), will_drive: not is_elder(@id) and setbacks < 2 }
+}
+
+// They leave when they've been cold for too long or fear the dam, but keepers stay while there's
+// heat.
+pub spec fn Outlook.plan_to_leave(self, address: HouseholdId) -> Plan? {
+  area = home_area(address)
+  extra_patience = if @beliefs.newest_word_is(:power(true)) { 180 } else { 0 }
+  is_too_cold = @household.chill >= @patience + extra_patience
+  is_afraid = area.is_riverside and @beliefs.newest_word_is(:flood(true))
+  is_keeping_shelter = address == @id and shelter_at(address) is not none and @is_warm
+  if is_keeping_shelter or not (is_too_cold or is_afraid) { return none }
+  choose_shelter(@party(area), @beliefs)
+}
+
+// Whether `after` has them on the first road of the journey that they'd choose, or at its end.
+pub spec fn Outlook.is_way_on(self, area: Area, after: Household) -> Bool {
+  journey = next_journey(@id, @party(area), @household.goal, @beliefs)
+  destination(@household, after) == journey?.goal
+    and leg_under_way(after.place) == journey?.route.legs.first()
+}
+
+// The junction that they're at, or will reach in this tick.
+pub spec fn junction(place: Place) -> Area? {
+  match place {
+    :outside(area) => area
+    :driving(leg, minutes_along) if minutes_along + tick == leg.road.minutes => leg.to()
+    else => none
+  }
+}
+
+// Where they're bound after a move, or else the door that it brought them to.
+pub spec fn destination(before: Household, after: Household) -> Goal? {
+  if after.goal is not none or after.diary.size <= before.diary.size { return after.goal }
+  match after.diary[after.diary.size - 1].event {
+    :admitted(shelter) | :turned_away(shelter, _) => :shelter(shelter)
+    :reached_relative(elder, _) => :relative(elder)
+    :came_home => :home
+    else => none
+  }
+}
+
+pub spec fn leg_under_way(place: Place) -> Leg? {
+  if place is :driving(leg, _) | :ditch(leg) { leg } else { none }
+}
