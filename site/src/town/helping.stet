@@ -1,7 +1,8 @@
 // What people do about each other: knocking on doors, towing cars and going to look for relatives.
 import ./facts { Welfare }
+import ./geography { Road }
 import ./roster { HouseholdId, headcount, home_area, is_elder, size }
-import ./storm { Chance }
+import ./storm { Chance, Worry }
 import ./town { Town }
 import ./travel
 
@@ -10,6 +11,19 @@ pub const minutes_before_going_to_look = 120
 
 // A handy household acts on each appeal that it has heard, if it's near enough to help.
 pub fn answer_appeals(edit town: Town, helper: HouseholdId) {
+  spec heard = (old town).beliefs(helper)
+
+  // Nobody knocks or tows unless the newest word that they have is an appeal.
+  claim before knock(_, caller, id) {
+    caller == helper and any has_address: Bool {
+      heard.newest_word_is(:welfare(id, :needs_visit(has_address)))
+    }
+  }
+
+  claim before tow(_, driver, id) {
+    driver == helper and any road: Road? { heard.newest_word_is(:welfare(id, :in_ditch(road))) }
+  }
+
   if not town.storm.traits[helper].is_handy or town.place(helper) != :indoors(helper) { return }
   beliefs = town.beliefs(helper)
   for report in beliefs.reports {
@@ -60,9 +74,35 @@ fn tow(edit town: Town, helper: HouseholdId, id: HouseholdId) {
   town.note(helper, :towed(id))
 }
 
+spec fn is_time_to_look(town: Town, worry: Worry) -> Bool {
+  town.now == worry.at + 120
+    and town.place(worry.relative) is :indoors(_)
+    and not town.beliefs(worry.relative).newest_word_is(:welfare(worry.elder, :safe))
+}
+
+// Everyone with a reason among these worries has set out, and nothing has changed for anyone else.
+spec fn have_gone_to_look(worries: [Worry], before: Town, after: Town) -> Bool {
+  every id: HouseholdId {
+    if worries.any(worry => worry.relative == id and is_time_to_look(before, worry)) {
+      after.place(id) is :outside(_) and any worry in worries {
+        worry.relative == id
+          and is_time_to_look(before, worry)
+          and after.households[id].goal == :relative(worry.elder)
+      }
+    } else {
+      identical(after.households[id], before.households[id])
+    }
+  }
+}
+
 // A relative who has had no good news goes to see for themselves, even from a warm bed.
 pub fn send_worried_relatives(edit town: Town) {
-  for worry in copy town.storm.worries {
+  claim have_gone_to_look(old town.storm.worries, old town, town)
+
+  for done, worry in copy town.storm.worries {
+    invariant have_gone_to_look((old town).storm.worries[..done], old town, town)
+    invariant every id: HouseholdId { identical(town.beliefs(id), (old town).beliefs(id)) }
+
     if town.now != worry.at + minutes_before_going_to_look { continue }
     :indoors(address) = town.place(worry.relative) else continue
     if town.beliefs(worry.relative).holds(:welfare(worry.elder, :safe)) { continue }
