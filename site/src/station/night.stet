@@ -71,6 +71,10 @@ pub fn Night.allows(self, move: Move) -> Bool {
 
 // A move that isn't allowed does nothing, and takes no time.
 pub fn Night.play(edit self, move: Move) {
+  // A question stays private, and a move that does go on air goes out once.
+  claim Town.air.calls.size
+    == if (old self).allows(move) and move is :air(_) | :correct(_) | :read_note(_) { 1 } else { 0 }
+
   if not @allows(move) { return }
   match move {
     :air(line) => @put_on_air(line)

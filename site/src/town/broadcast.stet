@@ -39,9 +39,17 @@ pub fn Broadcast.new(fact: Fact, at: Int, audience: List<HouseholdId>) -> Broadc
   Broadcast { fact, at, audience, hearings }
 }
 
-pub fn Broadcast.has_reached(self, id: HouseholdId) -> Bool { @hearings.has(id) }
+pub fn Broadcast.has_reached(self, id: HouseholdId) -> Bool {
+  claim result == (@hearings.get(id) is not none)
 
-pub fn Broadcast.report(self) -> Report { Report { fact: @fact, at: @at } }
+  @hearings.has(id)
+}
+
+pub fn Broadcast.report(self) -> Report {
+  claim result.fact == @fact and result.at == @at
+
+  Report { fact: @fact, at: @at }
+}
 
 // This does nothing unless the two are neighbors, and the teller knew before now.
 pub fn Broadcast.pass_on(edit self, chat: Chat, now: Int) {

@@ -11,6 +11,10 @@ pub type Place =
 
 // This is none for someone who's out on a road.
 pub fn Place.area(self) -> Area? {
+  claim (result is none) == (self is :driving(_, _) | :ditch(_))
+  claim if self is :indoors(address) { result is some(area) and Int(area) == address / 6 }
+  claim if self is :outside(area) { result == area }
+
   match self {
     :indoors(address) => home_area(address)
     :outside(area) => area

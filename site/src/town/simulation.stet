@@ -15,6 +15,8 @@ pub fn nightfall(take storm: Storm) -> Town {
 
 // Time stops at dawn.
 pub fn pass_time(edit town: Town, minutes: Int) {
+  claim never uses Town.air
+
   until = min(town.now + minutes, dawn)
   while town.now < until {
     town.now += tick

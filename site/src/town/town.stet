@@ -78,6 +78,20 @@ pub fn Town.is_awake(self, id: HouseholdId) -> Bool {
 }
 
 pub fn Town.is_listening(self, id: HouseholdId) -> Bool {
+  spec traits = @storm.traits[id]
+
+  // Nobody hears a radio that's switched off, or while they're asleep or on foot.
+  claim if traits.half_hours_switched_off.has(@now / 30) { not result }
+  claim if @is_warm(id) and @now >= traits.bedtime { not result }
+  claim if @place(id) is :outside(_) { not result }
+
+  // Anywhere indoors but a warm shelter, they need a radio of their own, and something to run it
+  // on.
+  claim if result and @place(id) is :indoors(address) and not (address % 6 == 0 and @is_warm(id)) {
+    (traits.radio is :batteries(until) and @now < until)
+      or (traits.radio == :plug_in and @storm.has_power(home_area(address), @now))
+  }
+
   @has_working_radio(id) and @is_awake(id) and @storm.traits[id].has_radio_on(@now)
 }
 
@@ -101,7 +115,7 @@ pub fn Town.beliefs(self, id: HouseholdId) -> Beliefs {
 pub fn Town.air(edit self, fact: Fact) {
   spec count = old @broadcasts.size
   claim @broadcasts.size == count + 1 and @broadcasts[..count] == old @broadcasts
-  claim @broadcasts[count].fact == fact
+  claim @broadcasts[count].fact == fact and @broadcasts[count].at == @now
   claim every id: HouseholdId {
     @broadcasts[count].has_reached(id) == (old self).is_listening(id)
   }
@@ -132,6 +146,22 @@ pub fn Town.tell(edit self, teller: HouseholdId, hearer: HouseholdId) {
           and earlier.has_reached(teller)
           and are_neighbors(@place(teller), @place(hearer))
       }
+    }
+  }
+
+  // What's passed on is never garbled or made to seem newer, and nobody forgets what they knew.
+  claim every i, earlier in old @broadcasts {
+    @broadcasts[i].report() == earlier.report() and every id: HouseholdId {
+      not earlier.has_reached(id) or @broadcasts[i].has_reached(id)
+    }
+  }
+
+  // A neighbor does learn all that the teller knew before now.
+  claim every i, earlier in old @broadcasts {
+    if are_neighbors(@place(teller), @place(hearer))
+        and earlier.hearings.get(teller) is some(heard)
+        and heard.at < @now {
+      @broadcasts[i].has_reached(hearer)
     }
   }
 
