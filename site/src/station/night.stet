@@ -5,7 +5,7 @@ import ../town/clock { dawn, tick }
 import ../town/facts { Fact, Subject }
 import ../town/roster { HouseholdId }
 import ../town/sight { truth }
-import ../town/simulation { nightfall, pass_time }
+import ../town/simulation { is_all_on_record, nightfall, pass_time }
 import ../town/storm { Storm, StormNumber }
 import ../town/town { Town }
 import ./call { Call, Question }
@@ -45,6 +45,7 @@ pub type Night {
   pub readonly log: List<Segment> = [],
   pub readonly notes: List<Note> = [],
 }
+  claim is_all_on_record(@town)
 
 pub fn Night.new(take storm: Storm) -> Night {
   town = nightfall(storm)

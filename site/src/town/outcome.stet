@@ -3,7 +3,7 @@ import ./broadcast { Broadcast }
 import ./census { Line, Resident, is_fate_of, lives_here, roll_call }
 import ./clock { dawn, tick }
 import ./roster { HouseholdId, every_household, families, headcount }
-import ./simulation { nightfall, pass_time }
+import ./simulation { is_all_on_record, nightfall, pass_time }
 import ./storm { Storm }
 import ./town { Town }
 
@@ -24,6 +24,16 @@ pub fn roll_at(town: Town, frame: Int) -> List<Line> {
   }
 
   roll_call(families, town.households.map(household => household.trail[frame]))
+}
+
+// So the roll at dawn has everyone where they really are, and as warm as they really are.
+pub proof fn roll_at_dawn_is_true(town: Town) {
+  require is_all_on_record(town), town.now >= dawn
+  claim every line in roll_at(town, last_frame) {
+    HouseholdId.of(line.resident.household) is some(id)
+      and line.place == town.place(id)
+      and line.fate.is_warm == town.is_warm(id)
+  }
 }
 
 // How many people were cold in each frame.

@@ -2,27 +2,43 @@
 import ./clock { dawn, tick }
 import ./helping
 import ./household { Snapshot }
-import ./roster { HouseholdId, every_household, is_elder, keeper_of }
+import ./roster { HouseholdId, every_household, household_count, is_elder, keeper_of }
 import ./storm { Storm }
 import ./town { Town }
 import ./travel
 
+// The household has a snapshot for each tick so far, and the last shows how it really is.
+spec fn is_on_record(town: Town, id: HouseholdId) -> Bool {
+  trail = town.households[id].trail
+  trail.size * tick == town.now + tick
+    and trail.last() == Snapshot { place: town.place(id), is_warm: town.is_warm(id) }
+}
+
+pub spec fn is_all_on_record(town: Town) -> Bool {
+  0 <= town.now <= dawn and every id: HouseholdId { is_on_record(town, id) }
+}
+
 pub fn nightfall(take storm: Storm) -> Town {
+  claim is_all_on_record(result)
+
   var town = Town(storm)
-  for id in every_household { take_stock(edit town, id) }
+  record_everyone(edit town)
   town
 }
 
 // Time stops at dawn.
 pub fn pass_time(edit town: Town, minutes: Int) {
   claim never uses Town.air
+  claim if is_all_on_record(old town) { is_all_on_record(town) }
 
   until = min(town.now + minutes, dawn)
   while town.now < until {
+    invariant if is_all_on_record(old town) { is_all_on_record(town) }
+
     town.now += tick
     helping.send_worried_relatives(edit town)
     for id in every_household { act(edit town, id) }
-    for id in every_household { take_stock(edit town, id) }
+    record_everyone(edit town)
   }
 }
 
@@ -49,6 +65,16 @@ fn chat(edit town: Town, id: HouseholdId) {
   if [id, neighbor].any(talker => is_elder(talker) or not town.is_awake(talker)) { return }
   town.tell(id, neighbor)
   town.tell(neighbor, id)
+}
+
+fn record_everyone(edit town: Town) {
+  claim every id: HouseholdId {
+    town.households[id].trail
+      == (old town).households[id].trail
+        + [Snapshot { place: town.place(id), is_warm: town.is_warm(id) }]
+  }
+
+  for id in 0..household_count { take_stock(edit town, id) }
 }
 
 fn take_stock(edit town: Town, id: HouseholdId) {
