@@ -8,6 +8,7 @@ import ../town/roster { HouseholdId, keeper_of }
 import ../town/town { Town }
 import ../town/storm { Storm, StormNumber }
 import ./call { Call }
+import ./decisions { audit_decisions }
 import ./night { Move, Night }
 import ./switchboard { Line, line_count }
 
@@ -104,6 +105,11 @@ fn audit_trips(town: Town) {
 }
 
 fn audit_roll(town: Town) {
+  for line in roll_at(town, last_frame) {
+    id = HouseholdId(line.resident.household)
+    expect line.place == town.place(id) and line.fate.is_warm == town.is_warm(id)
+  }
+
   for frame in 0..=last_frame {
     roll = roll_at(town, frame)
     expect Set.of(roll.map(line => line.resident)).size == 145
@@ -122,6 +128,7 @@ test "every night keeps the rules, and no shelter is ever overfull" (
   town = play_night(number, host).town
   audit_hearings(town)
   audit_trips(town)
+  audit_decisions(town)
   audit_roll(town)
 }
 

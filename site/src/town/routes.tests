@@ -1,5 +1,5 @@
 // Tries every way that doesn't pass through an area twice.
-fn least_minutes(from: Area, to: Area, closed: [Road], visited: List<Area>) -> Int? {
+pub fn least_minutes(from: Area, to: Area, closed: [Road], visited: List<Area>) -> Int? {
   if from == to { return 0 }
   var totals = List<Int>()
   for road in Road.all {

@@ -1,6 +1,15 @@
 import ./roster { shelter_at }
 import ./staging { blackout, events }
 
+// These are parts of a tick, so that an audit can stop just before each household's move.
+pub fn prepare_to_move(edit town: Town, id: HouseholdId) {
+  if town.storm.happens(:chat, id, town.now) { chat(edit town, id) }
+  look_around(edit town, id)
+  helping.answer_appeals(edit town, id)
+}
+
+pub fn end_tick(edit town: Town) { record_everyone(edit town) }
+
 test "without power or batteries, only the shelters hear the station" {
   var town = nightfall(blackout(radio: each(:missing, :plug_in, :batteries(until: 10))))
   pass_time(edit town, 10)

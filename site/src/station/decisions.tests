@@ -1,0 +1,208 @@
+// An audit of every decision in a night. It works out what each household believed, and what it
+// should have made of that, with none of the logic in beliefs, choice, intent or routes.
+import ../town/beliefs { Report }
+import ../town/clock { tick }
+import ../town/facts { Fact, Subject }
+import ../town/geography { Area, Road, Shelter }
+import ../town/helping
+import ../town/household { Event, Goal }
+import ../town/roster { HouseholdId, every_household, home_area, is_elder, size }
+import ../town/routes { least_minutes }
+import ../town/simulation { end_tick, nightfall, prepare_to_move }
+import ../town/town { Town }
+import ../town/travel
+
+// `broadcast` is none for something that they saw.
+data Word { report: Report, broadcast: Int? }
+
+data Mind { id: HouseholdId, newest: Map<Subject, Word>, will_drive: Bool }
+
+fn read_mind(town: Town, id: HouseholdId) -> Mind {
+  var words = List<Word>()
+  for i, broadcast in town.broadcasts {
+    report = Report { fact: broadcast.fact, at: broadcast.at }
+    if broadcast.hearings.has(id) { words.push(Word { report, broadcast: i }) }
+  }
+
+  // If they saw and heard the same thing in the same minute, the broadcast gets the credit.
+  for report in town.seen[id] {
+    if not words.any(word => word.report == report) { words.push(Word { report, broadcast: none }) }
+  }
+
+  var newest = Map<Subject, Word>()
+  for word in words.sorted_by(word => word.report.at) { newest[word.report.fact.subject()] = word }
+  setbacks = town.households[id].diary.count(
+    entry => entry.event is :turned_back(_) | :slid_off(_) | :turned_away(_, _)
+  )
+  Mind { id, newest, will_drive: not is_elder(id) and setbacks < 2 }
+}
+
+fn Mind.believes(self, fact: Fact) -> Bool { @newest.get(fact.subject())?.report.fact == fact }
+
+fn Mind.beds_at(self, shelter: Shelter) -> Int {
+  match @newest.get(:room(shelter))?.report.fact {
+    some(:room(_, :plenty)) => 50
+    some(:room(_, :beds(count))) => count
+    else => 0
+  }
+}
+
+fn Mind.minutes(self, from: Area, to: Area) -> Int? {
+  least_minutes(from, to, Road.all.filter(road => @believes(:road(road, false))), [])
+}
+
+fn Mind.fears_for(self, area: Area) -> Bool { area.is_riverside and @believes(:flood(true)) }
+
+fn Mind.would_stay_at(self, shelter: Shelter) -> Bool {
+  @beds_at(shelter) >= size(@id) and not @fears_for(shelter.area)
+}
+
+// This is none for a shelter that they wouldn't set out for.
+fn Mind.appeal(self, shelter: Shelter, from: Area) -> Int? {
+  if not @would_stay_at(shelter) or (shelter.area != from and not @will_drive) { return none }
+  minutes = try @minutes(from, shelter.area)
+  if minutes > 3 * @beds_at(shelter) { none } else { @beds_at(shelter) - minutes }
+}
+
+fn Mind.best_appeal(self, from: Area) -> Int? {
+  Shelter.all.filter_map(shelter => @appeal(shelter, from)).max()
+}
+
+fn Mind.area_of(self, goal: Goal) -> Area {
+  match goal {
+    :shelter(shelter) => shelter.area
+    :relative(elder) => home_area(elder)
+    :home => home_area(@id)
+  }
+}
+
+fn Mind.would_keep_to(self, goal: Goal, from: Area) -> Bool {
+  is_worthwhile = match goal {
+    :shelter(shelter) => @would_stay_at(shelter)
+    :relative(elder) => not @believes(:welfare(elder, :safe))
+    :home => @best_appeal(from) is none
+  }
+
+  is_worthwhile and @minutes(from, @area_of(goal)) is not none
+}
+
+// Makes the household's move, and returns what it wrote in its diary.
+fn move_and_watch(edit town: Town, id: HouseholdId) -> List<Event> {
+  known = town.households[id].diary.size
+  travel.move(edit town, id)
+  town.households[id].diary[known..].map(entry => entry.event)
+}
+
+// They make for the best shelter that they believe in, and put it down to their newest word of it.
+fn audit_new_shelter(event: Event?, mind: Mind, from: Area) {
+  expect event is some(:set_out(:shelter(shelter), cause))
+    and mind.beds_at(shelter) >= size(mind.id)
+    and mind.appeal(shelter, from) == mind.best_appeal(from)
+    and mind.newest.get(:room(shelter)) is some(word)
+    and cause == word.broadcast
+}
+
+fn audit_indoors(edit town: Town, id: HouseholdId, address: HouseholdId) {
+  (mind, area) = (read_mind(town, id), home_area(address))
+  patience = town.storm.traits[id].patience + if mind.believes(:power(true)) { 180 } else { 0 }
+  has_reason = town.households[id].chill >= patience or mind.fears_for(area)
+  is_keeping_shelter = address == id and id % 6 == 0 and town.is_warm(id)
+  events = move_and_watch(edit town, id)
+  if has_reason and not is_keeping_shelter and mind.best_appeal(area) is not none {
+    audit_new_shelter(events.first(), mind, area)
+    expect town.place(id) == :outside(area)
+  } else {
+    expect events.is_empty() and town.place(id) == :indoors(address)
+  }
+}
+
+fn audit_junction(edit town: Town, id: HouseholdId, area: Area) {
+  mind = read_mind(town, id)
+  var goal = town.households[id].goal
+  events = move_and_watch(edit town, id)
+  if goal is some(current) and mind.would_keep_to(current, area) {
+    expect not events.any(event => event is :set_out(_, _))
+  } else if mind.best_appeal(area) is not none {
+    audit_new_shelter(events.first(), mind, area)
+  } else if mind.would_keep_to(:home, area) {
+    expect events.first() == :set_out(:home, none)
+  } else {
+    expect events.is_empty() and town.place(id) == :outside(area)
+    return
+  }
+
+  if events.first() is some(:set_out(chosen, _)) { goal = chosen }
+  target = mind.area_of(goal else panic("they were going somewhere"))
+  if target == area {
+    expect town.place(id).area() == area and not events.is_empty()
+    return
+  }
+
+  // The road starts here, seems open, and is on the quickest way that seems open.
+  expect town.place(id) is :driving(leg, 0)
+    and leg.from == area
+    and leg.road.touches(area)
+    and not mind.believes(:road(leg.road, false))
+    and mind.minutes(leg.to(), target).map(rest => leg.road.minutes + rest)
+      == mind.minutes(area, target)
+}
+
+fn audit_move(edit town: Town, id: HouseholdId) {
+  match copy town.place(id) {
+    :indoors(address) => audit_indoors(edit town, id, address)
+    :outside(area) => audit_junction(edit town, id, area)
+    :driving(leg, along) if along + tick == leg.road.minutes =>
+      audit_junction(edit town, id, leg.to())
+    :driving(leg, along) => {
+      events = move_and_watch(edit town, id)
+      is_halfway = 2 * (along + tick) == leg.road.minutes
+      is_open = town.storm.is_open(leg.road, town.now)
+      expect if is_halfway { read_mind(town, id).believes(:road(leg.road, is_open)) }
+      if is_halfway and not is_open {
+        expect events == [:turned_back(leg.road)] or events == [:slid_off(leg.road)]
+      } else {
+        expect events.is_empty() and town.place(id) == :driving(leg, along + tick)
+      }
+    }
+    :ditch(leg) => {
+      expect move_and_watch(edit town, id).is_empty() and town.place(id) == :ditch(leg)
+    }
+  }
+}
+
+fn audit_relatives(edit town: Town) {
+  due = town.storm.worries.filter(
+    worry => town.now == worry.at + 120
+      and town.place(worry.relative) is :indoors(_)
+      and not read_mind(town, worry.relative).believes(:welfare(worry.elder, :safe))
+  )
+  helping.send_worried_relatives(edit town)
+  for id, household in town.households {
+    events = household.diary.filter(entry => entry.at == town.now).map(entry => entry.event)
+    expect events == due
+      .filter(worry => worry.relative == id)
+      .map(worry => Event.set_out(:relative(worry.elder), none))
+  }
+}
+
+// Goes through a night again with the same broadcasts, and stops at each decision.
+pub fn audit_decisions(played: Town) {
+  var town = nightfall(played.storm)
+  while town.now < played.now {
+    for broadcast in played.broadcasts {
+      if broadcast.at == town.now { town.air(broadcast.fact) }
+    }
+
+    town.now += tick
+    audit_relatives(edit town)
+    for id in every_household {
+      prepare_to_move(edit town, id)
+      audit_move(edit town, id)
+    }
+
+    end_tick(edit town)
+  }
+
+  // So it's the real night that was audited, and the host touched it only by broadcasting.
+  expect town == played
+}
