@@ -86,6 +86,10 @@ fn Mind.would_keep_to(self, goal: Goal, from: Area) -> Bool {
   is_worthwhile and @minutes(from, @area_of(goal)) is not none
 }
 
+fn knows_how_it_stands(town: Town, id: HouseholdId, shelter: Shelter) -> Bool {
+  read_mind(town, id).believes(:room(shelter, town.space_at(shelter)))
+}
+
 // Makes the household's move, and returns what it wrote in its diary.
 fn move_and_watch(edit town: Town, id: HouseholdId) -> List<Event> {
   known = town.households[id].diary.size
@@ -104,6 +108,7 @@ fn audit_new_shelter(event: Event?, mind: Mind, from: Area) {
 
 fn audit_indoors(edit town: Town, id: HouseholdId, address: HouseholdId) {
   (mind, area) = (read_mind(town, id), home_area(address))
+  expect if address % 6 == 0 { knows_how_it_stands(town, id, area.shelter()) }
   patience = town.storm.traits[id].patience + if mind.believes(:power(true)) { 180 } else { 0 }
   has_reason = town.households[id].chill >= patience or mind.fears_for(area)
   is_keeping_shelter = address == id and id % 6 == 0 and town.is_warm(id)
@@ -135,6 +140,7 @@ fn audit_junction(edit town: Town, id: HouseholdId, area: Area) {
   target = mind.area_of(goal else panic("they were going somewhere"))
   if target == area {
     expect town.place(id).area() == area and not events.is_empty()
+    expect if goal is some(:shelter(shelter)) { knows_how_it_stands(town, id, shelter) }
     return
   }
 

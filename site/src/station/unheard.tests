@@ -1,12 +1,13 @@
-// Whole nights again, with the air full of broadcasts that nobody hears.
+// Whole nights again, with the air full of broadcasts that go unheard.
 import random { Rng }
 import ../town/clock { dawn, tick }
 import ../town/facts { Fact, Space, Welfare }
 import ../town/geography { Road, Shelter }
-import ../town/roster { HouseholdId, household_count }
+import ../town/roster { HouseholdId, every_household, household_count }
 import ../town/simulation { nightfall, pass_time }
 import ../town/storm { Storm, StormNumber }
-import ../town/town { air_to }
+import ../town/town { Town, air_to }
+import ./call { Call }
 import ./callers { would_be_calls }
 import ./hosts { Host, play_night }
 
@@ -45,5 +46,27 @@ test "broadcasts that nobody hears change nobody's night, and nobody's calls" (
 
   for id, household in night.town.households {
     expect noisy.households[id].trail == household.trail
+  }
+}
+
+// Only one onlooker rings to object, so which one does depend on what the others have heard.
+fn calls_from(town: Town, callers: [HouseholdId]) -> List<Call> {
+  would_be_calls(town).filter(call => callers.has(call.caller) and call.kind != :objection)
+}
+
+test "nobody rings, or fails to, because of what only other people heard" (number: StormNumber) {
+  night = play_night(number, :careless)
+  var town = nightfall(Storm(number)), rng = random.new(number)
+  while town.now < dawn {
+    for segment in night.log.filter(segment => segment.at == town.now) { town.air(segment.fact) }
+    pass_time(edit town, tick)
+
+    left_out = rng.sample(every_household, household_count / 2)
+    var noisy = copy town
+    for fact in noise(edit rng, town.storm) {
+      air_to(edit noisy, fact, every_household.filter(id => not left_out.has(id)))
+    }
+
+    expect calls_from(noisy, left_out) == calls_from(town, left_out)
   }
 }

@@ -62,3 +62,23 @@ test "a relative who missed the good news still goes to look" {
   pass_time(edit town, 170)
   expect town.place(patels) == :indoors(orpha)
 }
+
+test "whoever comes to the door brings the news, be it a neighbor or a relative" {
+  var town = town_with_handy_keenes()
+  is_appealed_for = each(false, true)
+  air_to(edit town, :power(false), [keenes, patels])
+  if is_appealed_for {
+    air_to(edit town, :welfare(orpha, :needs_visit(true)), [keenes])
+  }
+
+  pass_time(edit town, 170)
+  expect town.broadcasts[0].hearings.get(orpha)?.source is some(:neighbor(chat))
+    and chat.teller == if is_appealed_for { keenes } else { patels }
+}
+
+test "an appeal that only other people heard sends no help" {
+  var town = town_with_handy_keenes()
+  air_to(edit town, :welfare(orpha, :needs_visit(true)), [orpha, 7])
+  pass_time(edit town, 60)
+  expect events(town, keenes).is_empty()
+}

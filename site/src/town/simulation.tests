@@ -57,3 +57,19 @@ test "a radio that's switched on later doesn't bring what was missed" {
   town.air(:power(true))
   expect town.beliefs(1).expects_power() and not town.beliefs(1).fears_flood()
 }
+
+test "gossip doesn't wake anyone" {
+  var storm = Storm { ..blackout(radio: :missing), power_fails_at: Map() }
+  storm.traits[1].bedtime = 0
+  var town = nightfall(storm)
+  town.air(:power(false))
+  pass_time(edit town, dawn)
+  expect [1, 2, 3, 4].filter(id => town.broadcasts[0].has_reached(id)) == [2, 3, 4]
+}
+
+test "neighbors notice a shelter's windows now and then, but those who live alone never do" {
+  var town = nightfall(blackout())
+  pass_time(edit town, dawn)
+  noticed = every_household.filter(id => shelter_at(id) is none and not town.seen[id].is_empty())
+  expect 0 < noticed.size < 36 and not noticed.any(is_elder)
+}
