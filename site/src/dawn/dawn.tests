@@ -1,7 +1,10 @@
+import json
 import test_tabs { BrowserTab, css, open_tab, wait }
-import ../station/night { replay }
-import ../town/roster { families }
+import ../station/night { Move, replay }
+import ../station/switchboard { Line }
+import ../town/roster { HouseholdId, families, shelter_at }
 import ../town/town { Town }
+import ../words/names { capitalized, whereabouts }
 
 with test_tabs
 
@@ -84,6 +87,71 @@ test "the roll call says where someone was found, and how long they were cold" {
   wait(1s)
   expect tab.texts(css(".roll tbody tr > *"))
     == ["Ames, Orpha", "North Hill", "In a cold house", "At home on North Hill", "8 h"]
+}
+
+// The host airs each line in turn. In storm 8 that ends with people in all five fates, and with one
+// family getting in at a shelter in the last five minutes.
+fn host_a_busy_night() -> (BrowserTab, Town) {
+  var night = replay(8, []), moves = List<Move>()
+  for turn in 0..32 {
+    line = Line(turn % 6)
+    move: Move = if night.allows(:air(line)) { :air(line) } else { :play_record }
+    night.play(move)
+    moves.push(move)
+  }
+
+  tab = open_tab("/")
+  tab.store(:local, "night", "\{\"storm\":8,\"moves\":{json.encode(moves)}}")
+  tab.reload()
+  (tab, night.town)
+}
+
+// This goes by the town itself, and not by its record of the night.
+fn true_fate(town: Town, id: HouseholdId) -> Text {
+  match town.place(id) {
+    :indoors(_) if not town.is_warm(id) => "In a cold house"
+    :indoors(address) if address == id => "Warm at home"
+    :indoors(address) if shelter_at(address) is none => "With neighbors"
+    :indoors(_) => "In a shelter"
+    else => "Out on the ice"
+  }
+}
+
+test "after a busy night, the totals and the map count everyone as they really are" {
+  (tab, town) = host_a_busy_night()
+  fates = [
+    ("warm_at_home", "Warm at home", 46),
+    ("in_shelter", "In a shelter", 32),
+    ("with_neighbors", "With neighbors", 2),
+    ("in_cold_house", "In a cold house", 29),
+    ("on_the_ice", "Out on the ice", 36),
+  ]
+  expect tab.texts(css(".totals li")) == fates.map(((_, label, people)) => "{people} {label}")
+  for (name, label, people) in fates {
+    expect count_people(id => true_fate(town, id) == label) == people
+    expect tab.count(css(".resident.fate-{name}")) == people
+  }
+}
+
+test "after a busy night, every row of the roll call says how and where that person really is" {
+  (tab, town) = host_a_busy_night()
+  var rows = List<Text>()
+  loop {
+    for cells in tab.texts(css(".roll tbody tr > *")).chunks(5) {
+      rows.push("{cells[0]}: {cells[2]}, {cells[3]}")
+    }
+
+    if tab.is_disabled("Next page") { break }
+    tab.click("Next page")
+  }
+
+  var expected = List<Text>()
+  for id, family in families {
+    found = "{true_fate(town, id)}, {capitalized(whereabouts(id, town.place(id)))}"
+    for name in family.names { expected.push("{family.surname}, {name}: {found}") }
+  }
+
+  expect rows.sorted() == expected.sorted()
 }
 
 test "the same storm starts the same way again, and another one doesn't" {
