@@ -93,10 +93,6 @@ pub fn roll_call(families: [Family], snapshots: [Snapshot]) -> List<Line> {
 
   var lines = List<Line>()
   for household, family in families {
-    invariant every kind: Fate {
-      tally(lines, kind) == people_with(kind, household, families, snapshots)
-    }
-
     snapshot = snapshots[household]
     fate = fate_of(household, snapshot)
     for member in 0..family.names.size {

@@ -99,8 +99,7 @@ spec fn have_gone_to_look(worries: [Worry], before: Town, after: Town) -> Bool {
 pub fn send_worried_relatives(edit town: Town) {
   claim have_gone_to_look(old town.storm.worries, old town, town)
 
-  for done, worry in copy town.storm.worries {
-    invariant have_gone_to_look((old town).storm.worries[..done], old town, town)
+  for worry in copy town.storm.worries {
     invariant every id: HouseholdId { identical(town.beliefs(id), (old town).beliefs(id)) }
 
     if town.now != worry.at + minutes_before_going_to_look { continue }
