@@ -29,18 +29,23 @@ Dawn compares your night with the same storm and a silent station. You can repla
 ## The rules that it keeps
 
 **A household learns of a broadcast only if it was listening then, or a neighbor passes it on.**
-- Proved: airing something reaches exactly the households that are listening, and never one without a working radio. Anyone else who knows of it was told by someone who knew earlier and was in the same neighborhood. A household's beliefs hold only broadcasts that reached it, and its record of what it saw.
-- Only tested: who counts as listening, what people get to see, and that a private question stays off the air.
+- Proved: airing something reaches exactly the households that are listening. That's never one that's asleep or on foot, or whose radio is switched off, or that's indoors with neither a working radio nor a warm shelter's. Anyone else who knows of it was told, unchanged, by someone who knew earlier and was in the same neighborhood. Only a caller who's aired, a correction or a note goes out, so a private question never does.
+- Proved: a household's beliefs hold all the broadcasts that reached it, what it last saw of each thing, and nothing else. It can see only how things stand on the road that it's driving, or at the shelter of the neighborhood that it's in. It can also put someone close by down as safe.
+- Proved: a worried relative who's indoors goes to look after two hours, unless their own newest word is that all's well. A neighbor knocks or tows only if their own newest word is an appeal.
+- Only tested: that everyone else does count as listening, who talks to whom, when people look around, and that a neighbor does answer an appeal. So is that nobody rings the station, or fails to, over a broadcast that they missed. Whole nights are played again with broadcasts that nobody hears, and have to come out the same.
 
 **People choose shelter from what they believe about roads and space.**
-- Proved: nobody chooses a shelter that they believe is too small for them, or a route with a road that they believe is closed, whether they're setting out or thinking again at a junction. Routes join up. People go by the newest word that they have. Someone who's looking for shelter, and believes in a safe one in their own neighborhood, does choose somewhere.
-- Only tested: that the simulation hands each household its own beliefs and follows its choice, when people decide to leave, which of several shelters wins, and that routes are the quickest.
+- Proved: whether a household leaves, where it heads and which road it turns onto all follow from its own state and beliefs. Neither a broadcast that it missed, nor how a road or a room really is, comes into it.
+- Proved: nobody sets out for a shelter unless their newest word of it is that there's room for them all, or for one by the river while they fear the dam. Nobody turns onto a road if their newest word is that it's closed. Routes join up, and end at the goal. Someone who's looking for shelter, and believes in a safe one in their own neighborhood, does choose somewhere.
+- Only tested: which of several shelters wins, that routes are the quickest, and that eyes beat a broadcast from the same minute. The proofs are about one move, so it's also only tested that each household gets one in each tick, and travels in no other way. An audit checks every departure, junction and choice of shelter in whole nights against a plain model.
 
 **Every resident is accounted for exactly once at dawn.**
-- Proved: the roll call lists each resident exactly once, at their household's place, and lists nobody else. Its five totals add up to the whole roll.
-- Only tested: the record of the night that it's given, and that the table, the totals and the map show that roll.
+- Proved: the roll call lists each resident exactly once, and nobody else. Each line has their household's place and fate, and at dawn those are where it really is and how it really stands. Each of the five totals counts the people with that fate, and they add up to the whole roll.
+- Only tested: that the table, the totals and the map show that roll. So are the replay's earlier minutes, the hours of cold, and the silent night's figures.
 
-It's also only tested that no shelter is ever overfull, and that careful hosting does better than careless hosting over ten storms. No test listens to the sound.
+The proofs take the town's physics as given. It's only tested which buildings are warm, which roads are open, how many beds are free, and that no shelter is ever overfull. They're about calls that return, so they don't rule out a panic. Indexes and ranges that the compiler can't prove are checked at run time.
+
+It's also only tested that careful hosting does better than careless hosting over ten storms. No test listens to the sound.
 
 ## What the brief left open
 
@@ -50,14 +55,15 @@ It's also only tested that no shelter is ever overfull, and that careful hosting
 - Old people who live alone have no radio or car, and hear nothing unless someone knocks.
 - A car stays in a ditch until a neighbor with a tractor hears of it.
 - A correction says the opposite of what you last aired on that subject, even if you were right the first time.
+- Someone who missed a correction may still ring to object to what they heard.
 - Nobody dies. A night is judged by the hours that people spend cold.
 
 ## The code
 
 | In site/src | What it has |
 |-|-|
-| town/ | The town and its rules. Start with broadcast.stet, choice.stet and census.stet |
-| station/ | Callers, the switchboard and the host's moves. hosts.tests audits whole nights |
+| town/ | The town and its rules. Start with broadcast.stet, choice.stet and census.stet. conduct.stet says how a household ought to move, for the proofs |
+| station/ | Callers, the switchboard and the host's moves. hosts.tests, decisions.tests and unheard.tests audit whole nights |
 | words/ | What everyone says |
 | game.stet | The night that's being played, and saving it |
 | booth/, dawn/, map/ | The views |
