@@ -37,7 +37,7 @@ Dawn compares your night with the same storm and a silent station. You can repla
 **People choose shelter from what they believe about roads and space.**
 - Proved: whether a household leaves, where it heads and which road it turns onto all follow from its own state and beliefs. Neither a broadcast that it missed, nor how a road or a room really is, comes into it.
 - Proved: nobody sets out for a shelter unless their newest word of it is that there's room for them all, or for one by the river while they fear the dam. Nobody turns onto a road if their newest word is that it's closed. Routes join up, and end at the goal. Someone who's looking for shelter, and believes in a safe one in their own neighborhood, does choose somewhere.
-- Only tested: which of several shelters wins, that routes are the quickest, and that eyes beat a broadcast from the same minute. The proofs are about one move, so it's also only tested that each household gets one in each tick, and travels in no other way. An audit checks every departure, junction and choice of shelter in whole nights against a plain model.
+- Only tested: which of several shelters wins, that routes are the quickest, and that eyes beat a broadcast from the same minute. The proofs are about one move, so it's also only tested that each household gets one in each tick, and where a neighbor's help takes them. An audit checks every departure, junction and choice of shelter in whole nights against a plain model.
 
 **Every resident is accounted for exactly once at dawn.**
 - Proved: the roll call lists each resident exactly once, and nobody else. Each line has their household's place and fate, and at dawn those are where it really is and how it really stands. Each of the five totals counts the people with that fate, and they add up to the whole roll.
