@@ -11,3 +11,37 @@ test "a tab that slept through some moves catches up, and doesn't save over them
   expect tab.stored(:local, "night") == newer
   expect tab.texts(css(".clock time")) == ["10:45 PM"] and tab.count(css(".air-log li")) == 2
 }
+
+// Each of these has a night that the tab knows of, and the clicks that save something from there.
+const ways_to_save: List<(Text, List<Text>)> = [
+  (`[]`, [css("#line-1"), "Put on air"]),
+  (`[]`, [css("#line-1"), "Hang up"]),
+  (`[]`, [css("#line-1"), "Can you see Ridge Road?"]),
+  (`[{"air":2}]`, ["Correct: Ridge Road is closed", "Read it on air"]),
+  (`[]`, ["Sign off", "Play records until dawn"]),
+  (`["sign_off"]`, ["Try this storm again"]),
+  (`["sign_off"]`, ["Host another storm"]),
+]
+
+test "nothing is saved over a night that this tab hasn't shown" {
+  (moves, clicks) = ways_to_save[each(0..ways_to_save.size)]
+  tab = open_tab("/")
+  tab.store(:local, "night", "\{\"storm\":1,\"moves\":{moves}}")
+  newer = `{"storm":2,"moves":["play_record","play_record"]}`
+  tab.store(:local, "night", newer, is_heard: false)
+  for target in clicks { tab.click(target) }
+  expect tab.stored(:local, "night") == newer
+  expect tab.texts(css(".clock time")) == ["10:30 PM"]
+}
+
+test "the show goes on while storage is full, and all of it is saved once there's room" {
+  tab = open_tab("/")
+  tab.click("Play a record")
+  tab.set_storage_full(true)
+  for key in ["1", "a", "r"] { tab.press(key) }
+  expect tab.texts(css(".clock time")) == ["10:45 PM"]
+  tab.set_storage_full(false)
+  tab.press("r")
+  tab.reload()
+  expect tab.texts(css(".clock time")) == ["11:00 PM"] and tab.count(css(".air-log li")) == 1
+}
