@@ -30,7 +30,16 @@ fn catch_up() {
   @desk = :idle
 }
 
+// A tab that was frozen doesn't hear what the others saved. This catches it up, and whatever the
+// host chose from the old screen then has to be dropped.
+fn was_behind() -> Bool {
+  known = copy @saved.value
+  @saved.read_again()
+  @saved.value != known
+}
+
 pub fn start(number: StormNumber) {
+  if was_behind() { return }
   @night = Night(Storm(number))
   @desk = :welcome
   @saved.set(Saved { storm: number })
@@ -47,7 +56,7 @@ pub fn prepare(move: Move) { @desk = :script(move) }
 pub fn put_aside() { @desk = :idle }
 
 pub fn play(move: Move) {
-  if not @night.allows(move) { return }
+  if was_behind() or not @night.allows(move) { return }
   @desk = match move {
     :ask(line, _) => :call(line)
     :air(_) | :correct(_) | :read_note(_) => :aired

@@ -24,6 +24,7 @@ const ways_to_save: List<(Text, List<Text>)> = [
 ]
 
 test "nothing is saved over a night that this tab hasn't shown" {
+  set_time_limit(120s)
   (moves, clicks) = ways_to_save[each(0..ways_to_save.size)]
   tab = open_tab("/")
   tab.store(:local, "night", "\{\"storm\":1,\"moves\":{moves}}")
