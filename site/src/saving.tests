@@ -1,5 +1,5 @@
 // Nothing that the host has done is lost, whatever happens to the tab.
-import test_tabs { css, open_tab }
+import test_tabs { css, open_tab, wait }
 
 with test_tabs
 
@@ -45,4 +45,16 @@ test "the show goes on while storage is full, and all of it is saved once there'
   tab.press("r")
   tab.reload()
   expect tab.texts(css(".clock time")) == ["11:00 PM"] and tab.count(css(".air-log li")) == 1
+}
+
+test "a question about signing off doesn't carry over to the next storm" {
+  (one, other) = (open_tab("/"), open_tab("/"))
+  one.click("Sign off")
+  expect one.is_visible("Play records until dawn")
+  for target in ["Sign off", "Play records until dawn", "Host another storm"] {
+    other.click(target)
+    wait(1s)
+  }
+
+  expect not one.is_visible("Play records until dawn")
 }
