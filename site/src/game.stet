@@ -1,6 +1,7 @@
 // The night that's being played, and what the host has in front of them.
 import json { Json }
 import storage
+import widgets/dialog
 import ./sound
 import ./station/night { Move, Night, replay }
 import ./station/switchboard { Line }
@@ -24,8 +25,9 @@ live saved = storage.slot("night", Saved {}, on.outside_change: catch_up())
 pub var night = replay(@saved.value.storm, @saved.value.moves)
 pub var desk = Desk.welcome
 
-// Another tab has moved the night on.
+// Another tab has moved the night on, so nothing that was in front of the host still applies.
 fn catch_up() {
+  sign_off.stop()
   @night = replay(@saved.value.storm, @saved.value.moves)
   @desk = :idle
 }
@@ -67,4 +69,16 @@ pub fn play(move: Move) {
   sound.accompany(move)
   @night.play(move)
   @saved.set(Saved { ..@saved.value, moves: @saved.value.moves + [move] })
+}
+
+pub action sign_off() {
+  skip if running
+
+  is_sure = await dialog.confirm(
+    "Sign off for the night?",
+    detail: "The town will have to manage on what it's heard so far.",
+    accept: "Play records until dawn",
+    decline: "Stay on the air",
+  )
+  if is_sure { play(:sign_off) }
 }

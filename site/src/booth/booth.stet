@@ -49,19 +49,9 @@ pub view Booth() {
         if sound.is_on { "Turn sound off" } else { "Turn sound on" }
       </button>
       <button class="ghost small" on.click={@shows_handbook = true}>"How to host"</button>
-      <button class="ghost small" on.click={await sign_off()}>"Sign off"</button>
+      <button class="ghost small" on.click={game.sign_off()}>"Sign off"</button>
     </footer>
     if @shows_handbook { <Handbook on.close={@shows_handbook = false}/> }
     <dialog.ConfirmDialog/>
   </main>
-}
-
-fn sign_off() {
-  is_sure = await dialog.confirm(
-    "Sign off for the night?",
-    detail: "The town will have to manage on what it's heard so far.",
-    accept: "Play records until dawn",
-    decline: "Stay on the air",
-  )
-  if is_sure { game.play(:sign_off) }
 }
