@@ -1,5 +1,5 @@
 // Nothing that the host has done is lost, whatever happens to the tab.
-import test_tabs { css, open_tab, wait }
+import test_tabs { BrowserTab, css, open_tab, wait }
 
 with test_tabs
 
@@ -57,4 +57,20 @@ test "a question about signing off doesn't carry over to the next storm" {
   }
 
   expect not one.is_visible("Play records until dawn")
+}
+
+// Under other rules, the same moves would find other callers on the lines. So they do in another
+// storm, which stands in here for a later version of the game.
+fn reload_with_other_callers(tab: BrowserTab, storm: Int) {
+  saved = tab.stored(:local, "night") else panic("a move was made")
+  tab.store(:local, "night", saved.replace(`"storm":1,`, "\"storm\":{storm},"))
+  tab.reload()
+  expect tab.has_text(css(".booth > footer"), "Storm no. {storm}.")
+}
+
+test "a night that was saved by another version still has what the host aired" {
+  tab = open_tab("/")
+  for key in ["4", "a"] { tab.press(key) }
+  reload_with_other_callers(tab, 2)
+  expect tab.texts(css(".air-log li span")) == ["Cider Lane is closed"]
 }
