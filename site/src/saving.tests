@@ -74,3 +74,26 @@ test "a night that was saved by another version still has what the host aired" {
   reload_with_other_callers(tab, 2)
   expect tab.texts(css(".air-log li span")) == ["Cider Lane is closed"]
 }
+
+test "whoever is on the lines after a reload, the clock and the on-air log are as they were left" {
+  set_time_limit(120s)
+  tab = open_tab("/")
+  tab.click(css("#line-2"))
+  for target in ["Can you see Ridge Road?", "Read out: Ridge Road is open", "Read it on air"] {
+    tab.click(target)
+  }
+
+  for key in ["1", "q", "a", "5", "h", "3", "a", "r"] { tab.press(key) }
+  for target in ["Correct: Ridge Road is closed", "Read it on air"] { tab.click(target) }
+  parts = css(".clock, .air-log li")
+  left = tab.texts(parts)
+  reload_with_other_callers(tab, each(2..=5))
+  expect left.size == 5 and tab.texts(parts) == left
+
+  // The show can go on from there, and be saved again.
+  for key in ["6", "a"] { tab.press(key) }
+  everything = css(".clock, .phone, .papers li")
+  shown = tab.texts(everything)
+  tab.reload()
+  expect tab.texts(everything) == shown
+}
