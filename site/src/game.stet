@@ -5,6 +5,7 @@ import widgets/dialog
 import ./sound
 import ./station/night { Move, Night, replay }
 import ./station/switchboard { Line }
+import ./town/facts { Fact }
 import ./town/storm { Storm, StormNumber }
 
 // A script is a correction or a note that the host is looking over, before deciding to read it.
@@ -17,18 +18,21 @@ pub type Desk =
   | hung_up
   | idle
 
-// A storm's number and the host's moves are enough to play the whole night out again.
-data Saved is Json { storm: StormNumber = 1, moves: List<Move> = [] }
+// A storm's number and the host's moves are enough to play the whole night out again. What was
+// aired is kept as well, so that a later version's rules can't put other words in the host's mouth.
+data Saved is Json { storm: StormNumber = 1, moves: List<Move> = [], aired: Map<Int, Fact> = Map() }
+
+fn Saved.night(self) -> Night { replay(@storm, @moves, aired: @aired) }
 
 live saved = storage.slot("night", Saved {}, on.outside_change: catch_up())
 
-pub var night = replay(@saved.value.storm, @saved.value.moves)
+pub var night = @saved.value.night()
 pub var desk = Desk.welcome
 
 // Another tab has moved the night on, so nothing that was in front of the host still applies.
 fn catch_up() {
   sign_off.stop()
-  @night = replay(@saved.value.storm, @saved.value.moves)
+  @night = @saved.value.night()
   @desk = :idle
 }
 
@@ -66,9 +70,13 @@ pub fn play(move: Move) {
     :play_record | :sign_off => :record(@night.town.now)
   }
 
+  var record = copy @saved.value
+  if @night.message(move) is some(fact) { record.aired[record.moves.size] = fact }
+  record.moves.push(move)
+
   sound.accompany(move)
   @night.play(move)
-  @saved.set(Saved { ..@saved.value, moves: @saved.value.moves + [move] })
+  @saved.set(record)
 }
 
 pub action sign_off() {

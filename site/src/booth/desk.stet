@@ -46,7 +46,7 @@ pub view Desk() {
 // A move can't be undone, so the second half of a double click is ignored.
 view MoveButton(move: Move, label: Str, ...button) {
   <button ... aria-label={label} on.click={if event.click_count <= 1 { game.play(move) }}>
-    if move is :air(_) | :correct(_) | :read_note(_) { <Icon name={icons.mic}/> }
+    if move.goes_on_air() { <Icon name={icons.mic}/> }
     {label}
     if move.minutes() > 0 { <small class="cost">"{move.minutes()} min"</small> }
   </button>

@@ -31,6 +31,8 @@ pub fn Move.minutes(self) -> Int {
   }
 }
 
+pub fn Move.goes_on_air(self) -> Bool { self is :air(_) | :correct(_) | :read_note(_) }
+
 pub type Voice = caller(Call) | correction | bulletin
 
 // The station's own record of a broadcast, which can't say who heard it.
@@ -52,10 +54,25 @@ pub fn Night.new(take storm: Storm) -> Night {
   Night { board: Switchboard(town), town }
 }
 
-pub fn replay(number: StormNumber, moves: [Move]) -> Night {
+// `aired` has what went out at each move that went on air, by the move's position in the list.
+pub fn replay(number: StormNumber, moves: [Move], aired: Map<Int, Fact> = Map()) -> Night {
   var night = Night(Storm(number))
-  for move in moves { night.play(move) }
+  for i, move in moves { night.repeat(move, aired.get(i)) }
   night
+}
+
+// A move that was saved under other rules may find someone else on the line, or nobody. It still
+// takes as long as it did, and airs what it aired then.
+fn Night.repeat(edit self, move: Move, aired: Fact?) {
+  if @is_over() { return }
+  if move.goes_on_air() and aired is some(fact) and @message(move) != fact {
+    @broadcast(fact, if move is :correct(_) { :correction } else { :bulletin })
+    @spend(move.minutes(), none)
+  } else if move is :ask(_, _) and not @allows(move) {
+    @spend(move.minutes(), none)
+  } else {
+    @play(move)
+  }
 }
 
 pub fn Night.is_over(self) -> Bool { @town.now >= dawn }
@@ -70,6 +87,17 @@ pub fn Night.allows(self, move: Move) -> Bool {
   }
 }
 
+// What this move would put on the air, if anything.
+pub fn Night.message(self, move: Move) -> Fact? {
+  if not @allows(move) { return none }
+  match move {
+    :air(line) => @board.lines[line]?.message()
+    :correct(segment) => @log[segment].fact.correction()
+    :read_note(index) => @notes[index].fact
+    :ask(_, _) | :hang_up(_) | :play_record | :sign_off => none
+  }
+}
+
 // A move that isn't allowed does nothing, and takes no time.
 pub fn Night.play(edit self, move: Move) {
   // A question stays private, and a move that does go on air goes out once.
@@ -77,16 +105,12 @@ pub fn Night.play(edit self, move: Move) {
     == if (old self).allows(move) and move is :air(_) | :correct(_) | :read_note(_) { 1 } else { 0 }
 
   if not @allows(move) { return }
+  if @message(move) is some(fact) { @broadcast(fact, @voice(move)) }
   match move {
-    :air(line) => @put_on_air(line)
+    :air(line) | :hang_up(line) => @board.hang_up(line)
     :ask(line, question) => @ask(line, question)
-    :hang_up(line) => @board.hang_up(line)
-    :correct(segment) => @broadcast(@log[segment].fact.correction(), :correction)
-    :read_note(index) => {
-      @notes[index].was_read = true
-      @broadcast(@notes[index].fact, :bulletin)
-    }
-    :play_record | :sign_off => {}
+    :read_note(index) => @notes[index].was_read = true
+    :correct(_) | :play_record | :sign_off => {}
   }
 
   @spend(move.minutes(), if move is :ask(line, _) { line } else { none })
@@ -97,10 +121,9 @@ fn Night.broadcast(edit self, take fact: Fact, take voice: Voice) {
   @log.push(Segment { at: @town.now, fact, voice })
 }
 
-fn Night.put_on_air(edit self, line: Line) {
-  call = copy @board.lines[line] else return
-  @broadcast(call.message(), :caller(call))
-  @board.hang_up(line)
+fn Night.voice(self, move: Move) -> Voice {
+  if move is :air(line) and @board.lines[line] is some(call) { return :caller(call) }
+  if move is :correct(_) { :correction } else { :bulletin }
 }
 
 fn Night.ask(edit self, line: Line, question: Question) {

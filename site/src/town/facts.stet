@@ -15,6 +15,10 @@ pub type Fact =
   | flood(is_coming: Bool)
   | power(is_returning: Bool)
 
+Space is Json
+Welfare is Json
+Fact is Json
+
 // A newer fact replaces an older one that has the same subject.
 pub type Subject = road(Road) | room(Shelter) | welfare(HouseholdId) | flood | power
 
