@@ -1,4 +1,5 @@
 import ../town/geography { Shelter }
+import ../town/roster { keeper_of }
 import ../town/routes { Leg }
 import ../town/staging { blackout }
 
@@ -36,6 +37,16 @@ test "a caller can look only at what's near, and the note can be read once" {
   }
 
   expect night.log.map(segment => segment.fact) == [:road(near, true)]
+}
+
+test "a caller who drives off between questions can't look again, but can still be aired" {
+  var night = Night(blackout())
+  shelter = offered_shelter(night, 0)
+  roads = shelter.area.roads()
+  night.town.households[keeper_of(shelter)].place =
+    :driving(Leg { road: roads[0], from: shelter.area }, 0)
+  expect not night.allows(each(Move.ask(0, :press), Move.ask(0, :look(:road(roads[1])))))
+  expect night.allows(:air(0))
 }
 
 test "callers hang up after an hour on hold, unless the host has spoken to them" {
