@@ -78,6 +78,11 @@ fn Night.repeat(edit self, move: Move, aired: Fact?) {
 pub fn Night.is_over(self) -> Bool { @town.now >= dawn }
 
 pub fn Night.allows(self, move: Move) -> Bool {
+  // A caller answers only from where they really are.
+  claim if result and move is :ask(line, _) {
+    @board.lines[line] is some(call) and @town.place(call.caller) == call.place
+  }
+
   not @is_over() and match move {
     :air(line) | :hang_up(line) => @board.lines[line] is not none
     :ask(line, question) => @board.lines[line] is some(call) and call.open_questions().has(question)
