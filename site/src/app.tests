@@ -51,6 +51,16 @@ test "a caller who's put back on hold remembers what was asked" {
   expect tab.count(css(".exchange")) == 1
 }
 
+test "a caller whose family sets out during a question answers it, and no more" {
+  tab = open_tab("/")
+  for key in ["5", "a", "5"] { tab.press(key) }
+  notice = "They have to go, and can't answer any more."
+  expect tab.count(css(".question")) > 1 and not tab.is_visible(notice)
+  tab.press("q")
+  expect tab.count(css(".exchange")) == 1 and tab.count(css(".question")) == 0
+  expect tab.is_visible(notice) and tab.is_visible("Put on air")
+}
+
 test "a double click makes only one move" {
   tab = open_tab("/")
   tab.double_click("Play a record")

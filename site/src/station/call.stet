@@ -4,6 +4,7 @@ import ../town/facts { Fact, Subject }
 import ../town/place { Place }
 import ../town/roster { HouseholdId }
 import ../town/sight { in_view_of }
+import ../town/town { Town }
 
 // The more urgent kinds get a free line first. A kind of call about one subject isn't made again
 // until `minutes_apart` have passed.
@@ -53,8 +54,12 @@ pub fn Call.message(self) -> Fact {
   }
 }
 
-// A caller can be pressed on their own story, or asked to look at anything else that's near.
-pub fn Call.open_questions(self) -> List<Question> {
+pub fn Call.has_left(self, town: Town) -> Bool { town.place(@caller) != @place }
+
+// Until they leave, a caller can be pressed on their own story, or asked to look at anything else
+// that's near.
+pub fn Call.open_questions(self, town: Town) -> List<Question> {
+  if @has_left(town) { return [] }
   var questions: List<Question> = [:press]
   if @place.area() is some(area) {
     questions += in_view_of(area)

@@ -45,7 +45,7 @@ pub fn play_night(number: StormNumber, host: Host) -> Night {
         :air(line),
         :correct(rng.below(night.log.size + 1)),
         :read_note(rng.below(3)),
-        :ask(line, rng.choice(call.open_questions()) else :press),
+        :ask(line, rng.choice(call.open_questions(night.town)) else :press),
       ]
       move = match host {
         :careless => :air(line)

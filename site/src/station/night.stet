@@ -85,7 +85,8 @@ pub fn Night.allows(self, move: Move) -> Bool {
 
   not @is_over() and match move {
     :air(line) | :hang_up(line) => @board.lines[line] is not none
-    :ask(line, question) => @board.lines[line] is some(call) and call.open_questions().has(question)
+    :ask(line, question) =>
+      @board.lines[line] is some(call) and call.open_questions(@town).has(question)
     :correct(segment) => 0 <= segment < @log.size and not is_superseded(@town.broadcasts, segment)
     :read_note(index) => @notes.get(index) is some(note) and not note.was_read
     :play_record | :sign_off => true

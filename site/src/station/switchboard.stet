@@ -31,7 +31,7 @@ pub fn Switchboard.advance(edit self, town: Town, talking_to: Line?) {
 }
 
 fn has_given_up(call: Call, town: Town) -> Bool {
-  call.waited >= minutes_callers_hold or town.place(call.caller) != call.place
+  call.waited >= minutes_callers_hold or call.has_left(town)
 }
 
 pub fn Switchboard.hang_up(edit self, line: Line) { @lines[line] = none }
