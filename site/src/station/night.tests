@@ -1,7 +1,9 @@
 import ../town/geography { Shelter }
 import ../town/roster { keeper_of }
 import ../town/routes { Leg }
-import ../town/staging { blackout }
+import ../town/staging { blackout, events }
+import ../town/storm { Worry }
+import ./callers { would_be_calls }
 
 // In a plain blackout, all six lines are keepers with offers.
 fn offered_shelter(night: Night, line: Line) -> Shelter {
@@ -89,4 +91,31 @@ test "pressing gets a road from a driver, and an address from a relative" {
 
   expect answer(driver, :press, town) == :welfare(31, :in_ditch(:causeway))
   expect answer(relative, :press, town) == :welfare(5, :needs_visit(true))
+}
+
+test "a family that rings about a blocked road doesn't then drive into it" {
+  var storm = blackout()
+  storm.road_closes_at[:iron_bridge] = 0
+  for shelter in [Shelter.church, Shelter.gym] { storm.heat_fails_at[shelter] = 0 }
+  for edit traits in storm.traits { traits.patience = 5 }
+  var town = nightfall(storm)
+  witness =
+    would_be_calls(town).first_where(call => call.kind == :witness) else panic("someone saw")
+  expect witness.says == :road(:iron_bridge, false)
+
+  // The quickest way to either is over the bridge, for those who live on its other side.
+  town.air(:room(if witness.place.area() == :village { :gym } else { :church }, :plenty))
+  pass_time(edit town, 30)
+  expect events(town, witness.caller).any(event => event is :set_out(_, _))
+  expect not events(town, witness.caller).any(event => event is :turned_back(_) | :slid_off(_))
+}
+
+test "a cold caller who's sent to look at a shelter, and finds room, goes there" {
+  var storm = blackout()
+  storm.traits[31].patience = 5
+  storm.worries = [Worry { relative: 31, elder: 5, at: 0 }]
+  var night = Night(storm)
+  line = night.board.lines.find_where(call => call?.caller == 31) else panic("they're worried")
+  for move in [Move.ask(line, :look(:room(:church))), :play_record] { night.play(move) }
+  expect night.town.place(31) == :indoors(keeper_of(:church)) and night.town.broadcasts.is_empty()
 }
