@@ -1,6 +1,7 @@
 // Whole nights, played by hosts of different habits, and then audited against the three rules.
 import random
 import ../town/census { Fate, tally }
+import ../town/facts { Fact }
 import ../town/outcome { hours_of_cold, last_frame, roll_at, silent_night }
 import ../town/geography { Shelter }
 import ../town/place { Place }
@@ -104,6 +105,24 @@ fn audit_trips(town: Town) {
   }
 }
 
+fn has_seen(town: Town, id: HouseholdId, fact: Fact, since: Int) -> Bool {
+  town.seen[id].any(report => report.fact.subject() == fact.subject() and report.at >= since)
+}
+
+// Whatever someone tells the station at first hand is among their own beliefs too.
+fn audit_eyewitnesses(night: Night) {
+  for note in night.notes {
+    expect has_seen(night.town, note.witness, note.fact, note.at)
+  }
+
+  for segment in night.log {
+    :caller(call) = segment.voice else continue
+    if call.kind is :rumor | :waiting | :fled | :worried | :freezing | :stuck { continue }
+    since = if call.kind is :witness | :objection { call.at } else { 0 }
+    expect has_seen(night.town, call.caller, call.says, since)
+  }
+}
+
 fn audit_roll(town: Town) {
   for line in roll_at(town, last_frame) {
     id = HouseholdId(line.resident.household)
@@ -125,8 +144,10 @@ test "every night keeps the rules, and no shelter is ever overfull" (
   number: StormNumber,
   host: Host,
 ) {
-  town = play_night(number, host).town
+  night = play_night(number, host)
+  town = night.town
   audit_hearings(town)
+  audit_eyewitnesses(night)
   audit_trips(town)
   audit_decisions(town)
   audit_roll(town)
