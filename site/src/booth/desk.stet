@@ -80,7 +80,9 @@ view Conversation(line: Line, call: Call) {
       <span>{wording(call, question)}</span> " " <q>{reply(call, question, answer)}</q>
     </p>
   }
-  if call.has_left(game.night.town) { <p class="muted">"They have to go, and can't answer any more."</p> }
+  if call.has_left(game.night.town) {
+    <p class="muted">"They have to go, and can't answer any more."</p>
+  }
   <div class="questions" role="group" aria-label="Ask in private">
     for question in call.open_questions(game.night.town) key wording(call, question) {
       <MoveButton class="question" move={:ask(line, question)} label={wording(call, question)}/>

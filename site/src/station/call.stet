@@ -2,7 +2,7 @@
 import json { Json }
 import ../town/facts { Fact, Subject }
 import ../town/place { Place }
-import ../town/roster { HouseholdId }
+import ../town/roster { HouseholdId, home_area }
 import ../town/sight { in_view_of }
 import ../town/town { Town }
 
@@ -61,8 +61,8 @@ pub fn Call.has_left(self, town: Town) -> Bool { town.place(@caller) != @place }
 pub fn Call.open_questions(self, town: Town) -> List<Question> {
   if @has_left(town) { return [] }
   var questions: List<Question> = [:press]
-  if @place.area() is some(area) {
-    questions += in_view_of(area)
+  if @place is :indoors(address) {
+    questions += in_view_of(home_area(address))
       .filter(subject => subject != @says.subject())
       .map(subject => Question.look(subject))
   }

@@ -1,28 +1,25 @@
 // Who has reason to ring the station just now. These calls are how the host learns what came of a
 // broadcast.
-import ../town/broadcast { is_last_heard }
 import ../town/facts { Fact }
-import ../town/geography { Area, Shelter }
+import ../town/geography { Shelter }
 import ../town/helping { minutes_before_going_to_look }
 import ../town/household { Event }
 import ../town/roster {
-  HouseholdId, every_household, headcount, home_area, households_of, is_elder, keeper_of,
-  shelter_at,
+  HouseholdId, every_household, headcount, home_area, is_elder, keeper_of, shelter_at,
 }
-import ../town/sight { in_view_of, truth }
+import ../town/sight { in_view_of }
 import ../town/town { Town }
+import ../town/witnesses { is_fresh, is_ordinary, objectors, witnesses_of_fallen_lines }
 import ./call { Call, Kind }
 
-const minutes_news_stays_fresh = 70
-const minutes_before_objecting = 35
 const chill_before_ringing = 90
 
 pub fn would_be_calls(town: Town) -> List<Call> {
   calls = Shelter.all.filter_map(shelter => from_keeper(town, shelter))
     + rumors(town)
-    + fallen_lines(town)
+    + witnesses_of_fallen_lines(town).map(one => dial(town, one.id, :witness, one.fact))
     + worries(town)
-    + objections(town)
+    + objectors(town).map(one => dial(town, one.id, :objection, one.fact))
     + every_household.flat_map(id => recent_news(town, id))
     + every_household.filter_map(id => trouble(town, id))
   calls.filter(
@@ -60,10 +57,6 @@ fn people_who_came(town: Town, shelter: Shelter) -> Int {
   )
 }
 
-fn is_ordinary(id: HouseholdId) -> Bool { shelter_at(id) is none and not is_elder(id) }
-
-fn is_fresh(town: Town, at: Int) -> Bool { at <= town.now < at + minutes_news_stays_fresh }
-
 fn rumors(town: Town) -> List<Call> {
   var calls = List<Call>()
   for i, rumor in town.storm.rumors {
@@ -81,46 +74,12 @@ fn rumors(town: Town) -> List<Call> {
   calls
 }
 
-// A household that's at home, with a view of the subject of this fact.
-fn onlookers(town: Town, fact: Fact) -> List<HouseholdId> {
-  areas = Area.all.filter(area => in_view_of(area).has(fact.subject()))
-  areas.flat_map(households_of).filter(id => is_ordinary(id) and town.place(id) == :indoors(id))
-}
-
-fn fallen_lines(town: Town) -> List<Call> {
-  var calls = List<Call>()
-  for road, at in town.storm.road_closes_at {
-    fact = Fact.road(road, false)
-    if is_fresh(town, at) and town.storm.pick(onlookers(town, fact), 0, at) is some(witness) {
-      calls.push(dial(town, witness, :witness, fact))
-    }
-  }
-
-  calls
-}
-
 fn worries(town: Town) -> List<Call> {
   var calls = List<Call>()
   for worry in town.storm.worries {
     if not worry.at <= town.now < worry.at + minutes_before_going_to_look { continue }
     if town.beliefs(worry.relative).about(:welfare(worry.elder)) is not none { continue }
     calls.push(dial(town, worry.relative, :worried, :welfare(worry.elder, :needs_visit(false))))
-  }
-
-  calls
-}
-
-// Someone who can see that the last word they heard on a subject is wrong. They can't know of a
-// correction that they missed.
-fn objections(town: Town) -> List<Call> {
-  var calls = List<Call>()
-  for i, broadcast in town.broadcasts {
-    if town.now < broadcast.at + minutes_before_objecting { continue }
-    fact = truth(town, broadcast.fact.subject())
-    if not fact.contradicts(broadcast.fact) { continue }
-    objector =
-      onlookers(town, fact).first_where(id => is_last_heard(town.broadcasts, i, id)) else continue
-    calls.push(dial(town, objector, :objection, fact))
   }
 
   calls

@@ -60,3 +60,11 @@ test "someone who missed a correction still objects to what they heard" {
   objections = would_be_calls(town).filter(call => call.kind == :objection)
   expect objections.map(call => call.caller) == [45]
 }
+
+test "someone who rings to say that the dam is sound no longer fears it" {
+  var town = nightfall(blackout())
+  town.air(:flood(true))
+  pass_time(edit town, 35)
+  objectors = would_be_calls(town).filter(call => call.kind == :objection).map(call => call.caller)
+  expect objectors == [13] and not town.beliefs(13).fears_flood() and town.beliefs(14).fears_flood()
+}

@@ -8,9 +8,11 @@ import ../town/helping
 import ../town/household { Event, Goal }
 import ../town/roster { HouseholdId, every_household, home_area, is_elder, size }
 import ../town/routes { least_minutes }
+import ../town/sight { look }
 import ../town/simulation { end_tick, nightfall, prepare_to_move }
 import ../town/town { Town }
 import ../town/travel
+import ./night { Note }
 
 // `broadcast` is none for something that they saw.
 data Word { report: Report, broadcast: Int? }
@@ -191,14 +193,24 @@ fn audit_relatives(edit town: Town) {
   }
 }
 
-// Goes through a night again with the same broadcasts, and stops at each decision.
-pub fn audit_decisions(played: Town) {
+// Sends anyone who was asked to look at something in this minute to look again.
+pub fn repeat_looks(edit town: Town, notes: [Note]) {
+  for note in notes {
+    if note.at == town.now {
+      expect look(edit town, note.witness, note.fact.subject()) == note.fact
+    }
+  }
+}
+
+// Goes through a night again with the same broadcasts and looks, and stops at each decision.
+pub fn audit_decisions(played: Town, notes: [Note]) {
   var town = nightfall(played.storm)
   while town.now < played.now {
     for broadcast in played.broadcasts {
       if broadcast.at == town.now { town.air(broadcast.fact) }
     }
 
+    repeat_looks(edit town, notes)
     town.now += tick
     audit_relatives(edit town)
     for id in every_household {
@@ -209,6 +221,6 @@ pub fn audit_decisions(played: Town) {
     end_tick(edit town)
   }
 
-  // So it's the real night that was audited, and the host touched it only by broadcasting.
+  // So it's the real night that was audited, and the host touched it in no other way.
   expect town == played
 }

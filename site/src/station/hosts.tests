@@ -10,7 +10,7 @@ import ../town/town { Town }
 import ../town/storm { Storm, StormNumber }
 import ./call { Call }
 import ./decisions { audit_decisions }
-import ./night { Move, Night }
+import ./night { Move, Night, Note }
 import ./switchboard { Line, line_count }
 
 pub type Host = careless | careful | erratic
@@ -37,8 +37,11 @@ fn careful_move(line: Line, call: Call) -> Move {
   if is_vague and call.answers.is_empty() { :ask(line, :press) } else { :air(line) }
 }
 
-pub fn play_night(number: StormNumber, host: Host) -> Night {
-  var night = Night(Storm(number)), rng = random.new(number)
+pub fn play_night(number: StormNumber, host: Host) -> Night { play_and_keep_notes(number, host).0 }
+
+// The notepad keeps only the newest note on each subject, so this returns them all.
+pub fn play_and_keep_notes(number: StormNumber, host: Host) -> (Night, List<Note>) {
+  var night = Night(Storm(number)), rng = random.new(number), notes = List<Note>()
   while not night.is_over() {
     var move = Move.play_record
     if most_pressing_line(night, host) is some(line) and night.board.lines[line] is some(call) {
@@ -55,10 +58,12 @@ pub fn play_night(number: StormNumber, host: Host) -> Night {
       }
     }
 
+    is_look = move is :ask(_, :look(_)) and night.allows(move)
     night.play(move)
+    if is_look { notes.push(night.notes.last() else panic("a look is noted")) }
   }
 
-  night
+  (night, notes)
 }
 
 // Where a household was as a tick began and as it ended. It may have talked at either.
@@ -144,12 +149,12 @@ test "every night keeps the rules, and no shelter is ever overfull" (
   number: StormNumber,
   host: Host,
 ) {
-  night = play_night(number, host)
+  (night, notes) = play_and_keep_notes(number, host)
   town = night.town
   audit_hearings(town)
   audit_eyewitnesses(night)
   audit_trips(town)
-  audit_decisions(town)
+  audit_decisions(town, notes)
   audit_roll(town)
 }
 

@@ -4,7 +4,7 @@ import ../town/broadcast { is_superseded }
 import ../town/clock { dawn, tick }
 import ../town/facts { Fact, Subject }
 import ../town/roster { HouseholdId }
-import ../town/sight { truth }
+import ../town/sight { look, truth }
 import ../town/simulation { is_all_on_record, nightfall, pass_time }
 import ../town/storm { Storm, StormNumber }
 import ../town/town { Town }
@@ -134,7 +134,11 @@ fn Night.voice(self, move: Move) -> Voice {
 
 fn Night.ask(edit self, line: Line, question: Question) {
   call = copy @board.lines[line] else return
-  fact = answer(call, question, @town)
+  fact = match question {
+    :press => answer_when_pressed(call, @town)
+    :look(subject) => look(edit @town, call.caller, subject)
+  }
+
   @board.record_answer(line, question, fact)
   if question is :look(subject) {
     @notes.retain(note => note.fact.subject() != subject)
@@ -143,8 +147,7 @@ fn Night.ask(edit self, line: Line, question: Question) {
 }
 
 // Nobody lies to the host, but they can only add to what they know at first hand.
-fn answer(call: Call, question: Question, town: Town) -> Fact {
-  if question is :look(subject) { return truth(town, subject) }
+fn answer_when_pressed(call: Call, town: Town) -> Fact {
   if call.says is :welfare(id, :needs_visit(_)) { return :welfare(id, :needs_visit(true)) }
   if call.kind is :offer | :thanks | :stuck { truth(town, call.says.subject()) } else { call.says }
 }

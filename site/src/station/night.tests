@@ -89,8 +89,8 @@ test "pressing gets a road from a driver, and an address from a relative" {
     says: :welfare(5, :needs_visit(false)),
   }
 
-  expect answer(driver, :press, town) == :welfare(31, :in_ditch(:causeway))
-  expect answer(relative, :press, town) == :welfare(5, :needs_visit(true))
+  expect answer_when_pressed(driver, town) == :welfare(31, :in_ditch(:causeway))
+  expect answer_when_pressed(relative, town) == :welfare(5, :needs_visit(true))
 }
 
 test "a family that rings about a blocked road doesn't then drive into it" {

@@ -9,7 +9,8 @@ import ../town/storm { Storm, StormNumber }
 import ../town/town { Town, air_to }
 import ./call { Call }
 import ./callers { would_be_calls }
-import ./hosts { Host, play_night }
+import ./decisions { repeat_looks }
+import ./hosts { Host, play_and_keep_notes, play_night }
 
 // One fact of each kind, and one more about someone whose relative is worried.
 fn noise(edit rng: Rng, storm: Storm) -> List<Fact> {
@@ -29,7 +30,7 @@ test "broadcasts that nobody hears change nobody's night, and nobody's calls" (
   number: StormNumber,
   host: Host,
 ) {
-  night = play_night(number, host)
+  (night, notes) = play_and_keep_notes(number, host)
   var quiet = nightfall(Storm(number)), noisy = nightfall(Storm(number)), rng = random.new(number)
   while noisy.now < dawn {
     for segment in night.log.filter(segment => segment.at == noisy.now) {
@@ -37,6 +38,8 @@ test "broadcasts that nobody hears change nobody's night, and nobody's calls" (
       noisy.air(segment.fact)
     }
 
+    repeat_looks(edit quiet, notes)
+    repeat_looks(edit noisy, notes)
     facts = noise(edit rng, noisy.storm)
     for fact in rng.sample(facts, 2) { air_to(edit noisy, fact, []) }
     pass_time(edit quiet, tick)

@@ -6,6 +6,7 @@ import ./roster { HouseholdId, every_household, household_count, is_elder, keepe
 import ./storm { Storm }
 import ./town { Town }
 import ./travel
+import ./witnesses { bear_witness }
 
 // The household has a snapshot for each tick so far, and the last shows how it really is.
 spec fn is_on_record(town: Town, id: HouseholdId) -> Bool {
@@ -22,6 +23,7 @@ pub fn nightfall(take storm: Storm) -> Town {
   claim is_all_on_record(result)
 
   var town = Town(storm)
+  bear_witness(edit town)
   record_everyone(edit town)
   town
 }
@@ -38,6 +40,7 @@ pub fn pass_time(edit town: Town, minutes: Int) {
     town.now += tick
     helping.send_worried_relatives(edit town)
     for id in every_household { act(edit town, id) }
+    bear_witness(edit town)
     record_everyone(edit town)
   }
 }

@@ -8,7 +8,10 @@ pub fn prepare_to_move(edit town: Town, id: HouseholdId) {
   helping.answer_appeals(edit town, id)
 }
 
-pub fn end_tick(edit town: Town) { record_everyone(edit town) }
+pub fn end_tick(edit town: Town) {
+  bear_witness(edit town)
+  record_everyone(edit town)
+}
 
 test "without power or batteries, only the shelters hear the station" {
   var town = nightfall(blackout(radio: each(:missing, :plug_in, :batteries(until: 10))))

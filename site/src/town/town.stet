@@ -2,7 +2,7 @@
 import ./beliefs { Beliefs, Report }
 import ./broadcast { Broadcast, Chat, reports_heard }
 import ./facts { Fact, Space }
-import ./geography { Shelter }
+import ./geography { Area, Shelter }
 import ./household { Entry, Event, Household }
 import ./place { Place, are_neighbors }
 import ./roster {
@@ -169,13 +169,22 @@ pub fn Town.tell(edit self, teller: HouseholdId, hearer: HouseholdId) {
   for edit broadcast in @broadcasts { broadcast.pass_on(chat, @now) }
 }
 
+spec fn Town.is_indoors_in(self, id: HouseholdId, area: Area) -> Bool {
+  @place(id) is :indoors(address) and home_area(address) == area
+}
+
 // People see how things really stand on the road that they're driving, and at the shelter of the
-// neighborhood that they're in. "Safe" only means that they've been to see to someone, and can stop
-// worrying.
+// neighborhood that they're in. From indoors, they can also go and look at a road that leaves it,
+// or at the dam or the power yard if that's where they are. "Safe" only means that they've been to
+// see to someone, and can stop worrying.
 spec fn Town.can_see(self, id: HouseholdId, fact: Fact) -> Bool {
   match fact {
-    :road(road, is_open) =>
-      @place(id) is :driving(leg, _) and leg.road == road and is_open == @storm.is_open(road, @now)
+    :road(road, is_open) => is_open == @storm.is_open(road, @now)
+      and ((@place(id) is :driving(leg, _) and leg.road == road)
+        or @is_indoors_in(id, road.start)
+        or @is_indoors_in(id, road.end))
+    :flood(false) => @is_indoors_in(id, :millside)
+    :power(false) => @is_indoors_in(id, :depot)
     :room(shelter, space) => @place(id).area() == shelter.area and space == @space_at(shelter)
     :welfare(other, :safe) => @place(id).area() is some(area)
       and (area == home_area(other)

@@ -28,7 +28,9 @@ test "a family that hears of a shelter drives there" {
 
 test "they drive onto a closed bridge unless they've been warned" {
   var storm = only_patels_restless()
-  storm.road_closes_at[:iron_bridge] = 0
+
+  // It closed too long ago for anyone to go and look, as the Patels otherwise would.
+  storm.road_closes_at[:iron_bridge] = -120
   var town = nightfall(storm)
   is_warned = each(false, true)
   if is_warned { town.air(:road(:iron_bridge, false)) }
