@@ -19,3 +19,17 @@ test "nobody in a crowd is hidden behind someone else" {
     expect spots[..i].all(other => (one.x - other.x).hypot(one.y - other.y) > 9.0)
   }
 }
+
+test "two cars that meet on a road don't hide each other" {
+  places: List<Place> = [
+    :driving(Leg { road: :iron_bridge, from: :village }, 5),
+    :driving(Leg { road: :iron_bridge, from: :school_hill }, 15),
+  ]
+  spots = resident_spots(List.filled_by(2, household => Line {
+    resident: Resident { household, member: 0 },
+    place: places[household],
+    fate: :on_the_ice,
+  }))
+
+  expect (spots[0].x - spots[1].x).hypot(spots[0].y - spots[1].y) > 9.0
+}
