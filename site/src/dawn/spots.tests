@@ -1,4 +1,6 @@
+import ../station/hosts { play_night }
 import ../town/census { Resident }
+import ../town/outcome { last_frame, roll_at }
 
 test "a car is drawn moving away from the end at which it started" {
   eastward = Leg { road: :causeway, from: :depot }
@@ -32,4 +34,20 @@ test "two cars that meet on a road don't hide each other" {
   }))
 
   expect (spots[0].x - spots[1].x).hypot(spots[0].y - spots[1].y) > 9.0
+}
+
+test "all night long, every resident has a dot of their own, on the map and near where they are" {
+  set_time_limit(120s)
+  town = play_night(each(1, 8, 15), :careless).town
+  for frame in 0..=last_frame by 4 {
+    roll = roll_at(town, frame)
+    spots = resident_spots(roll)
+    expect spots.size == 145
+    for i, one in spots {
+      expect spots[..i].all(other => (one.x - other.x).hypot(one.y - other.y) > 9.0)
+      expect 5.0 < one.x < 1195.0 and 5.0 < one.y < 815.0
+      place = position(roll[i].place)
+      expect (one.x - place.x).hypot(one.y - place.y) < 70.0
+    }
+  }
 }
