@@ -1,5 +1,5 @@
 // Where each building and each resident is drawn.
-import ../map/layout { Point, along, center, slope }
+import ../map/layout { Point, along, center, distance, slope }
 import ../town/census { Line }
 import ../town/place { Place }
 import ../town/roster { HouseholdId, home_area, households_per_area, shelter_at }
@@ -7,6 +7,9 @@ import ../town/routes { Leg }
 
 // Turning by this much for each dot packs a crowd as evenly as the seeds of a sunflower.
 const golden_turn = 0.381966
+
+// A dot is 10 wide, so only their rims can overlap.
+const least_spacing = 9.0
 
 // Five houses stand in a ring around each shelter.
 pub fn building(address: HouseholdId) -> Point {
@@ -21,10 +24,22 @@ pub fn resident_spots(roll: [Line]) -> List<Point> {
   var spots = List<Point>()
   for i, line in roll {
     rank = roll[..i].count(other => other.place == line.place)
-    spots.push(spot(line.place, rank, roll.count(other => other.place == line.place)))
+    wanted = spot(line.place, rank, roll.count(other => other.place == line.place))
+    spots.push(free_spot_near(wanted, spots))
   }
 
   spots
+}
+
+// Crowds in different places can run into each other, as two cars do when they meet on a road.
+fn free_spot_near(wanted: Point, taken: [Point]) -> Point {
+  var found = wanted, tries = 0
+  while taken.any(other => distance(found, other) <= least_spacing) {
+    found = huddle(wanted, tries)
+    tries += 1
+  }
+
+  found
 }
 
 fn spot(place: Place, rank: Int, crowd: Int) -> Point {

@@ -23,6 +23,8 @@ pub fn Point.toward(self, turns: F64, distance: F64) -> Point {
   Point { x: @x + distance * (turns * tau).sin(), y: @y - distance * (turns * tau).cos() }
 }
 
+pub fn distance(a: Point, b: Point) -> F64 { (a.x - b.x).hypot(a.y - b.y) }
+
 fn between(a: Point, b: Point, share: F64) -> Point {
   Point { x: a.x + (b.x - a.x) * share, y: a.y + (b.y - a.y) * share }
 }

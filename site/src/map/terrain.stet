@@ -1,7 +1,7 @@
 // What both maps have in common. Each sets the colors by CSS variables.
 import random
 import ../town/geography { Area, Road }
-import ./layout { Point, along, center, road_path }
+import ./layout { Point, along, center, distance, road_path }
 
 const trees: List<Point> = plant_trees()
 
@@ -15,8 +15,6 @@ fn plant_trees() -> List<Point> {
       and Area.all.all(area => distance(spot, center(area)) > 125.0)
   )
 }
-
-fn distance(a: Point, b: Point) -> F64 { (a.x - b.x).hypot(a.y - b.y) }
 
 pub view Terrain() {
   <g aria-hidden="true">
