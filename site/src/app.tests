@@ -119,6 +119,10 @@ test "the wall map shows what was aired, even if it's false, and nothing else" {
     and tab.attribute(css("path.open"), "data-road") == "ridge_road"
 }
 
+test "the wall map says which road is which" {
+  expect open_tab("/").texts(css(".wall-map text")).has("Ridge Road")
+}
+
 test "on a phone, nothing spills sideways and a correction comes into view" {
   tab = open_tab("/")
   tab.resize(390, 700)
