@@ -1,6 +1,8 @@
 // These play storm 1, in which the first line is the Thibaults, who have eight beds. Line 3 has a
 // false rumor that Ridge Road is closed, and line 4 has seen that Cider Lane is.
 import test_tabs { css, open_tab, wait }
+import ./town/geography { Area, Road, Shelter }
+import ./words/names { map_label }
 
 with test_tabs
 
@@ -121,6 +123,17 @@ test "the wall map shows what was aired, even if it's false, and nothing else" {
 
 test "the wall map says which road is which" {
   expect open_tab("/").texts(css(".wall-map text")).has("Ridge Road")
+}
+
+test "both maps print every road, neighborhood and shelter" {
+  tab = open_tab("/")
+  map = each(".wall-map", ".town-map")
+  if map == ".town-map" { tab.store(:local, "night", `{"moves":["sign_off"]}`) }
+  printed = tab.texts(css("{map} text")).join("; ").lower_ascii()
+  titles = Road.all.map(road => road.title)
+    + Area.all.map(area => area.title)
+    + Shelter.all.map(shelter => shelter.title)
+  for title in titles { expect printed.contains(map_label(title).lower_ascii()) }
 }
 
 test "on a phone, nothing spills sideways and a correction comes into view" {
