@@ -2,7 +2,8 @@
   --trees: #1e2839;
   --water: #1d3556;
   --road: #3c4860;
-  --lettering: #7b89a5;
+  --lettering: #9aa7bf;
+  --road-name-size: 26px;
 
   display: grid;
   grid-template-rows: auto 1fr auto;

@@ -1,7 +1,7 @@
 // The map on the wall shows what the station has said, which may not be so.
 import ../game
 import ../map/layout { center, road_path }
-import ../map/terrain { Barrier, Terrain }
+import ../map/terrain { Barrier, RoadName, Terrain }
 import ../station/call { Call }
 import ../town/facts { Space, Subject }
 import ../town/geography { Area, Road }
@@ -21,6 +21,7 @@ pub view WallMap() {
       <Terrain/>
       if @call is some(call) { <Spotlight subject={call.says.subject()}/> }
       for road in Road.all {
+        <RoadName road={road}/>
         match game.night.last_aired(:road(road))?.fact {
           some(:road(_, true)) => <path class="open" d={road_path(road)} data-road={road.name}/>
           some(_) => <Barrier road={road}/>

@@ -3,6 +3,7 @@
   --water: #b4d0ea;
   --road: #c5c0c4;
   --lettering: #5d6577;
+  --road-name-size: 15px;
 
   display: block;
   width: 100%;
@@ -12,7 +13,6 @@
 text { fill: var(--lettering); paint-order: stroke; stroke: #f5f3f4; stroke-linejoin: round; stroke-width: 5; text-anchor: middle }
 .area-name { fill: #1f2637; font: 700 22px var(--serif) }
 .shelter-name { font-size: 15px }
-.road-name { stroke: none; font: italic 15px var(--serif) }
 .clearing { fill: white }
 
 .building path { fill: #aab4c6 }

@@ -1,7 +1,7 @@
 // The town as it really was, with a dot for every resident. Clicking on it is only a shortcut,
 // since the list beside it does the same from the keyboard.
-import ../map/layout { along, center, slope }
-import ../map/terrain { Barrier, Terrain }
+import ../map/layout { center }
+import ../map/terrain { Barrier, RoadName, Terrain }
 import ../town/broadcast { Source }
 import ../town/geography { Area, Road }
 import ../town/household { Snapshot }
@@ -23,13 +23,7 @@ pub view TownMap(town: Town) {
     <Terrain/>
     for area in Area.all { <Neighborhood area={area}/> }
     for road in Road.all {
-      <text
-        class="road-name"
-        y="-20"
-        transform="{along(road, 0.5).translation()} rotate({slope(road).to_fixed(0)})"
-      >
-        {map_label(road.title)}
-      </text>
+      <RoadName road={road}/>
       if not town.storm.is_open(road, playback.minute) { <Barrier road={road}/> }
     }
     for address in every_household {

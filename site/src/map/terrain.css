@@ -6,5 +6,6 @@ path { fill: none; stroke-linecap: round }
 .road { stroke: var(--road); stroke-width: 9 }
 .mast { stroke: var(--lettering); stroke-width: 3 }
 text { fill: var(--lettering); font: 700 22px var(--mono); text-anchor: middle }
+.road-name { font: italic var(--road-name-size) var(--serif) }
 .barrier circle { fill: #d63a2b }
 .barrier path { stroke: white; stroke-width: 3.5 }

@@ -1,7 +1,8 @@
 // What both maps have in common. Each sets the colors by CSS variables.
 import random
 import ../town/geography { Area, Road }
-import ./layout { Point, along, center, distance, road_path }
+import ../words/names { map_label }
+import ./layout { Point, along, center, distance, road_path, slope }
 
 const trees: List<Point> = plant_trees()
 
@@ -26,7 +27,7 @@ pub view Terrain() {
     <path class="lake" d="M520 0q14 40 60 44h58q50-6 66-44z"/>
     <path class="dam" d="M576 46h66"/>
     for road in Road.all {
-      <path class="road" d={road_path(road)}><title>{road.title}</title></path>
+      <path class="road" d={road_path(road)}/>
     }
     <path
       class="mast"
@@ -34,6 +35,16 @@ pub view Terrain() {
     />
     <text x="1060" y="718">"WTMK"</text>
   </g>
+}
+
+pub view RoadName(road: Road) {
+  <text
+    class="road-name"
+    y="-20"
+    transform="{along(road, 0.5).translation()} rotate({slope(road).to_fixed(0)})"
+  >
+    {map_label(road.title)}
+  </text>
 }
 
 pub view Barrier(road: Road) {
