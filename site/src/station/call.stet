@@ -45,8 +45,20 @@ pub data Call {
   answers: List<(Question, Fact)> = [],
 }
 
+// It's what they rang about, or what they said when pressed on that, and so never something that
+// they were only asked to look at.
+pub spec fn Call.is_own_story(self, fact: Fact) -> Bool {
+  if @answers.any(((question, _)) => question == :press) {
+    @answers.has((Question.press, fact))
+  } else {
+    fact == @says
+  }
+}
+
 // What would go out if they were put on air, which is more exact once they've been pressed.
 pub fn Call.message(self) -> Fact {
+  claim @is_own_story(result)
+
   if @answers.first_where(((question, _)) => question == :press) is some((_, fact)) {
     fact
   } else {

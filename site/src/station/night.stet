@@ -64,6 +64,10 @@ pub fn replay(number: StormNumber, moves: [Move], aired: Map<Int, Fact> = Map())
 // A move that was saved under other rules may find someone else on the line, or nobody. It still
 // takes as long as it did, and airs what it aired then.
 fn Night.repeat(edit self, move: Move, aired: Fact?) {
+  claim if aired is some(fact) and move.goes_on_air() and not (old self).is_over() {
+    Town.air(fact: fact) called and Town.air.calls.size == 1
+  }
+
   if @is_over() { return }
   if move.goes_on_air() and aired is some(fact) and @message(move) != fact {
     @broadcast(fact, if move is :correct(_) { :correction } else { :bulletin })
@@ -109,6 +113,17 @@ pub fn Night.play(edit self, move: Move) {
   // A question stays private, and a move that does go on air goes out once.
   claim Town.air.calls.size
     == if (old self).allows(move) and move is :air(_) | :correct(_) | :read_note(_) { 1 } else { 0 }
+
+  // What goes out is what the host chose.
+  claim before Town.air(_, fact) {
+    match move {
+      :air(line) => (old self).board.lines[line] is some(call) and call.is_own_story(fact)
+      :correct(index) =>
+        (old self).log.get(index) is some(segment) and fact.contradicts(segment.fact)
+      :read_note(index) => (old self).notes.get(index)?.fact == fact
+      else => false
+    }
+  }
 
   if not @allows(move) { return }
   if @message(move) is some(fact) { @broadcast(fact, @voice(move)) }
