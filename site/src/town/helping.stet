@@ -1,6 +1,7 @@
 // What people do about each other: knocking on doors, towing cars and going to look for relatives.
 import ./facts { Welfare }
 import ./geography { Road }
+import ./place { Place }
 import ./roster { HouseholdId, headcount, home_area, is_elder, size }
 import ./storm { Chance, Worry }
 import ./town { Town }
@@ -8,6 +9,24 @@ import ./travel
 
 pub const places_by_a_stove = 5
 pub const minutes_before_going_to_look = 120
+
+// Help brings a family from their own house to the helper's, or puts their car back on its road.
+spec fn is_helped(id: HouseholdId, helper: HouseholdId, before: Place, after: Place) -> Bool {
+  match before {
+    :indoors(address) =>
+      address == id and home_area(id) == home_area(helper) and after == :indoors(helper)
+    :ditch(leg) => after is :driving(onward, _) and onward.road == leg.road
+    else => false
+  }
+}
+
+spec fn is_only_help(helper: HouseholdId, before: Town, after: Town) -> Bool {
+  every id: HouseholdId {
+    after.households[id].goal == before.households[id].goal
+      and (after.place(id) == before.place(id)
+        or is_helped(id, helper, before.place(id), after.place(id)))
+  }
+}
 
 // A handy household acts on each appeal that it has heard, if it's near enough to help.
 pub fn answer_appeals(edit town: Town, helper: HouseholdId) {
@@ -23,6 +42,8 @@ pub fn answer_appeals(edit town: Town, helper: HouseholdId) {
   claim before tow(_, driver, id) {
     driver == helper and any road: Road? { heard.newest_word_is(:welfare(id, :in_ditch(road))) }
   }
+
+  claim is_only_help(helper, old town, town)
 
   if not town.storm.traits[helper].is_handy or town.place(helper) != :indoors(helper) { return }
   beliefs = town.beliefs(helper)

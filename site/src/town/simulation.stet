@@ -46,6 +46,8 @@ pub fn pass_time(edit town: Town, minutes: Int) {
 }
 
 fn act(edit town: Town, id: HouseholdId) {
+  claim travel.move.calls.size == 1 and travel.move(id: id) called
+
   if town.storm.happens(:chat, id, town.now) { chat(edit town, id) }
   look_around(edit town, id)
   helping.answer_appeals(edit town, id)
@@ -55,6 +57,8 @@ fn act(edit town: Town, id: HouseholdId) {
 // Those inside a shelter know how it stands, and anyone who's stranded nearby goes to look. Its
 // neighbors only now and then notice its windows.
 fn look_around(edit town: Town, id: HouseholdId) {
+  claim identical(town.households, old town.households)
+
   shelter = town.place(id).area()?.shelter() else return
   is_inside = town.place(id) == :indoors(keeper_of(shelter))
   is_stranded = town.place(id) is :outside(_) and town.households[id].goal is none
@@ -64,6 +68,8 @@ fn look_around(edit town: Town, id: HouseholdId) {
 
 // Old people who live alone are left out of the gossip, unless someone thinks to knock.
 fn chat(edit town: Town, id: HouseholdId) {
+  claim identical(town.households, old town.households)
+
   neighbor = town.storm.pick(town.neighbors(id), id, town.now) else return
   if [id, neighbor].any(talker => is_elder(talker) or not town.is_awake(talker)) { return }
   town.tell(id, neighbor)
@@ -71,6 +77,11 @@ fn chat(edit town: Town, id: HouseholdId) {
 }
 
 fn record_everyone(edit town: Town) {
+  claim every id: HouseholdId {
+    town.place(id) == (old town).place(id)
+      and town.households[id].goal == (old town).households[id].goal
+  }
+
   claim every id: HouseholdId {
     town.households[id].trail
       == (old town).households[id].trail

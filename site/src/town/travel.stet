@@ -55,6 +55,10 @@ pub fn move(edit town: Town, id: HouseholdId) {
     seems_safe(shelter, size(id), outlook.beliefs)
   }
 
+  claim every other: HouseholdId {
+    other == id or identical(town.households[other], (old town).households[other])
+  }
+
   match town.place(id) {
     :indoors(address) => consider_leaving(edit town, id, address)
     :outside(area) => press_on(edit town, id, area)

@@ -51,6 +51,8 @@ pub fn objectors(town: Town) -> List<Witness> {
 }
 
 pub fn bear_witness(edit town: Town) {
+  claim identical(town.households, old town.households)
+
   for witness in witnesses_of_fallen_lines(town) + objectors(town) {
     _ = look(edit town, witness.id, witness.fact.subject())
   }
