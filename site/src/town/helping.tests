@@ -1,7 +1,8 @@
+import ./clock { dawn, tick }
 import ./routes { Leg }
 import ./simulation { nightfall, pass_time }
 import ./staging { blackout, events }
-import ./storm { Worry }
+import ./storm { Storm, Worry }
 import ./town { air_to }
 
 // The first three live on North Hill.
@@ -46,6 +47,31 @@ test "a car stays in the ditch until someone with a tractor hears of it" {
   pass_time(edit town, 45)
   expect events(town, marchettis).has(:pulled_out(:ridge_road, keenes))
   expect town.place(marchettis) is :indoors(_)
+}
+
+// How long it takes the Keenes to get to the Marchettis, added up over ten storms' luck.
+fn minutes_until_helped(appeal: Welfare) -> Int {
+  var total = 0
+  for number in 1..=10 {
+    var town = nightfall(Storm { ..town_with_handy_keenes().storm, number })
+    if appeal is :in_ditch(_) {
+      town.households[marchettis].place = :ditch(Leg { road: :ridge_road, from: :north_hill })
+    }
+
+    town.air(:welfare(marchettis, appeal))
+    while town.now < dawn and events(town, keenes).is_empty() { pass_time(edit town, tick) }
+    total += town.now
+  }
+
+  total
+}
+
+test "an appeal that doesn't say where is answered too, but later" {
+  (vague, exact) = each(
+    (Welfare.needs_visit(false), Welfare.needs_visit(true)),
+    (Welfare.in_ditch(none), Welfare.in_ditch(:ridge_road)),
+  )
+  expect 3 * minutes_until_helped(exact) < minutes_until_helped(vague) < 10 * dawn / 2
 }
 
 test "a tractor doesn't cross town" {
