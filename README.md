@@ -8,6 +8,18 @@ It's a web page of HTML and SVG, written in Stet. Stet's pages are experimental,
     stet prove --thorough
     stet test --thorough --scripts
 
+## Questions for the owner
+
+The brief doesn't settle these. Each says what happens today, with a count from 200 nights of haphazard hosting.
+
+- **Should sleepers ring?** A warm household past its bedtime hears no radio or gossip, but still makes about a third of all calls. Ringing could wake them, or they could stay off the lines.
+- **Should a relative set out when they believe that every way is closed?** They do, and give up in the same minute (34 of 947 trips, 19 of them from somewhere warm). They could stay put instead.
+- **Should a relative bring the old person along?** They can find them in a cold house, and then go on to a shelter alone (243 of 947 trips).
+- **Should a driver turn round on hearing that their road is closed?** They think again only at a junction, so they drive on into the wires (73 of 3,083 times that a car met a blocked road).
+- **Should two setbacks stop a stranded family from driving?** They do, even with no way home. Of 100 families stranded at dawn, 48 knew of a bed that they could drive to.
+- **Should people believe the rumors that they ring in?** They don't, unless they hear them on air, so now and then one takes the road that they warned of (4 times).
+- **Should the host choose a correction's words?** It's always the opposite, so correcting "can't take anyone" promises plenty of room, even at six beds.
+
 ## How to play
 
 Pick up a line. The clock moves only when you do, and callers hold for up to an hour.
@@ -24,28 +36,31 @@ Pick up a line. The clock moves only when you do, and callers hold for up to an 
 
 "Plenty of room" can draw thirty people to six beds, where a number draws only those nearby. A rumor sounds just like an eyewitness until you ask. Later calls tell you some of what you've done.
 
-Dawn compares your night with the same storm and a silent station. You can replay it on a map, follow any household, watch each broadcast spread, and look anyone up in the roll call. The night is saved in your browser, and your tabs share it.
+Dawn compares your night with the same storm and a silent station. You can replay it on a map, follow any household, watch each broadcast spread, and look anyone up in the roll call.
+
+The night is saved in your browser, and your tabs share it. A click in a tab that has fallen behind only catches it up. If the game's rules change, a saved night keeps its clock and its on-air log, though its callers, its notepad and its outcome may differ.
 
 ## The rules that it keeps
 
 **A household learns of a broadcast only if it was listening then, or a neighbor passes it on.**
-- Proved: airing something reaches exactly the households that are listening. That's never one that's asleep or on foot, or whose radio is switched off, or that's indoors with neither a working radio nor a warm shelter's. Anyone else who knows of it was told, unchanged, by someone who knew earlier and was in the same neighborhood. Only a caller who's aired, a correction or a note goes out, so a private question never does.
-- Proved: a household's beliefs hold all the broadcasts that reached it, what it last saw of each thing, and nothing else. It can see only how things stand on the road that it's driving, or at the shelter of the neighborhood that it's in. It can also put someone close by down as safe.
+- Proved: airing something reaches exactly the households that are listening. That's never one that's asleep or on foot, or whose radio is switched off, or that's indoors with neither a working radio nor a warm shelter's. Anyone else who knows of it was told, unchanged, by someone who knew earlier and was in the same neighborhood. A question puts nothing on the air. All that does go out is the chosen caller's own story, as they last told it, the opposite of an entry in the log, or the chosen note. Loading a saved night airs again what it aired.
+- Proved: a household's beliefs hold all the broadcasts that reached it, what it last saw of each thing, and nothing else. It can see only how things really stand, and only on the road that it's driving or at the shelter of the neighborhood that it's in. From indoors it can also look at that neighborhood's roads, and at the dam or the power yard if they're there. That a look is at something in view is checked on every call. It can also put someone close by down as safe. A caller who has left takes no more questions.
 - Proved: a worried relative who's indoors goes to look after two hours, unless their own newest word is that all's well. A neighbor knocks or tows only if their own newest word is an appeal.
-- Only tested: that everyone else does count as listening, who talks to whom, when people look around, and that a neighbor does answer an appeal. So is that nobody rings the station, or fails to, over a broadcast that they missed. Whole nights are played again with broadcasts that nobody hears, and have to come out the same.
+- Only tested: that everyone else does count as listening, who talks to whom, when people look around, that callers remember what they report at first hand, that relatives are considered in each tick, and that a neighbor does answer an appeal. So is that nobody rings the station, or fails to, over a broadcast that they missed. Whole nights are played again with broadcasts that nobody hears, and have to come out the same.
 
 **People choose shelter from what they believe about roads and space.**
 - Proved: whether a household leaves, where it heads and which road it turns onto all follow from its own state and beliefs. Neither a broadcast that it missed, nor how a road or a room really is, comes into it.
 - Proved: nobody sets out for a shelter unless their newest word of it is that there's room for them all, or for one by the river while they fear the dam. Nobody turns onto a road if their newest word is that it's closed. Routes join up, and end at the goal. Someone who's looking for shelter, and believes in a safe one in their own neighborhood, does choose somewhere.
-- Only tested: which of several shelters wins, that routes are the quickest, and that eyes beat a broadcast from the same minute. The proofs are about one move, so it's also only tested that each household gets one in each tick, and where a neighbor's help takes them. An audit checks every departure, junction and choice of shelter in whole nights against a plain model.
+- Proved: a move changes no other household. Talking, looking and keeping the record move nobody, and change nobody's goal. A neighbor's help changes no goal either, and only brings a family from their own house to the helper's, or puts their car back on its road.
+- Only tested: which of several shelters wins, that routes are the quickest, and that eyes beat a broadcast from the same minute. The proofs are about one move, so it's also only tested that each household gets its turn in each tick, and that no code but those steps and a worried relative's setting out moves anyone. An audit checks every departure, junction and choice of shelter in whole nights against a plain model.
 
 **Every resident is accounted for exactly once at dawn.**
 - Proved: the roll call lists each resident exactly once, and nobody else. Each line has their household's place and fate, and at dawn those are where it really is and how it really stands. Each of the five totals counts the people with that fate, and they add up to the whole roll.
-- Only tested: that the table, the totals and the map show that roll. So are the replay's earlier minutes, the hours of cold, and the silent night's figures.
+- Only tested: that the table, the totals and the map show that roll, and that no dot hides another. So are the replay's earlier minutes, the hours of cold, and the silent night's figures.
 
 The proofs take the town's physics as given. It's only tested which buildings are warm, which roads are open, how many beds are free, and that no shelter is ever overfull. They're about calls that return, so they don't rule out a panic. Indexes and ranges that the compiler can't prove are checked at run time.
 
-It's also only tested that careful hosting does better than careless hosting over ten storms. No test listens to the sound.
+Saving is only tested, and so is that careful hosting does better than careless hosting over ten storms. No test listens to the sound.
 
 ## What the brief left open
 
@@ -56,6 +71,7 @@ It's also only tested that careful hosting does better than careless hosting ove
 - A car stays in a ditch until a neighbor with a tractor hears of it.
 - A correction says the opposite of what you last aired on that subject, even if you were right the first time.
 - Someone who missed a correction may still ring to object to what they heard.
+- A caller who sees something, or is asked to look at it, believes their eyes from then on, until they have newer word.
 - Nobody dies. A night is judged by the hours that people spend cold.
 
 ## The code
@@ -65,7 +81,7 @@ It's also only tested that careful hosting does better than careless hosting ove
 | town/ | The town and its rules. Start with broadcast.stet, choice.stet and census.stet. conduct.stet says how a household ought to move, for the proofs |
 | station/ | Callers, the switchboard and the host's moves. hosts.tests, decisions.tests and unheard.tests audit whole nights |
 | words/ | What everyone says |
-| game.stet | The night that's being played, and saving it |
+| game.stet | The night that's being played, and saving it, which saving.tests covers |
 | booth/, dawn/, map/ | The views |
 
 It uses Stet's look, icons, data table, zoomable, tabs, dialog and shortcuts. Toasts were left out because the desk already shows what each move did, and tooltips because every control has its own words, and the map has to work by touch. The household picker is the browser's own select and not a combobox, since the roll call already searches by name.
