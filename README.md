@@ -38,7 +38,7 @@ Pick up a line. The clock moves only when you do, and callers hold for up to an 
 
 Dawn compares your night with the same storm and a silent station. You can replay it on a map, follow any household, watch each broadcast spread, and look anyone up in the roll call.
 
-The night is saved in your browser, and your tabs share it. A click in a tab that has fallen behind only catches it up. If the game's rules change, a saved night keeps its clock and its on-air log, though its callers, its notepad and its outcome may differ.
+The night is saved in your browser, and your tabs share it. A move in a tab that has fallen behind only catches it up. If the game's rules change, a saved night keeps its clock and its on-air log, though its callers, its notepad and its outcome may differ.
 
 ## The rules that it keeps
 
@@ -67,7 +67,7 @@ Saving is only tested, and so is that careful hosting does better than careless 
 - Neighbors are whoever is in the same neighborhood at the time, so travelers carry news with them.
 - A household stays together, and is turned away unless there's a bed for each of them.
 - After two setbacks, a household won't pick another shelter that it has to drive to.
-- Old people who live alone have no radio or car, and hear nothing unless someone knocks.
+- Old people who live alone have no radio or car, and at home they hear nothing unless someone knocks.
 - A car stays in a ditch until a neighbor with a tractor hears of it.
 - A correction says the opposite of what you last aired on that subject, even if you were right the first time.
 - Someone who missed a correction may still ring to object to what they heard.
