@@ -97,3 +97,43 @@ test "whoever is on the lines after a reload, the clock and the on-air log are a
   tab.reload()
   expect tab.texts(everything) == shown
 }
+
+// This was saved by the game as it stood before people acted on what they know.
+const night_from_older_rules = `{"storm":1,"moves":[{"ask":[0,"press"]},{"air":0},{"air":1},`
+  + `{"ask":[2,"press"]},{"air":2},{"air":3},{"ask":[4,"press"]},{"air":4},{"air":5},`
+  + `{"ask":[0,"press"]},{"air":0},{"air":1},{"ask":[2,"press"]},{"air":2},{"air":3},`
+  + `{"ask":[4,"press"]},{"air":4},{"air":5},{"ask":[0,"press"]},{"air":0},{"air":1},`
+  + `{"ask":[2,"press"]},{"air":2},{"air":3}],"aired":[[1,{"room":["farm",{"beds":8}]}],`
+  + `[2,{"welfare":[41,{"needs_visit":false}]}],[4,{"road":["ridge_road",false]}],`
+  + `[5,{"road":["cider_lane",false]}],[7,{"room":["grange",{"beds":26}]}],`
+  + `[8,{"welfare":[53,{"needs_visit":false}]}],[10,{"road":["ridge_road",true]}],`
+  + `[11,{"welfare":[28,{"needs_visit":false}]}],[13,{"power":true}],`
+  + `[14,{"road":["sugarbush_road",false]}],[16,{"room":["grange",{"beds":19}]}],`
+  + `[17,{"welfare":[28,"safe"]}],[19,{"room":["diner",{"beds":11}]}],`
+  + `[20,{"road":["ridge_road",true]}],[22,{"welfare":[23,{"needs_visit":true}]}],`
+  + `[23,{"power":true}]]}`
+
+test "a night that was really saved under older rules opens with its clock and its log" {
+  tab = open_tab("/")
+  tab.store(:local, "night", night_from_older_rules)
+  tab.reload()
+  expect tab.texts(css(".clock time")) == ["2:40 AM"]
+  expect tab.texts(css(".air-log li :is(small, span, s)")).chunks(2).map(row => row.join(" ")) == [
+    "2:25 AM The power is coming back soon",
+    "2:10 AM Amos Gault needs checking on, at number 3 at Quarry End",
+    "1:50 AM Ridge Road is open",
+    "1:35 AM Rosie's Diner has room for 11",
+    "1:15 AM The LaRoches are all right",
+    "1:00 AM The Grange hall has room for 19",
+    "12:40 AM Sugarbush Road is closed",
+    "12:25 AM The power is coming back soon",
+    "12:05 AM The LaRoches need checking on",
+    "11:50 PM Ridge Road is open",
+    "11:30 PM Alma Sprague needs checking on",
+    "11:15 PM The Grange hall has room for 26",
+    "10:55 PM Cider Lane is closed",
+    "10:40 PM Ridge Road is closed",
+    "10:20 PM Everett Quimby needs checking on",
+    "10:05 PM The Thibault farm has room for 8",
+  ]
+}
