@@ -1,6 +1,8 @@
 import ../station/hosts { play_night }
 import ../town/census { Resident }
 import ../town/outcome { last_frame, roll_at }
+import ../town/riding { bound_for_the_diner }
+import ../town/simulation { pass_time }
 
 test "a car is drawn moving away from the end at which it started" {
   eastward = Leg { road: :causeway, from: :depot }
@@ -49,5 +51,17 @@ test "all night long, every resident has a dot of their own, on the map and near
       place = position(roll[i].place)
       expect (one.x - place.x).hypot(one.y - place.y) < 70.0
     }
+  }
+}
+
+test "an old person who rides along has a dot of their own, beside their relatives'" {
+  var town = bound_for_the_diner()
+  pass_time(edit town, 60)
+  for frame in 1..=12 {
+    roll = roll_at(town, frame)
+    spots = resident_spots(roll)
+    everett = roll.find_where(line => line.resident.household == 41) else panic("he's on the roll")
+    expect spots.count(other => distance(other, spots[everett]) <= 9.0) == 1
+    expect distance(spots[everett], position(town.households[8].trail[frame].place)) < 35.0
   }
 }

@@ -1,5 +1,13 @@
+import ../town/clock { time_of_night }
 import ../town/simulation { nightfall, pass_time }
 import ../town/staging { blackout }
+
+// The lines of a story that show until the player asks for everything.
+pub fn told_of(town: Town, id: HouseholdId) -> List<Text> {
+  story_of(town, id)
+    .filter(passage => not passage.is_background)
+    .map(passage => "{time_of_night(passage.at)} {passage.text}")
+}
 
 test "a story says who passed the news on, and what came of it" {
   var storm = blackout(radio: :missing)
