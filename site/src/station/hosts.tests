@@ -128,6 +128,21 @@ fn audit_eyewitnesses(night: Night) {
   }
 }
 
+// Nobody is left behind. If an old person is in when their relatives leave, and hasn't walked out
+// or been fetched in that same minute, they're never apart again.
+fn audit_parties(town: Town) {
+  for worry in town.storm.worries {
+    (relatives, elder) = (town.households[worry.relative], town.households[worry.elder])
+    house = Place.indoors(worry.elder)
+    last_there = relatives.trail.find_last_where(snapshot => snapshot.place == house) else continue
+    left_alone = elder.diary.any(
+      entry => entry.at == 5 * (last_there + 1) and entry.event is :set_out(_, _) | :taken_in(_)
+    )
+    if elder.trail[last_there].place != house or left_alone { continue }
+    expect elder.trail[last_there..] == relatives.trail[last_there..]
+  }
+}
+
 fn audit_roll(town: Town) {
   for line in roll_at(town, last_frame) {
     id = HouseholdId(line.resident.household)
@@ -155,6 +170,7 @@ test "every night keeps the rules, and no shelter is ever overfull" (
   audit_eyewitnesses(night)
   audit_trips(town)
   audit_decisions(town, notes)
+  audit_parties(town)
   audit_roll(town)
 }
 

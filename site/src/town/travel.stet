@@ -55,6 +55,14 @@ pub fn move(edit town: Town, id: HouseholdId) {
     seems_safe(shelter, size(id), outlook.beliefs)
   }
 
+  // Nobody walks out on someone old who's at home.
+  claim if before.place is :indoors(address)
+      and is_elder(address)
+      and not is_elder(id)
+      and (old town).place(address) == before.place {
+    town.place(address) == town.place(id)
+  }
+
   claim every other: HouseholdId {
     other == id or identical(town.households[other], (old town).households[other])
   }
