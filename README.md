@@ -14,7 +14,6 @@ The brief doesn't settle these. Each says what happens today, with a count from 
 
 - **Should sleepers ring?** A warm household past its bedtime hears no radio or gossip, but still makes about a third of all calls. Ringing could wake them, or they could stay off the lines.
 - **Should a relative set out when they believe that every way is closed?** They do, and give up in the same minute (34 of 947 trips, 19 of them from somewhere warm). They could stay put instead.
-- **Should a relative bring the old person along?** They can find them in a cold house, and then go on to a shelter alone (243 of 947 trips).
 - **Should a driver turn round on hearing that their road is closed?** They think again only at a junction, so they drive on into the wires (73 of 3,083 times that a car met a blocked road).
 - **Should two setbacks stop a stranded family from driving?** They do, even with no way home. Of 100 families stranded at dawn, 48 knew of a bed that they could drive to.
 - **Should people believe the rumors that they ring in?** They don't, unless they hear them on air, so now and then one takes the road that they warned of (4 times).
@@ -39,6 +38,10 @@ Pick up a line. The clock moves only when you do, and callers hold for up to an 
 Dawn compares your night with the same storm and a silent station. You can replay it on a map, follow any household, watch each broadcast spread, and look anyone up in the roll call.
 
 The night is saved in your browser, and your tabs share it. A move in a tab that has fallen behind only catches it up. If the game's rules change, a saved night keeps its clock and its on-air log, though its callers, its notepad and its outcome may differ.
+
+## How people act
+
+- **Relatives take the old person along,** if they leave that house while the old person is in it. From then until dawn they're one party, who need a bed or a place by a stove for each, and are admitted, turned away, ditched, towed and taken in together. The relatives choose from their own beliefs, and "home" is theirs. The old person is still a household, with their own knowledge, story and line in the roll call. Until they leave, a neighbor may fetch the old person, who may also walk to their own neighborhood's shelter.
 
 ## The rules that it keeps
 
@@ -68,6 +71,7 @@ Saving is only tested, and so is that careful hosting does better than careless 
 - A household stays together, and is turned away unless there's a bed for each of them.
 - After two setbacks, a household won't pick another shelter that it has to drive to.
 - Old people who live alone have no radio or car, and at home they hear nothing unless someone knocks.
+- An old person who's been taken along hears the car radio only while the relatives have it on, and is still left out of the gossip. They aren't counted among those who set out because of a broadcast, since the choice wasn't theirs.
 - A car stays in a ditch until a neighbor with a tractor hears of it.
 - A correction says the opposite of what you last aired on that subject, even if you were right the first time.
 - Someone who missed a correction may still ring to object to what they heard.

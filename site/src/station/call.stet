@@ -38,6 +38,8 @@ pub data Call {
   place: Place,
   at: Int,
   says: Fact,
+  // How many the caller speaks for, counting an old person who's with them.
+  party_size: Int,
   // How many people have come to the door of a caller who's been swamped.
   crowd: Int = 0,
   // The minutes that they've been left on hold since the host last spoke to them.

@@ -28,7 +28,14 @@ pub fn would_be_calls(town: Town) -> List<Call> {
 }
 
 fn dial(town: Town, caller: HouseholdId, kind: Kind, says: Fact) -> Call {
-  Call { kind, caller, place: town.place(caller), at: town.now, says }
+  Call {
+    kind,
+    caller,
+    place: town.place(caller),
+    at: town.now,
+    says,
+    party_size: town.party_size(caller),
+  }
 }
 
 fn from_keeper(town: Town, shelter: Shelter) -> Call? {

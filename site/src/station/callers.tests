@@ -43,7 +43,7 @@ test "someone objects to a false report, but not to a true one or one that's bee
 
 test "a driver in a ditch rings about nothing else, but doesn't think to say where" {
   var town = nightfall(blackout())
-  town.households[31].place = :ditch(Leg { road: :iron_bridge, from: :village })
+  town.put(31, :ditch(Leg { road: :iron_bridge, from: :village }))
   town.now = 5
   town.note(31, :turned_back(:cider_lane))
   expect said(town, :turned_back).is_empty()

@@ -17,7 +17,19 @@ import ./night { Note }
 // `broadcast` is none for something that they saw.
 data Word { report: Report, broadcast: Int? }
 
-data Mind { id: HouseholdId, newest: Map<Subject, Word>, will_drive: Bool }
+data Mind { id: HouseholdId, people: Int, newest: Map<Subject, Word>, will_drive: Bool }
+
+fn has_left_with_someone(town: Town, id: HouseholdId) -> Bool {
+  town.households[id].diary.any(entry => entry.event is :left_with(_))
+}
+
+// Whether these are relatives in an old person's house, with the old person in it.
+fn is_visiting(town: Town, id: HouseholdId) -> Bool {
+  town.storm.worries.any(
+    worry => worry.relative == id
+      and [id, worry.elder].all(one => town.place(one) == :indoors(worry.elder))
+  )
+}
 
 fn read_mind(town: Town, id: HouseholdId) -> Mind {
   var words = List<Word>()
@@ -36,7 +48,8 @@ fn read_mind(town: Town, id: HouseholdId) -> Mind {
   setbacks = town.households[id].diary.count(
     entry => entry.event is :turned_back(_) | :slid_off(_) | :turned_away(_, _)
   )
-  Mind { id, newest, will_drive: not is_elder(id) and setbacks < 2 }
+  people = size(id) + if is_visiting(town, id) or has_left_with_someone(town, id) { 1 } else { 0 }
+  Mind { id, people, newest, will_drive: not is_elder(id) and setbacks < 2 }
 }
 
 fn Mind.believes(self, fact: Fact) -> Bool { @newest.get(fact.subject())?.report.fact == fact }
@@ -56,7 +69,7 @@ fn Mind.minutes(self, from: Area, to: Area) -> Int? {
 fn Mind.fears_for(self, area: Area) -> Bool { area.is_riverside and @believes(:flood(true)) }
 
 fn Mind.would_stay_at(self, shelter: Shelter) -> Bool {
-  @beds_at(shelter) >= size(@id) and not @fears_for(shelter.area)
+  @beds_at(shelter) >= @people and not @fears_for(shelter.area)
 }
 
 // This is none for a shelter that they wouldn't set out for.
@@ -102,7 +115,7 @@ fn move_and_watch(edit town: Town, id: HouseholdId) -> List<Event> {
 // They make for the best shelter that they believe in, and put it down to their newest word of it.
 fn audit_new_shelter(event: Event?, mind: Mind, from: Area) {
   expect event is some(:set_out(:shelter(shelter), cause))
-    and mind.beds_at(shelter) >= size(mind.id)
+    and mind.beds_at(shelter) >= mind.people
     and mind.appeal(shelter, from) == mind.best_appeal(from)
     and mind.newest.get(:room(shelter)) is some(word)
     and cause == word.broadcast
@@ -114,9 +127,11 @@ fn audit_indoors(edit town: Town, id: HouseholdId, address: HouseholdId) {
   patience = town.storm.traits[id].patience + if mind.believes(:power(true)) { 180 } else { 0 }
   has_reason = town.households[id].chill >= patience or mind.fears_for(area)
   is_keeping_shelter = address == id and id % 6 == 0 and town.is_warm(id)
+  was_visiting = is_visiting(town, id)
   events = move_and_watch(edit town, id)
   if has_reason and not is_keeping_shelter and mind.best_appeal(area) is not none {
-    audit_new_shelter(events.first(), mind, area)
+    expect events[..events.size - 1] == if was_visiting { [Event.left_with(address)] } else { [] }
+    audit_new_shelter(events.last(), mind, area)
     expect town.place(id) == :outside(area)
   } else {
     expect events.is_empty() and town.place(id) == :indoors(address)
@@ -156,6 +171,12 @@ fn audit_junction(edit town: Town, id: HouseholdId, area: Area) {
 }
 
 fn audit_move(edit town: Town, id: HouseholdId) {
+  if is_elder(id) and has_left_with_someone(town, id) {
+    place = copy town.place(id)
+    expect move_and_watch(edit town, id).is_empty() and town.place(id) == place
+    return
+  }
+
   match copy town.place(id) {
     :indoors(address) => audit_indoors(edit town, id, address)
     :outside(area) => audit_junction(edit town, id, area)

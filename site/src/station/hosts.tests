@@ -76,7 +76,12 @@ fn could_listen(town: Town, id: HouseholdId, minute: Int) -> Bool {
   (snapshot, traits) = (town.households[id].trail[minute / 5], town.storm.traits[id])
   if traits.half_hours_switched_off.has(minute / 30) { return false }
   if snapshot.is_warm and minute >= traits.bedtime { return false }
-  :indoors(address) = snapshot.place else return snapshot.place is not :outside(_)
+  :indoors(address) = snapshot.place else {
+    driver = town.storm.worries.first_where(worry => worry.elder == id)?.relative else id
+    return snapshot.place is not :outside(_)
+      and not town.storm.traits[driver].half_hours_switched_off.has(minute / 30)
+  }
+
   if address % 6 == 0 and snapshot.is_warm { return true }
   if traits.radio is :batteries(until) { return minute < until }
   traits.radio == :plug_in

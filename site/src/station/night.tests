@@ -45,8 +45,7 @@ test "a caller who drives off between questions can't look again, but can still 
   var night = Night(blackout())
   shelter = offered_shelter(night, 0)
   roads = shelter.area.roads()
-  night.town.households[keeper_of(shelter)].place =
-    :driving(Leg { road: roads[0], from: shelter.area }, 0)
+  night.town.put(keeper_of(shelter), :driving(Leg { road: roads[0], from: shelter.area }, 0))
   expect not night.allows(each(Move.ask(0, :press), Move.ask(0, :look(:road(roads[1])))))
   expect night.allows(:air(0))
 }
@@ -72,13 +71,14 @@ test "nothing happens after dawn" (move: Move) {
 
 test "pressing gets a road from a driver, and an address from a relative" {
   var town = nightfall(blackout())
-  town.households[31].place = :ditch(Leg { road: :causeway, from: :depot })
+  town.put(31, :ditch(Leg { road: :causeway, from: :depot }))
   driver = Call {
     kind: :stuck,
     caller: 31,
     place: town.place(31),
     at: 0,
     says: :welfare(31, :in_ditch(none)),
+    party_size: 4,
   }
 
   relative = Call {
@@ -87,6 +87,7 @@ test "pressing gets a road from a driver, and an address from a relative" {
     place: town.place(32),
     at: 0,
     says: :welfare(5, :needs_visit(false)),
+    party_size: 2,
   }
 
   expect answer_when_pressed(driver, town) == :welfare(31, :in_ditch(:causeway))

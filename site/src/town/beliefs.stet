@@ -1,7 +1,7 @@
 // What a household takes to be true: the newest word that it has on each subject.
 import ./facts { Fact, Subject }
 import ./geography { Road, Shelter }
-import ./roster { HouseholdSize }
+import ./roster { PartySize }
 
 // A fact, and the minute of the night at which it was seen or broadcast. Passing a broadcast on
 // doesn't make it any newer, so old gossip can't undo a correction.
@@ -77,7 +77,7 @@ pub fn Beliefs.beds_at(self, shelter: Shelter) -> Int {
     if @newest_word_is(:room(shelter, :beds(count))) { result == count }
   }
 
-  claim every people: HouseholdSize { (result >= people) == @has_word_of_beds(shelter, people) }
+  claim every people: PartySize { (result >= people) == @has_word_of_beds(shelter, people) }
 
   if @about(:room(shelter)) is some(:room(_, space)) { space.imagined_beds() } else { 0 }
 }

@@ -1,13 +1,13 @@
 // How a household picks a shelter. Nothing here is given the true state of a road or a room.
 import ./beliefs { Beliefs }
 import ./geography { Area, Shelter }
-import ./roster { HouseholdSize }
+import ./roster { PartySize }
 import ./routes { Route, quickest_routes }
 
 // People will drive a long way for a big hall, but not for a spare room that's sure to be taken.
 const minutes_worth_driving_per_bed = 3
 
-pub data Party { area: Area, size: HouseholdSize, will_drive: Bool }
+pub data Party { area: Area, size: PartySize, will_drive: Bool }
 
 pub data Plan { shelter: Shelter, route: Route }
 
@@ -48,7 +48,7 @@ fn suits(plan: Plan, party: Party, beliefs: Beliefs) -> Bool {
   is_in_reach and seems_fit(plan.shelter, party.size, beliefs)
 }
 
-pub fn seems_fit(shelter: Shelter, people: HouseholdSize, beliefs: Beliefs) -> Bool {
+pub fn seems_fit(shelter: Shelter, people: PartySize, beliefs: Beliefs) -> Bool {
   claim result == seems_safe(shelter, people, beliefs)
 
   beliefs.beds_at(shelter) >= people and not (shelter.area.is_riverside and beliefs.fears_flood())

@@ -7,13 +7,15 @@ import ./geography { Area }
 import ./household { Goal, Household }
 import ./intent { next_journey }
 import ./place { Place }
-import ./roster { HouseholdId, home_area, is_elder, shelter_at, size }
+import ./roster { HouseholdId, PartySize, home_area, is_elder, shelter_at }
 import ./routes { Leg }
 
-// All that a household has to go on.
+// All that a household has to go on. `people` counts an old person who's with them, or would be.
 pub spec data Outlook {
   id: HouseholdId,
   household: Household,
+  people: PartySize,
+  is_passenger: Bool,
   patience: Int,
   is_warm: Bool,
   beliefs: Beliefs,
@@ -23,7 +25,7 @@ pub spec fn Outlook.party(self, area: Area) -> Party {
   setbacks = @household.diary.count(
     entry => entry.event is :turned_back(_) | :slid_off(_) | :turned_away(_, _)
   )
-  Party { area, size: size(@id), will_drive: not is_elder(@id) and setbacks < 2 }
+  Party { area, size: @people, will_drive: not is_elder(@id) and setbacks < 2 }
 }
 
 // They leave when they've been cold for too long or fear the dam, but keepers stay while there's
@@ -34,7 +36,7 @@ pub spec fn Outlook.plan_to_leave(self, address: HouseholdId) -> Plan? {
   is_too_cold = @household.chill >= @patience + extra_patience
   is_afraid = area.is_riverside and @beliefs.newest_word_is(:flood(true))
   is_keeping_shelter = address == @id and shelter_at(address) is not none and @is_warm
-  if is_keeping_shelter or not (is_too_cold or is_afraid) { return none }
+  if @is_passenger or is_keeping_shelter or not (is_too_cold or is_afraid) { return none }
   choose_shelter(@party(area), @beliefs)
 }
 
@@ -45,9 +47,10 @@ pub spec fn Outlook.is_way_on(self, area: Area, after: Household) -> Bool {
     and leg_under_way(after.place) == journey?.route.legs.first()
 }
 
-// The junction that they're at, or will reach in this tick.
-pub spec fn junction(place: Place) -> Area? {
-  match place {
+// The junction at which they have a choice to make in this tick.
+pub spec fn Outlook.junction(self) -> Area? {
+  if @is_passenger { return none }
+  match @household.place {
     :outside(area) => area
     :driving(leg, minutes_along) if minutes_along + tick == leg.road.minutes => leg.to()
     else => none

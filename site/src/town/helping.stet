@@ -2,7 +2,7 @@
 import ./facts { Welfare }
 import ./geography { Road }
 import ./place { Place }
-import ./roster { HouseholdId, headcount, home_area, is_elder, size }
+import ./roster { HouseholdId, headcount, home_area, is_elder }
 import ./storm { Chance, Worry }
 import ./town { Town }
 import ./travel
@@ -24,7 +24,9 @@ spec fn is_only_help(helper: HouseholdId, before: Town, after: Town) -> Bool {
   every id: HouseholdId {
     after.households[id].goal == before.households[id].goal
       and (after.place(id) == before.place(id)
-        or is_helped(id, helper, before.place(id), after.place(id)))
+        or is_helped(id, helper, before.place(id), after.place(id))
+        or (before.companions[id] is some(other)
+          and is_helped(other, helper, before.place(id), after.place(id))))
   }
 }
 
@@ -74,10 +76,10 @@ fn knock(edit town: Town, helper: HouseholdId, id: HouseholdId) {
   if id == helper or home_area(id) != home_area(helper) or town.place(id) != :indoors(id) { return }
   town.tell(helper, id)
   town.see(helper, :welfare(id, :safe))
-  has_room = headcount(town.guests(helper)) + size(id) <= places_by_a_stove
+  has_room = headcount(town.guests(helper)) + town.party_size(id) <= places_by_a_stove
   if has_room and (is_elder(id) or not town.is_warm(id)) {
-    town.households[id].place = :indoors(helper)
-    town.note(id, :taken_in(helper))
+    town.put(id, :indoors(helper))
+    town.note_together(id, :taken_in(helper))
     town.note(helper, :took_in(id))
   } else {
     town.note(id, :visited(helper))
@@ -91,7 +93,7 @@ fn tow(edit town: Town, helper: HouseholdId, id: HouseholdId) {
   if not leg.road.touches(home_area(helper)) { return }
   travel.turn_around(edit town, id, leg)
   town.see(helper, :welfare(id, :safe))
-  town.note(id, :pulled_out(leg.road, helper))
+  town.note_together(id, :pulled_out(leg.road, helper))
   town.note(helper, :towed(id))
 }
 
@@ -111,7 +113,7 @@ spec fn have_gone_to_look(worries: [Worry], before: Town, after: Town) -> Bool {
           and after.households[id].goal == :relative(worry.elder)
       }
     } else {
-      identical(after.households[id], before.households[id])
+      after.companions[id] is not none or identical(after.households[id], before.households[id])
     }
   }
 }

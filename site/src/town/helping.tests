@@ -40,7 +40,7 @@ test "a relative drives across town after two hours, unless they hear that all's
 
 test "a car stays in the ditch until someone with a tractor hears of it" {
   var town = town_with_handy_keenes()
-  town.households[marchettis].place = :ditch(Leg { road: :ridge_road, from: :north_hill })
+  town.put(marchettis, :ditch(Leg { road: :ridge_road, from: :north_hill }))
   pass_time(edit town, 120)
   expect town.place(marchettis) is :ditch(_)
   town.air(:welfare(marchettis, :in_ditch(:ridge_road)))
@@ -55,7 +55,7 @@ fn minutes_until_helped(appeal: Welfare) -> Int {
   for number in 1..=10 {
     var town = nightfall(Storm { ..town_with_handy_keenes().storm, number })
     if appeal is :in_ditch(_) {
-      town.households[marchettis].place = :ditch(Leg { road: :ridge_road, from: :north_hill })
+      town.put(marchettis, :ditch(Leg { road: :ridge_road, from: :north_hill }))
     }
 
     town.air(:welfare(marchettis, appeal))
@@ -76,7 +76,7 @@ test "an appeal that doesn't say where is answered too, but later" {
 
 test "a tractor doesn't cross town" {
   var town = town_with_handy_keenes()
-  town.households[marchettis].place = :ditch(Leg { road: :causeway, from: :depot })
+  town.put(marchettis, :ditch(Leg { road: :causeway, from: :depot }))
   town.air(:welfare(marchettis, :in_ditch(:causeway)))
   pass_time(edit town, 120)
   expect town.place(marchettis) is :ditch(_)

@@ -10,6 +10,8 @@ pub type Goal = shelter(Shelter) | relative(HouseholdId) | home
 pub type Event =
   | lost_heat(address: HouseholdId)
   | set_out(goal: Goal, broadcast: Int?)
+  | left_with(HouseholdId)
+  | went_along(relatives: HouseholdId, goal: Goal)
   | turned_back(Road)
   | slid_off(Road)
   | pulled_out(road: Road, helper: HouseholdId)
@@ -17,6 +19,7 @@ pub type Event =
   | admitted(Shelter)
   | turned_away(shelter: Shelter, space: Space)
   | came_home
+  | brought_home(relatives: HouseholdId)
   | reached_relative(elder: HouseholdId, was_there: Bool)
   | visited(helper: HouseholdId)
   | taken_in(host: HouseholdId)
@@ -34,6 +37,16 @@ pub data Household {
   diary: List<Entry> = [],
   // There's one snapshot for each tick so far, from the start of the night.
   trail: List<Snapshot> = [],
+}
+
+// What something that these relatives did was to the old person with them, who made no choice and
+// may have heard nothing.
+pub fn Event.for_passenger_of(self, relatives: HouseholdId) -> Event {
+  match self {
+    :set_out(goal, _) => :went_along(relatives, goal)
+    :came_home => :brought_home(relatives)
+    else => self
+  }
 }
 
 pub fn Goal.address(self, traveler: HouseholdId) -> HouseholdId {

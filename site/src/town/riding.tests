@@ -31,7 +31,7 @@ fn restless_fisks() -> Storm {
 
 fn at_everetts(take storm: Storm, word: Fact) -> Town {
   var town = nightfall(storm)
-  town.households[fisks].place = :indoors(everett)
+  town.put(fisks, :indoors(everett))
   air_to(edit town, word, [fisks])
   town
 }
@@ -43,9 +43,7 @@ pub fn bound_for_the_diner(take storm: Storm = restless_fisks()) -> Town {
 }
 
 fn leave_three_beds_at_the_gym(edit town: Town) {
-  for id in [1, 2, 3, 4, 9, 10, 13, 15, 20] {
-    town.households[id].place = :indoors(keeper_of(:gym))
-  }
+  for id in [1, 2, 3, 4, 9, 10, 13, 15, 20] { town.put(id, :indoors(keeper_of(:gym))) }
 
   expect town.space_at(:gym) == :beds(3)
 }
@@ -104,7 +102,7 @@ test "the five Marchettis and Everett need six beds" {
   var storm = blackout()
   storm.traits[marchettis].patience = 5
   var town = nightfall(storm)
-  town.households[marchettis].place = :indoors(everett)
+  town.put(marchettis, :indoors(everett))
   beds = each(5, 6)
   air_to(edit town, :room(:gym, :beds(beds)), [marchettis])
   pass_time(edit town, 10)
@@ -167,7 +165,7 @@ test "a neighbor takes in all four or none" {
 
   // Chester Lyman leaves four places by the stove, and the two Cranes leave three.
   (guest, address) = each((11, delgados), (10, fisks))
-  town.households[guest].place = :indoors(delgados)
+  town.put(guest, :indoors(delgados))
   town.air(:welfare(fisks, :needs_visit(true)))
   pass_time(edit town, 60)
   expect town.place(fisks) == :indoors(address) and town.place(everett) == :indoors(address)

@@ -10,6 +10,9 @@ pub type HouseholdId = Int where 0 <= it < household_count
 // No family below is larger than five.
 pub type HouseholdSize = Int where 1 <= it <= 5
 
+// A party is one household, or two that travel together.
+pub type PartySize = Int where 1 <= it <= 10
+
 pub data Family { surname: Text, names: List<Text> }
 
 // Each neighborhood has six, in the order of Area. The first keeps its shelter, and the last is

@@ -61,7 +61,7 @@ fn look_around(edit town: Town, id: HouseholdId) {
 
   shelter = town.place(id).area()?.shelter() else return
   is_inside = town.place(id) == :indoors(keeper_of(shelter))
-  is_stranded = town.place(id) is :outside(_) and town.households[id].goal is none
+  is_stranded = town.place(id) is :outside(_) and town.households[town.leader(id)].goal is none
   notices = not is_elder(id) and town.storm.happens(:notice_shelter, id, town.now)
   if is_inside or is_stranded or notices { town.see(id, :room(shelter, town.space_at(shelter))) }
 }
@@ -88,16 +88,5 @@ fn record_everyone(edit town: Town) {
         + [Snapshot { place: town.place(id), is_warm: town.is_warm(id) }]
   }
 
-  for id in 0..household_count { take_stock(edit town, id) }
-}
-
-fn take_stock(edit town: Town, id: HouseholdId) {
-  (place, is_warm) = (town.place(id), town.is_warm(id))
-  if not is_warm and town.households[id].chill == 0 and place is :indoors(address) {
-    town.note(id, :lost_heat(address))
-  }
-
-  edit household = town.households[id]
-  household.chill = if is_warm { 0 } else { household.chill + tick }
-  household.trail.push(Snapshot { place, is_warm })
+  for id in 0..household_count { town.take_stock(id) }
 }

@@ -32,3 +32,8 @@ test "a number always gives the same storm, and the next gives another" {
   expect Storm(7) == Storm(7)
   expect Storm(7).traits != Storm(8).traits
 }
+
+test "no household has two people to worry about, or two relatives" (number: StormNumber) {
+  worries = Storm(number).worries
+  expect Set.of(worries.flat_map(worry => [worry.relative, worry.elder])).size == 2 * worries.size
+}

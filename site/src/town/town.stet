@@ -1,12 +1,14 @@
 // The town as it truly is. The host never sees this until dawn.
 import ./beliefs { Beliefs, Report }
 import ./broadcast { Broadcast, Chat, reports_heard }
+import ./clock { tick }
 import ./facts { Fact, Space }
 import ./geography { Area, Shelter }
-import ./household { Entry, Event, Household }
+import ./household { Entry, Event, Goal, Household, Snapshot }
 import ./place { Place, are_neighbors }
 import ./roster {
-  HouseholdId, every_household, headcount, home_area, household_count, keeper_of, shelter_at,
+  HouseholdId, PartySize, every_household, headcount, home_area, household_count, is_elder,
+  keeper_of, shelter_at, size,
 }
 import ./storm { Storm }
 
@@ -14,16 +16,29 @@ pub type Households = List<Household> where it.size == household_count
 
 pub type Sightings = List<List<Report>> where it.size == household_count
 
+// Once relatives have taken an old person along, each is the other's companion.
+pub type Companions = List<HouseholdId?> where it.size == household_count
+
 // All that anyone knows is in `broadcasts` and `seen`, which only this file can write.
 pub type Town {
   pub readonly storm: Storm,
   pub now: Int = 0,
-  pub households: Households,
+  pub readonly households: Households,
   pub readonly broadcasts: List<Broadcast> = [],
   pub readonly seen: Sightings,
+  pub readonly companions: Companions,
 }
   claim every method except [air, tell] { identical(@broadcasts, old @broadcasts) }
   claim every method except [see] { @seen == old @seen }
+  claim every method except [take_along] { @companions == old @companions }
+  // A party is never apart, whatever moves it.
+  claim every id: HouseholdId {
+    if @companions[id] is some(other) {
+      @households[other].place == @households[id].place
+        and @companions[other] == id
+        and is_elder(other) != is_elder(id)
+    }
+  }
 
 pub fn Town.new(take storm: Storm) -> Town {
   claim result.broadcasts.is_empty() and result.seen.all(reports => reports.is_empty())
@@ -32,10 +47,50 @@ pub fn Town.new(take storm: Storm) -> Town {
     storm,
     households: every_household.map(id => Household { place: :indoors(id) }),
     seen: List.filled(household_count, []),
+    companions: List.filled(household_count, none),
   }
 }
 
 pub fn Town.place(self, id: HouseholdId) -> Place { @households[id].place }
+
+// Moves a household, along with its companion.
+pub fn Town.put(edit self, id: HouseholdId, place: Place) {
+  @households[id].place = place
+  if @companions[id] is some(other) { @households[other].place = place }
+}
+
+pub fn Town.set_goal(edit self, id: HouseholdId, goal: Goal?) { @households[id].goal = goal }
+
+// Who chooses for this household. That's itself, unless it's an old person who was taken along.
+pub fn Town.leader(self, id: HouseholdId) -> HouseholdId {
+  if @companions[id] is some(other) and is_elder(id) { other } else { id }
+}
+
+// The old person whose house these relatives are in, and who would go with them if they left now.
+pub fn Town.elder_to_take(self, id: HouseholdId) -> HouseholdId? {
+  :indoors(address) = @place(id) else return none
+  if is_elder(id) or not is_elder(address) or @place(address) != @place(id) { return none }
+  if @companions[id] is none and @companions[address] is none { address } else { none }
+}
+
+pub fn Town.take_along(edit self, id: HouseholdId) {
+  // Nobody is ever dropped, or handed on to someone else.
+  claim every one: HouseholdId {
+    (old @companions)[one] is none or @companions[one] == (old @companions)[one]
+  }
+
+  elder = @elder_to_take(id) else return
+  @companions[id] = elder
+  @companions[elder] = id
+  @note(id, :left_with(elder))
+  @note(elder, :left_with(id))
+}
+
+// How many would need a bed if this household left now, or came to a door.
+pub fn Town.party_size(self, id: HouseholdId) -> PartySize {
+  other = @companions[id] else (@elder_to_take(id) else return size(id))
+  size(id) + size(other)
+}
 
 pub fn Town.is_heated(self, address: HouseholdId) -> Bool { @storm.is_heated(address, @now) }
 
@@ -67,7 +122,7 @@ pub fn Town.has_working_radio(self, id: HouseholdId) -> Bool {
         :batteries(until) => @now < until
       }
     }
-    :driving(_, _) | :ditch(_) => true
+    :driving(_, _) | :ditch(_) => @storm.traits[@leader(id)].has_radio_on(@now)
     :outside(_) => false
   }
 }
@@ -84,6 +139,11 @@ pub fn Town.is_listening(self, id: HouseholdId) -> Bool {
   claim if traits.half_hours_switched_off.has(@now / 30) { not result }
   claim if @is_warm(id) and @now >= traits.bedtime { not result }
   claim if @place(id) is :outside(_) { not result }
+
+  // A car has just one radio, and it's the driver's.
+  claim if result and @place(id) is :driving(_, _) | :ditch(_) {
+    not @storm.traits[@leader(id)].half_hours_switched_off.has(@now / 30)
+  }
 
   // Anywhere indoors but a warm shelter, they need a radio of their own, and something to run it
   // on.
@@ -204,6 +264,30 @@ pub fn Town.see(edit self, id: HouseholdId, fact: Fact) {
   @seen[id].push(Report { fact, at: @now })
 }
 
+// A companion sees it with their own eyes.
+pub fn Town.see_together(edit self, id: HouseholdId, fact: Fact) {
+  proved require @can_see(id, fact)
+
+  @see(id, fact)
+  if @companions[id] is some(other) { @see(other, fact) }
+}
+
 pub fn Town.note(edit self, id: HouseholdId, event: Event) {
   @households[id].diary.push(Entry { at: @now, event })
+}
+
+pub fn Town.note_together(edit self, id: HouseholdId, event: Event) {
+  @note(id, event)
+  if @companions[id] is some(other) { @note(other, event.for_passenger_of(id)) }
+}
+
+pub fn Town.take_stock(edit self, id: HouseholdId) {
+  (place, is_warm) = (@place(id), @is_warm(id))
+  if not is_warm and @households[id].chill == 0 and place is :indoors(address) {
+    @note(id, :lost_heat(address))
+  }
+
+  edit household = @households[id]
+  household.chill = if is_warm { 0 } else { household.chill + tick }
+  household.trail.push(Snapshot { place, is_warm })
 }

@@ -2,11 +2,11 @@
 import ./beliefs { Beliefs }
 import ./choice { Party, choose_shelter, seems_safe }
 import ./clock { tick }
-import ./conduct { Outlook, destination, junction, leg_under_way }
+import ./conduct { Outlook, destination, leg_under_way }
 import ./geography { Area, Shelter }
 import ./household { Goal }
 import ./intent { next_journey }
-import ./roster { HouseholdId, home_area, is_elder, keeper_of, shelter_at, size }
+import ./roster { HouseholdId, home_area, is_elder, keeper_of, shelter_at }
 import ./routes { Leg }
 import ./town { Town }
 
@@ -17,6 +17,8 @@ spec fn outlook_of(town: Town, id: HouseholdId) -> Outlook {
   Outlook {
     id,
     household: town.households[id],
+    people: town.party_size(id),
+    is_passenger: is_elder(id) and town.companions[id] is not none,
     patience: town.storm.traits[id].patience,
     is_warm: town.is_warm(id),
     beliefs: town.beliefs(id),
@@ -26,6 +28,9 @@ spec fn outlook_of(town: Town, id: HouseholdId) -> Outlook {
 pub fn move(edit town: Town, id: HouseholdId) {
   spec outlook = outlook_of(old town, id)
   spec before = outlook.household
+
+  // Someone who's been taken along makes no move of their own.
+  claim if outlook.is_passenger { identical(town, old town) }
 
   // Whether they leave, where they go and by which road all follow from their own outlook.
   claim if before.place is :indoors(address) {
@@ -37,36 +42,41 @@ pub fn move(edit town: Town, id: HouseholdId) {
     }
   }
 
-  claim if junction(before.place) is some(area) { outlook.is_way_on(area, town.households[id]) }
+  claim if outlook.junction() is some(area) { outlook.is_way_on(area, town.households[id]) }
 
   // Between junctions they can turn round, but they keep to the same road and the same goal.
-  claim if junction(before.place) is none and leg_under_way(before.place) is some(leg) {
+  claim if outlook.junction() is none and leg_under_way(before.place) is some(leg) {
     leg_under_way(town.place(id))?.road == leg.road and town.households[id].goal == before.goal
   }
 
   // Whatever the rules above say, nobody turns onto a road that they believe is closed, or makes
   // for a shelter without word that it has room.
-  claim if junction(before.place) is not none and leg_under_way(town.place(id)) is some(leg) {
+  claim if outlook.junction() is not none and leg_under_way(town.place(id)) is some(leg) {
     not outlook.beliefs.newest_word_is(:road(leg.road, false))
   }
 
   claim if destination(before, town.households[id]) is some(:shelter(shelter))
       and before.goal != :shelter(shelter) {
-    seems_safe(shelter, size(id), outlook.beliefs)
+    seems_safe(shelter, outlook.people, outlook.beliefs)
   }
 
   // Nobody walks out on someone old who's at home.
   claim if before.place is :indoors(address)
       and is_elder(address)
       and not is_elder(id)
-      and (old town).place(address) == before.place {
+      and (old town).place(address) == before.place
+      and (old town).companions[id] is none
+      and (old town).companions[address] is none {
     town.place(address) == town.place(id)
   }
 
   claim every other: HouseholdId {
-    other == id or identical(town.households[other], (old town).households[other])
+    other == id
+      or town.companions[id] == other
+      or identical(town.households[other], (old town).households[other])
   }
 
+  if town.leader(id) != id { return }
   match town.place(id) {
     :indoors(address) => consider_leaving(edit town, id, address)
     :outside(area) => press_on(edit town, id, area)
@@ -87,7 +97,7 @@ fn party(town: Town, id: HouseholdId, area: Area) -> Party {
 
   Party {
     area,
-    size: size(id),
+    size: town.party_size(id),
     will_drive: not is_elder(id) and not has_given_up_driving(town, id),
   }
 }
@@ -107,9 +117,10 @@ fn consider_leaving(edit town: Town, id: HouseholdId, address: HouseholdId) {
 }
 
 pub fn set_out(edit town: Town, id: HouseholdId, area: Area, goal: Goal) {
-  town.note(id, :set_out(goal, broadcast_behind(goal, town.beliefs(id), town, id)))
-  town.households[id].goal = goal
-  town.households[id].place = :outside(area)
+  town.take_along(id)
+  town.note_together(id, :set_out(goal, broadcast_behind(goal, town.beliefs(id), town, id)))
+  town.set_goal(id, goal)
+  town.put(id, :outside(area))
 }
 
 fn broadcast_behind(goal: Goal, beliefs: Beliefs, town: Town, id: HouseholdId) -> Int? {
@@ -126,13 +137,13 @@ fn press_on(edit town: Town, id: HouseholdId, area: Area) {
 
   goal = town.households[id].goal
   journey = next_journey(id, party(town, id, area), goal, town.beliefs(id)) else {
-    town.households[id].goal = none
+    town.set_goal(id, none)
     return
   }
 
   if goal != journey.goal { set_out(edit town, id, area, journey.goal) }
   if journey.route.legs.first() is some(leg) {
-    town.households[id].place = :driving(leg, 0)
+    town.put(id, :driving(leg, 0))
   } else {
     arrive(edit town, id, journey.goal)
   }
@@ -141,58 +152,58 @@ fn press_on(edit town: Town, id: HouseholdId, area: Area) {
 // Whatever has fallen across a road lies halfway along it.
 fn drive(edit town: Town, id: HouseholdId, leg: Leg, minutes_along: Int) {
   road = leg.road
-  town.households[id].place = :driving(leg, minutes_along)
+  town.put(id, :driving(leg, minutes_along))
   if minutes_along == road.minutes {
-    town.households[id].place = :outside(leg.to())
+    town.put(id, :outside(leg.to()))
     press_on(edit town, id, leg.to())
   } else if minutes_along == road.minutes / 2 {
     is_open = town.storm.is_open(road, town.now)
-    town.see(id, :road(road, is_open))
+    town.see_together(id, :road(road, is_open))
     if not is_open { brake(edit town, id, leg) }
   }
 }
 
 fn brake(edit town: Town, id: HouseholdId, leg: Leg) {
   if town.storm.happens(:skid, id, town.now) {
-    town.households[id].place = :ditch(leg)
-    town.note(id, :slid_off(leg.road))
+    town.put(id, :ditch(leg))
+    town.note_together(id, :slid_off(leg.road))
   } else {
     turn_around(edit town, id, leg)
-    town.note(id, :turned_back(leg.road))
+    town.note_together(id, :turned_back(leg.road))
   }
 }
 
 pub fn turn_around(edit town: Town, id: HouseholdId, leg: Leg) {
-  town.households[id].place = :driving(Leg { road: leg.road, from: leg.to() }, leg.road.minutes / 2)
+  town.put(id, :driving(Leg { road: leg.road, from: leg.to() }, leg.road.minutes / 2))
 }
 
 fn arrive(edit town: Town, id: HouseholdId, goal: Goal) {
   proved require town.place(id) == :outside(home_area(goal.address(id)))
 
-  town.households[id].goal = none
+  town.set_goal(id, none)
   match goal {
     :shelter(shelter) => ask_for_beds(edit town, id, shelter)
     :relative(elder) => find_relative(edit town, id, elder)
     :home => {
-      town.households[id].place = :indoors(id)
-      town.note(id, :came_home)
+      town.put(id, :indoors(id))
+      town.note_together(id, :came_home)
     }
   }
 }
 
-// A family is never split up, so it's turned away unless there's a bed for each of them.
+// A party is never split up, so it's turned away unless there's a bed for each of them.
 fn ask_for_beds(edit town: Town, id: HouseholdId, shelter: Shelter) {
   proved require town.place(id) == :outside(shelter.area)
 
   space = town.space_at(shelter)
-  if space is :beds(free) and free >= size(id) {
-    town.households[id].place = :indoors(keeper_of(shelter))
-    town.note(id, :admitted(shelter))
+  if space is :beds(free) and free >= town.party_size(id) {
+    town.put(id, :indoors(keeper_of(shelter)))
+    town.note_together(id, :admitted(shelter))
   } else {
-    town.note(id, :turned_away(shelter, space))
+    town.note_together(id, :turned_away(shelter, space))
   }
 
-  town.see(id, :room(shelter, town.space_at(shelter)))
+  town.see_together(id, :room(shelter, town.space_at(shelter)))
 }
 
 // If nobody's in, there's a note on the door.
@@ -203,7 +214,7 @@ fn find_relative(edit town: Town, id: HouseholdId, elder: HouseholdId) {
   town.note(id, :reached_relative(elder, was_there))
   town.see(id, :welfare(elder, :safe))
   if was_there {
-    town.households[id].place = :indoors(elder)
+    town.put(id, :indoors(elder))
     town.tell(id, elder)
   }
 }

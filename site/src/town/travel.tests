@@ -119,7 +119,7 @@ test "people trust their eyes over a broadcast from the same minute, but not ove
 
 test "a stranded family tries the nearest door" {
   var town = nightfall(blackout())
-  town.households[patels].place = :outside(:flats)
+  town.put(patels, :outside(:flats))
   for road in Area.flats.roads() { town.see(patels, :road(road, false)) }
   pass_time(edit town, 5)
   expect events(town, patels)[1..] == [:set_out(:shelter(:cottage), none), :admitted(:cottage)]

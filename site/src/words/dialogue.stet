@@ -1,7 +1,6 @@
 // What callers say when the host picks up.
 import ../station/call { Call }
 import ../town/facts { Fact }
-import ../town/roster { size }
 import ./names { capitalized, people }
 import ./scripts { headline, statement, subject_name }
 
@@ -20,13 +19,13 @@ pub fn opening(call: Call) -> Text {
       "It's about {subject}, who as good as raised me. We talk every night, and tonight there's no answer. Could you ask, before I get the car out?",
     ]
     :freezing => [
-      "It's {subject}. There's {size(call.caller)} of us under every blanket we own, and I can see my breath in the kitchen. Is there anywhere we can get to?",
-      "The dog's water has frozen. Indoors. There's {size(call.caller)} of us, and we don't know where to go. Could somebody look in on {subject}?",
-      "We've been hours without heat, all {size(call.caller)} of us. You know {subject} don't ask for help. Well, we're asking.",
+      "It's {subject}. There's {call.party_size} of us under every blanket we own, and I can see my breath in the kitchen. Is there anywhere we can get to?",
+      "The dog's water has frozen. Indoors. There's {call.party_size} of us, and we don't know where to go. Could somebody look in on {subject}?",
+      "We've been hours without heat, all {call.party_size} of us. You know {subject} don't ask for help. Well, we're asking.",
     ]
     :stuck => [
-      "It's {subject}, and we're off the road! There were wires down, and I touched the brake. Nobody's hurt, but there's {size(call.caller)} of us and the engine's quit.",
-      "This is {subject}, on the car phone. We slid into the ditch, slow as you like, {size(call.caller)} of us. Does anybody out there have a tractor?",
+      "It's {subject}, and we're off the road! There were wires down, and I touched the brake. Nobody's hurt, but there's {call.party_size} of us and the engine's quit.",
+      "This is {subject}, on the car phone. We slid into the ditch, slow as you like, {call.party_size} of us. Does anybody out there have a tractor?",
     ]
     :swamped => [
       "Please, tell them to stop coming! We've had {people(call.crowd)} at the door of {subject}, and I'm sending families back out on the ice.",

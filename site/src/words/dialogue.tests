@@ -3,7 +3,7 @@ import ../station/hosts { Host, play_night }
 import ./questions { reply }
 
 fn call_of(kind: Kind, says: Fact) -> Call {
-  Call { kind, caller: 31, place: :indoors(31), at: 0, says }
+  Call { kind, caller: 31, place: :indoors(31), at: 0, says, party_size: 4 }
 }
 
 test "only a question tells a rumor from an eyewitness" {

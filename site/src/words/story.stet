@@ -1,5 +1,5 @@
 // A household's night, told in order.
-import ../town/household { Event }
+import ../town/household { Event, Goal }
 import ../town/outcome { was_sent_by }
 import ../town/roster { HouseholdId, shelter_at }
 import ../town/town { Town }
@@ -40,6 +40,8 @@ fn narrate(event: Event) -> Text {
     :set_out(:relative(elder), _) =>
       "Had no good news of {household_name(elder)}, and went to look."
     :set_out(:home, _) => "Gave up, and made for home."
+    :left_with(other) => "Left together with {household_name(other)}."
+    :went_along(relatives, goal) => "Went with {household_name(relatives)}, who {heading(goal)}."
     :turned_back(road) => "Found {road.title} blocked, and turned back."
     :slid_off(road) => "Braked for fallen wires on {road.title}, and slid into the ditch."
     :pulled_out(_, helper) => "Pulled out by {household_name(helper)}."
@@ -48,10 +50,19 @@ fn narrate(event: Event) -> Text {
     :turned_away(shelter, :unheated) => "Found {shelter.title} dark and cold."
     :turned_away(shelter, _) => "Turned away from {shelter.title}, for lack of beds."
     :came_home => "Got home."
+    :brought_home(relatives) => "Got to {building_name(relatives)}."
     :reached_relative(elder, true) => "Found {household_name(elder)} at home."
     :reached_relative(elder, false) => "Found that {household_name(elder)} had already left."
     :visited(helper) => "{capitalized(household_name(helper))} knocked, and passed on the news."
     :taken_in(host) => "Taken in by {household_name(host)}, who have a woodstove."
     :took_in(guest) => "Fetched {household_name(guest)} in by the stove."
+  }
+}
+
+fn heading(goal: Goal) -> Text {
+  match goal {
+    :shelter(shelter) => "made for {shelter.title}"
+    :relative(elder) => "went to look for {household_name(elder)}"
+    :home => "gave up and made for their own house"
   }
 }
