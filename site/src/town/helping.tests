@@ -1,4 +1,5 @@
 import ./clock { dawn, tick }
+import ./roster { keeper_of }
 import ./routes { Leg }
 import ./simulation { nightfall, pass_time }
 import ./staging { blackout, events }
@@ -107,4 +108,39 @@ test "an appeal that only other people heard sends no help" {
   air_to(edit town, :welfare(orpha, :needs_visit(true)), [orpha, 7])
   pass_time(edit town, 60)
   expect events(town, keenes).is_empty()
+}
+
+// The Patels are warm at St. Anne's. They begin to worry at 12:20, and their bedtime is 12:45.
+fn worried_at_bedtime(switched_off: List<Int> = []) -> Town {
+  var storm = blackout()
+  storm.traits[patels].bedtime = 165
+  storm.traits[patels].half_hours_switched_off = switched_off
+  storm.worries = [Worry { relative: patels, elder: orpha, at: 140 }]
+  var town = nightfall(storm)
+  town.put(patels, :indoors(keeper_of(:church)))
+  town
+}
+
+test "worried relatives stay up for the answer, and then sleep" {
+  var town = worried_at_bedtime()
+  pass_time(edit town, 200)
+  town.air(:welfare(orpha, :safe))
+  expect town.broadcasts[0].audience.has(patels)
+  pass_time(edit town, 70)
+  town.air(:power(false))
+  pass_time(edit town, dawn)
+  expect events(town, patels) == [:lost_heat(patels)]
+  expect not town.broadcasts[1].has_reached(patels)
+}
+
+test "if their radio is switched off, they go to look unless someone tells them" {
+  var town = worried_at_bedtime(switched_off: [6])
+  pass_time(edit town, 200)
+  expect not town.is_listening(patels)
+
+  // Either nobody else hears it, or all their neighbors do, and talk for an hour.
+  is_talked_of = each(false, true)
+  air_to(edit town, :welfare(orpha, :safe), if is_talked_of { town.neighbors(patels) } else { [] })
+  pass_time(edit town, 60)
+  expect events(town, patels).has(:set_out(:relative(orpha), none)) != is_talked_of
 }
