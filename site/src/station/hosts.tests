@@ -75,7 +75,9 @@ fn places_during(town: Town, id: HouseholdId, minute: Int) -> List<Place> {
 fn could_listen(town: Town, id: HouseholdId, minute: Int) -> Bool {
   (snapshot, traits) = (town.households[id].trail[minute / 5], town.storm.traits[id])
   if traits.half_hours_switched_off.has(minute / 30) { return false }
-  if snapshot.is_warm and minute >= traits.bedtime { return false }
+  is_worried =
+    town.storm.worries.any(worry => worry.relative == id and 0 <= minute - worry.at < 120)
+  if snapshot.is_warm and minute >= traits.bedtime and not is_worried { return false }
   :indoors(address) = snapshot.place else {
     driver = town.storm.worries.first_where(worry => worry.elder == id)?.relative else id
     return snapshot.place is not :outside(_)

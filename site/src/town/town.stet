@@ -134,6 +134,10 @@ pub fn Town.is_awake(self, id: HouseholdId) -> Bool {
 
 pub fn Town.is_listening(self, id: HouseholdId) -> Bool {
   spec traits = @storm.traits[id]
+  spec is_worried = any worry in @storm.worries { worry.relative == id and 0 <= @now - worry.at < 120 }
+
+  // Nobody who's waiting for news misses it, unless their radio is dead or switched off.
+  claim if is_worried and @has_working_radio(id) and traits.has_radio_on(@now) { result }
 
   // Nobody hears a radio that's switched off, or while they're asleep or on foot.
   claim if traits.half_hours_switched_off.has(@now / 30) { not result }
