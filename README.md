@@ -12,7 +12,6 @@ It's a web page of HTML and SVG, written in Stet. Stet's pages are experimental,
 
 The brief doesn't settle these. Each says what happens today, with a count from 200 nights of haphazard hosting.
 
-- **Should sleepers ring?** A warm household past its bedtime hears no radio or gossip, but still makes about a third of all calls. Ringing could wake them, or they could stay off the lines.
 - **Should a relative set out when they believe that every way is closed?** They do, and give up in the same minute (34 of 947 trips, 19 of them from somewhere warm). They could stay put instead.
 - **Should a driver turn round on hearing that their road is closed?** They think again only at a junction, so they drive on into the wires (73 of 3,083 times that a car met a blocked road).
 - **Should two setbacks stop a stranded family from driving?** They do, even with no way home. Of 100 families stranded at dawn, 48 knew of a bed that they could drive to.
@@ -42,6 +41,7 @@ The night is saved in your browser, and your tabs share it. A move in a tab that
 ## How people act
 
 - **Relatives take the old person along,** if they leave that house while the old person is in it. From then until dawn they're one party, who need a bed or a place by a stove for each, and are admitted, turned away, ditched, towed and taken in together. The relatives choose from their own beliefs, and "home" is theirs. The old person is still a household, with their own knowledge, story and line in the roll call. Until they leave, a neighbor may fetch the old person, who may also walk to their own neighborhood's shelter.
+- **A worried household stays awake** for the two hours from when its worry begins. It hears the radio and gossip as any waking household does, so a dead or switched-off radio tells it nothing. Other sleepers may get up to ring, and go back to bed.
 
 ## The rules that it keeps
 

@@ -121,10 +121,10 @@ test "after a busy night, the totals and the map count everyone as they really a
   (tab, town) = host_a_busy_night()
   fates = [
     ("warm_at_home", "Warm at home", 46),
-    ("in_shelter", "In a shelter", 34),
-    ("with_neighbors", "With neighbors", 1),
-    ("in_cold_house", "In a cold house", 26),
-    ("on_the_ice", "Out on the ice", 38),
+    ("in_shelter", "In a shelter", 31),
+    ("with_neighbors", "With neighbors", 2),
+    ("in_cold_house", "In a cold house", 27),
+    ("on_the_ice", "Out on the ice", 39),
   ]
   expect tab.texts(css(".totals li")) == fates.map(((_, label, people)) => "{people} {label}")
   for (name, label, people) in fates {

@@ -2,7 +2,6 @@
 // broadcast.
 import ../town/facts { Fact }
 import ../town/geography { Shelter }
-import ../town/helping { minutes_before_going_to_look }
 import ../town/household { Event }
 import ../town/roster {
   HouseholdId, every_household, headcount, home_area, is_elder, keeper_of, shelter_at,
@@ -84,7 +83,7 @@ fn rumors(town: Town) -> List<Call> {
 fn worries(town: Town) -> List<Call> {
   var calls = List<Call>()
   for worry in town.storm.worries {
-    if not worry.at <= town.now < worry.at + minutes_before_going_to_look { continue }
+    if not worry.is_waiting_for_news(town.now) { continue }
     if town.beliefs(worry.relative).about(:welfare(worry.elder)) is not none { continue }
     calls.push(dial(town, worry.relative, :worried, :welfare(worry.elder, :needs_visit(false))))
   }

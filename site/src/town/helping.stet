@@ -3,12 +3,11 @@ import ./facts { Welfare }
 import ./geography { Road }
 import ./place { Place }
 import ./roster { HouseholdId, headcount, home_area, is_elder }
-import ./storm { Chance, Worry }
+import ./storm { Chance, Worry, minutes_before_going_to_look }
 import ./town { Town }
 import ./travel
 
 pub const places_by_a_stove = 5
-pub const minutes_before_going_to_look = 120
 
 // Help brings a family from their own house to the helper's, or puts their car back on its road.
 spec fn is_helped(id: HouseholdId, helper: HouseholdId, before: Place, after: Place) -> Bool {

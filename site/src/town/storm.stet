@@ -28,7 +28,13 @@ pub type TraitsOfEveryone = List<Traits> where it.size == household_count
 
 pub data Rumor { fact: Fact, at: Int }
 
+pub const minutes_before_going_to_look = 120
+
 pub data Worry { relative: HouseholdId, elder: HouseholdId, at: Int }
+
+pub fn Worry.is_waiting_for_news(self, now: Int) -> Bool {
+  @at <= now < @at + minutes_before_going_to_look
+}
 
 pub data Storm {
   number: StormNumber,

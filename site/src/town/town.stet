@@ -127,21 +127,25 @@ pub fn Town.has_working_radio(self, id: HouseholdId) -> Bool {
   }
 }
 
-// Nobody sleeps while they're cold.
+// Nobody sleeps while they're cold, or in the two hours for which they worry about someone.
 pub fn Town.is_awake(self, id: HouseholdId) -> Bool {
-  @now < @storm.traits[id].bedtime or not @is_warm(id)
+  @now < @storm.traits[id].bedtime
+    or not @is_warm(id)
+    or @storm.worries.any(worry => worry.relative == id and worry.is_waiting_for_news(@now))
 }
 
 pub fn Town.is_listening(self, id: HouseholdId) -> Bool {
   spec traits = @storm.traits[id]
-  spec is_worried = any worry in @storm.worries { worry.relative == id and 0 <= @now - worry.at < 120 }
+  spec is_worried = any worry in @storm.worries {
+    worry.relative == id and 0 <= @now - worry.at < 120
+  }
 
   // Nobody who's waiting for news misses it, unless their radio is dead or switched off.
   claim if is_worried and @has_working_radio(id) and traits.has_radio_on(@now) { result }
 
   // Nobody hears a radio that's switched off, or while they're asleep or on foot.
   claim if traits.half_hours_switched_off.has(@now / 30) { not result }
-  claim if @is_warm(id) and @now >= traits.bedtime { not result }
+  claim if @is_warm(id) and @now >= traits.bedtime and not is_worried { not result }
   claim if @place(id) is :outside(_) { not result }
 
   // A car has just one radio, and it's the driver's.
