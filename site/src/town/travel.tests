@@ -1,4 +1,7 @@
+import ../station/callers { would_be_calls }
+import ../words/story { told_of }
 import ./geography { Road }
+import ./place { Place }
 import ./roster { every_household, headcount }
 import ./simulation { nightfall, pass_time }
 import ./staging { blackout, events }
@@ -149,4 +152,75 @@ test "a family by the river sleeps through a dam rumor that it never heard" {
   air_to_all_but(edit town, benoits, :flood(true))
   move(edit town, benoits)
   expect town.place(benoits) == :indoors(benoits)
+}
+
+// They're a family of four in Millside.
+const gagnons = 13
+const to_school_hill = Leg { road: :mill_street, from: :millside }
+
+// The Gagnons, who are bound for the gym, are this far along Mill Street at 11:15 PM, when the
+// station says that it's closed.
+pub fn warned_on_mill_street(along: Int, take storm: Storm = blackout()) -> Town {
+  storm.traits[gagnons].patience = 70 - along
+  storm.heat_fails_at[:legion] = 0
+  var town = nightfall(storm)
+  town.air(:room(:gym, :beds(36)))
+  pass_time(edit town, 75)
+  expect town.place(gagnons) == :driving(to_school_hill, along)
+  town.air(:road(:mill_street, false))
+  town
+}
+
+fn mill_street_blocked() -> Storm {
+  var storm = blackout()
+  storm.road_closes_at[:mill_street] = -120
+  storm
+}
+
+test "a driver who's warned before halfway turns round, whether or not it's true" {
+  var town = warned_on_mill_street(each(5, 0), each(mill_street_blocked(), blackout()))
+  pass_time(edit town, 5)
+  expect town.place(gagnons) == :driving(Leg { road: :quarry_road, from: :millside }, 0)
+  pass_time(edit town, 50)
+  expect told_of(town, gagnons)[3..] == [
+    "11:20 PM Turned round on Mill Street, when the car radio said that it was closed.",
+    "12:10 AM Got in at the school gym.",
+  ]
+
+  // They've seen nothing of it, so they've nothing to ring in.
+  expect town.seen[gagnons].all(report => report.fact.subject() != :road(:mill_street))
+  expect not would_be_calls(town).any(call => call.caller == gagnons and call.kind == :turned_back)
+}
+
+test "turning round on a warning isn't a setback" {
+  var town = warned_on_mill_street(5)
+  town.note(gagnons, :turned_away(:legion, :unheated))
+  pass_time(edit town, 5)
+  expect not has_given_up_driving(town, gagnons)
+}
+
+test "they drive back as far as they came" {
+  var town = nightfall(blackout())
+  town.put(patels, :driving(Leg { road: :causeway, from: :depot }, 10))
+  town.air(:road(:causeway, false))
+  pass_time(edit town, 10)
+  expect town.households[patels].trail[1..].map(snapshot => snapshot.place) == [
+    :driving(Leg { road: :causeway, from: :flats }, 25),
+    :driving(Leg { road: :main_street, from: :depot }, 0),
+  ]
+}
+
+test "at or past halfway, a warned driver carries on" {
+  along = each(10, 15)
+  var town = warned_on_mill_street(along)
+  pass_time(edit town, 20 - along)
+  expect events(town, gagnons)[2..] == [:admitted(:gym)]
+}
+
+test "a driver whose radio is switched off drives on to the wires" {
+  var storm = mill_street_blocked()
+  storm.traits[gagnons].half_hours_switched_off = [2]
+  var town = warned_on_mill_street(5, storm)
+  pass_time(edit town, 5)
+  expect events(town, gagnons)[2] is :turned_back(:mill_street) | :slid_off(:mill_street)
 }
