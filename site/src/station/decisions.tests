@@ -7,7 +7,7 @@ import ../town/geography { Area, Road, Shelter }
 import ../town/helping
 import ../town/household { Event, Goal }
 import ../town/roster { HouseholdId, every_household, home_area, is_elder, size }
-import ../town/routes { least_minutes }
+import ../town/routes { Leg, least_minutes }
 import ../town/sight { look }
 import ../town/simulation { end_tick, nightfall, prepare_to_move }
 import ../town/town { Town }
@@ -139,9 +139,15 @@ fn audit_indoors(edit town: Town, id: HouseholdId, address: HouseholdId) {
 }
 
 fn audit_junction(edit town: Town, id: HouseholdId, area: Area) {
-  mind = read_mind(town, id)
-  var goal = town.households[id].goal
+  (mind, goal) = (read_mind(town, id), copy town.households[id].goal)
   events = move_and_watch(edit town, id)
+  audit_way_on(town, mind, area, goal, events)
+}
+
+// `mind` and `goal` are as they were before the move, and `events` are what it has led to since they
+// came to this junction.
+fn audit_way_on(town: Town, mind: Mind, area: Area, take goal: Goal?, events: [Event]) {
+  id = mind.id
   if goal is some(current) and mind.would_keep_to(current, area) {
     expect not events.any(event => event is :set_out(_, _))
   } else if mind.best_appeal(area) is not none {
@@ -170,6 +176,20 @@ fn audit_junction(edit town: Town, id: HouseholdId, area: Area) {
       == mind.minutes(area, target)
 }
 
+// They go back the way that they came, with no mishap and nothing seen of the road.
+fn audit_turning_round(edit town: Town, id: HouseholdId, leg: Leg, along: Int) {
+  (mind, goal) = (read_mind(town, id), copy town.households[id].goal)
+  events = move_and_watch(edit town, id)
+  expect not events.is_empty() and events[0] is not :turned_back(_) | :slid_off(_)
+  expect read_mind(town, id).newest.get(:road(leg.road)) == mind.newest.get(:road(leg.road))
+  if along <= tick {
+    audit_way_on(town, mind, leg.from, goal, events[1..])
+  } else {
+    expect town.place(id)
+      == :driving(Leg { road: leg.road, from: leg.to() }, leg.road.minutes - along + tick)
+  }
+}
+
 fn audit_move(edit town: Town, id: HouseholdId) {
   if is_elder(id) and has_left_with_someone(town, id) {
     place = copy town.place(id)
@@ -180,6 +200,9 @@ fn audit_move(edit town: Town, id: HouseholdId) {
   match copy town.place(id) {
     :indoors(address) => audit_indoors(edit town, id, address)
     :outside(area) => audit_junction(edit town, id, area)
+    :driving(leg, along)
+      if 2 * along < leg.road.minutes and read_mind(town, id).believes(:road(leg.road, false)) =>
+      audit_turning_round(edit town, id, leg, along)
     :driving(leg, along) if along + tick == leg.road.minutes =>
       audit_junction(edit town, id, leg.to())
     :driving(leg, along) => {

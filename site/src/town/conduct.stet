@@ -47,6 +47,14 @@ pub spec fn Outlook.is_way_on(self, area: Area, after: Household) -> Bool {
     and leg_under_way(after.place) == journey?.route.legs.first()
 }
 
+// Whether they're short of halfway along a road that they believe is closed.
+pub spec fn Outlook.is_warned(self) -> Bool {
+  not @is_passenger
+    and @household.place is :driving(leg, minutes_along)
+    and minutes_along < leg.road.minutes / 2
+    and @beliefs.newest_word_is(:road(leg.road, false))
+}
+
 // The junction at which they have a choice to make in this tick.
 pub spec fn Outlook.junction(self) -> Area? {
   if @is_passenger { return none }

@@ -55,6 +55,11 @@ pub fn move(edit town: Town, id: HouseholdId) {
     not outlook.beliefs.newest_word_is(:road(leg.road, false))
   }
 
+  // Nobody who's warned in time goes any further toward the wires.
+  claim if outlook.is_warned() {
+    leg_under_way(town.place(id)) != leg_under_way(before.place) and town.place(id) is not :ditch(_)
+  }
+
   claim if destination(before, town.households[id]) is some(:shelter(shelter))
       and before.goal != :shelter(shelter) {
     seems_safe(shelter, outlook.people, outlook.beliefs)
