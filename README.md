@@ -13,7 +13,6 @@ It's a web page of HTML and SVG, written in Stet. Stet's pages are experimental,
 The brief doesn't settle these. Each says what happens today, with a count from 200 nights of haphazard hosting.
 
 - **Should a relative set out when they believe that every way is closed?** They do, and give up in the same minute (34 of 947 trips, 19 of them from somewhere warm). They could stay put instead.
-- **Should a driver turn round on hearing that their road is closed?** They think again only at a junction, so they drive on into the wires (73 of 3,083 times that a car met a blocked road).
 - **Should two setbacks stop a stranded family from driving?** They do, even with no way home. Of 100 families stranded at dawn, 48 knew of a bed that they could drive to.
 - **Should people believe the rumors that they ring in?** They don't, unless they hear them on air, so now and then one takes the road that they warned of (4 times).
 - **Should the host choose a correction's words?** It's always the opposite, so correcting "can't take anyone" promises plenty of room, even at six beds.
@@ -42,6 +41,7 @@ The night is saved in your browser, and your tabs share it. A move in a tab that
 
 - **Relatives take the old person along,** if they leave that house while the old person is in it. From then until dawn they're one party, who need a bed or a place by a stove for each, and are admitted, turned away, ditched, towed and taken in together. The relatives choose from their own beliefs, and "home" is theirs. The old person is still a household, with their own knowledge, story and line in the roll call. Until they leave, a neighbor may fetch the old person, who may also walk to their own neighborhood's shelter.
 - **A worried household stays awake** for the two hours from when its worry begins. It hears the radio and gossip as any waking household does, so a dead or switched-off radio tells it nothing. Other sleepers may get up to ring, and go back to bed.
+- **A warned driver turns round** at once, if they haven't reached halfway and their newest word is that this road is closed, whether or not that's true. They drive back as far as they came, and think again at the junction. They can't skid, it isn't a setback, and they've seen nothing to believe or to ring in. Their story says why, and dawn's map marks the spot when you follow them. At or past halfway, they carry on.
 
 ## The rules that it keeps
 

@@ -3,8 +3,10 @@ import test_tabs { BrowserTab, css, open_tab, wait }
 import ../station/night { Move, replay }
 import ../station/switchboard { Line }
 import ../town/roster { HouseholdId, families, shelter_at }
+import ../town/routes { Leg }
 import ../town/town { Town }
 import ../words/names { capitalized, whereabouts }
+import ./spots { position }
 
 with test_tabs
 
@@ -263,4 +265,19 @@ test "a resident's dot moves from their home to where they sheltered" {
   expect (tab.attribute(dale, "style") else "").contains("120px 113px")
   tab.type("Time of night", "0")
   expect (tab.attribute(dale, "style") else "").contains("174px 125px")
+}
+
+test "the map shows where a driver turned round, even on a false rumor" {
+  tab = open_tab("/")
+
+  // At 10:30 the Keenes are five minutes along Ridge Road, bound for the gym.
+  tab.store(:local, "night", `{"moves":[{"air":4},"play_record",{"air":2},"sign_off"]}`)
+  tab.reload()
+  tab.type("Household", "The Keenes")
+  tab.click("10:35 PM Turned round on Ridge Road, when the car radio said that it was closed.")
+  spot = position(:driving(Leg { road: :ridge_road, from: :north_hill }, 5))
+  expect tab.attribute(css(".turn"), "transform") == spot.translation()
+  tab.type("Time of night", "6")
+  expect tab.count(css(".turn")) == 0
+  expect tab.attribute(css(".followed"), "transform") == spot.translation()
 }

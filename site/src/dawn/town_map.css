@@ -25,3 +25,5 @@ text { fill: var(--lettering); paint-order: stroke; stroke: #f5f3f4; stroke-line
 
 .footsteps, .followed { fill: none; stroke: #1f2637; stroke-linejoin: round; stroke-width: 2.5; pointer-events: none }
 .footsteps { stroke-opacity: 0.45 }
+.turn { fill: none; stroke: #1f2637; stroke-linecap: round; stroke-linejoin: round; stroke-width: 2; pointer-events: none }
+.turn circle { fill: white }

@@ -4,7 +4,7 @@ import ../map/layout { center }
 import ../map/terrain { Barrier, RoadName, Terrain }
 import ../town/broadcast { Source }
 import ../town/geography { Area, Road }
-import ../town/household { Snapshot }
+import ../town/household { Entry, Snapshot }
 import ../town/outcome { roll_at }
 import ../town/roster { HouseholdId, every_household, shelter_at }
 import ../town/town { Town }
@@ -30,6 +30,7 @@ pub view TownMap(town: Town) {
       <Building address={address} is_heated={town.storm.is_heated(address, playback.minute)}/>
     }
     if focus.lens == :households {
+      <Turns diary={town.households[focus.household].diary}/>
       <Footsteps trail={town.households[focus.household].trail}/>
     }
     <Residents town={town}/>
@@ -70,6 +71,18 @@ view Footsteps(trail: [Snapshot]) {
     points={@steps.map(step => "{step.x.round()},{step.y.round()}").join(" ")}
   />
   <circle class="followed" r="34" transform={@steps[playback.frame].translation()}/>
+}
+
+// Where they've turned round on a warning, which has no barrier to show for it if it was false.
+view Turns(diary: [Entry]) {
+  for i, entry in diary key i {
+    :heeded_warning(leg, minutes_along) = entry.event else continue
+    if entry.at > playback.minute { continue }
+    <g class="turn" transform={position(:driving(leg, minutes_along)).translation()}>
+      <circle r="12"/>
+      <path d="M5 6V-2a4.5 4.5 0 0 0-9 0V6m-3.5-4L-4 6l3.5-4"/>
+    </g>
+  }
 }
 
 // How a household had heard the broadcast that's being followed, by the moment that's shown.

@@ -144,8 +144,8 @@ fn audit_junction(edit town: Town, id: HouseholdId, area: Area) {
   audit_way_on(town, mind, area, goal, events)
 }
 
-// `mind` and `goal` are as they were before the move, and `events` are what it has led to since they
-// came to this junction.
+// `mind` and `goal` are as they were before the move, and `events` are what it has led to since
+// they came to this junction.
 fn audit_way_on(town: Town, mind: Mind, area: Area, take goal: Goal?, events: [Event]) {
   id = mind.id
   if goal is some(current) and mind.would_keep_to(current, area) {
@@ -180,11 +180,12 @@ fn audit_way_on(town: Town, mind: Mind, area: Area, take goal: Goal?, events: [E
 fn audit_turning_round(edit town: Town, id: HouseholdId, leg: Leg, along: Int) {
   (mind, goal) = (read_mind(town, id), copy town.households[id].goal)
   events = move_and_watch(edit town, id)
-  expect not events.is_empty() and events[0] is not :turned_back(_) | :slid_off(_)
+  expect events.first() == :heeded_warning(leg, along)
   expect read_mind(town, id).newest.get(:road(leg.road)) == mind.newest.get(:road(leg.road))
   if along <= tick {
     audit_way_on(town, mind, leg.from, goal, events[1..])
   } else {
+    expect events.size == 1 and town.households[id].goal == goal
     expect town.place(id)
       == :driving(Leg { road: leg.road, from: leg.to() }, leg.road.minutes - along + tick)
   }
@@ -202,7 +203,7 @@ fn audit_move(edit town: Town, id: HouseholdId) {
     :outside(area) => audit_junction(edit town, id, area)
     :driving(leg, along)
       if 2 * along < leg.road.minutes and read_mind(town, id).believes(:road(leg.road, false)) =>
-      audit_turning_round(edit town, id, leg, along)
+        audit_turning_round(edit town, id, leg, along)
     :driving(leg, along) if along + tick == leg.road.minutes =>
       audit_junction(edit town, id, leg.to())
     :driving(leg, along) => {

@@ -3,6 +3,7 @@ import ./facts { Space }
 import ./geography { Road, Shelter }
 import ./place { Place }
 import ./roster { HouseholdId, keeper_of }
+import ./routes { Leg }
 
 pub type Goal = shelter(Shelter) | relative(HouseholdId) | home
 
@@ -12,6 +13,7 @@ pub type Event =
   | set_out(goal: Goal, broadcast: Int?)
   | left_with(HouseholdId)
   | went_along(relatives: HouseholdId, goal: Goal)
+  | heeded_warning(leg: Leg, minutes_along: Int)
   | turned_back(Road)
   | slid_off(Road)
   | pulled_out(road: Road, helper: HouseholdId)

@@ -6,6 +6,8 @@ pub data Leg { road: Road, from: Area }
 
 pub fn Leg.to(self) -> Area { @road.far_end(@from) }
 
+pub fn Leg.reversed(self) -> Leg { Leg { road: @road, from: @to() } }
+
 // Only this file can make a Route, so every one joins up from its start to its end.
 pub type Route {
   pub readonly from: Area,

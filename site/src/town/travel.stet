@@ -60,6 +60,13 @@ pub fn move(edit town: Town, id: HouseholdId) {
     leg_under_way(town.place(id)) != leg_under_way(before.place) and town.place(id) is not :ditch(_)
   }
 
+  // They drive back as far as they came.
+  claim if outlook.is_warned()
+      and before.place is :driving(leg, minutes_along)
+      and minutes_along > tick {
+    town.place(id) == :driving(leg.reversed(), leg.road.minutes - minutes_along + tick)
+  }
+
   claim if destination(before, town.households[id]) is some(:shelter(shelter))
       and before.goal != :shelter(shelter) {
     seems_safe(shelter, outlook.people, outlook.beliefs)
@@ -85,6 +92,8 @@ pub fn move(edit town: Town, id: HouseholdId) {
   match town.place(id) {
     :indoors(address) => consider_leaving(edit town, id, address)
     :outside(area) => press_on(edit town, id, area)
+    :driving(leg, minutes_along) if is_warned(town, id, leg, minutes_along) =>
+      heed_warning(edit town, id, leg, minutes_along)
     :driving(leg, minutes_along) => drive(edit town, id, leg, minutes_along + tick)
     :ditch(_) => {}
   }
@@ -154,6 +163,18 @@ fn press_on(edit town: Town, id: HouseholdId, area: Area) {
   }
 }
 
+fn is_warned(town: Town, id: HouseholdId, leg: Leg, minutes_along: Int) -> Bool {
+  minutes_along < leg.road.minutes / 2 and town.beliefs(id).holds(:road(leg.road, false))
+}
+
+// They turned as soon as they heard, and have spent this tick driving back, as far as the junction
+// at most.
+fn heed_warning(edit town: Town, id: HouseholdId, leg: Leg, minutes_along: Int) {
+  town.note_together(id, :heeded_warning(leg, minutes_along))
+  minutes_to_go = max(minutes_along - tick, 0)
+  drive(edit town, id, leg.reversed(), leg.road.minutes - minutes_to_go)
+}
+
 // Whatever has fallen across a road lies halfway along it.
 fn drive(edit town: Town, id: HouseholdId, leg: Leg, minutes_along: Int) {
   road = leg.road
@@ -179,7 +200,7 @@ fn brake(edit town: Town, id: HouseholdId, leg: Leg) {
 }
 
 pub fn turn_around(edit town: Town, id: HouseholdId, leg: Leg) {
-  town.put(id, :driving(Leg { road: leg.road, from: leg.to() }, leg.road.minutes / 2))
+  town.put(id, :driving(leg.reversed(), leg.road.minutes / 2))
 }
 
 fn arrive(edit town: Town, id: HouseholdId, goal: Goal) {

@@ -1,7 +1,6 @@
 import ../station/callers { would_be_calls }
 import ../words/story { told_of }
 import ./geography { Road }
-import ./place { Place }
 import ./roster { every_household, headcount }
 import ./simulation { nightfall, pass_time }
 import ./staging { blackout, events }

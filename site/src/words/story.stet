@@ -42,6 +42,8 @@ fn narrate(event: Event) -> Text {
     :set_out(:home, _) => "Gave up, and made for home."
     :left_with(other) => "Left together with {household_name(other)}."
     :went_along(relatives, goal) => "Went with {household_name(relatives)}, who {heading(goal)}."
+    :heeded_warning(leg, _) =>
+      "Turned round on {leg.road.title}, when the car radio said that it was closed."
     :turned_back(road) => "Found {road.title} blocked, and turned back."
     :slid_off(road) => "Braked for fallen wires on {road.title}, and slid into the ditch."
     :pulled_out(_, helper) => "Pulled out by {household_name(helper)}."
