@@ -11,6 +11,9 @@ import ./facts { Fact }
 // They're a family of four in the Village.
 const patels = 31
 
+// They're a family of four from the Flats.
+const benoits = 49
+
 fn only_patels_restless() -> Storm {
   var storm = blackout()
   storm.traits[patels].patience = 5
@@ -88,7 +91,6 @@ test "word that the power is coming back keeps a cold family at home for three m
 }
 
 test "fear of the dam drives a family out of a warm house by the river" {
-  benoits = 49
   var town = nightfall(Storm { ..blackout(), power_fails_at: Map() })
   town.air(:room(:gym, :beds(36)))
   pass_time(edit town, 60)
@@ -145,7 +147,6 @@ test "a warning that they missed doesn't change their way, and nor does a missed
 }
 
 test "a family by the river sleeps through a dam rumor that it never heard" {
-  benoits = 49
   var town = nightfall(Storm { ..blackout(), power_fails_at: Map() })
   town.air(:room(:gym, :beds(36)))
   air_to_all_but(edit town, benoits, :flood(true))
@@ -222,4 +223,53 @@ test "a driver whose radio is switched off drives on to the wires" {
   var town = warned_on_mill_street(5, storm)
   pass_time(edit town, 5)
   expect events(town, gagnons)[2] is :turned_back(:mill_street) | :slid_off(:mill_street)
+}
+
+// They're outdoors on North Hill after two setbacks, and believe that there's no way home.
+fn stranded(id: HouseholdId, word: [Fact]) -> Town {
+  var storm = blackout()
+  storm.heat_fails_at[:farm] = 0
+  var town = nightfall(storm)
+  town.put(id, :outside(:north_hill))
+  for road in [Road.causeway, Road.river_road] {
+    town.note(id, :turned_back(road))
+    air_to(edit town, :road(road, false), [id])
+  }
+
+  for fact in word { air_to(edit town, fact, [id]) }
+  town
+}
+
+test "a stranded family drives an hour for eight beds, but not for three" {
+  beds = each(8, 3)
+  var town = stranded(benoits, [:room(:lodge, :beds(beds))])
+  pass_time(edit town, 65)
+  expect town.place(benoits)
+    == if beds == 8 { :indoors(keeper_of(:lodge)) } else { :outside(:north_hill) }
+}
+
+test "a family that believes in a way home still takes it" {
+  var town = stranded(benoits, [:room(:lodge, :beds(8)), :road(:causeway, true)])
+  pass_time(edit town, 5)
+  expect events(town, benoits).last() == :set_out(:home, none)
+}
+
+test "a stranded family weighs beds against minutes, among the shelters that seem safe" {
+  (word, goal) = each(
+    (Fact.room(:cabin, :beds(4)), Shelter.cabin),
+    (Fact.room(:gym, :beds(7)), Shelter.lodge),
+    (Fact.room(:gym, :beds(9)), Shelter.gym),
+    (Fact.room(:legion, :plenty), Shelter.lodge),
+    (Fact.room(:cottage, :plenty), Shelter.lodge),
+  )
+  var town = stranded(benoits, [:room(:lodge, :beds(8)), :flood(true), word])
+  pass_time(edit town, 5)
+  expect town.households[benoits].goal == :shelter(goal)
+}
+
+test "someone old and alone doesn't drive, even if they're stranded" {
+  alma = 53
+  var town = stranded(alma, [:room(:lodge, :beds(8))])
+  pass_time(edit town, 65)
+  expect town.place(alma) == :outside(:north_hill)
 }
