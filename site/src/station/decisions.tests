@@ -83,6 +83,12 @@ fn Mind.best_appeal(self, from: Area) -> Int? {
   Shelter.all.filter_map(shelter => @appeal(shelter, from)).max()
 }
 
+// The appeal of a shelter to a family that's stranded, which no distance or setback puts off.
+fn Mind.last_resort(self, shelter: Shelter, from: Area) -> Int? {
+  if is_elder(@id) or not @would_stay_at(shelter) { return none }
+  @beds_at(shelter) - try @minutes(from, shelter.area)
+}
+
 fn Mind.area_of(self, goal: Goal) -> Area {
   match goal {
     :shelter(shelter) => shelter.area
@@ -113,10 +119,10 @@ fn move_and_watch(edit town: Town, id: HouseholdId) -> List<Event> {
 }
 
 // They make for the best shelter that they believe in, and put it down to their newest word of it.
-fn audit_new_shelter(event: Event?, mind: Mind, from: Area) {
+fn audit_new_shelter(event: Event?, mind: Mind, appeal: fn(Shelter) -> Int?) {
   expect event is some(:set_out(:shelter(shelter), cause))
     and mind.beds_at(shelter) >= mind.people
-    and mind.appeal(shelter, from) == mind.best_appeal(from)
+    and appeal(shelter) == Shelter.all.filter_map(other => appeal(other)).max()
     and mind.newest.get(:room(shelter)) is some(word)
     and cause == word.broadcast
 }
@@ -131,7 +137,7 @@ fn audit_indoors(edit town: Town, id: HouseholdId, address: HouseholdId) {
   events = move_and_watch(edit town, id)
   if has_reason and not is_keeping_shelter and mind.best_appeal(area) is not none {
     expect events[..events.size - 1] == if was_visiting { [Event.left_with(address)] } else { [] }
-    audit_new_shelter(events.last(), mind, area)
+    audit_new_shelter(events.last(), mind, shelter => mind.appeal(shelter, area))
     expect town.place(id) == :outside(area)
   } else {
     expect events.is_empty() and town.place(id) == :indoors(address)
@@ -151,9 +157,11 @@ fn audit_way_on(town: Town, mind: Mind, area: Area, take goal: Goal?, events: [E
   if goal is some(current) and mind.would_keep_to(current, area) {
     expect not events.any(event => event is :set_out(_, _))
   } else if mind.best_appeal(area) is not none {
-    audit_new_shelter(events.first(), mind, area)
+    audit_new_shelter(events.first(), mind, shelter => mind.appeal(shelter, area))
   } else if mind.would_keep_to(:home, area) {
     expect events.first() == :set_out(:home, none)
+  } else if Shelter.all.any(shelter => mind.last_resort(shelter, area) is not none) {
+    audit_new_shelter(events.first(), mind, shelter => mind.last_resort(shelter, area))
   } else {
     expect events.is_empty() and town.place(id) == :outside(area)
     return

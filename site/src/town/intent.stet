@@ -1,8 +1,9 @@
 // Where a household means to go. It's told nothing about the town but what it feels and believes.
 import ./beliefs { Beliefs }
 import ./choice { Party, choose_shelter, seems_fit, seems_open, seems_safe }
+import ./geography { Shelter }
 import ./household { Goal }
-import ./roster { HouseholdId, home_area }
+import ./roster { HouseholdId, home_area, is_elder }
 import ./routes { Route, quickest_route }
 
 pub data Journey { goal: Goal, route: Route }
@@ -22,6 +23,15 @@ pub fn next_journey(id: HouseholdId, party: Party, goal: Goal?, beliefs: Beliefs
 
   claim if seems_safe(party.area.shelter(), party.size, beliefs) {
     result is some(journey) and journey.goal != :home
+  }
+
+  // No family stays out in the cold while it believes in a safe bed, and a way to get there.
+  claim every shelter: Shelter {
+    if not is_elder(id)
+        and seems_safe(shelter, party.size, beliefs)
+        and quickest_route(party.area, shelter.area, beliefs.closed_roads()) is not none {
+      result is not none
+    }
   }
 
   if goal is some(current)
