@@ -13,7 +13,6 @@ It's a web page of HTML and SVG, written in Stet. Stet's pages are experimental,
 The brief doesn't settle these. Each says what happens today, with a count from 200 nights of haphazard hosting.
 
 - **Should a relative set out when they believe that every way is closed?** They do, and give up in the same minute (34 of 947 trips, 19 of them from somewhere warm). They could stay put instead.
-- **Should two setbacks stop a stranded family from driving?** They do, even with no way home. Of 100 families stranded at dawn, 48 knew of a bed that they could drive to.
 - **Should people believe the rumors that they ring in?** They don't, unless they hear them on air, so now and then one takes the road that they warned of (4 times).
 - **Should the host choose a correction's words?** It's always the opposite, so correcting "can't take anyone" promises plenty of room, even at six beds.
 
@@ -42,6 +41,7 @@ The night is saved in your browser, and your tabs share it. A move in a tab that
 - **Relatives take the old person along,** if they leave that house while the old person is in it. From then until dawn they're one party, who need a bed or a place by a stove for each, and are admitted, turned away, ditched, towed and taken in together. The relatives choose from their own beliefs, and "home" is theirs. The old person is still a household, with their own knowledge, story and line in the roll call. Until they leave, a neighbor may fetch the old person, who may also walk to their own neighborhood's shelter.
 - **A worried household stays awake** for the two hours from when its worry begins. It hears the radio and gossip as any waking household does, so a dead or switched-off radio tells it nothing. Other sleepers may get up to ring, and go back to bed.
 - **A warned driver turns round** at once, if they haven't reached halfway and their newest word is that this road is closed, whether or not that's true. They drive back as far as they came, and think again at the junction. They can't skid, it isn't a setback, and they've seen nothing to believe or to ring in. Their story says why, and dawn's map marks the spot when you follow them. At or past halfway, they carry on.
+- **A stranded family drives to a bed.** If it's outdoors, with no shelter that it would otherwise choose and no way home that it believes open, it drives to a shelter that it believes safe and reachable, however far and whatever its setbacks. Among several, it chooses as usual. An old person alone doesn't drive.
 
 ## The rules that it keeps
 
@@ -69,7 +69,7 @@ Saving is only tested, and so is that careful hosting does better than careless 
 
 - Neighbors are whoever is in the same neighborhood at the time, so travelers carry news with them.
 - A household stays together, and is turned away unless there's a bed for each of them.
-- After two setbacks, a household won't pick another shelter that it has to drive to.
+- After two setbacks, a household won't pick another shelter that it has to drive to, unless it's stranded.
 - Old people who live alone have no radio or car, and at home they hear nothing unless someone knocks.
 - An old person who's been taken along hears the car radio only while the relatives have it on, and is still left out of the gossip. They aren't counted among those who set out because of a broadcast, since the choice wasn't theirs.
 - A car stays in a ditch until a neighbor with a tractor hears of it.

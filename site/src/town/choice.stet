@@ -36,16 +36,27 @@ pub fn choose_shelter(party: Party, beliefs: Beliefs) -> Plan? {
   // Nor do they stay put when they believe in a safe bed just around the corner.
   claim if seems_safe(party.area.shelter(), party.size, beliefs) { result is not none }
 
-  plans = quickest_routes(party.area, beliefs.closed_roads())
-    .map(route => Plan { shelter: route.to.shelter(), route })
-  plans.filter(plan => suits(plan, party, beliefs)).max_by(plan => appeal(plan, beliefs))
+  possible_plans(party, beliefs)
+    .filter(plan => is_in_reach(plan, party, beliefs))
+    .max_by(plan => appeal(plan, beliefs))
 }
 
-fn suits(plan: Plan, party: Party, beliefs: Beliefs) -> Bool {
+// The same choice for a family that's stranded, which neither distance nor setbacks put off.
+pub fn choose_last_resort(party: Party, beliefs: Beliefs) -> Plan? {
+  possible_plans(party, beliefs).max_by(plan => appeal(plan, beliefs))
+}
+
+// A plan for each shelter that seems fit for them, and that there seems to be a way to.
+fn possible_plans(party: Party, beliefs: Beliefs) -> List<Plan> {
+  quickest_routes(party.area, beliefs.closed_roads())
+    .map(route => Plan { shelter: route.to.shelter(), route })
+    .filter(plan => seems_fit(plan.shelter, party.size, beliefs))
+}
+
+fn is_in_reach(plan: Plan, party: Party, beliefs: Beliefs) -> Bool {
   beds_to_justify_drive = plan.route.minutes.ceil_div(minutes_worth_driving_per_bed)
   is_worth_driving = beliefs.beds_at(plan.shelter) >= beds_to_justify_drive
-  is_in_reach = plan.route.legs.is_empty() or (party.will_drive and is_worth_driving)
-  is_in_reach and seems_fit(plan.shelter, party.size, beliefs)
+  plan.route.legs.is_empty() or (party.will_drive and is_worth_driving)
 }
 
 pub fn seems_fit(shelter: Shelter, people: PartySize, beliefs: Beliefs) -> Bool {

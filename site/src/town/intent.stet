@@ -1,6 +1,6 @@
 // Where a household means to go. It's told nothing about the town but what it feels and believes.
 import ./beliefs { Beliefs }
-import ./choice { Party, choose_shelter, seems_fit, seems_open, seems_safe }
+import ./choice { Party, choose_last_resort, choose_shelter, seems_fit, seems_open, seems_safe }
 import ./geography { Shelter }
 import ./household { Goal }
 import ./roster { HouseholdId, home_area, is_elder }
@@ -9,7 +9,8 @@ import ./routes { Route, quickest_route }
 pub data Journey { goal: Goal, route: Route }
 
 // Travelers think again at every junction. They keep to their goal while it still seems possible,
-// or else try another shelter, or else go home. With no way home either, they're stranded.
+// or else try another shelter, or else go home. With no way home either, a family drives to any
+// shelter that it believes in.
 pub fn next_journey(id: HouseholdId, party: Party, goal: Goal?, beliefs: Beliefs) -> Journey? {
   claim if result is some(journey) {
     journey.route.from == party.area
@@ -44,7 +45,10 @@ pub fn next_journey(id: HouseholdId, party: Party, goal: Goal?, beliefs: Beliefs
     return Journey { goal: :shelter(plan.shelter), route: plan.route }
   }
 
-  journey_to(:home, id, party, beliefs)
+  if journey_to(:home, id, party, beliefs) is some(journey) { return journey }
+  if is_elder(id) { return none }
+  plan = try choose_last_resort(party, beliefs)
+  Journey { goal: :shelter(plan.shelter), route: plan.route }
 }
 
 fn journey_to(goal: Goal, id: HouseholdId, party: Party, beliefs: Beliefs) -> Journey? {
