@@ -1,3 +1,4 @@
+import ../words/story { told_of }
 import ./clock { dawn, tick }
 import ./roster { keeper_of }
 import ./routes { Leg }
@@ -143,4 +144,54 @@ test "if their radio is switched off, they go to look unless someone tells them"
   air_to(edit town, :welfare(orpha, :safe), if is_talked_of { town.neighbors(patels) } else { [] })
   pass_time(edit town, 60)
   expect events(town, patels).has(:set_out(:relative(orpha), none)) != is_talked_of
+}
+
+const bixbys = 16
+const leo = 47
+const ways_to_leo: List<Road> = [:main_street, :tannery_road, :causeway]
+
+// The Bixbys are in the gym, and their two hours of worry about Leo Duffy are up at midnight.
+fn five_to_midnight(take storm: Storm = blackout()) -> Town {
+  storm.worries = [Worry { relative: bixbys, elder: leo, at: 0 }]
+  var town = nightfall(storm)
+  town.put(bixbys, :indoors(keeper_of(:gym)))
+  pass_time(edit town, 115)
+  town
+}
+
+fn expect_bixbys_stayed(town: Town) {
+  trail = town.households[bixbys].trail
+  expect trail[1..].all(snapshot => snapshot.place == :indoors(keeper_of(:gym)))
+  expect told_of(town, bixbys)[1..]
+    == ["12:00 AM Had no good news of Leo Duffy, but believed that every way there was closed."]
+}
+
+test "relatives who believe that every way is closed keep their beds, and don't try later" {
+  var town = five_to_midnight()
+  for road in ways_to_leo { town.air(:road(road, false)) }
+  pass_time(edit town, 30)
+  town.air(:road(:causeway, true))
+  pass_time(edit town, dawn)
+  expect_bixbys_stayed(town)
+}
+
+test "so do those who are told of it in the very minute that their two hours are up" {
+  var storm = blackout()
+  while not storm.happens(:chat, bixbys, 120) { storm.number += 1 }
+  var town = five_to_midnight(storm)
+  for road in ways_to_leo {
+    air_to(edit town, :road(road, false), town.neighbors(bixbys))
+  }
+
+  pass_time(edit town, dawn)
+  expect_bixbys_stayed(town)
+}
+
+test "one way that seems open is enough, even if it's really closed" {
+  var storm = blackout()
+  storm.road_closes_at[:tannery_road] = -120
+  var town = five_to_midnight(storm)
+  for road in [Road.main_street, Road.causeway] { town.air(:road(road, false)) }
+  pass_time(edit town, 5)
+  expect town.place(bixbys) == :driving(Leg { road: :iron_bridge, from: :school_hill }, 0)
 }
