@@ -5,7 +5,7 @@ import ../town/facts { Fact }
 import ../town/outcome { hours_of_cold, last_frame, roll_at, silent_night }
 import ../town/geography { Shelter }
 import ../town/place { Place }
-import ../town/roster { HouseholdId, keeper_of }
+import ../town/roster { HouseholdId, home_area, keeper_of }
 import ../town/town { Town }
 import ../town/storm { Storm, StormNumber }
 import ./call { Call }
@@ -150,6 +150,21 @@ fn audit_parties(town: Town) {
   }
 }
 
+// Nobody sets out for anywhere, only to think better of it before they've gone a yard.
+fn audit_false_starts(town: Town) {
+  for household in town.households {
+    for entry in household.diary {
+      if entry.event is not :set_out(_, _) { continue }
+      expect household.diary.count(other => other.at == entry.at and other.event is :set_out(_, _))
+        == 1
+      expect if entry.event is :set_out(:relative(elder), _) {
+        household.trail[entry.at / 5].place is :driving(_, _)
+          or household.trail[entry.at / 5].place.area() == home_area(elder)
+      }
+    }
+  }
+}
+
 fn audit_roll(town: Town) {
   for line in roll_at(town, last_frame) {
     id = HouseholdId(line.resident.household)
@@ -177,6 +192,7 @@ test "every night keeps the rules, and no shelter is ever overfull" (
   audit_eyewitnesses(night)
   audit_trips(town)
   audit_decisions(town, notes)
+  audit_false_starts(town)
   audit_parties(town)
   audit_roll(town)
 }
