@@ -12,7 +12,6 @@ It's a web page of HTML and SVG, written in Stet. Stet's pages are experimental,
 
 The brief doesn't settle these. Each says what happens today, with a count from 200 nights of haphazard hosting.
 
-- **Should a relative set out when they believe that every way is closed?** They do, and give up in the same minute (34 of 947 trips, 19 of them from somewhere warm). They could stay put instead.
 - **Should people believe the rumors that they ring in?** They don't, unless they hear them on air, so now and then one takes the road that they warned of (4 times).
 - **Should the host choose a correction's words?** It's always the opposite, so correcting "can't take anyone" promises plenty of room, even at six beds.
 
@@ -42,6 +41,7 @@ The night is saved in your browser, and your tabs share it. A move in a tab that
 - **A worried household stays awake** for the two hours from when its worry begins. It hears the radio and gossip as any waking household does, so a dead or switched-off radio tells it nothing. Other sleepers may get up to ring, and go back to bed.
 - **A warned driver turns round** at once, if they haven't reached halfway and their newest word is that this road is closed, whether or not that's true. They drive back as far as they came, and think again at the junction. They can't skid, it isn't a setback, and they've seen nothing to believe or to ring in. Their story says why, and dawn's map marks the spot when you follow them. At or past halfway, they carry on.
 - **A stranded family drives to a bed.** If it's outdoors, with no shelter that it would otherwise choose and no way home that it believes open, it drives to a shelter that it believes safe and reachable, however far and whatever its setbacks. Among several, it chooses as usual. An old person alone doesn't drive.
+- **A relative with no way to go stays put.** If they believe that every way is closed when the two hours are up, they keep any bed, and don't try later. Their story says so, once. What they're told in that same minute counts.
 
 ## The rules that it keeps
 

@@ -231,19 +231,23 @@ fn audit_move(edit town: Town, id: HouseholdId) {
   }
 }
 
-fn audit_relatives(edit town: Town) {
-  due = town.storm.worries.filter(
-    worry => town.now == worry.at + 120
-      and town.place(worry.relative) is :indoors(_)
-      and not read_mind(town, worry.relative).believes(:welfare(worry.elder, :safe))
-  )
-  helping.send_worried_relatives(edit town)
-  for id, household in town.households {
-    events = household.diary.filter(entry => entry.at == town.now).map(entry => entry.event)
-    expect events == due
-      .filter(worry => worry.relative == id)
-      .map(worry => Event.set_out(:relative(worry.elder), none))
+fn audit_worry(edit town: Town, id: HouseholdId) {
+  (place, known) = (copy town.place(id), town.households[id].diary.size)
+  var expected = List<Event>()
+  for worry in town.storm.worries {
+    if worry.relative != id or town.now != worry.at + 120 { continue }
+    :indoors(address) = place else continue
+    mind = read_mind(town, id)
+    if mind.believes(:welfare(worry.elder, :safe)) { continue }
+    has_way = mind.minutes(home_area(address), home_area(worry.elder)) is not none
+    expected.push(
+      if has_way { :set_out(:relative(worry.elder), none) } else { :had_no_way_to(worry.elder) }
+    )
   }
+
+  helping.consider_going_to_look(edit town, id)
+  expect town.households[id].diary[known..].map(entry => entry.event) == expected
+  expect (town.place(id) != place) == expected.any(event => event is :set_out(_, _))
 }
 
 // Sends anyone who was asked to look at something in this minute to look again.
@@ -265,9 +269,9 @@ pub fn audit_decisions(played: Town, notes: [Note]) {
 
     repeat_looks(edit town, notes)
     town.now += tick
-    audit_relatives(edit town)
     for id in every_household {
       prepare_to_move(edit town, id)
+      audit_worry(edit town, id)
       audit_move(edit town, id)
     }
 

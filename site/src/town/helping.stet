@@ -3,6 +3,7 @@ import ./facts { Welfare }
 import ./geography { Road }
 import ./place { Place }
 import ./roster { HouseholdId, headcount, home_area, is_elder }
+import ./routes { quickest_route }
 import ./storm { Chance, Worry, minutes_before_going_to_look }
 import ./town { Town }
 import ./travel
@@ -96,37 +97,53 @@ fn tow(edit town: Town, helper: HouseholdId, id: HouseholdId) {
   town.note(helper, :towed(id))
 }
 
-spec fn is_time_to_look(town: Town, worry: Worry) -> Bool {
-  town.now == worry.at + 120
-    and town.place(worry.relative) is :indoors(_)
-    and not town.beliefs(worry.relative).newest_word_is(:welfare(worry.elder, :safe))
+spec fn is_time_to_look(town: Town, id: HouseholdId, worry: Worry) -> Bool {
+  worry.relative == id
+    and town.now == worry.at + 120
+    and town.place(id) is :indoors(_)
+    and not town.beliefs(id).newest_word_is(:welfare(worry.elder, :safe))
 }
 
-// Everyone with a reason among these worries has set out, and nothing has changed for anyone else.
-spec fn have_gone_to_look(worries: [Worry], before: Town, after: Town) -> Bool {
-  every id: HouseholdId {
-    if worries.any(worry => worry.relative == id and is_time_to_look(before, worry)) {
-      after.place(id) is :outside(_) and any worry in worries {
-        worry.relative == id
-          and is_time_to_look(before, worry)
-          and after.households[id].goal == :relative(worry.elder)
-      }
-    } else {
-      after.companions[id] is not none or identical(after.households[id], before.households[id])
+spec fn believes_in_a_way(town: Town, id: HouseholdId, elder: HouseholdId) -> Bool {
+  town.place(id).area() is some(area)
+    and quickest_route(area, home_area(elder), town.beliefs(id).closed_roads()) is not none
+}
+
+// A relative who has had no good news goes to see for themselves, even from a warm bed, unless they
+// believe that every way is closed. They only think of it once.
+pub fn consider_going_to_look(edit town: Town, id: HouseholdId) {
+  spec before = old town
+
+  claim if before.storm.worries.any(worry => is_time_to_look(before, id, worry)) {
+    any worry in before.storm.worries {
+      is_time_to_look(before, id, worry)
+        and if believes_in_a_way(before, id, worry.elder) {
+          town.place(id) is :outside(_) and town.households[id].goal == :relative(worry.elder)
+        } else {
+          town.place(id) == before.place(id)
+            and town.households[id].goal == before.households[id].goal
+        }
     }
+  } else {
+    identical(town, before)
   }
-}
 
-// A relative who has had no good news goes to see for themselves, even from a warm bed.
-pub fn send_worried_relatives(edit town: Town) {
-  claim have_gone_to_look(old town.storm.worries, old town, town)
+  claim every other: HouseholdId {
+    other == id
+      or town.companions[id] == other
+      or identical(town.households[other], before.households[other])
+  }
 
-  for worry in copy town.storm.worries {
-    invariant every id: HouseholdId { identical(town.beliefs(id), (old town).beliefs(id)) }
+  :indoors(address) = town.place(id) else return
+  elder = town.storm.worries.first_where(
+    worry => worry.relative == id
+      and town.now == worry.at + minutes_before_going_to_look
+      and not town.beliefs(id).holds(:welfare(worry.elder, :safe))
+  )?.elder else return
 
-    if town.now != worry.at + minutes_before_going_to_look { continue }
-    :indoors(address) = town.place(worry.relative) else continue
-    if town.beliefs(worry.relative).holds(:welfare(worry.elder, :safe)) { continue }
-    travel.set_out(edit town, worry.relative, home_area(address), :relative(worry.elder))
+  if quickest_route(home_area(address), home_area(elder), town.beliefs(id).closed_roads()) is none {
+    town.note(id, :had_no_way_to(elder))
+  } else {
+    travel.set_out(edit town, id, home_area(address), :relative(elder))
   }
 }

@@ -22,6 +22,7 @@ pub type Event =
   | turned_away(shelter: Shelter, space: Space)
   | came_home
   | brought_home(relatives: HouseholdId)
+  | had_no_way_to(elder: HouseholdId)
   | reached_relative(elder: HouseholdId, was_there: Bool)
   | visited(helper: HouseholdId)
   | taken_in(host: HouseholdId)

@@ -38,19 +38,20 @@ pub fn pass_time(edit town: Town, minutes: Int) {
     invariant if is_all_on_record(old town) { is_all_on_record(town) }
 
     town.now += tick
-    helping.send_worried_relatives(edit town)
     for id in every_household { act(edit town, id) }
     bear_witness(edit town)
     record_everyone(edit town)
   }
 }
 
+// People talk first, so that a relative doesn't leave on word that's out of date by their move.
 fn act(edit town: Town, id: HouseholdId) {
   claim travel.move.calls.size == 1 and travel.move(id: id) called
 
   if town.storm.happens(:chat, id, town.now) { chat(edit town, id) }
   look_around(edit town, id)
   helping.answer_appeals(edit town, id)
+  helping.consider_going_to_look(edit town, id)
   travel.move(edit town, id)
 }
 

@@ -39,6 +39,8 @@ fn narrate(event: Event) -> Text {
       "Set out for {shelter.title}, having seen that it had room."
     :set_out(:relative(elder), _) =>
       "Had no good news of {household_name(elder)}, and went to look."
+    :had_no_way_to(elder) =>
+      "Had no good news of {household_name(elder)}, but believed that every way there was closed."
     :set_out(:home, _) => "Gave up, and made for home."
     :left_with(other) => "Left together with {household_name(other)}."
     :went_along(relatives, goal) => "Went with {household_name(relatives)}, who {heading(goal)}."
