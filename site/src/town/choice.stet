@@ -48,6 +48,13 @@ pub fn choose_last_resort(party: Party, beliefs: Beliefs) -> Plan? {
 
 // A plan for each shelter that seems fit for them, and that there seems to be a way to.
 fn possible_plans(party: Party, beliefs: Beliefs) -> List<Plan> {
+  claim every plan in result {
+    plan.route.from == party.area
+      and plan.route.to == plan.shelter.area
+      and seems_safe(plan.shelter, party.size, beliefs)
+      and seems_open(plan.route, beliefs)
+  }
+
   quickest_routes(party.area, beliefs.closed_roads())
     .map(route => Plan { shelter: route.to.shelter(), route })
     .filter(plan => seems_fit(plan.shelter, party.size, beliefs))

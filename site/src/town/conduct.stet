@@ -60,7 +60,7 @@ pub spec fn Outlook.junction(self) -> Area? {
   if @is_passenger { return none }
   match @household.place {
     :outside(area) => area
-    :driving(leg, minutes_along) if @is_warned() and minutes_along <= tick => leg.reversed().to()
+    :driving(leg, minutes_along) if @is_warned() and minutes_along <= tick => leg.from
     :driving(leg, minutes_along) if minutes_along + tick == leg.road.minutes => leg.to()
     else => none
   }

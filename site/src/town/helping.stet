@@ -128,11 +128,7 @@ pub fn consider_going_to_look(edit town: Town, id: HouseholdId) {
     identical(town, before)
   }
 
-  claim every other: HouseholdId {
-    other == id
-      or town.companions[id] == other
-      or identical(town.households[other], before.households[other])
-  }
+  claim travel.changes_only_party_of(id, before, town)
 
   :indoors(address) = town.place(id) else return
   elder = town.storm.worries.first_where(

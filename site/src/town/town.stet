@@ -88,6 +88,23 @@ pub fn Town.take_along(edit self, id: HouseholdId) {
 
 // How many would need a bed if this household left now, or came to a door.
 pub fn Town.party_size(self, id: HouseholdId) -> PartySize {
+  claim if @companions[id] is some(other) { result == size(id) + size(other) }
+
+  // Relatives count the old person whose house they're in, but only while the old person is too.
+  claim if @companions[id] is none {
+    result
+      == size(id)
+        + if @place(id) is :indoors(address)
+            and address % 6 == 5
+            and id % 6 != 5
+            and @place(address) == :indoors(address)
+            and @companions[address] is none {
+              size(address)
+            } else {
+              0
+            }
+  }
+
   other = @companions[id] else (@elder_to_take(id) else return size(id))
   size(id) + size(other)
 }
@@ -273,11 +290,11 @@ pub fn Town.see(edit self, id: HouseholdId, fact: Fact) {
 }
 
 // A companion sees it with their own eyes.
-pub fn Town.see_together(edit self, id: HouseholdId, fact: Fact) {
-  proved require @can_see(id, fact)
+pub fn see_together(edit town: Town, id: HouseholdId, fact: Fact) {
+  proved require town.can_see(id, fact)
 
-  @see(id, fact)
-  if @companions[id] is some(other) { @see(other, fact) }
+  town.see(id, fact)
+  if town.companions[id] is some(other) { town.see(other, fact) }
 }
 
 pub fn Town.note(edit self, id: HouseholdId, event: Event) {

@@ -6,9 +6,9 @@ import ./conduct { Outlook, destination, leg_under_way }
 import ./geography { Area, Shelter }
 import ./household { Goal }
 import ./intent { next_journey }
-import ./roster { HouseholdId, home_area, is_elder, keeper_of, shelter_at }
+import ./roster { HouseholdId, home_area, is_elder, keeper_of, shelter_at, size }
 import ./routes { Leg }
-import ./town { Town }
+import ./town { Town, see_together }
 
 const extra_patience_if_power_is_coming = 180
 const setbacks_before_giving_up = 2
@@ -22,6 +22,14 @@ spec fn outlook_of(town: Town, id: HouseholdId) -> Outlook {
     patience: town.storm.traits[id].patience,
     is_warm: town.is_warm(id),
     beliefs: town.beliefs(id),
+  }
+}
+
+pub spec fn changes_only_party_of(id: HouseholdId, before: Town, after: Town) -> Bool {
+  every other: HouseholdId {
+    other == id
+      or after.companions[id] == other
+      or identical(after.households[other], before.households[other])
   }
 }
 
@@ -82,11 +90,7 @@ pub fn move(edit town: Town, id: HouseholdId) {
     town.place(address) == town.place(id)
   }
 
-  claim every other: HouseholdId {
-    other == id
-      or town.companions[id] == other
-      or identical(town.households[other], (old town).households[other])
-  }
+  claim changes_only_party_of(id, old town, town)
 
   if town.leader(id) != id { return }
   match town.place(id) {
@@ -148,6 +152,10 @@ fn broadcast_behind(goal: Goal, beliefs: Beliefs, town: Town, id: HouseholdId) -
 fn press_on(edit town: Town, id: HouseholdId, area: Area) {
   proved require town.place(id) == :outside(area)
   claim outlook_of(old town, id).is_way_on(area, town.households[id])
+  claim changes_only_party_of(id, old town, town) and town.companions == old town.companions
+  claim town.place(id) is not :ditch(_)
+  claim town.households[id].diary.size > old town.households[id].diary.size
+    or town.households[id].diary == old town.households[id].diary
 
   goal = town.households[id].goal
   journey = next_journey(id, party(town, id, area), goal, town.beliefs(id)) else {
@@ -167,12 +175,27 @@ fn is_warned(town: Town, id: HouseholdId, leg: Leg, minutes_along: Int) -> Bool 
   minutes_along < leg.road.minutes / 2 and town.beliefs(id).holds(:road(leg.road, false))
 }
 
-// They turned as soon as they heard, and have spent this tick driving back, as far as the junction
-// at most.
+// They turned as soon as they heard, and have spent this tick driving back.
 fn heed_warning(edit town: Town, id: HouseholdId, leg: Leg, minutes_along: Int) {
+  proved require town.place(id) == :driving(leg, minutes_along)
+  claim changes_only_party_of(id, old town, town) and town.place(id) is not :ditch(_)
+  claim if minutes_along > tick {
+    town.place(id) == :driving(leg.reversed(), leg.road.minutes - minutes_along + tick)
+      and town.households[id].goal == old town.households[id].goal
+  } else {
+    outlook_of(old town, id).is_way_on(leg.from, town.households[id])
+  }
+
   town.note_together(id, :heeded_warning(leg, minutes_along))
-  minutes_to_go = max(minutes_along - tick, 0)
-  drive(edit town, id, leg.reversed(), leg.road.minutes - minutes_to_go)
+  if minutes_along > tick {
+    town.put(id, :driving(leg.reversed(), leg.road.minutes - minutes_along + tick))
+  } else {
+    town.put(id, :outside(leg.from))
+    prove identical(town.beliefs(id), (old town).beliefs(id))
+    prove town.party_size(id) == (old town).party_size(id)
+    prove outlook_of(town, id).party(leg.from) == outlook_of(old town, id).party(leg.from)
+    press_on(edit town, id, leg.from)
+  }
 }
 
 // Whatever has fallen across a road lies halfway along it.
@@ -184,7 +207,7 @@ fn drive(edit town: Town, id: HouseholdId, leg: Leg, minutes_along: Int) {
     press_on(edit town, id, leg.to())
   } else if minutes_along == road.minutes / 2 {
     is_open = town.storm.is_open(road, town.now)
-    town.see_together(id, :road(road, is_open))
+    see_together(edit town, id, :road(road, is_open))
     if not is_open { brake(edit town, id, leg) }
   }
 }
@@ -205,6 +228,10 @@ pub fn turn_around(edit town: Town, id: HouseholdId, leg: Leg) {
 
 fn arrive(edit town: Town, id: HouseholdId, goal: Goal) {
   proved require town.place(id) == :outside(home_area(goal.address(id)))
+  claim destination(old town.households[id], town.households[id]) == goal
+  claim town.households[id].diary.size > old town.households[id].diary.size
+  claim town.households[id].goal is none and leg_under_way(town.place(id)) is none
+  claim changes_only_party_of(id, old town, town) and town.companions == old town.companions
 
   town.set_goal(id, none)
   match goal {
@@ -220,6 +247,9 @@ fn arrive(edit town: Town, id: HouseholdId, goal: Goal) {
 // A party is never split up, so it's turned away unless there's a bed for each of them.
 fn ask_for_beds(edit town: Town, id: HouseholdId, shelter: Shelter) {
   proved require town.place(id) == :outside(shelter.area)
+  spec people = size(id) + ((old town).companions[id].map(size) else 0)
+  claim (town.place(id) == :indoors(keeper_of(shelter)))
+    == ((old town).space_at(shelter) is :beds(free) and free >= people)
 
   space = town.space_at(shelter)
   if space is :beds(free) and free >= town.party_size(id) {
@@ -229,7 +259,7 @@ fn ask_for_beds(edit town: Town, id: HouseholdId, shelter: Shelter) {
     town.note_together(id, :turned_away(shelter, space))
   }
 
-  town.see_together(id, :room(shelter, town.space_at(shelter)))
+  see_together(edit town, id, :room(shelter, town.space_at(shelter)))
 }
 
 // If nobody's in, there's a note on the door.
