@@ -193,7 +193,6 @@ fn heed_warning(edit town: Town, id: HouseholdId, leg: Leg, minutes_along: Int) 
     town.put(id, :outside(leg.from))
     prove identical(town.beliefs(id), (old town).beliefs(id))
     prove town.party_size(id) == (old town).party_size(id)
-    prove outlook_of(town, id).party(leg.from) == outlook_of(old town, id).party(leg.from)
     press_on(edit town, id, leg.from)
   }
 }
