@@ -91,10 +91,10 @@ test "the roll call says where someone was found, and how long they were cold" {
     == ["Ames, Orpha", "North Hill", "In a cold house", "At home on North Hill", "8 h"]
 }
 
-// The host airs each line in turn. In storm 8 that ends with people in all five fates, and with one
-// family getting in at a shelter in the last five minutes.
+// The host airs each line in turn. In storm 24 that ends with people in all five fates, with an old
+// person who was taken along, and with a family getting in at a shelter in the last five minutes.
 fn host_a_busy_night() -> (BrowserTab, Town) {
-  var night = replay(8, []), moves = List<Move>()
+  var night = replay(24, []), moves = List<Move>()
   for turn in 0..32 {
     line = Line(turn % 6)
     move: Move = if night.allows(:air(line)) { :air(line) } else { :play_record }
@@ -102,8 +102,11 @@ fn host_a_busy_night() -> (BrowserTab, Town) {
     moves.push(move)
   }
 
+  entries = night.town.households.flat_map(household => household.diary)
+  expect entries.any(entry => entry.event is :left_with(_))
+  expect entries.any(entry => entry.at == 480 and entry.event is :admitted(_))
   tab = open_tab("/")
-  tab.store(:local, "night", "\{\"storm\":8,\"moves\":{json.encode(moves)}}")
+  tab.store(:local, "night", "\{\"storm\":24,\"moves\":{json.encode(moves)}}")
   tab.reload()
   (tab, night.town)
 }
@@ -122,11 +125,11 @@ fn true_fate(town: Town, id: HouseholdId) -> Text {
 test "after a busy night, the totals and the map count everyone as they really are" {
   (tab, town) = host_a_busy_night()
   fates = [
-    ("warm_at_home", "Warm at home", 46),
-    ("in_shelter", "In a shelter", 31),
-    ("with_neighbors", "With neighbors", 2),
-    ("in_cold_house", "In a cold house", 27),
-    ("on_the_ice", "Out on the ice", 39),
+    ("warm_at_home", "Warm at home", 39),
+    ("in_shelter", "In a shelter", 52),
+    ("with_neighbors", "With neighbors", 4),
+    ("in_cold_house", "In a cold house", 33),
+    ("on_the_ice", "Out on the ice", 17),
   ]
   expect tab.texts(css(".totals li")) == fates.map(((_, label, people)) => "{people} {label}")
   for (name, label, people) in fates {
