@@ -8,13 +8,6 @@ It's a web page of HTML and SVG, written in Stet. Stet's pages are experimental,
     stet prove --thorough
     stet test --thorough --scripts
 
-## Questions for the owner
-
-The brief doesn't settle these. Each says what happens today, with a count from 200 nights of haphazard hosting.
-
-- **Should people believe the rumors that they ring in?** They don't, unless they hear them on air, so now and then one takes the road that they warned of (4 times).
-- **Should the host choose a correction's words?** It's always the opposite, so correcting "can't take anyone" promises plenty of room, even at six beds.
-
 ## How to play
 
 Pick up a line. The clock moves only when you do, and callers hold for up to an hour.
@@ -42,20 +35,24 @@ The night is saved in your browser, and your tabs share it. A move in a tab that
 - **A warned driver turns round** at once, if they haven't reached halfway and their newest word is that this road is closed, whether or not that's true. They drive back as far as they came, and think again at the junction. They can't skid, it isn't a setback, and they've seen nothing to believe or to ring in. Their story says why, and dawn's map marks the spot when you follow them. At or past halfway, they carry on.
 - **A stranded family drives to a bed.** If it's outdoors, with no shelter that it would otherwise choose and no way home that it believes open, it drives to a shelter that it believes safe and reachable, however far and whatever its setbacks. Among several, it chooses as usual. An old person alone doesn't drive.
 - **A relative with no way to go stays put.** If they believe that every way is closed when the two hours are up, they keep any bed, and don't try later. Their story says so, once. What they're told in that same minute counts.
+- **People who ring in a rumor don't act on it,** unless they hear it broadcast.
+- **A correction is always the opposite** of what you last aired on that subject, even if you were right the first time. So correcting "can't take anyone" promises plenty of room.
 
 ## The rules that it keeps
 
 **A household learns of a broadcast only if it was listening then, or a neighbor passes it on.**
-- Proved: airing something reaches exactly the households that are listening. That's never one that's asleep or on foot, or whose radio is switched off, or that's indoors with neither a working radio nor a warm shelter's. Anyone else who knows of it was told, unchanged, by someone who knew earlier and was in the same neighborhood. A question puts nothing on the air. All that does go out is the chosen caller's own story, as they last told it, the opposite of an entry in the log, or the chosen note. Loading a saved night airs again what it aired.
+- Proved: airing something reaches exactly the households that are listening. That's never one that's asleep or on foot, or whose radio is switched off, or that's riding in a car whose driver's is, or that's indoors with neither a working radio nor a warm shelter's. Sleep never keeps a worried household from listening in its two hours. Anyone else who knows of it, even someone who rides along, was told, unchanged, by someone who knew earlier and was in the same neighborhood. A question puts nothing on the air. All that does go out is the chosen caller's own story, as they last told it, the opposite of an entry in the log, or the chosen note. Loading a saved night airs again what it aired.
 - Proved: a household's beliefs hold all the broadcasts that reached it, what it last saw of each thing, and nothing else. It can see only how things really stand, and only on the road that it's driving or at the shelter of the neighborhood that it's in. From indoors it can also look at that neighborhood's roads, and at the dam or the power yard if they're there. That a look is at something in view is checked on every call. It can also put someone close by down as safe. A caller who has left takes no more questions.
-- Proved: a worried relative who's indoors goes to look after two hours, unless their own newest word is that all's well. A neighbor knocks or tows only if their own newest word is an appeal.
+- Proved: a worried relative who's indoors goes to look after two hours, unless their own newest word is that all's well. If no route is found round the roads that they believe closed, they stay where they are. Finding it is only tested. A neighbor knocks or tows only if their own newest word is an appeal.
 - Only tested: that everyone else does count as listening, who talks to whom, when people look around, that callers remember what they report at first hand, that relatives are considered in each tick, and that a neighbor does answer an appeal. So is that nobody rings the station, or fails to, over a broadcast that they missed. Whole nights are played again with broadcasts that nobody hears, and have to come out the same.
 
 **People choose shelter from what they believe about roads and space.**
-- Proved: whether a household leaves, where it heads and which road it turns onto all follow from its own state and beliefs. Neither a broadcast that it missed, nor how a road or a room really is, comes into it.
-- Proved: nobody sets out for a shelter unless their newest word of it is that there's room for them all, or for one by the river while they fear the dam. Nobody turns onto a road if their newest word is that it's closed. Routes join up, and end at the goal. Someone who's looking for shelter, and believes in a safe one in their own neighborhood, does choose somewhere.
-- Proved: a move changes no other household. Talking, looking and keeping the record move nobody, and change nobody's goal. A neighbor's help changes no goal either, and only brings a family from their own house to the helper's, or puts their car back on its road.
-- Only tested: which of several shelters wins, that routes are the quickest, and that eyes beat a broadcast from the same minute. The proofs are about one move, so it's also only tested that each household gets its turn in each tick, and that no code but those steps and a worried relative's setting out moves anyone. An audit checks every departure, junction and choice of shelter in whole nights against a plain model.
+- Proved: whether a household leaves, where it heads and which road it turns onto all follow from its own state and beliefs, and from how many are in its party. An old person who's been taken along makes no choices. Neither a broadcast that it missed, nor how a road or a room really is, comes into it.
+- Proved: nobody sets out for a shelter unless their newest word of it is that there's room for them all, or for one by the river while they fear the dam. Nobody turns onto a road if their newest word is that it's closed. Routes join up, and end at the goal. Someone who's looking for shelter, and believes in a safe one in their own neighborhood, does choose somewhere. So does a family that's outdoors, if a route is found to any shelter that it believes safe.
+- Proved: a driver who's short of halfway, and whose newest word is that the road is closed, drives back from where they are, keeps out of the ditch, and chooses again at the junction.
+- Proved: relatives who leave an old person's house while the old person is in it take them along, if neither is in a party already. No code can part them after that, or put them in different places. A party that asks at a shelter gets in exactly when there's a free bed for each of them.
+- Proved: a move changes no household outside the party that makes it. Talking, looking and keeping the record move nobody, and change nobody's goal. A neighbor's help changes no goal either, and only brings a family, with anyone they've taken along, from their own house to the helper's, or puts their car back on its road.
+- Only tested: which of several shelters wins, that a route is found whenever there is one and is the quickest, and that eyes beat a broadcast from the same minute. So is that a stranded family prefers home and a stranded old person doesn't drive, that a warning is no setback and shows a driver nothing, that a stove has a place for the whole party, and what the stories say. The proofs are about one move, so it's also only tested that each household gets its turn in each tick, and that no code but those steps and a worried relative's setting out moves anyone. An audit checks every departure, junction, warning and choice of shelter in whole nights against a plain model.
 
 **Every resident is accounted for exactly once at dawn.**
 - Proved: the roll call lists each resident exactly once, and nobody else. Each line has their household's place and fate, and at dawn those are where it really is and how it really stands. Each of the five totals counts the people with that fate, and they add up to the whole roll.
@@ -68,12 +65,11 @@ Saving is only tested, and so is that careful hosting does better than careless 
 ## What the brief left open
 
 - Neighbors are whoever is in the same neighborhood at the time, so travelers carry news with them.
-- A household stays together, and is turned away unless there's a bed for each of them.
+- A household or a party stays together, and is turned away unless there's a bed for each of them.
 - After two setbacks, a household won't pick another shelter that it has to drive to, unless it's stranded.
 - Old people who live alone have no radio or car, and at home they hear nothing unless someone knocks.
 - An old person who's been taken along hears the car radio only while the relatives have it on, and is still left out of the gossip. They aren't counted among those who set out because of a broadcast, since the choice wasn't theirs.
 - A car stays in a ditch until a neighbor with a tractor hears of it.
-- A correction says the opposite of what you last aired on that subject, even if you were right the first time.
 - Someone who missed a correction may still ring to object to what they heard.
 - A caller who sees something, or is asked to look at it, believes their eyes from then on, until they have newer word.
 - Nobody dies. A night is judged by the hours that people spend cold.
