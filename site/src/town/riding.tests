@@ -2,11 +2,11 @@
 import ../station/callers { would_be_calls }
 import ../words/dialogue { opening }
 import ../words/story { told_of }
+import ./clock { dawn }
 import ./facts { Fact }
 import ./geography { Shelter }
 import ./outcome { last_frame, roll_at }
 import ./place { Place }
-import ./clock { dawn }
 import ./roster { HouseholdId, keeper_of }
 import ./routes { Leg }
 import ./simulation { nightfall, pass_time }

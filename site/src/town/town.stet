@@ -88,21 +88,17 @@ pub fn Town.take_along(edit self, id: HouseholdId) {
 
 // How many would need a bed if this household left now, or came to a door.
 pub fn Town.party_size(self, id: HouseholdId) -> PartySize {
-  claim if @companions[id] is some(other) { result == size(id) + size(other) }
-
   // Relatives count the old person whose house they're in, but only while the old person is too.
-  claim if @companions[id] is none {
-    result
-      == size(id)
-        + if @place(id) is :indoors(address)
-            and address % 6 == 5
-            and id % 6 != 5
-            and @place(address) == :indoors(address)
-            and @companions[address] is none {
-              size(address)
-            } else {
-              0
-            }
+  claim if @companions[id] is some(other) {
+    result == size(id) + size(other)
+  } else if @place(id) is :indoors(address)
+      and address % 6 == 5
+      and id % 6 != 5
+      and @place(address) == :indoors(address)
+      and @companions[address] is none {
+    result == size(id) + size(address)
+  } else {
+    result == size(id)
   }
 
   other = @companions[id] else (@elder_to_take(id) else return size(id))

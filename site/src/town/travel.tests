@@ -160,7 +160,7 @@ const to_school_hill = Leg { road: :mill_street, from: :millside }
 
 // The Gagnons, who are bound for the gym, are this far along Mill Street at 11:15 PM, when the
 // station says that it's closed.
-pub fn warned_on_mill_street(along: Int, take storm: Storm = blackout()) -> Town {
+fn warned_on_mill_street(along: Int, take storm: Storm = blackout()) -> Town {
   storm.traits[gagnons].patience = 70 - along
   storm.heat_fails_at[:legion] = 0
   var town = nightfall(storm)
