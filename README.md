@@ -18,6 +18,9 @@ Pick up a line. The clock moves only when you do, and callers hold for up to an 
 | Put the caller on air | 15 | A |
 | Question their story in private | 5 | Q |
 | Ask them to look at something nearby, which goes on your notepad | 5 | |
+| Ask them to look in on the old person of the neighborhood | 5 | |
+| Open the phone book | 0 | B |
+| Ring a house, whether or not anyone answers | 10 | Type a name, and Enter |
 | Read out a note, or a correction from the on-air log | 5 | A, once it's on your desk |
 | Hang up | 0 | H |
 | Play a record | 15 | R |
@@ -27,6 +30,30 @@ Pick up a line. The clock moves only when you do, and callers hold for up to an 
 Dawn compares your night with the same storm and a silent station. You can replay it on a map, follow any household, watch each broadcast spread, and look anyone up in the roll call.
 
 The night is saved in your browser, and your tabs share it. A move in a tab that has fallen behind only catches it up. If the game's rules change, a saved night keeps its clock and its on-air log, though its callers, its notepad and its outcome may differ.
+
+## Ringing out
+
+The phone book lists all 54 houses by neighborhood, and marks the shelters and the old people who live alone. Beside each is the time at which you last dialed it, and who answered. It shows nothing else of the night.
+
+- **You ring on a line of your own,** while the six callers go on waiting. Ringing moves nobody, and teaches nobody anything.
+- **If someone in that house is holding,** you pick up their line instead, or the lowest of several. That takes no time, and the book doesn't count it as a try.
+- **Who answers** is settled when the ten minutes end. It's the family who live there, if they're in, and otherwise the visitors who come first in the book. An old person never answers, and no answer sounds the same whatever the reason. A sleeper gets up to answer, and still hears no radio or gossip.
+- **They can look at anything nearby, or look in,** until they leave. They have no story, so they can't be put on air.
+- **The call ends** when you hang up, pick up a line or make any move but a question to them. Opening the book, looking a note over and reloading the page aren't moves.
+- **Nobody rings in from that house** while you're ringing it, or talking to it on your own line. A call on one of the six lines keeps nobody else from ringing.
+
+## Looking in on the old people
+
+Anyone on the phone who's indoors can be asked, once in a call, to look in on the old person of the neighborhood that they're in. It's settled as things stand when you ask.
+
+| The old person is | What happens | Your note |
+|-|-|-|
+| Warm, at home or under the neighbor's roof | They stay where they are | They're all right |
+| Cold at home, and the neighbor is by a stove or in a warm shelter, with a place free | They're fetched there, without any relatives who are visiting | They're all right |
+| Cold at home otherwise | They stay where they are | An appeal, with the address |
+| Anywhere else, even under the neighbor's roof if that's cold | The neighbor says only that they aren't at home, and nothing changes | None |
+
+In the first three, the neighbor believes what the note says, and both stories tell of the visit at dawn. By the end of its five minutes, the old person has heard every broadcast that the neighbor knew, even one that the neighbor had only just been told. Nobody else hears of the visit until you read the note out. Someone who's fetched is warm from that minute, and so doesn't set out again because of the cold that they've left.
 
 ## How people act
 
