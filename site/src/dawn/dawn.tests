@@ -56,6 +56,14 @@ test "a host who says nothing gets just the silent night" {
   ]
 }
 
+test "the gym's offer, a record and line 3 leave 97 warm, after 336 hours of cold" {
+  tab = open_tab("/")
+  for key in ["5", "a", "r", "3", "a"] { tab.press(key) }
+  sign_off(tab)
+  expect tab.texts(css("h1")) == ["97 of 145 are warm at sunrise."]
+  expect tab.has_text(css(".comparison"), "spent 336 hours")
+}
+
 test "the headline sets the host's night against the silent one" {
   (tab, town) = (host_a_short_show(), town_after_short_show())
   warm = count_people(id => town.is_warm(id))

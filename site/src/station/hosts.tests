@@ -204,3 +204,24 @@ test "over ten storms, care does better than haste, and haste better than silenc
   silent = numbers.sum(number => hours_of_cold(silent_night(Storm(number))))
   expect careful * 115 < careless * 100 and careless < silent
 }
+
+// A night's hours of cold, how far its broadcasts got, and a sum of who was aired and when they
+// rang.
+fn fingerprint(night: Night) -> (Int, Int, Int) {
+  callers =
+    night.log.sum(segment => if segment.voice is :caller(call) { call.caller * call.at } else { 0 })
+  (hours_of_cold(night.town), night.town.broadcasts.sum(sent => sent.hearings.size), callers)
+}
+
+// These figures are from the game as it stood before the host could ring out.
+test "a night with no ringing out or looking in plays as it did before those moves" {
+  numbers = List.filled_by(5, i => StormNumber(i + 1))
+  expect numbers.map(number => fingerprint(play_night(number, :careless))) == [
+    (414, 920, 142270), (337, 829, 151880), (302, 851, 122820), (330, 827, 134520),
+    (375, 950, 129325),
+  ]
+  expect numbers.map(number => fingerprint(play_night(number, :careful))) == [
+    (219, 656, 124335), (314, 695, 159115), (264, 703, 167675), (245, 643, 132765),
+    (304, 699, 154120),
+  ]
+}
