@@ -27,6 +27,10 @@ pub type Event =
   | visited(helper: HouseholdId)
   | taken_in(host: HouseholdId)
   | took_in(HouseholdId)
+  | looked_in(elder: HouseholdId, was_warm: Bool)
+  | looked_in_on_by(neighbor: HouseholdId)
+  | fetched(elder: HouseholdId, address: HouseholdId)
+  | fetched_by(neighbor: HouseholdId, address: HouseholdId)
 
 pub data Entry { at: Int, event: Event }
 

@@ -59,6 +59,17 @@ pub fn Town.put(edit self, id: HouseholdId, place: Place) {
   if @companions[id] is some(other) { @households[other].place = place }
 }
 
+// Moves someone who's on their own into the warm, between two ticks. This minute is already on
+// record, so the record is put right, and the cold that they've left won't send them out again.
+pub fn Town.bring_in(edit self, id: HouseholdId, address: HouseholdId) {
+  proved require @companions[id] is none and @is_heated(address)
+
+  @put(id, :indoors(address))
+  edit household = @households[id]
+  household.chill = 0
+  household.trail[household.trail.size - 1] = Snapshot { place: :indoors(address), is_warm: true }
+}
+
 pub fn Town.set_goal(edit self, id: HouseholdId, goal: Goal?) { @households[id].goal = goal }
 
 // Who chooses for this household. That's itself, unless it's an old person who was taken along.
@@ -217,8 +228,8 @@ pub fn Town.air(edit self, fact: Fact) {
   @broadcasts.push(Broadcast(fact, @now, audience))
 }
 
-// One household passes on every broadcast that it knows of.
-pub fn Town.tell(edit self, teller: HouseholdId, hearer: HouseholdId) {
+// One household passes on every broadcast that it knows of, in a talk that lasts for `minutes`.
+pub fn Town.tell(edit self, teller: HouseholdId, hearer: HouseholdId, minutes: Int = 0) {
   claim @broadcasts.size == old @broadcasts.size
   claim every i, earlier in old @broadcasts {
     every id: HouseholdId {
@@ -237,17 +248,17 @@ pub fn Town.tell(edit self, teller: HouseholdId, hearer: HouseholdId) {
     }
   }
 
-  // A neighbor does learn all that the teller knew before now.
+  // A neighbor does learn all that the teller knew before the talk's end.
   claim every i, earlier in old @broadcasts {
     if are_neighbors(@place(teller), @place(hearer))
         and earlier.hearings.get(teller) is some(heard)
-        and heard.at < @now {
+        and heard.at < @now + minutes {
       @broadcasts[i].has_reached(hearer)
     }
   }
 
   chat = Chat { teller, teller_place: @place(teller), hearer, hearer_place: @place(hearer) }
-  for edit broadcast in @broadcasts { broadcast.pass_on(chat, @now) }
+  for edit broadcast in @broadcasts { broadcast.pass_on(chat, @now + minutes) }
 }
 
 spec fn Town.is_indoors_in(self, id: HouseholdId, area: Area) -> Bool {
@@ -257,7 +268,7 @@ spec fn Town.is_indoors_in(self, id: HouseholdId, area: Area) -> Bool {
 // People see how things really stand on the road that they're driving, and at the shelter of the
 // neighborhood that they're in. From indoors, they can also go and look at a road that leaves it,
 // or at the dam or the power yard if that's where they are. "Safe" only means that they've been to
-// see to someone, and can stop worrying.
+// see to someone, and can stop worrying. They can also find that a neighbor is cold at home.
 spec fn Town.can_see(self, id: HouseholdId, fact: Fact) -> Bool {
   match fact {
     :road(road, is_open) => is_open == @storm.is_open(road, @now)
@@ -270,6 +281,9 @@ spec fn Town.can_see(self, id: HouseholdId, fact: Fact) -> Bool {
     :welfare(other, :safe) => @place(id).area() is some(area)
       and (area == home_area(other)
         or (@place(other) is :driving(leg, _) and leg.road.touches(area)))
+    :welfare(other, :needs_visit(true)) => @is_indoors_in(id, home_area(other))
+      and @place(other) == :indoors(other)
+      and not @is_warm(other)
     else => false
   }
 }

@@ -3,7 +3,7 @@ import ../town/household { Event, Goal }
 import ../town/outcome { was_sent_by }
 import ../town/roster { HouseholdId, shelter_at }
 import ../town/town { Town }
-import ./names { building_name, capitalized, household_name }
+import ./names { building_name, capitalized, first_name, household_name }
 import ./scripts { statement }
 
 // Talk is in the background unless it sent the household somewhere.
@@ -60,6 +60,13 @@ fn narrate(event: Event) -> Text {
     :visited(helper) => "{capitalized(household_name(helper))} knocked, and passed on the news."
     :taken_in(host) => "Taken in by {household_name(host)}, who have a woodstove."
     :took_in(guest) => "Fetched {household_name(guest)} in by the stove."
+    :looked_in(elder, true) => "Looked in on {household_name(elder)}, and found all well."
+    :looked_in(elder, false) =>
+      "Looked in on {household_name(elder)}, who was cold, but had no warm place to offer."
+    :looked_in_on_by(neighbor) =>
+      "{capitalized(household_name(neighbor))} looked in, and passed on the news."
+    :fetched(elder, address) => "Looked in on {household_name(elder)}, who was cold, and fetched {first_name(elder)} to {building_name(address)}."
+    :fetched_by(neighbor, address) => "Was fetched to {building_name(address)} by {household_name(neighbor)}, who had come to look in."
   }
 }
 
