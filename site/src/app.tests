@@ -27,8 +27,11 @@ test "a question takes five minutes, can be asked once, and changes what goes ou
   tab.click(css("#line-1"))
   tab.click("How many beds are there, really?")
   expect tab.texts(css(".clock time")) == ["10:05 PM"]
-  expect tab.texts(css(".question"))
-    == ["Can you see Ridge Road? 5 min", "Can you see Sugarbush Road? 5 min"]
+  expect tab.texts(css(".question")) == [
+    "Can you see Ridge Road? 5 min",
+    "Can you see Sugarbush Road? 5 min",
+    "Would you look in on Orpha Ames? 5 min",
+  ]
   expect tab.texts(css(".message")) == ["The Thibault farm has room for 8"]
   tab.click("Put on air")
   expect tab.texts(css(".desk h2")) == ["The Thibault farm has room for 8"]
@@ -100,6 +103,18 @@ test "what a caller sees goes on the notepad, and stays off the air until it's r
   expect tab.texts(css(".conflict")) == ["At 10:10 PM you told them that Ridge Road is open."]
   tab.click(css("#line-4"))
   expect tab.count(css(".conflict")) == 0
+}
+
+test "a keeper who rang in can fetch an old person, and then counts one bed fewer" {
+  tab = open_tab("/")
+  tab.click(css("#line-1"))
+  tab.click("Would you look in on Orpha Ames?")
+  expect tab.texts(css(".clock time")) == ["10:05 PM"]
+  expect tab.texts(css(".notepad li span")) == ["Orpha Ames is all right"]
+  expect tab.count(css(".question")) == 3 and not tab.has_text(css(".questions"), "Orpha")
+  expect tab.texts(css(".message")) == ["The Thibault farm has plenty of room"]
+  tab.click("How many beds are there, really?")
+  expect tab.texts(css(".message")) == ["The Thibault farm has room for 7"]
 }
 
 test "the wall map shows what was aired, even if it's false, and nothing else" {

@@ -75,9 +75,9 @@ view Conversation(line: Line, call: Call) {
     <h2>{full_name(call.caller)} " " <small>{whereabouts(call.caller, call.place)}</small></h2>
   </header>
   <blockquote>"“{opening(call)}”"</blockquote>
-  for i, (question, answer) in call.answers key i {
+  for i, answer in call.answers key i {
     <p class="exchange">
-      <span>{wording(call, question)}</span> " " <q>{reply(call, question, answer)}</q>
+      <span>{wording(call, answer.question())}</span> " " <q>{reply(call, answer)}</q>
     </p>
   }
   if call.has_left(game.night.town) {

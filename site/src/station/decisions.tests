@@ -6,6 +6,7 @@ import ../town/facts { Fact, Subject }
 import ../town/geography { Area, Road, Shelter }
 import ../town/helping
 import ../town/household { Event, Goal }
+import ../town/looking_in { look_in }
 import ../town/roster { HouseholdId, every_household, home_area, is_elder, size }
 import ../town/routes { Leg, least_minutes }
 import ../town/sight { look }
@@ -250,10 +251,13 @@ fn audit_worry(edit town: Town, id: HouseholdId) {
   expect (town.place(id) != place) == expected.any(event => event is :set_out(_, _))
 }
 
-// Sends anyone who was asked to look at something in this minute to look again.
+// Sends anyone who was asked to look, or to look in, in this minute to do it again.
 pub fn repeat_looks(edit town: Town, notes: [Note]) {
   for note in notes {
-    if note.at == town.now {
+    if note.at != town.now { continue }
+    if note.fact is :welfare(elder, _) {
+      expect look_in(edit town, note.witness, elder).news_of(elder) == note.fact
+    } else {
       expect look(edit town, note.witness, note.fact.subject()) == note.fact
     }
   }

@@ -58,9 +58,10 @@ pub fn play_and_keep_notes(number: StormNumber, host: Host) -> (Night, List<Note
       }
     }
 
-    is_look = move is :ask(_, :look(_)) and night.allows(move)
+    (began, is_look) = (night.town.now, move is :ask(_, :look(_)) and night.allows(move))
     night.play(move)
-    if is_look { notes.push(night.notes.last() else panic("a look is noted")) }
+    expect if is_look { night.notes.last()?.at == began }
+    notes += night.notes.filter(note => note.at == began and night.town.now > began)
   }
 
   (night, notes)
@@ -179,10 +180,16 @@ fn audit_roll(town: Town) {
       // Every keeper's household is two people.
       expect roll.count(line => line.place == :indoors(keeper_of(shelter))) <= shelter.beds + 2
     }
+
+    for host, traits in town.storm.traits {
+      expect if traits.is_handy {
+        roll.count(line => line.place == :indoors(host) and line.resident.household != host) <= 5
+      }
+    }
   }
 }
 
-test "every night keeps the rules, and no shelter is ever overfull" (
+test "every night keeps the rules, and no shelter or stove is ever overfull" (
   number: StormNumber,
   host: Host,
 ) {

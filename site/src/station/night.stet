@@ -3,12 +3,13 @@ import json { Json }
 import ../town/broadcast { is_superseded }
 import ../town/clock { dawn, tick }
 import ../town/facts { Fact, Subject }
+import ../town/looking_in { look_in }
 import ../town/roster { HouseholdId }
 import ../town/sight { look, truth }
 import ../town/simulation { is_all_on_record, nightfall, pass_time }
 import ../town/storm { Storm, StormNumber }
 import ../town/town { Town }
-import ./call { Call, Question }
+import ./call { Answer, Call, Question }
 import ./switchboard { Line, Switchboard }
 
 pub type Move =
@@ -38,7 +39,7 @@ pub type Voice = caller(Call) | correction | bulletin
 // The station's own record of a broadcast, which can't say who heard it.
 pub data Segment { at: Int, fact: Fact, voice: Voice }
 
-// What a caller saw when the host asked them to look.
+// What a caller saw when the host asked them to look, or to look in on someone.
 pub data Note { at: Int, fact: Fact, witness: HouseholdId, was_read: Bool = false }
 
 pub type Night {
@@ -149,16 +150,28 @@ fn Night.voice(self, move: Move) -> Voice {
 
 fn Night.ask(edit self, line: Line, question: Question) {
   call = copy @board.lines[line] else return
-  fact = match question {
-    :press => answer_when_pressed(call, @town)
-    :look(subject) => look(edit @town, call.caller, subject)
+  answer = if question == :press {
+    Answer.pressed(answer_when_pressed(call, @town))
+  } else {
+    @send_out(call.caller, question)
   }
 
-  @board.record_answer(line, question, fact)
-  if question is :look(subject) {
-    @notes.retain(note => note.fact.subject() != subject)
-    @notes.push(Note { at: @town.now, fact, witness: call.caller })
+  @board.record_answer(line, answer)
+}
+
+fn Night.send_out(edit self, witness: HouseholdId, errand: Question) -> Answer {
+  answer: Answer = match errand {
+    :look(subject) => :looked(look(edit @town, witness, subject))
+    :look_in(elder) => :looked_in(elder, look_in(edit @town, witness, elder))
+    :press => panic("pressing a caller isn't an errand")
   }
+
+  if answer.note() is some(fact) {
+    @notes.retain(note => note.fact.subject() != fact.subject())
+    @notes.push(Note { at: @town.now, fact, witness })
+  }
+
+  answer
 }
 
 // Nobody lies to the host, but they can only add to what they know at first hand.

@@ -1,8 +1,11 @@
 import ../town/geography { Shelter }
-import ../town/roster { keeper_of }
+import ../town/place { Place }
+import ../town/roster { elder_of, keeper_of }
 import ../town/routes { Leg }
 import ../town/staging { blackout, events }
 import ../town/storm { Worry }
+import ../words/names { first_name }
+import ../words/questions { reply }
 import ./callers { would_be_calls }
 
 // In a plain blackout, all six lines are keepers with offers.
@@ -39,6 +42,44 @@ test "a caller can look only at what's near, and the note can be read once" {
   }
 
   expect night.log.map(segment => segment.fact) == [:road(near, true)]
+}
+
+test "a caller looks in on their own neighborhood's old person, once in a call" {
+  var night = Night(blackout())
+  (elder, other) =
+    (elder_of(offered_shelter(night, 0).area), elder_of(offered_shelter(night, 1).area))
+  for move in [Move.ask(0, :look_in(other)), :ask(0, :look_in(elder)), :ask(0, :look_in(elder))] {
+    night.play(move)
+  }
+
+  expect night.town.now == 5 and night.town.broadcasts.is_empty()
+  expect night.notes.map(note => note.fact) == [:welfare(elder, :safe)]
+}
+
+test "if the old person is elsewhere, the words are the same and the notepad doesn't change" {
+  var night = Night(blackout())
+  elder = elder_of(offered_shelter(night, 0).area)
+  night.notes.push(Note { at: 0, fact: :welfare(elder, :needs_visit(true)), witness: 1 })
+  night.town.put(
+    elder,
+    each(
+      Place.indoors(keeper_of(offered_shelter(night, 1))),
+      Place.ditch(Leg { road: :causeway, from: :depot }),
+    ),
+  )
+  notes = copy night.notes
+  night.play(:ask(0, :look_in(elder)))
+  call = night.board.lines[0] else panic("they're still on the line")
+  expect call.answers.map(answer => reply(call, answer))
+    == ["I'll go and knock… {first_name(elder)} isn't at home."]
+  expect night.notes == notes and night.town.now == 5
+}
+
+test "a caller in a ditch can't look in on anyone" {
+  var town = nightfall(blackout())
+  town.put(31, :ditch(Leg { road: :causeway, from: :depot }))
+  call = would_be_calls(town).first_where(call => call.kind == :stuck) else panic("they're stuck")
+  expect call.open_questions(town) == [:press]
 }
 
 test "a caller who drives off between questions can't look again, but can still be aired" {

@@ -1,8 +1,7 @@
 // The six phone lines.
 import ../town/clock { tick }
-import ../town/facts { Fact }
 import ../town/town { Town }
-import ./call { Call, Question }
+import ./call { Answer, Call }
 import ./callers { would_be_calls }
 
 pub const line_count = 6
@@ -36,9 +35,9 @@ fn has_given_up(call: Call, town: Town) -> Bool {
 
 pub fn Switchboard.hang_up(edit self, line: Line) { @lines[line] = none }
 
-pub fn Switchboard.record_answer(edit self, line: Line, question: Question, answer: Fact) {
+pub fn Switchboard.record_answer(edit self, line: Line, answer: Answer) {
   if edit @lines[line] is some(call) {
-    call.answers.push((question, answer))
+    call.answers.push(answer)
     call.waited = 0
   }
 }

@@ -1,6 +1,5 @@
 import ../words/story { told_of }
 import ./clock { dawn }
-import ./geography { Shelter }
 import ./place { Place }
 import ./roster { every_household, keeper_of, size }
 import ./routes { Leg }

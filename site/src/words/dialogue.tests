@@ -10,8 +10,8 @@ test "only a question tells a rumor from an eyewitness" {
   fact = Fact.road(:causeway, false)
   (rumor, witness) = (call_of(:rumor, fact), call_of(:witness, fact))
   expect opening(rumor) == opening(witness)
-  expect reply(rumor, :press, fact).starts_with("Well, not with my own eyes.")
-  expect reply(witness, :press, fact) == "With my own two eyes."
+  expect reply(rumor, :pressed(fact)).starts_with("Well, not with my own eyes.")
+  expect reply(witness, :pressed(fact)) == "With my own two eyes."
 }
 
 test "a swamped keeper says how many came" {

@@ -1,11 +1,15 @@
 // What the host asks off the air, and how callers answer.
-import ../station/call { Call, Question }
+import ../station/call { Answer, Call, Question }
 import ../town/facts { Fact }
+import ../town/looking_in { Finding }
+import ../town/roster { HouseholdId }
 import ./dialogue { one_of }
+import ./names { first_name, full_name }
 import ./scripts { headline, street_address, subject_name }
 
 pub fn wording(call: Call, question: Question) -> Text {
   if question is :look(subject) { return "Can you see {subject_name(subject)}?" }
+  if question is :look_in(elder) { return "Would you look in on {full_name(elder)}?" }
   match call.kind {
     :offer | :thanks => "How many beds are there, really?"
     :worried | :freezing => "What's the address?"
@@ -14,8 +18,25 @@ pub fn wording(call: Call, question: Question) -> Text {
   }
 }
 
-pub fn reply(call: Call, question: Question, answer: Fact) -> Text {
-  if question is :look(_) { return "Hold on, I'll get my coat… {headline(answer)}." }
+pub fn reply(call: Call, answer: Answer) -> Text {
+  match answer {
+    :pressed(fact) => reply_when_pressed(call, fact)
+    :looked(fact) => "Hold on, I'll get my coat… {headline(fact)}."
+    :looked_in(elder, finding) => "I'll go and knock… {account_of_visit(elder, finding)}"
+  }
+}
+
+fn account_of_visit(elder: HouseholdId, finding: Finding) -> Text {
+  name = first_name(elder)
+  match finding {
+    :warm => "{name} is warm and well, and wonders what the fuss is about."
+    :fetched => "That house was like an icebox, so I've brought {name} back here to the warm."
+    :left_cold => "{name} is at home and half frozen, and I've no warm place to offer. Somebody should go to {street_address(elder)}."
+    :not_at_home => "{name} isn't at home."
+  }
+}
+
+fn reply_when_pressed(call: Call, answer: Fact) -> Text {
   match call.kind {
     :rumor => one_of(call, [
       "Well, not with my own eyes. My brother-in-law had it from a fellow on the CB.",
