@@ -66,7 +66,8 @@ pub fn play(move: Move) {
   @desk = match move {
     :ask(line, _) => :call(line)
     :air(_) | :correct(_) | :read_note(_) => :aired
-    :hang_up(_) => :hung_up
+    :ring(_) | :ask_answerer(_) => :idle
+    :hang_up(_) | :ring_off => :hung_up
     :play_record | :sign_off => :record(@night.town.now)
   }
 

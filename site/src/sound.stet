@@ -19,8 +19,9 @@ pub fn accompany(move: Move) {
   match move {
     :air(_) | :read_note(_) => play_tune([-2, 7, 3])
     :correct(_) => play_tune([7, 3, 7, 3])
-    :ask(_, _) => play_tune([-9])
-    :hang_up(_) => play_tune([-14, -21])
+    :ring(_) => play_tune([0, 2, 0, 2, 0, 2])
+    :ask(_, _) | :ask_answerer(_) => play_tune([-9])
+    :hang_up(_) | :ring_off => play_tune([-14, -21])
     :play_record | :sign_off => play_tune([-9, -5, -2, 3, 2, -2, 0, -4, -5, -7, -5, -9])
   }
 }

@@ -99,6 +99,10 @@ pub fn Call.message(self) -> Fact {
   }
 }
 
+pub fn Call.is_from(self, house: HouseholdId?) -> Bool {
+  @place is :indoors(address) and address == house
+}
+
 pub fn Call.has_left(self, town: Town) -> Bool { town.place(@caller) != @place }
 
 // Until they leave, a caller can be pressed on their own story, or sent on any errand but a look

@@ -10,6 +10,7 @@ import ../town/simulation { is_all_on_record, nightfall, pass_time }
 import ../town/storm { Storm, StormNumber }
 import ../town/town { Town }
 import ./call { Answer, Call, Question }
+import ./outgoing { Attempt, Outgoing, who_answers }
 import ./switchboard { Line, Switchboard }
 
 pub type Move =
@@ -18,6 +19,9 @@ pub type Move =
   | hang_up(Line)
   | correct(segment: Int)
   | read_note(note: Int)
+  | ring(address: HouseholdId)
+  | ask_answerer(Question)
+  | ring_off
   | play_record
   | sign_off
 
@@ -25,8 +29,9 @@ Move is Json
 
 pub fn Move.minutes(self) -> Int {
   match self {
-    :hang_up(_) => 0
-    :ask(_, _) | :correct(_) | :read_note(_) => 5
+    :hang_up(_) | :ring_off => 0
+    :ask(_, _) | :ask_answerer(_) | :correct(_) | :read_note(_) => 5
+    :ring(_) => 10
     :air(_) | :play_record => 15
     :sign_off => dawn
   }
@@ -47,6 +52,8 @@ pub type Night {
   pub readonly board: Switchboard,
   pub readonly log: List<Segment> = [],
   pub readonly notes: List<Note> = [],
+  pub readonly outgoing: Outgoing? = none,
+  pub readonly last_attempts: Map<HouseholdId, Attempt> = Map(),
 }
   claim is_all_on_record(@town)
 
@@ -72,9 +79,9 @@ fn Night.repeat(edit self, move: Move, aired: Fact?) {
   if @is_over() { return }
   if move.goes_on_air() and aired is some(fact) and @message(move) != fact {
     @broadcast(fact, if move is :correct(_) { :correction } else { :bulletin })
-    @spend(move.minutes(), none)
-  } else if move is :ask(_, _) and not @allows(move) {
-    @spend(move.minutes(), none)
+    @spend(move)
+  } else if move is :ask(_, _) | :ring(_) | :ask_answerer(_) and not @allows(move) {
+    @spend(move)
   } else {
     @play(move)
   }
@@ -94,6 +101,9 @@ pub fn Night.allows(self, move: Move) -> Bool {
       @board.lines[line] is some(call) and call.open_questions(@town).has(question)
     :correct(segment) => 0 <= segment < @log.size and not is_superseded(@town.broadcasts, segment)
     :read_note(index) => @notes.get(index) is some(note) and not note.was_read
+    :ring(address) => @board.line_from(address, @town) is none
+    :ask_answerer(question) => @outgoing is some(call) and call.open_questions(@town).has(question)
+    :ring_off => @outgoing is not none
     :play_record | :sign_off => true
   }
 }
@@ -105,7 +115,8 @@ pub fn Night.message(self, move: Move) -> Fact? {
     :air(line) => @board.lines[line]?.message()
     :correct(segment) => @log[segment].fact.correction()
     :read_note(index) => @notes[index].fact
-    :ask(_, _) | :hang_up(_) | :play_record | :sign_off => none
+    :ask(_, _) | :hang_up(_) | :ring(_) | :ask_answerer(_) | :ring_off | :play_record | :sign_off =>
+      none
   }
 }
 
@@ -127,15 +138,25 @@ pub fn Night.play(edit self, move: Move) {
   }
 
   if not @allows(move) { return }
+  began = @town.now
   if @message(move) is some(fact) { @broadcast(fact, @voice(move)) }
   match move {
     :air(line) | :hang_up(line) => @board.hang_up(line)
     :ask(line, question) => @ask(line, question)
     :read_note(index) => @notes[index].was_read = true
-    :correct(_) | :play_record | :sign_off => {}
+    :ask_answerer(question) => @ask_answerer(question)
+    :correct(_) | :ring(_) | :ring_off | :play_record | :sign_off => {}
   }
 
-  @spend(move.minutes(), if move is :ask(line, _) { line } else { none })
+  @spend(move)
+  if move is :ring(address) { @connect(address, began) }
+}
+
+// The ringing is over, and it's only now that anyone comes to the phone.
+fn Night.connect(edit self, address: HouseholdId, dialed_at: Int) {
+  answerer = who_answers(@town, address)
+  @last_attempts[address] = Attempt { at: dialed_at, answerer }
+  @outgoing = answerer.map(id => Outgoing { address, answerer: id })
 }
 
 fn Night.broadcast(edit self, take fact: Fact, take voice: Voice) {
@@ -159,6 +180,12 @@ fn Night.ask(edit self, line: Line, question: Question) {
   @board.record_answer(line, answer)
 }
 
+fn Night.ask_answerer(edit self, question: Question) {
+  var call = copy @outgoing else return
+  call.answers.push(@send_out(call.answerer, question))
+  @outgoing = call
+}
+
 fn Night.send_out(edit self, witness: HouseholdId, errand: Question) -> Answer {
   answer: Answer = match errand {
     :look(subject) => :looked(look(edit @town, witness, subject))
@@ -180,10 +207,14 @@ fn answer_when_pressed(call: Call, town: Town) -> Fact {
   if call.kind is :offer | :thanks | :stuck { truth(town, call.says.subject()) } else { call.says }
 }
 
-fn Night.spend(edit self, minutes: Int, talking_to: Line?) {
-  for _ in 0..min(minutes, dawn - @town.now) / tick {
+// Takes up the time of a move. Any but a question to whoever answered ends the host's own call.
+fn Night.spend(edit self, move: Move) {
+  if move is not :ask_answerer(_) { @outgoing = none }
+  talking_to: Line? = if move is :ask(line, _) { line } else { none }
+  engaged: HouseholdId? = if move is :ring(address) { address } else { @outgoing?.address }
+  for _ in 0..min(move.minutes(), dawn - @town.now) / tick {
     pass_time(edit @town, tick)
-    @board.advance(@town, talking_to)
+    @board.advance(@town, talking_to, engaged)
   }
 }
 

@@ -7,12 +7,16 @@ import ../town/storm { Worry }
 import ../words/names { first_name }
 import ../words/questions { reply }
 import ./callers { would_be_calls }
+import ./switchboard { quiet_board }
 
 // In a plain blackout, all six lines are keepers with offers.
 fn offered_shelter(night: Night, line: Line) -> Shelter {
   some(:room(shelter, :plenty)) = night.board.lines[line]?.says else panic("that isn't an offer")
   shelter
 }
+
+// A night that has got this far, before anyone has rung.
+pub fn night_of(take town: Town) -> Night { Night { board: quiet_board(), town } }
 
 test "a private question reaches nobody, but makes the offer exact when it's aired" {
   var night = Night(blackout())

@@ -1,5 +1,6 @@
 // The six phone lines.
 import ../town/clock { tick }
+import ../town/roster { HouseholdId }
 import ../town/town { Town }
 import ./call { Answer, Call }
 import ./callers { would_be_calls }
@@ -14,23 +15,31 @@ pub type Switchboard { pub readonly lines: [Call?; line_count], history: List<Ca
 // Every line is already ringing when the show starts.
 pub fn Switchboard.new(town: Town) -> Switchboard {
   var board = Switchboard { lines: [none; line_count] }
-  for _ in 0..line_count { board.ring(town) }
+  for _ in 0..line_count { board.ring(town, none) }
   board
 }
 
-// Moves on by one tick. A caller who's talking to the host doesn't hang up.
-pub fn Switchboard.advance(edit self, town: Town, talking_to: Line?) {
+// Moves on by one tick. A caller who's talking to the host doesn't hang up, and nobody rings in
+// from the house that's `engaged` on the host's own line.
+pub fn Switchboard.advance(edit self, town: Town, talking_to: Line?, engaged: HouseholdId?) {
   for line in 0..line_count {
     if line == talking_to { continue }
     if edit @lines[line] is some(call) { call.waited += tick }
     if @lines[line] is some(call) and has_given_up(call, town) { @lines[line] = none }
   }
 
-  @ring(town)
+  @ring(town, engaged)
 }
 
 fn has_given_up(call: Call, town: Town) -> Bool {
   call.waited >= minutes_callers_hold or call.has_left(town)
+}
+
+// The lowest line on which someone in this house is holding.
+pub fn Switchboard.line_from(self, address: HouseholdId, town: Town) -> Line? {
+  @lines.find_where(
+    line => line is some(call) and call.is_from(address) and not call.has_left(town)
+  )
 }
 
 pub fn Switchboard.hang_up(edit self, line: Line) { @lines[line] = none }
@@ -42,9 +51,9 @@ pub fn Switchboard.record_answer(edit self, line: Line, answer: Answer) {
   }
 }
 
-fn Switchboard.ring(edit self, town: Town) {
+fn Switchboard.ring(edit self, town: Town, engaged: HouseholdId?) {
   line = @lines.find_where(call => call is none) else return
-  dialing = would_be_calls(town).filter(one => @is_new(one))
+  dialing = would_be_calls(town).filter(one => not one.is_from(engaged) and @is_new(one))
   highest = dialing.map(one => @priority(one)).max()
   call =
     town.storm.pick(dialing.filter(one => @priority(one) == highest), line, town.now) else return

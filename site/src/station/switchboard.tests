@@ -1,0 +1,1 @@
+pub fn quiet_board() -> Switchboard { Switchboard { lines: [none; line_count] } }
