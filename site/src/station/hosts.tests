@@ -1,5 +1,5 @@
 // Whole nights, played by hosts of different habits, and then audited against the three rules.
-import random
+import random { Rng }
 import ../town/census { Fate, tally }
 import ../town/facts { Fact }
 import ../town/outcome { hours_of_cold, last_frame, roll_at, silent_night }
@@ -10,10 +10,11 @@ import ../town/town { Town }
 import ../town/storm { Storm, StormNumber }
 import ./call { Call }
 import ./decisions { audit_decisions }
+import ./dialing { audit_dialing }
 import ./night { Move, Night, Note }
 import ./switchboard { Line, line_count }
 
-pub type Host = careless | careful | erratic
+pub type Host = careless | careful | erratic | ringing_round
 
 fn most_pressing_line(night: Night, host: Host) -> Line? {
   lines = List
@@ -37,6 +38,17 @@ fn careful_move(line: Line, call: Call) -> Move {
   if is_vague and call.answers.is_empty() { :ask(line, :press) } else { :air(line) }
 }
 
+// This host rings houses at random, and sends whoever answers on an errand or two.
+fn dialing_move(night: Night, edit rng: Rng) -> Move? {
+  if night.outgoing is some(call) and call.open_questions(night.town).last() is some(errand) {
+    if rng.below(3) > 0 { return :ask_answerer(errand) }
+  }
+
+  // Shelters have the most comings and goings, so they're rung the most.
+  address = rng.below(9) * 6 + if rng.below(3) == 0 { 0 } else { rng.below(6) }
+  if rng.below(2) == 0 { :ring(address) } else { none }
+}
+
 pub fn play_night(number: StormNumber, host: Host) -> Night { play_and_keep_notes(number, host).0 }
 
 // The notepad keeps only the newest note on each subject, so this returns them all.
@@ -54,14 +66,24 @@ pub fn play_and_keep_notes(number: StormNumber, host: Host) -> (Night, List<Note
       move = match host {
         :careless => :air(line)
         :careful => careful_move(line, call)
-        :erratic => whims[rng.below(whims.size)]
+        :erratic | :ringing_round => whims[rng.below(whims.size)]
       }
     }
 
-    (began, is_look) = (night.town.now, move is :ask(_, :look(_)) and night.allows(move))
-    night.play(move)
-    expect if is_look { night.notes.last()?.at == began }
-    notes += night.notes.filter(note => note.at == began and night.town.now > began)
+    if host == :ringing_round and dialing_move(night, edit rng) is some(dialing) { move = dialing }
+    if not night.allows(move) { continue }
+    began = night.town.now
+    if move is :ring(_) | :ask_answerer(_) | :ask(_, :look_in(_)) {
+      audit_dialing(edit night, move)
+    } else {
+      night.play(move)
+    }
+
+    expect if move is :ask(_, :look(_)) | :ask_answerer(:look(_)) {
+      night.notes.last()?.at == began
+    }
+
+    if night.town.now > began { notes += night.notes.filter(note => note.at == began) }
   }
 
   (night, notes)
