@@ -6,12 +6,15 @@ import ./sound
 import ./station/night { Move, Night, replay }
 import ./station/switchboard { Line }
 import ./town/facts { Fact }
+import ./town/roster { HouseholdId }
 import ./town/storm { Storm, StormNumber }
 
 // A script is a correction or a note that the host is looking over, before deciding to read it.
 pub type Desk =
   | welcome
   | call(Line)
+  | outgoing
+  | no_answer
   | script(Move)
   | aired
   | record(started_at: Int)
@@ -27,13 +30,18 @@ fn Saved.night(self) -> Night { replay(@storm, @moves, aired: @aired) }
 live saved = storage.slot("night", Saved {}, on.outside_change: catch_up())
 
 pub var night = @saved.value.night()
-pub var desk = Desk.welcome
+pub var desk = call_in_progress_or(:welcome)
+
+// There's no hold on the host's own line, so that call comes back to the desk until a move ends it.
+fn call_in_progress_or(otherwise: Desk) -> Desk {
+  if @night.outgoing is none { otherwise } else { :outgoing }
+}
 
 // Another tab has moved the night on, so nothing that was in front of the host still applies.
 fn catch_up() {
   sign_off.stop()
   @night = @saved.value.night()
-  @desk = :idle
+  put_aside()
 }
 
 // A tab that was frozen doesn't hear what the others saved. This catches it up, and whatever the
@@ -54,19 +62,34 @@ pub fn start(number: StormNumber) {
 pub fn start_next_storm() { start(StormNumber.of(@night.town.storm.number + 1) else 1) }
 
 pub fn pick_up(line: Line) {
-  if @night.board.lines[line] is not none { @desk = :call(line) }
+  if @night.board.lines[line] is none { return }
+  if @night.outgoing is not none {
+    if was_behind() { return }
+    play(:ring_off)
+  }
+
+  @desk = :call(line)
+}
+
+pub fn ring(address: HouseholdId) {
+  if @night.board.line_from(address, @night.town) is some(line) {
+    pick_up(line)
+  } else {
+    play(:ring(address))
+  }
 }
 
 pub fn prepare(move: Move) { @desk = :script(move) }
 
-pub fn put_aside() { @desk = :idle }
+pub fn put_aside() { @desk = call_in_progress_or(:idle) }
 
 pub fn play(move: Move) {
   if was_behind() or not @night.allows(move) { return }
   @desk = match move {
     :ask(line, _) => :call(line)
     :air(_) | :correct(_) | :read_note(_) => :aired
-    :ring(_) | :ask_answerer(_) => :idle
+    :ring(_) => :no_answer
+    :ask_answerer(_) => :outgoing
     :hang_up(_) | :ring_off => :hung_up
     :play_record | :sign_off => :record(@night.town.now)
   }
@@ -77,6 +100,7 @@ pub fn play(move: Move) {
 
   sound.accompany(move)
   @night.play(move)
+  @desk = call_in_progress_or(@desk)  // Only now is it known whether anyone answered.
   @saved.set(record)
 }
 

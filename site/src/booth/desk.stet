@@ -1,12 +1,13 @@
 // The middle of the booth: the caller who's on the line, or whatever has just gone out.
 import icons { Icon }
 import ../game
-import ../station/call { Call }
+import ../station/call { Answer, Call }
 import ../station/night { Move, Segment }
+import ../station/outgoing { Outgoing }
 import ../station/switchboard { Line }
 import ../town/clock { time_of_night }
 import ../town/facts { Fact }
-import ../words/dialogue { opening }
+import ../words/dialogue { greeting, opening }
 import ../words/names { full_name, whereabouts }
 import ../words/questions { reply, wording }
 import ../words/scripts { bulletin_script, correction_script, headline, record_at, statement }
@@ -27,6 +28,11 @@ pub view Desk() {
         :call(line) => if game.night.board.lines[line] is some(call) {
           <Conversation line={line} call={call}/>
         }
+        :outgoing => if game.night.outgoing is some(call) { <OutgoingCall call={call}/> }
+        :no_answer => <Interlude
+          title="No answer."
+          detail="It rings and rings, and nobody picks up."
+        />
         :script(move) => <Script move={move}/>
         :aired => if game.night.log.last() is some(segment) { <Aired segment={segment}/> }
         :record(started_at) => <Interlude title="Now playing" detail={record_at(started_at)}/>
@@ -34,7 +40,7 @@ pub view Desk() {
         :hung_up => <Interlude title="Click." detail="Nobody else heard a word of that."/>
       }
     </div>
-    if game.desk is not :call(_) | :script(_) {
+    if game.desk is not :call(_) | :outgoing | :script(_) {
       <footer>
         <span>"Pick up a blinking line, or"</span>
         <MoveButton move={:play_record} label="Play a record"/>
@@ -75,14 +81,7 @@ view Conversation(line: Line, call: Call) {
     <h2>{full_name(call.caller)} " " <small>{whereabouts(call.caller, call.place)}</small></h2>
   </header>
   <blockquote>"“{opening(call)}”"</blockquote>
-  for i, answer in call.answers key i {
-    <p class="exchange">
-      <span>{wording(call, answer.question())}</span> " " <q>{reply(call, answer)}</q>
-    </p>
-  }
-  if call.has_left(game.night.town) {
-    <p class="muted">"They have to go, and can't answer any more."</p>
-  }
+  <Exchanges call={call} answers={call.answers} has_left={call.has_left(game.night.town)}/>
   <div class="questions" role="group" aria-label="Ask in private">
     for question in call.open_questions(game.night.town) key wording(call, question) {
       <MoveButton class="question" move={:ask(line, question)} label={wording(call, question)}/>
@@ -97,6 +96,38 @@ view Conversation(line: Line, call: Call) {
     <MoveButton move={:hang_up(line)} label="Hang up"/>
     <button class="ghost" on.click={game.put_aside()}>"Hold"</button>
   </div>
+}
+
+view OutgoingCall(call: Outgoing) {
+  <header>
+    <p class="eyebrow private">"Your own line · off the air"</p>
+    <h2>
+      {full_name(call.answerer)} " "
+      <small>{whereabouts(call.answerer, :indoors(call.address))}</small>
+    </h2>
+  </header>
+  <blockquote>"“{greeting(call.answerer, call.address)}”"</blockquote>
+  <Exchanges call={none} answers={call.answers} has_left={call.has_left(game.night.town)}/>
+  <div class="questions" role="group" aria-label="Ask in private">
+    for question in call.open_questions(game.night.town) key wording(none, question) {
+      <MoveButton class="question" move={:ask_answerer(question)} label={wording(none, question)}/>
+    }
+  </div>
+  <div class="decision">
+    <p>"They have no story for the air. What they find goes on your notepad."</p>
+    <MoveButton move={:ring_off} label="Hang up"/>
+  </div>
+}
+
+view Exchanges(call: read Call?, answers: [Answer], has_left: Bool) {
+  for i, answer in answers key i {
+    <p class="exchange">
+      <span>{wording(call, answer.question())}</span> " " <q>{reply(call, answer)}</q>
+    </p>
+  }
+  if has_left {
+    <p class="muted">"They have to go, and can't answer any more."</p>
+  }
 }
 
 view Conflict(message: Fact) {

@@ -3,13 +3,14 @@ import widgets/shortcuts { Command }
 import ../game
 import ../station/switchboard { Line, line_count }
 
-pub type Shortcut = pick_up(Line) | question | air | hang_up | play_record
+pub type Shortcut = pick_up(Line) | question | air | hang_up | play_record | open_book
 
 pub const desk_commands: List<Command<Shortcut>> = [
   Command { id: Shortcut.question, label: "Question the caller's story", keys: "q" },
   Command { id: Shortcut.air, label: "Put on air", keys: "a" },
   Command { id: Shortcut.hang_up, label: "Hang up", keys: "h" },
   Command { id: Shortcut.play_record, label: "Play a record", keys: "r" },
+  Command { id: Shortcut.open_book, label: "Open the phone book", keys: "b" },
 ]
 
 pub const commands: List<Command<Shortcut>> = desk_commands
@@ -25,6 +26,7 @@ pub fn run_shortcut(shortcut: Shortcut) {
     (:play_record, _) => game.play(:play_record)
     (:question, :call(line)) => game.play(:ask(line, :press))
     (:hang_up, :call(line)) => game.play(:hang_up(line))
+    (:hang_up, :outgoing) => game.play(:ring_off)
     (:air, :call(line)) => game.play(:air(line))
     (:air, :script(move)) => game.play(move)
     else => {}

@@ -1,6 +1,6 @@
 .phones {
   display: grid;
-  grid-template-columns: repeat(6, minmax(0, 1fr));
+  grid-template-columns: repeat(6, minmax(0, 1fr)) 72px;
   gap: 8px;
 }
 
@@ -59,12 +59,31 @@ strong { font-size: 0.92rem }
 .patience { position: absolute; bottom: 0; left: 0; height: 3px; background: var(--amber); transition: width 0.5s }
 .impatient .patience { background: var(--red) }
 
+.book {
+  display: flex;
+  flex-direction: column;
+  gap: 6px;
+  align-items: center;
+  justify-content: center;
+  padding: 8px 6px 8px 14px;
+  border: 1px solid #8c5a3c;
+  border-radius: 3px 10px 10px 3px;
+  background: linear-gradient(90deg, #3d1a14 7px, #8c5a3c 7px 8px, #63291f 8px);
+  color: #f3d9a0;
+  font: 700 0.95rem/1.1 var(--serif);
+  text-align: center;
+  white-space: normal;
+}
+
+.book:hover { border-color: var(--amber) }
+
 @keyframes blink {
   55%, 80% { opacity: 0.55 }
 }
 
 @media (max-width: 1050px) {
   .phones { grid-template-columns: repeat(3, minmax(0, 1fr)) }
+  .book { grid-column: 1 / -1; flex-direction: row; min-height: 44px }
 }
 
 @media (max-width: 600px) {

@@ -1,15 +1,19 @@
-// The row of six phone lines.
+// The row of six phone lines, with the phone book at its end.
+import icons { Icon }
 import ../game
 import ../station/call { Call }
 import ../station/switchboard { Line, line_count, minutes_callers_hold }
 import ../words/names { capitalized, full_name }
 import ../words/scripts { subject_name }
 
-pub view Phones() {
+pub view Phones(on.open_book) {
   <div class="phones" role="group" aria-label="Phone lines">
     for line in 0..line_count {
       <Phone line={line} call={game.night.board.lines[line]}/>
     }
+    <button class="plain book" aria-keyshortcuts="b" on.click={on.open_book()}>
+      <Icon name={icons.book_user}/>"Phone book"
+    </button>
   </div>
 }
 

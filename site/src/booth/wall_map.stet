@@ -10,6 +10,11 @@ import ../words/names { capitalized, map_label }
 
 pub view WallMap() {
   live call: Call? = if game.desk is :call(line) { game.night.board.lines[line] } else { none }
+  live caller_area: Area? = if game.desk == :outgoing {
+    game.night.outgoing.map(outgoing => home_area(outgoing.address))
+  } else {
+    @call?.place.area()
+  }
 
   <section class="panel wall-map">
     <h2 class="eyebrow">"The town, as you've told it"</h2>
@@ -29,7 +34,7 @@ pub view WallMap() {
         }
       }
       for area in Area.all {
-        <Pin area={area} has_caller={@call?.place.area() == area}/>
+        <Pin area={area} has_caller={@caller_area == area}/>
       }
     </svg>
     <p class="key">

@@ -27,7 +27,9 @@ pub fn audit_dialing(edit night: Night, move: Move) {
 
 fn is_anyone_holding(night: Night, address: HouseholdId) -> Bool {
   night.board.lines.any(
-    line => line is some(call) and call.place == :indoors(address) and night.town.place(call.caller) == call.place
+    line => line is some(call)
+      and call.place == :indoors(address)
+      and night.town.place(call.caller) == call.place
   )
 }
 
@@ -37,9 +39,13 @@ fn audit_ringing(before: Night, after: Night, address: HouseholdId) {
   expect after.town == quiet and after.notes == before.notes and after.log == before.log
   expect not is_anyone_holding(before, address) and not is_anyone_holding(after, address)
 
-  answerer = ([address] + every_household).first_where(id => id % 6 != 5 and quiet.place(id) == :indoors(address))
+  answerer = ([address] + every_household).first_where(
+    id => id % 6 != 5 and quiet.place(id) == :indoors(address)
+  )
   expect after.outgoing?.answerer == answerer
-  expect after.last_attempts.get(address) is some(last) and last.at == before.town.now and last.answerer == answerer
+  expect after.last_attempts.get(address) is some(last)
+    and last.at == before.town.now
+    and last.answerer == answerer
 }
 
 fn free_places(town: Town, address: HouseholdId) -> Int {
@@ -53,7 +59,8 @@ fn free_places(town: Town, address: HouseholdId) -> Int {
     0
   }
 
-  places - every_household.filter(id => id != address and town.place(id) == :indoors(address)).sum(size)
+  places
+    - every_household.filter(id => id != address and town.place(id) == :indoors(address)).sum(size)
 }
 
 fn audit_visit(before: Night, after: Night, neighbor: HouseholdId, elder: HouseholdId) {
@@ -72,16 +79,23 @@ fn audit_visit(before: Night, after: Night, neighbor: HouseholdId, elder: Househ
   }
 
   news = Fact.welfare(elder, if is_all_right or is_fetched { :safe } else { :needs_visit(true) })
-  expect after.notes.last() is some(note) and note.fact == news and note.witness == neighbor and note.at == town.now
+  expect after.notes.last() is some(note)
+    and note.fact == news
+    and note.witness == neighbor
+    and note.at == town.now
   for id, household in after.town.households {
-    expect household.trail[town.now / 5].place == if id == elder and is_fetched { :indoors(roof) } else { town.place(id) }
+    expect household.trail[town.now / 5].place
+      == if id == elder and is_fetched { :indoors(roof) } else { town.place(id) }
   }
 
   // Someone else may knock in the same five minutes, so it matters who told them.
   for i, earlier in town.broadcasts {
     if earlier.has_reached(elder) { continue }
     source = after.town.broadcasts[i].hearings.get(elder)?.source
-    expect if earlier.has_reached(neighbor) { source is some(:neighbor(chat)) and chat.teller == neighbor }
+    expect if earlier.has_reached(neighbor) {
+      source is some(:neighbor(chat)) and chat.teller == neighbor
+    }
+
     expect if source is some(:neighbor(chat)) { after.town.broadcasts[i].has_reached(chat.teller) }
   }
 }

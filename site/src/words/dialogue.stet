@@ -1,7 +1,8 @@
 // What callers say when the host picks up.
 import ../station/call { Call }
 import ../town/facts { Fact }
-import ./names { capitalized, people }
+import ../town/roster { HouseholdId, family }
+import ./names { capitalized, first_name, full_name, people }
 import ./scripts { headline, statement, subject_name }
 
 pub fn opening(call: Call) -> Text {
@@ -59,6 +60,15 @@ pub fn opening(call: Call) -> Text {
       "We heard about the dam and got out with what we could carry. Anyone still by the river, go now!",
     ]
   })
+}
+
+// Someone whom the host has rung gives nothing away until they're asked.
+pub fn greeting(answerer: HouseholdId, address: HouseholdId) -> Text {
+  if answerer != address {
+    return "Hello? No, this is {full_name(answerer)}. We're only visiting. What do you need?"
+  }
+
+  "Hello? Yes, this is {first_name(answerer)}. The radio station! What can I do for you?"
 }
 
 // The same call always gets the same words.

@@ -1,4 +1,5 @@
-// What the host asks off the air, and how callers answer.
+// What the host asks off the air, and how people answer. There's no `call` if it was the host who
+// rang.
 import ../station/call { Answer, Call, Question }
 import ../town/facts { Fact }
 import ../town/looking_in { Finding }
@@ -7,20 +8,20 @@ import ./dialogue { one_of }
 import ./names { first_name, full_name }
 import ./scripts { headline, street_address, subject_name }
 
-pub fn wording(call: Call, question: Question) -> Text {
+pub fn wording(call: read Call?, question: Question) -> Text {
   if question is :look(subject) { return "Can you see {subject_name(subject)}?" }
   if question is :look_in(elder) { return "Would you look in on {full_name(elder)}?" }
-  match call.kind {
-    :offer | :thanks => "How many beds are there, really?"
-    :worried | :freezing => "What's the address?"
-    :stuck => "Where are you, exactly?"
+  match call?.kind {
+    some(:offer | :thanks) => "How many beds are there, really?"
+    some(:worried | :freezing) => "What's the address?"
+    some(:stuck) => "Where are you, exactly?"
     else => "Did you see that yourself?"
   }
 }
 
-pub fn reply(call: Call, answer: Answer) -> Text {
+pub fn reply(call: read Call?, answer: Answer) -> Text {
   match answer {
-    :pressed(fact) => reply_when_pressed(call, fact)
+    :pressed(fact) => reply_when_pressed(call else panic("only a caller has a story"), fact)
     :looked(fact) => "Hold on, I'll get my coat… {headline(fact)}."
     :looked_in(elder, finding) => "I'll go and knock… {account_of_visit(elder, finding)}"
   }
