@@ -1,5 +1,6 @@
 // Nothing that the host has done is lost, whatever happens to the tab.
 import test_tabs { BrowserTab, css, open_tab, wait }
+import ./booth/phone_book { clock, ring }
 
 with test_tabs
 
@@ -18,6 +19,10 @@ const ways_to_save: List<(Text, List<Text>)> = [
   (`[]`, [css("#line-1"), "Hang up"]),
   (`[]`, [css("#line-1"), "Can you see Ridge Road?"]),
   (`[{"air":2}]`, ["Correct: Ridge Road is closed", "Read it on air"]),
+  (`[]`, ["Phone book", css(".listing", showing: "Marchetti")]),
+  (`[{"ring":4}]`, ["Would you look in on Orpha Ames?"]),
+  (`[{"ring":4}]`, ["Hang up"]),
+  (`[{"ring":4}]`, [css("#line-1")]),
   (`[]`, ["Sign off", "Play records until dawn"]),
   (`["sign_off"]`, ["Try this storm again"]),
   (`["sign_off"]`, ["Host another storm"]),
@@ -57,6 +62,52 @@ test "a question about signing off doesn't carry over to the next storm" {
   }
 
   expect not one.is_visible("Play records until dawn")
+}
+
+test "a reload in the middle of a call finds them still on the phone, and the book as it was" {
+  set_time_limit(120s)
+  tab = open_tab("/")
+  ring(tab, "Marchetti")
+  tab.reload()
+  expect tab.texts(css(".desk h2")) == ["Gina Marchetti at home on North Hill"]
+  expect clock(tab) == "10:10 PM"
+  tab.click("Would you look in on Orpha Ames?")
+  parts = css(".clock, .phone, .desk, .papers li")
+  shown = tab.texts(parts)
+  tab.reload()
+  expect tab.texts(parts) == shown
+    and tab.texts(css(".notepad li span")) == ["Orpha Ames is all right"]
+  tab.press("b")
+  expect tab.texts(css(".penciled")) == ["10:00 PM, Gina Marchetti answered"]
+}
+
+const ways_to_end: List<List<Text>> = [
+  ["Hang up"],
+  [css("#line-1"), "Hold"],
+  ["Phone book", css(".listing", showing: "Thibault")],
+]
+
+test "a call that was ended by hanging up, or by picking up a line, doesn't come back" {
+  set_time_limit(120s)
+  tab = open_tab("/")
+  tab.store(:local, "night", `{"moves":[{"ring":4}]}`)
+  expect tab.has_text(css(".desk"), "Gina")
+  for target in ways_to_end[each(0..ways_to_end.size)] { tab.click(target) }
+  expect not tab.has_text(css(".desk"), "Gina")
+  tab.reload()
+  expect not tab.has_text(css(".desk"), "Gina") and clock(tab) == "10:10 PM"
+}
+
+test "two tabs share the host's own call" {
+  (one, other) = (open_tab("/"), open_tab("/"))
+  ring(one, "Marchetti")
+  wait(1s)
+  other.click("Would you look in on Orpha Ames?")
+  wait(1s)
+  expect one.count(css(".exchange")) == 1 and clock(one) == "10:15 PM"
+  one.press("2")
+  wait(1s)
+  expect other.count(css(".question")) == 0
 }
 
 // Under other rules, the same moves would find other callers on the lines. So they do in another
