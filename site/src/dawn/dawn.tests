@@ -1,5 +1,6 @@
 import json
 import test_tabs { BrowserTab, css, open_tab, wait }
+import ../booth/phone_book { clock, ring }
 import ../station/night { Move, replay }
 import ../station/switchboard { Line }
 import ../town/roster { HouseholdId, families, shelter_at }
@@ -291,4 +292,76 @@ test "the map shows where a driver turned round, even on a false rumor" {
   tab.type("Time of night", "6")
   expect tab.count(css(".turn")) == 0
   expect tab.attribute(css(".followed"), "transform") == spot.translation()
+}
+
+fn orphas_rows(tab: BrowserTab) -> List<Text> {
+  tab.type(css(".roll input[type=search]"), "Orpha")
+  wait(1s)
+  tab.texts(css(".roll tbody tr > *"))
+}
+
+fn story_shown(tab: BrowserTab, household: Str) -> List<Text> {
+  tab.type("Household", household)
+  tab.texts(css(".entries li"))
+}
+
+test "an old person who was fetched is listed once, with the neighbors, and both stories tell of it" {
+  set_time_limit(120s)
+  tab = open_tab("/")
+  ring(tab, "Marchetti")
+  tab.click("Would you look in on Orpha Ames?")
+  expect clock(tab) == "10:15 PM"
+    and tab.texts(css(".notepad li span")) == ["Orpha Ames is all right"]
+  expect tab.count(css(".question")) == 3 and not tab.has_text(css(".questions"), "Orpha")
+  sign_off(tab)
+  expect orphas_rows(tab) == [
+    "Ames, Orpha",
+    "North Hill",
+    "With neighbors",
+    "At the Marchetti house on North Hill",
+    "10 min",
+  ]
+  expect story_shown(tab, "The Marchettis")
+    == ["10:10 PM Looked in on Orpha Ames, who was cold, and fetched Orpha to the Marchetti house."]
+  expect story_shown(tab, "Orpha Ames") == [
+    "10:00 PM No power, and no heat, at the Ames house.",
+    "10:10 PM Was fetched to the Marchetti house by the Marchettis, who had come to look in.",
+  ]
+  expect tab.attribute(css(".followed"), "transform") == position(:indoors(4)).translation()
+}
+
+test "an appeal that's never read out brings nobody to the door" {
+  set_time_limit(120s)
+  tab = open_tab("/")
+  ring(tab, "Hatch")
+  tab.click("Would you look in on Orpha Ames?")
+  expect tab.texts(css(".notepad li span"))
+    == ["Orpha Ames needs checking on, at number 37 on North Hill"]
+  sign_off(tab)
+  expect orphas_rows(tab)
+    == ["Ames, Orpha", "North Hill", "In a cold house", "At home on North Hill", "8 h"]
+  expect story_shown(tab, "Orpha Ames")[1..]
+    == ["10:10 PM The Hatches looked in, and passed on the news."]
+  expect story_shown(tab, "The Marchettis").is_empty()
+}
+
+test "the map traces someone from their own door, even if they were fetched on the stroke of ten" {
+  tab = open_tab("/")
+  for target in [css("#line-1"), "Would you look in on Orpha Ames?"] { tab.click(target) }
+  sign_off(tab)
+  tab.type("Household", "Orpha Ames")
+  points =
+    (tab.attribute(css(".footsteps"), "points") else "").split(' ').list().map(point => "{point}")
+  (home, farm) = (position(:indoors(5)), position(:indoors(0)))
+  expect Set.of(points) == Set.of([home, farm].map(spot => "{spot.x.round()},{spot.y.round()}"))
+  expect tab.attribute(css(".followed"), "transform") == farm.translation()
+}
+
+test "ringing a house at five to six brings dawn" {
+  tab = open_tab("/")
+  moves = List.filled(31, Move.play_record) + [Move.ring(5)]
+  tab.store(:local, "night", "\{\"moves\":{json.encode(moves)}}")
+  expect clock(tab) == "5:55 AM"
+  ring(tab, "Ames, Orpha")
+  expect tab.texts(css("h1")) == ["72 of 145 are warm at sunrise."]
 }

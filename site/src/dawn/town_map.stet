@@ -31,7 +31,7 @@ pub view TownMap(town: Town) {
     }
     if focus.lens == :households {
       <Turns diary={town.households[focus.household].diary}/>
-      <Footsteps trail={town.households[focus.household].trail}/>
+      <Footsteps home={focus.household} trail={town.households[focus.household].trail}/>
     }
     <Residents town={town}/>
   </svg>
@@ -63,14 +63,16 @@ view Building(address: HouseholdId, is_heated: Bool) {
   </g>
 }
 
-view Footsteps(trail: [Snapshot]) {
-  live steps = trail[..playback.frame + 1].map(snapshot => position(snapshot.place))
+// They start from home, which someone who's fetched at ten has left before the first snapshot.
+view Footsteps(home: HouseholdId, trail: [Snapshot]) {
+  live steps =
+    [building(home)] + trail[..playback.frame + 1].map(snapshot => position(snapshot.place))
 
   <polyline
     class="footsteps"
     points={@steps.map(step => "{step.x.round()},{step.y.round()}").join(" ")}
   />
-  <circle class="followed" r="34" transform={@steps[playback.frame].translation()}/>
+  <circle class="followed" r="34" transform={@steps[playback.frame + 1].translation()}/>
 }
 
 // Where they've turned round on a warning, which has no barrier to show for it if it was false.
