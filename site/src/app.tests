@@ -209,6 +209,14 @@ test "the show can be run from the keyboard" {
   expect tab.texts(css(".clock time")) == ["10:35 PM"]
 }
 
+test "the handbook explains ringing out and looking in" {
+  tab = open_tab("/")
+  tab.click("How to host")
+  for words in ["Ring out.", "Have someone look in.", "Open the phone book"] {
+    expect tab.has_text(css("dialog"), words)
+  }
+}
+
 test "the keys do nothing while the handbook is open" {
   tab = open_tab("/")
   tab.click("How to host")

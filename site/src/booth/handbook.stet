@@ -20,6 +20,14 @@ pub view Handbook(on.close) {
         "Every neighborhood has someone with a stove and a tractor, and they'll come sooner if they know where to go."
       </p>
       <p>
+        <strong>"Ring out. "</strong>
+        "Any house in the phone book can be rung, and it takes ten minutes whether or not they answer. Whoever does can go and look, or count a shelter's beds, but has no story for the air. Any move but a question to them ends the call. If the house is already holding, you just pick up its line."
+      </p>
+      <p>
+        <strong>"Have someone look in. "</strong>
+        "The old people who live alone never answer, so ask anyone who's indoors in their neighborhood. That takes five minutes. A neighbor passes on the news, and fetches them if there's a place by the stove or in the shelter. If not, you get an appeal, which nobody hears until you read it out."
+      </p>
+      <p>
         <strong>"Not everyone's listening. "</strong>
         "Batteries die and people doze. A correction may never catch up with the mistake."
       </p>
