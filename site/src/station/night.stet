@@ -95,6 +95,12 @@ pub fn Night.allows(self, move: Move) -> Bool {
     @board.lines[line] is some(call) and @town.place(call.caller) == call.place
   }
 
+  claim if result and move is :ask_answerer(question) {
+    @outgoing is some(call)
+      and @town.place(call.answerer) == :indoors(call.address)
+      and question != :press
+  }
+
   not @is_over() and match move {
     :air(line) | :hang_up(line) => @board.lines[line] is not none
     :ask(line, question) =>
@@ -136,6 +142,16 @@ pub fn Night.play(edit self, move: Move) {
       else => false
     }
   }
+
+  // Ringing leaves the town as ten quiet minutes would, and the host's papers as they were.
+  claim if move is :ring(address) and (old self).allows(move) {
+    identical(@town, after_quiet_ticks((old self).town, min(10, dawn - (old self).town.now) / tick))
+      and @outgoing?.answerer == who_answers(@town, address)
+      and @notes == old @notes
+  }
+
+  // The host's own call outlasts only a question to whoever answered.
+  claim if (old self).allows(move) and move is not :ring(_) | :ask_answerer(_) { @outgoing is none }
 
   if not @allows(move) { return }
   began = @town.now
@@ -209,13 +225,31 @@ fn answer_when_pressed(call: Call, town: Town) -> Fact {
 
 // Takes up the time of a move. Any but a question to whoever answered ends the host's own call.
 fn Night.spend(edit self, move: Move) {
+  claim identical(
+    @town,
+    after_quiet_ticks(old @town, min(move.minutes(), dawn - old @town.now) / tick),
+  )
+
   if move is not :ask_answerer(_) { @outgoing = none }
   talking_to: Line? = if move is :ask(line, _) { line } else { none }
   engaged: HouseholdId? = if move is :ring(address) { address } else { @outgoing?.address }
-  for _ in 0..min(move.minutes(), dawn - @town.now) / tick {
+  for done in 0..min(move.minutes(), dawn - @town.now) / tick {
+    invariant identical(@town, after_quiet_ticks(old @town, done))
+
     pass_time(edit @town, tick)
     @board.advance(@town, talking_to, engaged)
   }
+}
+
+// The town, if it's left alone for so long.
+spec fn after_quiet_ticks(town: Town, count: Int) -> Town {
+  if count <= 0 { town } else { after_one_tick(after_quiet_ticks(town, count - 1)) }
+}
+
+fn after_one_tick(town: Town) -> Town {
+  var later = copy town
+  pass_time(edit later, tick)
+  later
 }
 
 // The station's latest word on a subject.

@@ -22,6 +22,13 @@ pub fn Switchboard.new(town: Town) -> Switchboard {
 // Moves on by one tick. A caller who's talking to the host doesn't hang up, and nobody rings in
 // from the house that's `engaged` on the host's own line.
 pub fn Switchboard.advance(edit self, town: Town, talking_to: Line?, engaged: HouseholdId?) {
+  claim every line: Line {
+    if engaged is some(address) and @lines[line]?.place == :indoors(address) {
+      @lines[line]?.caller == (old @lines)[line]?.caller
+        and @lines[line]?.at == (old @lines)[line]?.at
+    }
+  }
+
   for line in 0..line_count {
     if line == talking_to { continue }
     if edit @lines[line] is some(call) { call.waited += tick }
