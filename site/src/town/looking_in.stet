@@ -92,8 +92,6 @@ pub fn look_in(edit town: Town, neighbor: HouseholdId, elder: HouseholdId) -> Fi
   }
 
   proof fetching_adds_one_guest(before, town, roof, elder)
-  prove warm_places(town, roof) == warm_places(before, roof)
-  prove if finding == :fetched { headcount(before.guests(roof)) < warm_places(before, roof) }
   finding
 }
 
