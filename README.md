@@ -29,7 +29,7 @@ Pick up a line. The clock moves only when you do, and callers hold for up to an 
 
 Dawn compares your night with the same storm and a silent station. You can replay it on a map, follow any household, watch each broadcast spread, and look anyone up in the roll call.
 
-The night is saved in your browser, and your tabs share it. A move in a tab that has fallen behind only catches it up. If the game's rules change, a saved night keeps its clock and its on-air log, though its callers, its notepad and its outcome may differ.
+The night is saved in your browser, even in the middle of a call, and your tabs share it. A move in a tab that has fallen behind only catches it up. If the game's rules change, a saved night keeps its clock and its on-air log, though its callers, its notepad, its phone book and its outcome may differ.
 
 ## Ringing out
 
@@ -53,7 +53,7 @@ Anyone on the phone who's indoors can be asked, once in a call, to look in on th
 | Cold at home otherwise | They stay where they are | An appeal, with the address |
 | Anywhere else, even under the neighbor's roof if that's cold | The neighbor says only that they aren't at home, and nothing changes | None |
 
-In the first three, the neighbor believes what the note says, and both stories tell of the visit at dawn. By the end of its five minutes, the old person has heard every broadcast that the neighbor knew, even one that the neighbor had only just been told. Nobody else hears of the visit until you read the note out. Someone who's fetched is warm from that minute, and so doesn't set out again because of the cold that they've left.
+In the first three, the neighbor believes what the note says, and both stories tell of the visit at dawn. By the end of its five minutes, the old person has heard every broadcast that the neighbor knew, even one that the neighbor had only just been told. Nobody else hears of the visit until you read the note out, though a stove's owner who came back with an appeal acts on it like any other, and may knock again. Someone who's fetched is warm from that minute, and so doesn't set out again because of the cold that they've left.
 
 ## How people act
 
@@ -69,7 +69,7 @@ In the first three, the neighbor believes what the note says, and both stories t
 
 **A household learns of a broadcast only if it was listening then, or a neighbor passes it on.**
 - Proved: airing something reaches exactly the households that are listening. That's never one that's asleep or on foot, or whose radio is switched off, or that's riding in a car whose driver's is, or that's indoors with neither a working radio nor a warm shelter's. Sleep never keeps a worried household from listening in its two hours. Anyone else who knows of it, even someone who rides along, was told, unchanged, by someone who knew earlier and was in the same neighborhood. A question puts nothing on the air. All that does go out is the chosen caller's own story, as they last told it, the opposite of an entry in the log, or the chosen note. Loading a saved night airs again what it aired.
-- Proved: a household's beliefs hold all the broadcasts that reached it, what it last saw of each thing, and nothing else. It can see only how things really stand, and only on the road that it's driving or at the shelter of the neighborhood that it's in. From indoors it can also look at that neighborhood's roads, and at the dam or the power yard if they're there. That a look is at something in view is checked on every call. It can also put someone close by down as safe. A caller who has left takes no more questions.
+- Proved: a household's beliefs hold all the broadcasts that reached it, what it last saw of each thing, and nothing else. It can see only how things really stand, and only on the road that it's driving or at the shelter of the neighborhood that it's in. From indoors it can also look at that neighborhood's roads, and at the dam or the power yard if they're there. That a look is at something in view is checked on every call. It can also put someone close by down as safe, or as needing a visit if they really are cold at home. Anyone on the phone who has left takes no more questions.
 - Proved: a worried relative who's indoors goes to look after two hours, unless their own newest word is that all's well. If no route is found round the roads that they believe closed, they stay where they are. Finding it is only tested. A neighbor knocks or tows only if their own newest word is an appeal.
 - Only tested: that everyone else does count as listening, who talks to whom, when people look around, that callers remember what they report at first hand, that relatives are considered in each tick, and that a neighbor does answer an appeal. So is that nobody rings the station, or fails to, over a broadcast that they missed. Whole nights are played again with broadcasts that nobody hears, and have to come out the same.
 
@@ -79,13 +79,22 @@ In the first three, the neighbor believes what the note says, and both stories t
 - Proved: a driver who's short of halfway, and whose newest word is that the road is closed, drives back from where they are, keeps out of the ditch, and chooses again at the junction.
 - Proved: relatives who leave an old person's house while the old person is in it take them along, if neither is in a party already. No code can part them after that, or put them in different places. A party that asks at a shelter gets in exactly when there's a free bed for each of them.
 - Proved: a move changes no household outside the party that makes it. Talking, looking and keeping the record move nobody, and change nobody's goal. A neighbor's help changes no goal either, and only brings a family, with anyone they've taken along, from their own house to the helper's, or puts their car back on its road.
-- Only tested: which of several shelters wins, that a route is found whenever there is one and is the quickest, and that eyes beat a broadcast from the same minute. So is that a stranded family prefers home and a stranded old person doesn't drive, that a warning is no setback and shows a driver nothing, that a stove has a place for the whole party, and what the stories say. The proofs are about one move, so it's also only tested that each household gets its turn in each tick, and that no code but those steps and a worried relative's setting out moves anyone. An audit checks every departure, junction, warning and choice of shelter in whole nights against a plain model.
+- Only tested: which of several shelters wins, that a route is found whenever there is one and is the quickest, and that eyes beat a broadcast from the same minute. So is that a stranded family prefers home and a stranded old person doesn't drive, that a warning is no setback and shows a driver nothing, that a stove has a place for the whole party, and what the stories say. The proofs are about one move, so it's also only tested that each household gets its turn in each tick, and that no code but those steps, a worried relative's setting out and a neighbor's looking in moves anyone. An audit checks every departure, junction, warning and choice of shelter in whole nights against a plain model.
 
 **Every resident is accounted for exactly once at dawn.**
 - Proved: the roll call lists each resident exactly once, and nobody else. Each line has their household's place and fate, and at dawn those are where it really is and how it really stands. Each of the five totals counts the people with that fate, and they add up to the whole roll.
 - Only tested: that the table, the totals and the map show that roll, and that no dot hides another. So are the replay's earlier minutes, the hours of cold, and the silent night's figures.
 
-The proofs take the town's physics as given. It's only tested which buildings are warm, which roads are open, how many beds are free, and that no shelter is ever overfull. They're about calls that return, so they don't rule out a panic. Indexes and ranges that the compiler can't prove are checked at run time.
+**Ringing a house moves nobody and teaches nobody anything.**
+- Proved: after the ringing, the town is just as ten quiet minutes would have left it, or five if dawn comes first, and the notepad is unchanged. Whoever answers is in that house then, and isn't old. It's the family who live there if they're in, and otherwise the visitors with the lowest address, and there's no answer only if there's nobody like that. They can't be pressed for a story. Any move but a question to them, or ringing again, leaves the host's own line empty. In a tick in which a house is engaged, no new call comes from it.
+- Only tested: that the book is printed in order of address and shows nothing else of the night, which house counts as engaged, and that a house that's holding is picked up and not rung. So is that picking up a line ends the call, and that a night without the new moves plays as it did.
+
+**The host learns only what the person on the phone can see, and an old person learns only broadcasts that their visitor knew.**
+- Proved: looking in finds an old person warm, cold or not at home exactly as the table above says, and if they're not at home it changes nothing. They learn each broadcast that the neighbor had heard by then, and no other. Nobody else learns a broadcast, and only the neighbor sees anything. That it's a neighbor who's indoors in the old person's neighborhood is checked on every call.
+- Proved: someone who's cold at home is fetched exactly when the neighbor's stove or warm shelter has a place free, unless they've been taken along by relatives, which no storm brings about at home. They're then warm, that stove or shelter isn't overfull, and nobody else has moved. Dawn's record still has everyone where they really are.
+- Only tested: which note each finding gives, the words and the stories, that the question is offered once in a call, and that someone who's fetched stays. An audit checks every call and visit in whole nights against a plain model.
+
+The proofs take the town's physics as given. It's only tested which buildings are warm, which roads are open, how many beds are free, and that no shelter or stove is overfull at any point in a whole night. They're about calls that return, so they don't rule out a panic. Indexes and ranges that the compiler can't prove are checked at run time.
 
 Saving is only tested, and so is that careful hosting does better than careless hosting over ten storms. No test listens to the sound.
 
@@ -94,7 +103,7 @@ Saving is only tested, and so is that careful hosting does better than careless 
 - Neighbors are whoever is in the same neighborhood at the time, so travelers carry news with them.
 - A household or a party stays together, and is turned away unless there's a bed for each of them.
 - After two setbacks, a household won't pick another shelter that it has to drive to, unless it's stranded.
-- Old people who live alone have no radio or car, and at home they hear nothing unless someone knocks.
+- Old people who live alone have no radio or car, and at home they hear nothing unless someone knocks or looks in.
 - An old person who's been taken along hears the car radio only while the relatives have it on, and is still left out of the gossip. They aren't counted among those who set out because of a broadcast, since the choice wasn't theirs.
 - A car stays in a ditch until a neighbor with a tractor hears of it.
 - Someone who missed a correction may still ring to object to what they heard.
@@ -106,9 +115,9 @@ Saving is only tested, and so is that careful hosting does better than careless 
 | In site/src | What it has |
 |-|-|
 | town/ | The town and its rules. Start with broadcast.stet, choice.stet and census.stet. conduct.stet says how a household ought to move, for the proofs |
-| station/ | Callers, the switchboard and the host's moves. hosts.tests, decisions.tests and unheard.tests audit whole nights |
+| station/ | Callers, the switchboard, the host's own line and the host's moves. hosts.tests, decisions.tests, dialing.tests and unheard.tests audit whole nights |
 | words/ | What everyone says |
 | game.stet | The night that's being played, and saving it, which saving.tests covers |
 | booth/, dawn/, map/ | The views |
 
-It uses Stet's look, icons, data table, zoomable, tabs, dialog and shortcuts. Toasts were left out because the desk already shows what each move did, and tooltips because every control has its own words, and the map has to work by touch. The household picker is the browser's own select and not a combobox, since the roll call already searches by name.
+It uses Stet's look, icons, data table, zoomable, tabs, dialog, combobox and shortcuts. The phone book is a combobox and not a data table, since it's a list to pick from, and its order settles who answers and so mustn't be sorted. Toasts were left out because the desk already shows what each move did, and tooltips because every control has its own words, and the map has to work by touch. The household picker is the browser's own select and not a combobox, since the roll call already searches by name.
