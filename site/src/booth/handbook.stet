@@ -6,7 +6,8 @@ import ./keys { desk_commands }
 pub view Handbook(on.close) {
   <dialog.Dialog aria-label="How to host" on.close={on.close()}>
     <div class="stack">
-      <h2>"A note from the day host"</h2>
+      // Otherwise the button at the foot gets the focus, and the note opens at its end.
+      <h2 tabindex="-1" autofocus>"A note from the day host"</h2>
       <p>
         <strong>"Make them count their beds. "</strong>
         "“Plenty of room” brings people from all over town. A small number brings only those nearby. The four halls hold the most, if they have heat."
