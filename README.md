@@ -86,13 +86,13 @@ In the first three, the neighbor believes what the note says, and both stories t
 - Only tested: that the table, the totals and the map show that roll, and that no dot hides another. So are the replay's earlier minutes, the hours of cold, and the silent night's figures.
 
 **Ringing a house moves nobody and teaches nobody anything.**
-- Proved: after the ringing, the town is just as ten quiet minutes would have left it, or five if dawn comes first, and the notepad is unchanged. Whoever answers is in that house then, and isn't old. It's the family who live there if they're in, and otherwise the visitors with the lowest address, and there's no answer only if there's nobody like that. They can't be pressed for a story. Any move but a question to them, or ringing again, leaves the host's own line empty. In a tick in which a house is engaged, no new call comes from it.
+- Proved: after the ringing, the town is just as ten quiet minutes would have left it, or five if dawn comes first, and the notepad is unchanged. Whoever answers is in that house then, and isn't old. It's the family who live there if they're in, and otherwise the visitors with the lowest address, and there's no answer only if there's nobody like that. They can't be pressed for a story. The host's own line is empty after any move that isn't ringing a house or a question to whoever answered. In a tick in which a house is engaged, no new call comes from it.
 - Only tested: that the book is printed in order of address and shows nothing else of the night, which house counts as engaged, and that a house that's holding is picked up and not rung. So is that picking up a line ends the call, and that a night without the new moves plays as it did.
 
 **The host learns only what the person on the phone can see, and an old person learns only broadcasts that their visitor knew.**
 - Proved: looking in finds an old person warm, cold or not at home exactly as the table above says, and if they're not at home it changes nothing. They learn each broadcast that the neighbor had heard by then, and no other. Nobody else learns a broadcast, and only the neighbor sees anything. That it's a neighbor who's indoors in the old person's neighborhood is checked on every call.
-- Proved: someone who's cold at home is fetched exactly when the neighbor's stove or warm shelter has a place free, unless they've been taken along by relatives, which no storm brings about at home. They're then warm, that stove or shelter isn't overfull, and nobody else has moved. Dawn's record still has everyone where they really are.
-- Only tested: which note each finding gives, the words and the stories, that the question is offered once in a call, and that someone who's fetched stays. An audit checks every call and visit in whole nights against a plain model.
+- Proved: someone who's cold at home is fetched exactly when the neighbor's stove or warm shelter has a place free, unless relatives have already taken them along. They're then warm, that stove or shelter isn't overfull, and nobody else has moved. Dawn's record still has everyone where they really are.
+- Only tested: which note each finding gives, the words and the stories, that the question is offered once in a call, that someone who's fetched stays, and that the exception for someone who's been taken along never comes up. An audit checks every call and visit in whole nights against a plain model.
 
 The proofs take the town's physics as given. It's only tested which buildings are warm, which roads are open, how many beds are free, and that no shelter or stove is overfull at any point in a whole night. They're about calls that return, so they don't rule out a panic. Indexes and ranges that the compiler can't prove are checked at run time.
 
