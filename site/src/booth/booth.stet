@@ -27,6 +27,7 @@ pub view Booth() {
 
     @shows_book = false
     game.ring(address)
+    if game.night.is_over() { return }
     await next_draw()
     Window.focus("desk")
     Window.scroll_into_view("desk")

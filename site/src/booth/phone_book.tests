@@ -125,6 +125,9 @@ test "on a phone, the book fits, its rows suit a finger, and the call comes into
   expect book.x >= 0.0 and book.x + book.width <= 360.0 and book.y + book.height <= 600.0
   expect not tab.overflows_horizontally(css("[role=listbox]"))
   expect tab.bounding_box(css(".listing", showing: "Keene")).height >= 44.0
+  for _ in 0..20 { tab.press("down") }
+  wait(1s)
+  expect 0.0 <= tab.bounding_box(css(".listing[aria-selected=true]")).y < 560.0
   tab.click(css(".listing", showing: "Varney"))
   wait(1s)
   expect 0.0 <= tab.bounding_box(css(".desk blockquote")).y < 500.0
