@@ -22,6 +22,7 @@ Pick up a line. The clock moves only when you do, and callers hold for up to an 
 | Open the phone book | 0 | B |
 | Ring a house, whether or not anyone answers | 10 | Type a name, and Enter |
 | Read out a note, or a correction from the on-air log | 5 | A, once it's on your desk |
+| Repeat an entry of the on-air log | 5 | A, once it's on your desk |
 | Hang up | 0 | H |
 | Play a record | 15 | R |
 
@@ -31,6 +32,15 @@ Dawn compares your night with the same storm and a silent station. You can repla
 
 The night is saved in your browser, even in the middle of a call, and your tabs share it. A move in a tab that has fallen behind only catches it up. If the game's rules change, a saved night keeps its clock and its on-air log, though its callers, its notepad, its phone book and its outcome may differ.
 
+## Saying it again
+
+Any entry of the on-air log that isn't struck out can be repeated, as often as you like, whether it was a caller, a note or a correction. "Repeat…" puts the script on your desk, which takes no time and doesn't end a call. Reading it is a move like any other.
+
+- **It's the same broadcast, and no newer.** Whoever is listening and had missed it learns it then, and can pass it on. It counts as word from its first airing, so it never outweighs what they've seen since. That's also the time that the script gives, that dawn judges "untrue" by, and that the wait before anyone objects runs from.
+- **Nothing changes for a household that knew it already,** even if it had it only from a neighbor.
+- **The log gets no second entry.** The first keeps its place and adds the time of the latest repeat, which stays if it's later struck out.
+- **Dawn lists it once,** with the time of each repeat. Its figures, its map and the stories take each household once, by how and when they first learned it. So someone who first heard a repeat was "listening", and someone who'd been told before that was "told later".
+
 ## Ringing out
 
 The phone book lists all 54 houses by neighborhood, and marks the shelters and the old people who live alone. Beside each is the time at which you last dialed it, and who answered. It shows nothing else of the night.
@@ -39,7 +49,7 @@ The phone book lists all 54 houses by neighborhood, and marks the shelters and t
 - **If someone in that house is holding,** you pick up their line instead, or the lowest of several. That takes no time, and the book doesn't count it as a try.
 - **Who answers** is settled when the ten minutes end. It's the family who live there, if they're in, and otherwise the visitors who come first in the book. An old person never answers, and no answer sounds the same whatever the reason. A sleeper gets up to answer, and still hears no radio or gossip.
 - **They can look at anything nearby, or look in,** until they leave. They have no story, so they can't be put on air.
-- **The call ends** when you hang up, pick up a line or make any move but a question to them. Opening the book, looking a note over and reloading the page aren't moves.
+- **The call ends** when you hang up, pick up a line or make any move but a question to them. Opening the book, looking a script over and reloading the page aren't moves.
 - **Nobody rings in from that house** while you're ringing it, or talking to it on your own line. A call on one of the six lines keeps nobody else from ringing.
 
 ## Looking in on the old people
