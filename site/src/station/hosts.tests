@@ -254,3 +254,15 @@ test "a night with no ringing out or looking in plays as it did before those mov
     (304, 699, 154120),
   ]
 }
+
+// These figures are from the game as it stood before the host could repeat anything.
+test "a night of notes, corrections and ringing out, with no repeats, plays as it did before" {
+  numbers = List.filled_by(5, i => StormNumber(i + 1))
+  expect numbers.map(number => fingerprint(play_night(number, :erratic))) == [
+    (250, 821, 74950), (336, 961, 171955), (302, 1033, 131510), (343, 1062, 104900),
+    (371, 948, 122585),
+  ]
+  expect numbers.map(number => fingerprint(play_night(number, :ringing_round))) == [
+    (510, 476, 48650), (424, 267, 19710), (484, 530, 53780), (484, 198, 8740), (521, 336, 40620),
+  ]
+}
