@@ -11,18 +11,24 @@ pub type Source = radio | neighbor(Chat)
 
 pub data Hearing { at: Int, source: Source }
 
+// A later airing of a broadcast, and everyone who was listening to it.
+pub data Repeat { at: Int, audience: List<HouseholdId> }
+
 // Only this file can add to `hearings`, so the claim below binds all the rest of the program.
 pub type Broadcast {
   pub readonly fact: Fact,
   pub readonly at: Int,
   pub readonly audience: List<HouseholdId>,
+  pub readonly repeats: List<Repeat> = [],
   pub readonly hearings: Map<HouseholdId, Hearing>,
 }
-  // Whoever knows of it was listening then, or was told by a neighbor who knew of it earlier. Each
-  // teller is strictly earlier, so every chain of gossip leads back to a radio.
+  // Whoever knows of it was listening when it was aired or repeated, or was told by a neighbor who
+  // knew of it earlier. Each teller is strictly earlier, so every chain of gossip leads back to a
+  // radio.
   claim every id, hearing in @hearings {
     match hearing.source {
-      :radio => @audience.has(id) and hearing.at == @at
+      :radio => (@audience.has(id) and hearing.at == @at)
+        or any repeat in @repeats { repeat.audience.has(id) and hearing.at == repeat.at }
       :neighbor(chat) => chat.hearer == id
         and are_neighbors(chat.teller_place, chat.hearer_place)
         and @hearings.get(chat.teller) is some(earlier)
@@ -49,6 +55,14 @@ pub fn Broadcast.report(self) -> Report {
   claim result.fact == @fact and result.at == @at
 
   Report { fact: @fact, at: @at }
+}
+
+// Those who knew of it already keep the hearing by which they first learned it.
+pub fn Broadcast.repeat(edit self, now: Int, audience: List<HouseholdId>) {
+  @repeats.push(Repeat { at: now, audience })
+  for id in audience {
+    if not @hearings.has(id) { @hearings[id] = Hearing { at: now, source: :radio } }
+  }
 }
 
 // This does nothing unless the two are neighbors, and the teller knew before now.

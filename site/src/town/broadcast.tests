@@ -34,3 +34,22 @@ test "two cars on the same road aren't neighbors" {
   news.pass_on(Chat { teller: 1, teller_place: on_road, hearer: 2, hearer_place: on_road }, 5)
   expect not news.has_reached(2)
 }
+
+test "a repeat adds those who had missed it, and leaves the rest as they first learned it" {
+  var news = Broadcast(:flood(true), 0, [1])
+  news.pass_on(at_home(1, 2), 5)
+  news.repeat(30, [1, 2, 3])
+  news.repeat(45, [3, 4])
+  expect news.hearings.map((id, hearing) => (id, hearing.at, hearing.source == :radio))
+    == [(1, 0, true), (2, 5, false), (3, 30, true), (4, 45, true)]
+  expect reports_heard([news], 4) == [Report { fact: :flood(true), at: 0 }]
+}
+
+test "what's learned from a repeat is passed on, and is no newer for that" {
+  var news = Broadcast(:flood(true), 0, [])
+  news.repeat(30, [1])
+  news.pass_on(at_home(1, 2), 30)
+  expect not news.has_reached(2)
+  news.pass_on(at_home(1, 2), 35)
+  expect reports_heard([news], 2) == [Report { fact: :flood(true), at: 0 }]
+}

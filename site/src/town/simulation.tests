@@ -1,4 +1,5 @@
 import ./roster { shelter_at }
+import ./sight { look }
 import ./staging { blackout, events }
 
 // These are parts of a tick, so that an audit can stop just before each household's move.
@@ -75,4 +76,33 @@ test "neighbors notice a shelter's windows now and then, but those who live alon
   pass_time(edit town, dawn)
   noticed = every_household.filter(id => shelter_at(id) is none and not town.seen[id].is_empty())
   expect 0 < noticed.size < 36 and not noticed.any(is_elder)
+}
+
+test "a repeat reaches a radio that's been switched on since, but not one that's still off" {
+  var storm = blackout()
+  storm.traits[1].half_hours_switched_off = [0]
+  storm.traits[2].half_hours_switched_off = [0, 1]
+  var town = nightfall(storm)
+  town.air(:flood(true))
+  town.now = 30
+  town.repeat(0)
+  expect town.beliefs(1).fears_flood() and not town.beliefs(2).fears_flood()
+  expect town.broadcasts.map(sent => (sent.at, sent.fact)) == [(0, :flood(true))]
+}
+
+test "a repeat outweighs what was seen before its first airing, and nothing seen from then on" {
+  var storm = blackout()
+  storm.traits[1].half_hours_switched_off = [0]
+  var town = nightfall(storm)
+  looked_at = each(5, 10, 15, 30)
+  for minute in 0..=30 by 5 {
+    town.now = minute
+    if minute == looked_at { _ = look(edit town, 1, :road(:ridge_road)) }
+    if minute == 10 { town.air(:road(:ridge_road, false)) }
+  }
+
+  expect not town.broadcasts[0].has_reached(1)
+  town.repeat(0)
+  expect town.broadcasts[0].has_reached(1)
+  expect town.beliefs(1).holds(:road(:ridge_road, looked_at >= 10))
 }

@@ -28,7 +28,7 @@ pub type Town {
   pub readonly seen: Sightings,
   pub readonly companions: Companions,
 }
-  claim every method except [air, tell] { identical(@broadcasts, old @broadcasts) }
+  claim every method except [air, repeat, tell] { identical(@broadcasts, old @broadcasts) }
   claim every method except [see] { @seen == old @seen }
   claim every method except [take_along] { @companions == old @companions }
   // A party is never apart, whatever moves it.
@@ -203,7 +203,7 @@ pub fn Town.beliefs(self, id: HouseholdId) -> Beliefs {
   Beliefs { reports: reports_heard(@broadcasts, id) + @seen[id] }
 }
 
-// This and `tell` are the only two ways for a broadcast to reach anyone.
+// This, `repeat` and `tell` are the only ways for a broadcast to reach anyone.
 pub fn Town.air(edit self, fact: Fact) {
   spec count = old @broadcasts.size
   claim @broadcasts.size == count + 1 and @broadcasts[..count] == old @broadcasts
@@ -216,6 +216,18 @@ pub fn Town.air(edit self, fact: Fact) {
     (old self).has_working_radio(id) or not @broadcasts[count].has_reached(id)
   }
 
+  @broadcasts.push(Broadcast(fact, @now, @listeners()))
+}
+
+// Airs a broadcast again, for those who missed it.
+pub fn Town.repeat(edit self, index: Int) {
+  audience = @listeners()
+  @broadcasts[index].repeat(@now, audience)
+}
+
+fn Town.listeners(self) -> List<HouseholdId> {
+  claim every id: HouseholdId { result.has(id) == @is_listening(id) }
+
   var audience = List<HouseholdId>()
   for id in 0..household_count {
     invariant every other: HouseholdId {
@@ -225,7 +237,7 @@ pub fn Town.air(edit self, fact: Fact) {
     if @is_listening(id) { audience.push(id) }
   }
 
-  @broadcasts.push(Broadcast(fact, @now, audience))
+  audience
 }
 
 // One household passes on every broadcast that it knows of, in a talk that lasts for `minutes`.
