@@ -87,7 +87,7 @@ pub fn play(move: Move) {
   if was_behind() or not @night.allows(move) { return }
   @desk = match move {
     :ask(line, _) => :call(line)
-    :air(_) | :correct(_) | :read_note(_) => :aired
+    :air(_) | :correct(_) | :repeat(_) | :read_note(_) => :aired
     :ring(_) => :no_answer
     :ask_answerer(_) => :outgoing
     :hang_up(_) | :ring_off => :hung_up

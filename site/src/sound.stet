@@ -17,7 +17,7 @@ pub fn toggle() {
 
 pub fn accompany(move: Move) {
   match move {
-    :air(_) | :read_note(_) => play_tune([-2, 7, 3])
+    :air(_) | :repeat(_) | :read_note(_) => play_tune([-2, 7, 3])
     :correct(_) => play_tune([7, 3, 7, 3])
     :ring(_) => play_tune([0, 2, 0, 2, 0, 2])
     :ask(_, _) | :ask_answerer(_) => play_tune([-9])

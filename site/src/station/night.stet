@@ -18,6 +18,7 @@ pub type Move =
   | ask(Line, Question)
   | hang_up(Line)
   | correct(segment: Int)
+  | repeat(segment: Int)
   | read_note(note: Int)
   | ring(address: HouseholdId)
   | ask_answerer(Question)
@@ -30,19 +31,19 @@ Move is Json
 pub fn Move.minutes(self) -> Int {
   match self {
     :hang_up(_) | :ring_off => 0
-    :ask(_, _) | :ask_answerer(_) | :correct(_) | :read_note(_) => 5
+    :ask(_, _) | :ask_answerer(_) | :correct(_) | :repeat(_) | :read_note(_) => 5
     :ring(_) => 10
     :air(_) | :play_record => 15
     :sign_off => dawn
   }
 }
 
-pub fn Move.goes_on_air(self) -> Bool { self is :air(_) | :correct(_) | :read_note(_) }
+pub fn Move.goes_on_air(self) -> Bool { self is :air(_) | :correct(_) | :repeat(_) | :read_note(_) }
 
 pub type Voice = caller(Call) | correction | bulletin
 
 // The station's own record of a broadcast, which can't say who heard it.
-pub data Segment { at: Int, fact: Fact, voice: Voice }
+pub data Segment { at: Int, fact: Fact, voice: Voice, last_repeated_at: Int? = none }
 
 // What a caller saw when the host asked them to look, or to look in on someone.
 pub data Note { at: Int, fact: Fact, witness: HouseholdId, was_read: Bool = false }
@@ -65,20 +66,26 @@ pub fn Night.new(take storm: Storm) -> Night {
 // `aired` has what went out at each move that went on air, by the move's position in the list.
 pub fn replay(number: StormNumber, moves: [Move], aired: Map<Int, Fact> = Map()) -> Night {
   var night = Night(Storm(number))
-  for i, move in moves { night.repeat(move, aired.get(i)) }
+  for i, move in moves { night.redo(move, aired.get(i)) }
   night
 }
 
 // A move that was saved under other rules may find someone else on the line, or nobody. It still
-// takes as long as it did, and airs what it aired then.
-fn Night.repeat(edit self, move: Move, aired: Fact?) {
-  claim if aired is some(fact) and move.goes_on_air() and not (old self).is_over() {
+// takes as long as it did, and airs what it aired then. A repeat that can't find its entry airs
+// nothing, since airing it afresh would make it newer.
+fn Night.redo(edit self, move: Move, aired: Fact?) {
+  claim if aired is some(fact)
+      and move is :air(_) | :correct(_) | :read_note(_)
+      and not (old self).is_over() {
     Town.air(fact: fact) called and Town.air.calls.size == 1
   }
 
   if @is_over() { return }
   if move.goes_on_air() and aired is some(fact) and @message(move) != fact {
-    @broadcast(fact, if move is :correct(_) { :correction } else { :bulletin })
+    if move is not :repeat(_) {
+      @broadcast(fact, if move is :correct(_) { :correction } else { :bulletin })
+    }
+
     @spend(move)
   } else if move is :ask(_, _) | :ring(_) | :ask_answerer(_) and not @allows(move) {
     @spend(move)
@@ -105,7 +112,8 @@ pub fn Night.allows(self, move: Move) -> Bool {
     :air(line) | :hang_up(line) => @board.lines[line] is not none
     :ask(line, question) =>
       @board.lines[line] is some(call) and call.open_questions(@town).has(question)
-    :correct(segment) => 0 <= segment < @log.size and not is_superseded(@town.broadcasts, segment)
+    :correct(segment) | :repeat(segment) =>
+      0 <= segment < @log.size and not is_superseded(@town.broadcasts, segment)
     :read_note(index) => @notes.get(index) is some(note) and not note.was_read
     :ring(address) => @board.line_from(address, @town) is none
     :ask_answerer(question) => @outgoing is some(call) and call.open_questions(@town).has(question)
@@ -120,6 +128,7 @@ pub fn Night.message(self, move: Move) -> Fact? {
   match move {
     :air(line) => @board.lines[line]?.message()
     :correct(segment) => @log[segment].fact.correction()
+    :repeat(segment) => @log[segment].fact
     :read_note(index) => @notes[index].fact
     :ask(_, _) | :hang_up(_) | :ring(_) | :ask_answerer(_) | :ring_off | :play_record | :sign_off =>
       none
@@ -155,10 +164,11 @@ pub fn Night.play(edit self, move: Move) {
 
   if not @allows(move) { return }
   began = @town.now
-  if @message(move) is some(fact) { @broadcast(fact, @voice(move)) }
+  if move is not :repeat(_) and @message(move) is some(fact) { @broadcast(fact, @voice(move)) }
   match move {
     :air(line) | :hang_up(line) => @board.hang_up(line)
     :ask(line, question) => @ask(line, question)
+    :repeat(segment) => @repeat(segment)
     :read_note(index) => @notes[index].was_read = true
     :ask_answerer(question) => @ask_answerer(question)
     :correct(_) | :ring(_) | :ring_off | :play_record | :sign_off => {}
@@ -178,6 +188,11 @@ fn Night.connect(edit self, address: HouseholdId, dialed_at: Int) {
 fn Night.broadcast(edit self, take fact: Fact, take voice: Voice) {
   @town.air(fact)
   @log.push(Segment { at: @town.now, fact, voice })
+}
+
+fn Night.repeat(edit self, segment: Int) {
+  @town.repeat(segment)
+  @log[segment].last_repeated_at = @town.now
 }
 
 fn Night.voice(self, move: Move) -> Voice {
