@@ -267,8 +267,9 @@ pub fn repeat_looks(edit town: Town, notes: [Note]) {
 pub fn audit_decisions(played: Town, notes: [Note]) {
   var town = nightfall(played.storm)
   while town.now < played.now {
-    for broadcast in played.broadcasts {
+    for index, broadcast in played.broadcasts {
       if broadcast.at == town.now { town.air(broadcast.fact) }
+      if broadcast.repeats.any(repeat => repeat.at == town.now) { town.repeat(index) }
     }
 
     repeat_looks(edit town, notes)

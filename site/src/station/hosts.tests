@@ -12,9 +12,10 @@ import ./call { Call }
 import ./decisions { audit_decisions }
 import ./dialing { audit_dialing }
 import ./night { Move, Night, Note }
+import ./repeating { audit_repeat }
 import ./switchboard { Line, line_count }
 
-pub type Host = careless | careful | erratic | ringing_round
+pub type Host = careless | careful | erratic | ringing_round | repetitive
 
 fn most_pressing_line(night: Night, host: Host) -> Line? {
   lines = List
@@ -66,15 +67,21 @@ pub fn play_and_keep_notes(number: StormNumber, host: Host) -> (Night, List<Note
       move = match host {
         :careless => :air(line)
         :careful => careful_move(line, call)
-        :erratic | :ringing_round => whims[rng.below(whims.size)]
+        :erratic | :ringing_round | :repetitive => whims[rng.below(whims.size)]
       }
     }
 
-    if host == :ringing_round and dialing_move(night, edit rng) is some(dialing) { move = dialing }
+    if host is :ringing_round | :repetitive and dialing_move(night, edit rng) is some(dialing) {
+      move = dialing
+    }
+
+    if host == :repetitive and rng.below(3) == 0 { move = :repeat(rng.below(night.log.size + 1)) }
     if not night.allows(move) { continue }
     began = night.town.now
     if move is :ring(_) | :ask_answerer(_) | :ask(_, :look_in(_)) {
       audit_dialing(edit night, move)
+    } else if move is :repeat(index) {
+      audit_repeat(edit night, index)
     } else {
       night.play(move)
     }
@@ -116,8 +123,15 @@ fn could_listen(town: Town, id: HouseholdId, minute: Int) -> Bool {
 
 fn audit_hearings(town: Town) {
   for broadcast in town.broadcasts {
+    airings = [broadcast.at] + broadcast.repeats.map(repeat => repeat.at)
     for id in 0..54 {
-      expect (broadcast.hearings.get(id)?.source == :radio) == could_listen(town, id, broadcast.at)
+      // They have it from their first chance to listen, unless a neighbor had told them by then.
+      first_chance = airings.first_where(minute => could_listen(town, id, minute))
+      if broadcast.hearings.get(id) is some(hearing) and hearing.source != :radio {
+        expect hearing.at > broadcast.at and hearing.at <= (first_chance else hearing.at)
+      } else {
+        expect broadcast.hearings.get(id)?.at == first_chance
+      }
     }
 
     for id, hearing in broadcast.hearings {

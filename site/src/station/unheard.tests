@@ -26,6 +26,15 @@ fn noise(edit rng: Rng, storm: Storm) -> List<Fact> {
   ]
 }
 
+// Repeats whatever was repeated in this minute of the night that was played.
+fn repeat_broadcasts(edit town: Town, played: Town) {
+  for broadcast in played.broadcasts {
+    if not broadcast.repeats.any(repeat => repeat.at == town.now) { continue }
+    index = town.broadcasts.find_where(sent => sent.report() == broadcast.report())
+    town.repeat(index else panic("it was aired here too"))
+  }
+}
+
 test "broadcasts that nobody hears change nobody's night, and nobody's calls" (
   number: StormNumber,
   host: Host,
@@ -38,6 +47,8 @@ test "broadcasts that nobody hears change nobody's night, and nobody's calls" (
       noisy.air(segment.fact)
     }
 
+    repeat_broadcasts(edit quiet, night.town)
+    repeat_broadcasts(edit noisy, night.town)
     repeat_looks(edit quiet, notes)
     repeat_looks(edit noisy, notes)
     facts = noise(edit rng, noisy.storm)
