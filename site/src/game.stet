@@ -9,14 +9,14 @@ import ./town/facts { Fact }
 import ./town/roster { HouseholdId }
 import ./town/storm { Storm, StormNumber }
 
-// A script is a correction or a note that the host is looking over, before deciding to read it.
+// A script is a correction, a repeat or a note that the host is looking over before reading it.
 pub type Desk =
   | welcome
   | call(Line)
   | outgoing
   | no_answer
   | script(Move)
-  | aired
+  | aired(segment: Int)
   | record(started_at: Int)
   | hung_up
   | idle
@@ -87,7 +87,8 @@ pub fn play(move: Move) {
   if was_behind() or not @night.allows(move) { return }
   @desk = match move {
     :ask(line, _) => :call(line)
-    :air(_) | :correct(_) | :repeat(_) | :read_note(_) => :aired
+    :air(_) | :correct(_) | :read_note(_) => :aired(@night.log.size)
+    :repeat(segment) => :aired(segment)
     :ring(_) => :no_answer
     :ask_answerer(_) => :outgoing
     :hang_up(_) | :ring_off => :hung_up

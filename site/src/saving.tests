@@ -19,6 +19,7 @@ const ways_to_save: List<(Text, List<Text>)> = [
   (`[]`, [css("#line-1"), "Hang up"]),
   (`[]`, [css("#line-1"), "Can you see Ridge Road?"]),
   (`[{"air":2}]`, ["Correct: Ridge Road is closed", "Read it on air"]),
+  (`[{"air":2}]`, ["Repeat: Ridge Road is closed", "Read it on air"]),
   (`[]`, ["Phone book", css(".listing", showing: "Marchetti")]),
   (`[{"ring":4}]`, ["Would you look in on Orpha Ames?"]),
   (`[{"ring":4}]`, ["Hang up"]),
@@ -147,6 +148,29 @@ test "whoever is on the lines after a reload, the clock and the on-air log are a
   shown = tab.texts(everything)
   tab.reload()
   expect tab.texts(everything) == shown
+}
+
+test "a repeat is still a repeat of the same words, whoever is on the lines after a reload" {
+  tab = open_tab("/")
+  for key in ["4", "a"] { tab.press(key) }
+  for target in ["Repeat: Cider Lane is closed", "Read it on air"] { tab.click(target) }
+  reload_with_other_callers(tab, 2)
+  expect tab.texts(css(".air-log li :is(small, span)"))
+    == ["10:00 PM · repeated 10:15 PM", "Cider Lane is closed"]
+  expect clock(tab) == "10:20 PM"
+}
+
+test "two tabs that both have a repeat on the desk read it only once" {
+  (one, other) = (open_tab("/"), open_tab("/"))
+  for key in ["4", "a"] { one.press(key) }
+  wait(1s)
+  one.click("Repeat: Cider Lane is closed")
+  other.click("Repeat: Cider Lane is closed")
+  one.press("a")
+  other.press("a")
+  wait(1s)
+  expect clock(one) == "10:20 PM" and clock(other) == "10:20 PM"
+  expect other.texts(css(".air-log small")) == ["10:00 PM · repeated 10:15 PM"]
 }
 
 // This was saved by the game as it stood before people acted on what they know.

@@ -47,7 +47,7 @@ pub view Booth() {
         <h1>"The Ice Storm Call-In"</h1>
         <p class="eyebrow">"WTMK 1240 AM · Tamarack Falls"</p>
       </hgroup>
-      <span class="sign" class.lit={game.desk == :aired} aria-hidden="true">"ON AIR"</span>
+      <span class="sign" class.lit={game.desk is :aired(_)} aria-hidden="true">"ON AIR"</span>
       <p class="clock">
         <time>{time_of_night(@now)}</time><small>"{duration(dawn - @now)} to dawn"</small>
       </p>

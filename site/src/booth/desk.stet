@@ -10,7 +10,9 @@ import ../town/facts { Fact }
 import ../words/dialogue { greeting, opening }
 import ../words/names { full_name, whereabouts }
 import ../words/questions { reply, wording }
-import ../words/scripts { bulletin_script, correction_script, headline, record_at, statement }
+import ../words/scripts {
+  bulletin_script, correction_script, headline, record_at, repeat_script, statement,
+}
 import ./props { Microphone, Turntable }
 
 pub view Desk() {
@@ -34,7 +36,9 @@ pub view Desk() {
           detail="It rings and rings, and nobody picks up."
         />
         :script(move) => <Script move={move}/>
-        :aired => if game.night.log.last() is some(segment) { <Aired segment={segment}/> }
+        :aired(index) => if game.night.log.get(index) is some(segment) {
+          <Aired segment={segment}/>
+        }
         :record(started_at) => <Interlude title="Now playing" detail={record_at(started_at)}/>
         :idle => <Interlude title="Take a breath." detail="The clock waits until you make a move."/>
         :hung_up => <Interlude title="Click." detail="Nobody else heard a word of that."/>
@@ -148,6 +152,9 @@ view Script(move: Move) {
         if move is :correct(index) {
           "“{correction_script(game.night.log[index].fact.correction())}”"
         }
+        if move is :repeat(index) {
+          "“{repeat_script(game.night.log[index].fact, game.night.log[index].at)}”"
+        }
         if move is :read_note(index) { "“{bulletin_script(game.night.notes[index].fact)}”" }
       </p>
     </div>
@@ -162,10 +169,13 @@ view Aired(segment: Segment) {
   <div class="with-prop">
     <Microphone is_live={true}/>
     <div>
-      <p class="eyebrow live">"On air at {time_of_night(segment.at)}"</p>
+      <p class="eyebrow live">
+        "On air at {time_of_night(segment.last_repeated_at else segment.at)}"
+      </p>
       <h2>{headline(segment.fact)}</h2>
       <p class="script">
         match segment.voice {
+          _ if segment.last_repeated_at is not none => "“{repeat_script(segment.fact, segment.at)}”"
           :caller(
             call
           ) => "“That was {full_name(call.caller)}, {whereabouts(call.caller, call.place)}. You're listening to WTMK. Stay with us.”"

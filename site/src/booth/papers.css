@@ -10,7 +10,10 @@ p, small, s { color: var(--dim) }
 ul { padding: 0 }
 li { display: grid; grid-template-columns: 1fr auto; gap: 0 8px; margin: 0; padding: 6px 0; border-top: 1px solid var(--edge); animation: appear 0.4s }
 li > * { grid-column: 1 }
-li button { grid-area: 1 / 2 / 3; align-self: center }
+li > button { grid-area: 1 / 2 / 3; align-self: center }
+li .row { --gap: 6px; margin-top: 4px }
+li .row button { padding-inline: 6px }
+time { white-space: nowrap }
 
 @media (max-width: 1050px) {
   .papers { contain: none }

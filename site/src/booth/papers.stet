@@ -42,7 +42,7 @@ view AirLog() {
   <section class="panel air-log">
     <h2 class="eyebrow">"On-air log"</h2>
     if game.night.log.is_empty() {
-      <p>"Nothing yet. If you air something wrong, you can correct it here."</p>
+      <p>"Nothing yet. Once you've aired something, you can repeat or correct it here."</p>
     }
     <ul>
       for i, segment in reverse game.night.log key i { <LogEntry index={i} segment={segment}/> }
@@ -55,18 +55,30 @@ view LogEntry(index: Int, segment: Segment) {
     <small>
       {time_of_night(segment.at)}
       if segment.voice == :correction { " · correction" }
+      if segment.last_repeated_at is some(minute) {
+        " · " <time>"repeated {time_of_night(minute)}"</time>
+      }
     </small>
     if is_superseded(game.night.town.broadcasts, index) {
       <s>{headline(segment.fact)}</s>
     } else {
       <span>{headline(segment.fact)}</span>
-      <button
-        class="small"
-        aria-label="Correct: {headline(segment.fact)}"
-        on.click={game.prepare(:correct(index))}
-      >
-        "Correct…"
-      </button>
+      <div class="row">
+        <button
+          class="small"
+          aria-label="Correct: {headline(segment.fact)}"
+          on.click={game.prepare(:correct(index))}
+        >
+          "Correct…"
+        </button>
+        <button
+          class="small"
+          aria-label="Repeat: {headline(segment.fact)}"
+          on.click={game.prepare(:repeat(index))}
+        >
+          "Repeat…"
+        </button>
+      </div>
     }
   </li>
 }

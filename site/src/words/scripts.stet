@@ -1,4 +1,5 @@
 // Facts in the station's own words: short for the log, and in full for the microphone.
+import ../town/clock { time_of_night }
 import ../town/facts { Fact, Space, Subject, Welfare }
 import ../town/roster { HouseholdId, home_area, size }
 import ./names { capitalized, household_name, in_area }
@@ -58,6 +59,10 @@ pub fn correction_script(corrected: Fact) -> Text {
 
 pub fn bulletin_script(fact: Fact) -> Text {
   "This just in, from someone who went and looked: {statement(fact)}. Pass that along next door."
+}
+
+pub fn repeat_script(fact: Fact, first_aired_at: Int) -> Text {
+  "Once more, for those who missed it at {time_of_night(first_aired_at)}: {statement(fact)}."
 }
 
 const records: List<Text> = [
