@@ -32,6 +32,11 @@ pub view BroadcastList(town: Town) {
             {headline(broadcast.fact)}
             if was_false(broadcast, town.storm) { " " <span class="badge danger">"untrue"</span> }
           </span>
+          if not broadcast.repeats.is_empty() {
+            <small>
+              "repeated {broadcast.repeats.map(repeat => time_of_night(repeat.at)).join(", ")}"
+            </small>
+          }
           <small>{describe(reach(town, index))}</small>
         </button>
       </li>

@@ -1,9 +1,10 @@
 import json
 import test_tabs { BrowserTab, css, open_tab, wait }
+import ../booth/papers { repeat_gym }
 import ../booth/phone_book { clock, ring }
 import ../station/night { Move, replay }
 import ../station/switchboard { Line }
-import ../town/roster { HouseholdId, families, shelter_at }
+import ../town/roster { HouseholdId, every_household, families, shelter_at }
 import ../town/routes { Leg }
 import ../town/town { Town }
 import ../words/names { capitalized, whereabouts }
@@ -364,4 +365,67 @@ test "ringing a house at five to six brings dawn" {
   expect clock(tab) == "5:55 AM"
   ring(tab, "Ames, Orpha")
   expect tab.texts(css("h1")) == ["72 of 145 are warm at sunrise."]
+}
+
+fn host_a_show_with_a_repeat() -> BrowserTab {
+  tab = open_tab("/")
+  for key in ["5", "a", "r"] { tab.press(key) }
+  for target in [repeat_gym, "Read it on air"] { tab.click(target) }
+  sign_off(tab)
+  tab
+}
+
+test "a story tells of a repeated broadcast once, when they first learned it" {
+  tab = host_a_show_with_a_repeat()
+  tab.click("Show everything they heard")
+  news = "that the school gym has plenty of room."
+  sorensens = story_shown(tab, "The Sorensens")
+  expect sorensens.filter(line => line.ends_with(news)) == ["10:30 PM Heard on the radio {news}"]
+  expect sorensens.has("10:35 PM Set out for the school gym.")
+  expect story_shown(tab, "The Delgados").filter(line => line.ends_with(news))
+    == ["10:00 PM Heard on the radio {news}"]
+}
+
+test "a repeated broadcast has one row, and its figures and its map count each household once" {
+  (tab, town) =
+    (host_a_show_with_a_repeat(), replay(1, [:air(4), :play_record, :repeat(0), :sign_off]).town)
+  (offer, sorensens, delgados) = (town.broadcasts[0], 2, 7)
+  again = offer.repeats[0].audience
+  expect again.has(sorensens) and not offer.audience.has(sorensens)
+  expect again.has(delgados) and offer.audience.has(delgados)
+
+  before = replay(1, [:air(4), :play_record]).town.broadcasts[0]
+  at_first = count_people(id => offer.audience.has(id))
+  caught_up = count_people(id => again.has(id) and not before.has_reached(id))
+  expect caught_up == 14
+  listening = at_first + caught_up
+  told = count_people(id => offer.has_reached(id)) - listening
+  sent = every_household.filter(
+    id => town.households[id].diary.any(entry => entry.event == :set_out(:shelter(:gym), 0))
+  )
+  expect sent.has(sorensens)
+
+  tab.click("Your broadcasts")
+  expect tab.texts(css(".entries button > *")) == [
+    "10:00 PM",
+    "The school gym has plenty of room",
+    "repeated 10:30 PM",
+    "{listening} listening, {told} told later, {count_people(id => sent.has(id))} set out",
+  ]
+  for (frame, by_radio) in [(5, at_first), (6, listening), (96, listening)] {
+    tab.type("Time of night", "{frame}")
+    expect tab.count(css(".resident.by-radio")) == by_radio
+  }
+
+  expect tab.count(css(".resident.by-neighbor")) == told and tab.count(css(".resident")) == 145
+}
+
+test "a repeat at five to six brings dawn, which lists the time of each repeat" {
+  tab = open_tab("/")
+  moves = [Move.air(4), :repeat(0), :repeat(0)] + List.filled(30, Move.play_record)
+  tab.store(:local, "night", "\{\"moves\":{json.encode(moves)}}")
+  expect clock(tab) == "5:55 AM"
+  for target in [repeat_gym, "Read it on air", "Your broadcasts"] { tab.click(target) }
+  expect tab.texts(css(".timeline time")) == ["6:00 AM"] and tab.count(css(".entries li")) == 1
+  expect tab.texts(css(".entries small"))[0] == "repeated 10:15 PM, 10:20 PM, 5:55 AM"
 }

@@ -21,3 +21,27 @@ test "a broadcast's reach counts those who listened, were told and set out" {
   // By dawn it has reached all 145 people but the nine who live alone.
   expect reach(town, 0) == Reach { listened: 18, were_told: 118, set_out: 4 }
 }
+
+test "a repeat counts those who first heard it as listening, but not those who'd been told" {
+  var storm = blackout()
+  for id in [1, 2] { storm.traits[id].half_hours_switched_off = [0] }
+  var town = nightfall(storm)
+  town.air(:power(false))
+  town.now = 30
+  town.tell(0, 1)
+
+  // The four Keenes have been told, and the three Sorensens haven't.
+  expect reach(town, 0) == Reach { listened: 138, were_told: 4, set_out: 0 }
+  town.repeat(0)
+  expect reach(town, 0) == Reach { listened: 141, were_told: 4, set_out: 0 }
+}
+
+test "a broadcast that was true at first isn't called untrue for being repeated too late" {
+  var storm = blackout()
+  storm.road_closes_at[:causeway] = 20
+  var town = nightfall(storm)
+  town.air(:road(:causeway, true))
+  pass_time(edit town, 30)
+  town.repeat(0)
+  expect not was_false(town.broadcasts[0], storm)
+}
