@@ -209,11 +209,11 @@ test "the show can be run from the keyboard" {
   expect tab.texts(css(".clock time")) == ["10:35 PM"]
 }
 
-test "the handbook opens at its top, and explains ringing out and looking in" {
+test "the handbook opens at its top, and explains ringing out, looking in and repeating" {
   tab = open_tab("/")
   tab.click("How to host")
   expect tab.is_focused(css("dialog h2"))
-  for words in ["Ring out.", "Have someone look in.", "Open the phone book"] {
+  for words in ["Ring out.", "Have someone look in.", "Say it again.", "Open the phone book"] {
     expect tab.has_text(css("dialog"), words)
   }
 }

@@ -32,6 +32,10 @@ pub view Handbook(on.close) {
         <strong>"Not everyone's listening. "</strong>
         "Batteries die and people doze. A correction may never catch up with the mistake."
       </p>
+      <p>
+        <strong>"Say it again. "</strong>
+        "“Repeat…” in the on-air log reads an entry out once more, for those who missed it. That takes five minutes, and you can do it as often as you like, unless the entry is struck out. It's still old news, so anyone who has seen otherwise since will believe their own eyes."
+      </p>
       <p>"Callers hold for up to an hour. The keys 1 to 6 pick up a line."</p>
       <shortcuts.Sheet commands={desk_commands}/>
       <button on.click={on.close()}>"Back to the phones"</button>
