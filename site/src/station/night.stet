@@ -80,6 +80,8 @@ fn Night.redo(edit self, move: Move, aired: Fact?) {
     Town.air(fact: fact) called and Town.air.calls.size == 1
   }
 
+  claim if move is :repeat(_) { Town.air never called }
+
   if @is_over() { return }
   if move.goes_on_air() and aired is some(fact) and @message(move) != fact {
     if move is not :repeat(_) {
@@ -149,6 +151,20 @@ pub fn Night.play(edit self, move: Move) {
         (old self).log.get(index) is some(segment) and fact.contradicts(segment.fact)
       :read_note(index) => (old self).notes.get(index)?.fact == fact
       else => false
+    }
+  }
+
+  // Only a repeat repeats anything, and it's the chosen entry, which isn't struck out.
+  claim Town.repeat.calls.size == if (old self).allows(move) and move is :repeat(_) { 1 } else { 0 }
+  claim before Town.repeat(_, index) {
+    move == :repeat(index) and not is_superseded((old self).town.broadcasts, index)
+  }
+
+  // All that the log gains from a repeat is its time.
+  claim if move is :repeat(index) and (old self).allows(move) {
+    @log.size == old @log.size and every i, entry in old @log {
+      @log[i]
+        == if i == index { Segment { ..entry, last_repeated_at: old @town.now } } else { entry }
     }
   }
 

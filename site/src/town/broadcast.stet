@@ -59,6 +59,16 @@ pub fn Broadcast.report(self) -> Report {
 
 // Those who knew of it already keep the hearing by which they first learned it.
 pub fn Broadcast.repeat(edit self, now: Int, audience: List<HouseholdId>) {
+  claim @fact == old @fact and @at == old @at and @audience == old @audience
+  claim @repeats == old @repeats + [Repeat { at: now, audience }]
+  claim every id: HouseholdId {
+    if (old self).has_reached(id) or not audience.has(id) {
+      @hearings.get(id) == (old @hearings).get(id)
+    } else {
+      @hearings.get(id) == Hearing { at: now, source: :radio }
+    }
+  }
+
   @repeats.push(Repeat { at: now, audience })
   for id in audience {
     if not @hearings.has(id) { @hearings[id] = Hearing { at: now, source: :radio } }

@@ -31,6 +31,7 @@ pub fn nightfall(take storm: Storm) -> Town {
 // Time stops at dawn.
 pub fn pass_time(edit town: Town, minutes: Int) {
   claim never uses Town.air
+  claim never uses Town.repeat
   claim if is_all_on_record(old town) { is_all_on_record(town) }
 
   until = min(town.now + minutes, dawn)

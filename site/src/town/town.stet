@@ -1,6 +1,6 @@
 // The town as it truly is. The host never sees this until dawn.
 import ./beliefs { Beliefs, Report }
-import ./broadcast { Broadcast, Chat, reports_heard }
+import ./broadcast { Broadcast, Chat, Hearing, reports_heard }
 import ./clock { tick }
 import ./facts { Fact, Space }
 import ./geography { Area, Shelter }
@@ -29,6 +29,12 @@ pub type Town {
   pub readonly companions: Companions,
 }
   claim every method except [air, repeat, tell] { identical(@broadcasts, old @broadcasts) }
+  // Nothing ever changes what was said, or makes it newer.
+  claim every method {
+    every i, earlier in old @broadcasts {
+      @broadcasts.get(i) is some(later) and later.fact == earlier.fact and later.at == earlier.at
+    }
+  }
   claim every method except [see] { @seen == old @seen }
   claim every method except [take_along] { @companions == old @companions }
   // A party is never apart, whatever moves it.
@@ -221,6 +227,34 @@ pub fn Town.air(edit self, fact: Fact) {
 
 // Airs a broadcast again, for those who missed it.
 pub fn Town.repeat(edit self, index: Int) {
+  require 0 <= index < @broadcasts.size
+  spec earlier = (old @broadcasts)[index]
+
+  // There's no second broadcast, and nothing else in the town is touched.
+  claim identical(self, Town { ..old self, broadcasts: @broadcasts })
+  claim @broadcasts.size == old @broadcasts.size
+  claim every i, other in old @broadcasts { i == index or identical(@broadcasts[i], other) }
+
+  // Whoever is listening and had missed it learns it now, and nothing changes for anyone else.
+  claim every id: HouseholdId {
+    if (old self).is_listening(id) and not earlier.has_reached(id) {
+      @broadcasts[index].hearings.get(id) == Hearing { at: @now, source: :radio }
+    } else {
+      @broadcasts[index].hearings.get(id) == earlier.hearings.get(id)
+    }
+  }
+
+  // Nobody is talked out of what they've seen since it was first aired.
+  claim every id: HouseholdId {
+    every sighting in @seen[id] {
+      if sighting.fact.subject() == earlier.fact.subject() and sighting.at > earlier.at {
+        @beliefs(id).latest(sighting.fact.subject()) is some(word)
+          and word.at >= sighting.at
+          and word != @broadcasts[index].report()
+      }
+    }
+  }
+
   audience = @listeners()
   @broadcasts[index].repeat(@now, audience)
 }
