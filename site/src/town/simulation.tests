@@ -1,6 +1,7 @@
 import ./roster { shelter_at }
 import ./sight { look }
 import ./staging { blackout, events }
+import ./witnesses { objectors }
 
 // These are parts of a tick, so that an audit can stop just before each household's move.
 pub fn prepare_to_move(edit town: Town, id: HouseholdId) {
@@ -105,4 +106,15 @@ test "a repeat outweighs what was seen before its first airing, and nothing seen
   town.repeat(0)
   expect town.broadcasts[0].has_reached(1)
   expect town.beliefs(1).holds(:road(:ridge_road, looked_at >= 10))
+}
+
+test "the wait before someone objects to a rumor runs from its first airing" {
+  var storm = blackout()
+  for edit traits in storm.traits { traits.half_hours_switched_off = [0] }
+  var town = nightfall(storm)
+  town.air(:road(:ridge_road, false))
+  pass_time(edit town, 35)
+  expect objectors(town).is_empty()
+  town.repeat(0)
+  expect objectors(town).map(witness => witness.fact) == [:road(:ridge_road, true)]
 }
