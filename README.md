@@ -78,7 +78,7 @@ In the first three, the neighbor believes what the note says, and both stories t
 ## The rules that it keeps
 
 **A household learns of a broadcast only if it was listening then, or a neighbor passes it on.**
-- Proved: airing something reaches exactly the households that are listening. That's never one that's asleep or on foot, or whose radio is switched off, or that's riding in a car whose driver's is, or that's indoors with neither a working radio nor a warm shelter's. Sleep never keeps a worried household from listening in its two hours. Anyone else who knows of it, even someone who rides along, was told, unchanged, by someone who knew earlier and was in the same neighborhood. A question puts nothing on the air. All that does go out is the chosen caller's own story, as they last told it, the opposite of an entry in the log, or the chosen note. Loading a saved night airs again what it aired.
+- Proved: airing something reaches exactly the households that are listening. That's never one that's asleep or on foot, or whose radio is switched off, or that's riding in a car whose driver's is, or that's indoors with neither a working radio nor a warm shelter's. Sleep never keeps a worried household from listening in its two hours. Anyone else who knows of it, even someone who rides along, was listening to a repeat, or was told, unchanged, by someone who knew earlier and was in the same neighborhood. A question puts nothing on the air. All that does go out is the chosen caller's own story, as they last told it, the opposite of an entry in the log, the chosen note, or a repeat. Loading a saved night airs again each call, note and correction that it aired.
 - Proved: a household's beliefs hold all the broadcasts that reached it, what it last saw of each thing, and nothing else. It can see only how things really stand, and only on the road that it's driving or at the shelter of the neighborhood that it's in. From indoors it can also look at that neighborhood's roads, and at the dam or the power yard if they're there. That a look is at something in view is checked on every call. It can also put someone close by down as safe, or as needing a visit if they really are cold at home. Anyone on the phone who has left takes no more questions.
 - Proved: a worried relative who's indoors goes to look after two hours, unless their own newest word is that all's well. If no route is found round the roads that they believe closed, they stay where they are. Finding it is only tested. A neighbor knocks or tows only if their own newest word is an appeal.
 - Only tested: that everyone else does count as listening, who talks to whom, when people look around, that callers remember what they report at first hand, that relatives are considered in each tick, and that a neighbor does answer an appeal. So is that nobody rings the station, or fails to, over a broadcast that they missed. Whole nights are played again with broadcasts that nobody hears, and have to come out the same.
@@ -104,6 +104,10 @@ In the first three, the neighbor believes what the note says, and both stories t
 - Proved: someone who's cold at home is fetched exactly when the neighbor's stove or warm shelter has a place free, unless relatives have already taken them along. They're then warm, that stove or shelter isn't overfull, and nobody else has moved. Dawn's record still has everyone where they really are.
 - Only tested: which note each finding gives, the words and the stories, that the question is offered once in a call, that someone who's fetched stays, and that the exception for someone who's been taken along never comes up. An audit checks every call and visit in whole nights against a plain model.
 
+**A repeat never changes what was said, or makes it newer.**
+- Proved: nothing that happens in the town changes a broadcast's words or its time. A repeat adds no broadcast, and all that the log gains is its time, on the chosen entry. It teaches that broadcast to exactly the households that are listening and had missed it, and everyone else keeps how and when they learned it. It's never the newest word of someone who has seen that thing in a later minute than its first airing. No other move repeats anything, a broadcast can't be repeated once there's a later one on its subject, and loading a saved repeat never airs it afresh.
+- Only tested: that each entry of the log stands for the right broadcast, that any entry that isn't struck out can be repeated, that a saved repeat is repeated on loading, and the script and what the log and dawn show. An audit checks every repeat in whole nights against a plain model. That a night with no repeats plays as it did is tested on twenty nights recorded from earlier versions.
+
 The proofs take the town's physics as given. It's only tested which buildings are warm, which roads are open, how many beds are free, and that no shelter or stove is overfull at any point in a whole night. They're about calls that return, so they don't rule out a panic. Indexes and ranges that the compiler can't prove are checked at run time.
 
 Saving is only tested, and so is that careful hosting does better than careless hosting over ten storms. No test listens to the sound.
@@ -125,7 +129,7 @@ Saving is only tested, and so is that careful hosting does better than careless 
 | In site/src | What it has |
 |-|-|
 | town/ | The town and its rules. Start with broadcast.stet, choice.stet and census.stet. conduct.stet says how a household ought to move, for the proofs |
-| station/ | Callers, the switchboard, the host's own line and the host's moves. hosts.tests, decisions.tests, dialing.tests and unheard.tests audit whole nights |
+| station/ | Callers, the switchboard, the host's own line and the host's moves. hosts.tests, decisions.tests, dialing.tests, repeating.tests and unheard.tests audit whole nights |
 | words/ | What everyone says |
 | game.stet | The night that's being played, and saving it, which saving.tests covers |
 | booth/, dawn/, map/ | The views |
