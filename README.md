@@ -77,40 +77,56 @@ In the first three, the neighbor believes what the note says, and both stories t
 
 ## The rules that it keeps
 
+Each rule says which parts of it are proved, and which are only tested. These gaps are common to all of them:
+- The proofs take the state of the town as given. It's only tested which buildings are warm, which roads are open, how many beds are free, how long someone has been cold, and that no shelter or stove is overfull at any point in a night.
+- The proofs are about one step at a time. It's only tested that every household gets its turn every five minutes, and that nothing moves people but the steps below. Audits check whole nights against a plain model: every departure, junction, warning, choice of shelter, call out, visit and repeat.
+- The page's words and pictures are only tested. That includes dawn's stories, and which broadcast it says that people set out for. [REVIEWS.md](REVIEWS.md) has a known bug in each of those two.
+- Saving and loading a night are only tested, apart from two proved steps: a saved call, note or correction airs the words that were saved with it, and a saved repeat is never aired as something new.
+- The proofs don't rule out a panic. Indexes and ranges that the compiler can't prove are checked at run time.
+
 **A household learns of a broadcast only if it was listening then, or a neighbor passes it on.**
-- Proved: airing something reaches exactly the households that are listening. That's never one that's asleep or on foot, or whose radio is switched off, or that's riding in a car whose driver's is, or that's indoors with neither a working radio nor a warm shelter's. Sleep never keeps a worried household from listening in its two hours. Anyone else who knows of it, even someone who rides along, was listening to a repeat, or was told, unchanged, by someone who knew earlier and was in the same neighborhood. A question puts nothing on the air. All that does go out is the chosen caller's own story, as they last told it, the opposite of an entry in the log, the chosen note, or a repeat. Loading a saved night airs again each call, note and correction that it aired.
-- Proved: a household's beliefs hold all the broadcasts that reached it, what it last saw of each thing, and nothing else. It can see only how things really stand, and only on the road that it's driving or at the shelter of the neighborhood that it's in. From indoors it can also look at that neighborhood's roads, and at the dam or the power yard if they're there. That a look is at something in view is checked on every call. It can also put someone close by down as safe, or as needing a visit if they really are cold at home. Anyone on the phone who has left takes no more questions.
-- Proved: a worried relative who's indoors goes to look after two hours, unless their own newest word is that all's well. If no route is found round the roads that they believe closed, they stay where they are. Finding it is only tested. A neighbor knocks or tows only if their own newest word is an appeal.
-- Only tested: that everyone else does count as listening, who talks to whom, when people look around, that callers remember what they report at first hand, that relatives are considered in each tick, and that a neighbor does answer an appeal. So is that nobody rings the station, or fails to, over a broadcast that they missed. Whole nights are played again with broadcasts that nobody hears, and have to come out the same.
+- Proved: a broadcast reaches exactly the households that are listening. Anyone else who knows of it heard a repeat, or was told it, unchanged, by someone in the same neighborhood who knew earlier. Riding in someone's car is no exception.
+- Proved: nobody listens while they're asleep or on foot, or while their radio is switched off. In a car, the driver's radio has to be on too. Indoors, they need a working radio of their own, or a warm shelter's. Sleep never keeps a worried household from listening in its two hours.
+- Proved: a question puts nothing on the air. All that goes out is what you chose: a caller's own story as they last told it, a note, the opposite of an entry in the log, or a repeat.
+- Proved: a household believes the broadcasts that reached it, what it last saw of each thing, and nothing else.
+- Proved: what people see is true, and close by. They see the road that they're driving, and the shelter of the neighborhood that they're in. From indoors they can also look at that neighborhood's roads, at the dam or the power yard if it's there, and at whether a neighbor is cold at home. That a look is at something in view is checked on every call. The exception is "safe": someone who has been to a door or a car may believe it of people who are still cold.
+- Proved: a worried relative who's indoors goes to look after two hours, unless their own newest word is that all's well, or no route is found round the roads that they believe closed. A neighbor knocks or tows only if their own newest word is an appeal.
+- Only tested: that everyone else does count as listening, who talks to whom, when people look around, that callers remember what they report at first hand, and that a neighbor does answer an appeal. So is that a broadcast that someone missed has no effect on whether they ring the station. For that, whole nights are played again with broadcasts that nobody hears, and have to come out the same.
 
 **People choose shelter from what they believe about roads and space.**
-- Proved: whether a household leaves, where it heads and which road it turns onto all follow from its own state and beliefs, and from how many are in its party. An old person who's been taken along makes no choices. Neither a broadcast that it missed, nor how a road or a room really is, comes into it.
-- Proved: nobody sets out for a shelter unless their newest word of it is that there's room for them all, or for one by the river while they fear the dam. Nobody turns onto a road if their newest word is that it's closed. Routes join up, and end at the goal. Someone who's looking for shelter, and believes in a safe one in their own neighborhood, does choose somewhere. So does a family that's outdoors, if a route is found to any shelter that it believes safe.
-- Proved: a driver who's short of halfway, and whose newest word is that the road is closed, drives back from where they are, keeps out of the ditch, and chooses again at the junction.
-- Proved: relatives who leave an old person's house while the old person is in it take them along, if neither is in a party already. No code can part them after that, or put them in different places. A party that asks at a shelter gets in exactly when there's a free bed for each of them.
-- Proved: a move changes no household outside the party that makes it. Talking, looking and keeping the record move nobody, and change nobody's goal. A neighbor's help changes no goal either, and only brings a family, with anyone they've taken along, from their own house to the helper's, or puts their car back on its road.
-- Only tested: which of several shelters wins, that a route is found whenever there is one and is the quickest, and that eyes beat a broadcast from the same minute. So is that a stranded family prefers home and a stranded old person doesn't drive, that a warning is no setback and shows a driver nothing, that a stove has a place for the whole party, and what the stories say. The proofs are about one move, so it's also only tested that each household gets its turn in each tick, and that no code but those steps, a worried relative's setting out and a neighbor's looking in moves anyone. An audit checks every departure, junction, warning and choice of shelter in whole nights against a plain model.
+- Proved: whether a household leaves, where it heads and which road it takes depend only on its own state, its beliefs and the size of its party. They never depend on a broadcast that it missed, or on how a road or a room really is. An old person who's been taken along makes no choices.
+- Proved: people set out only for a shelter that they believe safe. That means their newest word is that it has room for them all, and it isn't by the river while they fear the dam. Nobody turns onto a road if their newest word is that it's closed. Routes join up, and end at the goal.
+- Proved: someone who's looking for shelter does choose somewhere, if they believe in a safe one in their own neighborhood. So does a family that's outdoors, if a route is found to any that it believes safe.
+- Proved: a driver who's short of halfway, and whose newest word is that the road is closed, drives back, keeps out of the ditch, and chooses again at the junction.
+- Proved: relatives who leave an old person's house while the old person is in it take them along, if neither is in a party already. From then on they're always in the same place. A party that asks at a warm shelter gets in exactly when there's a free bed for each of them.
+- Proved: a household's traveling changes nobody outside its party. Talking and looking move nobody, and change nobody's goal. A neighbor who answers an appeal changes no goal either. They can only bring a party from its own house to theirs, or put its car back on its road.
+- Only tested: which of several shelters wins, that a route is found whenever there is one and is the quickest, and that what someone sees outweighs a broadcast from the same minute. So is that a stranded family prefers home, that a stranded old person doesn't drive, that a warning is no setback and shows a driver nothing, and that a stove has a place for the whole party.
+- Not true today: that someone who's taken in after an appeal stays in the warm. They may set out again at once, which is the first bug in REVIEWS.md.
 
 **Every resident is accounted for exactly once at dawn.**
-- Proved: the roll call lists each resident exactly once, and nobody else. Each line has their household's place and fate, and at dawn those are where it really is and how it really stands. Each of the five totals counts the people with that fate, and they add up to the whole roll.
+- Proved: the roll call lists each resident exactly once, and nobody else. At dawn, each line says where their household really is, and whether it's really warm. Each of the five totals counts the people with that fate, and they add up to the whole roll.
 - Only tested: that the table, the totals and the map show that roll, and that no dot hides another. So are the replay's earlier minutes, the hours of cold, and the silent night's figures.
 
 **Ringing a house moves nobody and teaches nobody anything.**
-- Proved: after the ringing, the town is just as ten quiet minutes would have left it, or five if dawn comes first, and the notepad is unchanged. Whoever answers is in that house then, and isn't old. It's the family who live there if they're in, and otherwise the visitors with the lowest address, and there's no answer only if there's nobody like that. They can't be pressed for a story. The host's own line is empty after any move that isn't ringing a house or a question to whoever answered. In a tick in which a house is engaged, no new call comes from it.
-- Only tested: that the book is printed in order of address and shows nothing else of the night, which house counts as engaged, and that a house that's holding is picked up and not rung. So is that picking up a line ends the call, and that a night without the new moves plays as it did.
+- Proved: after the ringing, the town is just as ten quiet minutes would have left it, or five if dawn comes first, and the notepad is unchanged.
+- Proved: whoever answers is in that house then, and isn't old. It's the family who live there if they're in, and otherwise the visitors with the lowest address. There's no answer only if there's nobody like that. They can't be pressed for a story.
+- Proved: any move but a question to them ends the call. While a house counts as engaged, no new call comes from it.
+- Only tested: that the book is printed in order of address and shows nothing else of the night, which house counts as engaged, and that a house that's holding is picked up and not rung. So is that picking up a line ends the call, and that a night with no ringing out or looking in plays as it did before those were added.
 
-**The host learns only what the person on the phone can see, and an old person learns only broadcasts that their visitor knew.**
-- Proved: looking in finds an old person warm, cold or not at home exactly as the table above says, and if they're not at home it changes nothing. They learn each broadcast that the neighbor had heard by then, and no other. Nobody else learns a broadcast, and only the neighbor sees anything. That it's a neighbor who's indoors in the old person's neighborhood is checked on every call.
-- Proved: someone who's cold at home is fetched exactly when the neighbor's stove or warm shelter has a place free, unless relatives have already taken them along. They're then warm, that stove or shelter isn't overfull, and nobody else has moved. Dawn's record still has everyone where they really are.
-- Only tested: which note each finding gives, the words and the stories, that the question is offered once in a call, that someone who's fetched stays, and that the exception for someone who's been taken along never comes up. An audit checks every call and visit in whole nights against a plain model.
+**The host learns only what the person on the phone can see, and a visit teaches an old person only broadcasts that their visitor knew.**
+- Proved: anyone on the phone who has left takes no more questions.
+- Proved: looking in finds an old person warm, cold or not at home exactly as the table above says. If they're not at home, it changes nothing. Otherwise they learn each broadcast that the neighbor had heard by then, and no other. Nobody else learns a broadcast, and only the neighbor sees anything. That the neighbor is indoors in the old person's neighborhood is checked on every call.
+- Proved: looking in fetches someone who's cold at home exactly when the neighbor's stove or warm shelter has a place free, unless relatives have already taken them along. They're then warm, that stove or shelter isn't overfull, and nobody else has moved. Dawn's record still has everyone where they really are.
+- Only tested: what callers ring about and say when they're questioned, which note each look or visit gives, and that you can ask for a visit only once in a call. So is that someone who's fetched by looking in stays, and that the exception for someone who's been taken along never comes up.
 
 **A repeat never changes what was said, or makes it newer.**
-- Proved: nothing that happens in the town changes a broadcast's words or its time. A repeat adds no broadcast, and all that the log gains is its time, on the chosen entry. It teaches that broadcast to exactly the households that are listening and had missed it, and everyone else keeps how and when they learned it. It's never the newest word of someone who has seen that thing in a later minute than its first airing. No other move repeats anything, a broadcast can't be repeated once there's a later one on its subject, and loading a saved repeat never airs it afresh.
-- Only tested: that each entry of the log stands for the right broadcast, that any entry that isn't struck out can be repeated, that a saved repeat is repeated on loading, and the script and what the log and dawn show. An audit checks every repeat in whole nights against a plain model. That a night with no repeats plays as it did is tested on twenty nights recorded from earlier versions.
+- Proved: nothing that happens in the town changes a broadcast's words or its time. A repeat adds no broadcast, and all that the log gains is its time, on the chosen entry. No other move repeats anything.
+- Proved: a repeat teaches that broadcast to exactly the households that are listening and had missed it. Everyone else keeps how and when they learned it.
+- Proved: a repeat never outweighs what someone saw in a later minute than its first airing.
+- Proved: an entry that's struck out can't be repeated. Working out which entries are struck out is only tested.
+- Only tested: that each entry of the log stands for the right broadcast, and that any entry that isn't struck out can be repeated. That a night with no repeats plays as it did is tested on twenty nights recorded from earlier versions.
 
-The proofs take the town's physics as given. It's only tested which buildings are warm, which roads are open, how many beds are free, and that no shelter or stove is overfull at any point in a whole night. They're about calls that return, so they don't rule out a panic. Indexes and ranges that the compiler can't prove are checked at run time.
-
-Saving is only tested, and so is that careful hosting does better than careless hosting over ten storms. No test listens to the sound.
+It's also tested that careful hosting does better than careless hosting over ten storms. No test listens to the sound.
 
 ## What the brief left open
 
