@@ -1,5 +1,7 @@
+import ../station/night { replay }
 import ../words/story { told_of }
 import ./clock { dawn, tick }
+import ./outcome { minutes_cold }
 import ./roster { keeper_of }
 import ./routes { Leg }
 import ./simulation { nightfall, pass_time }
@@ -30,6 +32,20 @@ test "a neighbor who hears an appeal takes people in, until there's no room by t
   expect town.guests(keenes) == [orpha] and town.is_warm(orpha)
   expect events(town, marchettis)[1..] == [:visited(keenes)]
   expect events(town, patels) == [:lost_heat(patels)]
+}
+
+test "Orpha Ames, who's taken in at 1:10 in storm 2, is by that stove at dawn" {
+  hatches = 3
+  town = replay(2, [:air(0), :air(1), :air(2), :sign_off]).town
+  expect told_of(town, orpha).last() == "1:10 AM Taken in by the Hatches, who have a woodstove."
+  expect town.place(orpha) == :indoors(hatches) and minutes_cold(town, orpha) == 190
+}
+
+test "Everett Quimby, who's taken in at 11:55 in storm 1, doesn't walk on to the gym" {
+  (bells, everett) = (39, 41)
+  town = replay(1, [:air(0), :air(1), :air(4), :sign_off]).town
+  expect told_of(town, everett).last() == "11:55 PM Taken in by the Bells, who have a woodstove."
+  expect town.place(everett) == :indoors(bells)
 }
 
 test "a relative drives across town after two hours, unless they hear that all's well" {
