@@ -128,11 +128,20 @@ fn audit_new_shelter(event: Event?, mind: Mind, appeal: fn(Shelter) -> Int?) {
     and cause == word.broadcast
 }
 
+// This goes by the record of the night, in which a stove counts however short the stay.
+fn minutes_since_warm(town: Town, id: HouseholdId) -> Int {
+  household = town.households[id]
+  last_warm = household.trail.find_last_where(snapshot => snapshot.is_warm) else -1
+  taken_in_at = household.diary.last_where(entry => entry.event is :taken_in(_))?.at else 0
+  town.now - max(tick * (last_warm + 1), taken_in_at)
+}
+
 fn audit_indoors(edit town: Town, id: HouseholdId, address: HouseholdId) {
   (mind, area) = (read_mind(town, id), home_area(address))
   expect if address % 6 == 0 { knows_how_it_stands(town, id, area.shelter()) }
   patience = town.storm.traits[id].patience + if mind.believes(:power(true)) { 180 } else { 0 }
-  has_reason = town.households[id].chill >= patience or mind.fears_for(area)
+  is_too_cold = not town.is_warm(id) and minutes_since_warm(town, id) >= patience
+  has_reason = is_too_cold or mind.fears_for(area)
   is_keeping_shelter = address == id and id % 6 == 0 and town.is_warm(id)
   was_visiting = is_visiting(town, id)
   events = move_and_watch(edit town, id)

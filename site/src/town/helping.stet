@@ -47,6 +47,13 @@ pub fn answer_appeals(edit town: Town, helper: HouseholdId) {
 
   claim is_only_help(helper, old town, town)
 
+  // Whoever is taken in has left the cold behind them, even if they go out again in this minute.
+  claim every id: HouseholdId {
+    if town.place(id) != (old town).place(id) and town.place(id) is :indoors(_) {
+      town.households[id].chill == 0
+    }
+  }
+
   if not town.storm.traits[helper].is_handy or town.place(helper) != :indoors(helper) { return }
   beliefs = town.beliefs(helper)
   for report in beliefs.reports {

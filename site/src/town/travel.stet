@@ -50,6 +50,13 @@ pub fn move(edit town: Town, id: HouseholdId) {
     }
   }
 
+  // Nobody leaves the warm because of the cold, so here it can only be the dam.
+  claim if outlook.is_warm and town.place(id) != before.place {
+    before.place.area() is some(area)
+      and area.is_riverside
+      and outlook.beliefs.newest_word_is(:flood(true))
+  }
+
   claim if outlook.junction() is some(area) { outlook.is_way_on(area, town.households[id]) }
 
   // Between junctions they can turn round, but they keep to the same road and the same goal.
