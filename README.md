@@ -63,10 +63,11 @@ Anyone on the phone who's indoors can be asked, once in a call, to look in on th
 | Cold at home otherwise | They stay where they are | An appeal, with the address |
 | Anywhere else, even under the neighbor's roof if that's cold | The neighbor says only that they aren't at home, and nothing changes | None |
 
-In the first three, the neighbor believes what the note says, and both stories tell of the visit at dawn. By the end of its five minutes, the old person has heard every broadcast that the neighbor knew, even one that the neighbor had only just been told. Nobody else hears of the visit until you read the note out, though a stove's owner who came back with an appeal acts on it like any other, and may knock again. Someone who's fetched is warm from that minute, and so doesn't set out again because of the cold that they've left.
+In the first three, the neighbor believes what the note says, and both stories tell of the visit at dawn. By the end of its five minutes, the old person has heard every broadcast that the neighbor knew, even one that the neighbor had only just been told. Nobody else hears of the visit until you read the note out, though a stove's owner who came back with an appeal acts on it like any other, and may knock again.
 
 ## How people act
 
+- **Whoever is taken in or fetched is warm from that minute,** alone or as a party, and never sets out because of the cold that they've left. The dam, or worry for a relative, can still move them.
 - **Relatives take the old person along,** if they leave that house while the old person is in it. From then until dawn they're one party, who need a bed or a place by a stove for each, and are admitted, turned away, ditched, towed and taken in together. The relatives choose from their own beliefs, and "home" is theirs. The old person is still a household, with their own knowledge, story and line in the roll call. Until they leave, a neighbor may fetch the old person, who may also walk to their own neighborhood's shelter.
 - **A worried household stays awake** for the two hours from when its worry begins. It hears the radio and gossip as any waking household does, so a dead or switched-off radio tells it nothing. Other sleepers may get up to ring, and go back to bed.
 - **A warned driver turns round** at once, if they haven't reached halfway and their newest word is that this road is closed, whether or not that's true. They drive back as far as they came, and think again at the junction. They can't skid, it isn't a setback, and they've seen nothing to believe or to ring in. Their story says why, and dawn's map marks the spot when you follow them. At or past halfway, they carry on.
@@ -101,7 +102,6 @@ Each rule says which parts of it are proved, and which are only tested. These ga
 - Proved: relatives who leave an old person's house while the old person is in it take them along, if neither is in a party already. From then on they're always in the same place. A party that asks at a warm shelter gets in exactly when there's a free bed for each of them.
 - Proved: a household's traveling changes nobody outside its party. Talking and looking move nobody, and change nobody's goal. A neighbor who answers an appeal changes no goal either. They can only bring a party from its own house to theirs, or put its car back on its road.
 - Only tested: which of several shelters wins, that a route is found whenever there is one and is the quickest, and that what someone sees outweighs a broadcast from the same minute. So is that a stranded family prefers home, that a stranded old person doesn't drive, that a warning is no setback and shows a driver nothing, and that a stove has a place for the whole party.
-- Not true today: that someone who's taken in after an appeal stays in the warm. They may set out again at once, which is the first bug in REVIEWS.md.
 
 **Every resident is accounted for exactly once at dawn.**
 - Proved: the roll call lists each resident exactly once, and nobody else. At dawn, each line says where their household really is, and whether it's really warm. Each of the five totals counts the people with that fate, and they add up to the whole roll.

@@ -137,8 +137,8 @@ test "after a busy night, the totals and the map count everyone as they really a
   fates = [
     ("warm_at_home", "Warm at home", 39),
     ("in_shelter", "In a shelter", 52),
-    ("with_neighbors", "With neighbors", 4),
-    ("in_cold_house", "In a cold house", 33),
+    ("with_neighbors", "With neighbors", 5),
+    ("in_cold_house", "In a cold house", 32),
     ("on_the_ice", "Out on the ice", 17),
   ]
   expect tab.texts(css(".totals li")) == fates.map(((_, label, people)) => "{people} {label}")

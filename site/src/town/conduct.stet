@@ -33,7 +33,7 @@ pub spec fn Outlook.party(self, area: Area) -> Party {
 pub spec fn Outlook.plan_to_leave(self, address: HouseholdId) -> Plan? {
   area = home_area(address)
   extra_patience = if @beliefs.newest_word_is(:power(true)) { 180 } else { 0 }
-  is_too_cold = @household.chill >= @patience + extra_patience
+  is_too_cold = not @is_warm and @household.chill >= @patience + extra_patience
   is_afraid = area.is_riverside and @beliefs.newest_word_is(:flood(true))
   is_keeping_shelter = address == @id and shelter_at(address) is not none and @is_warm
   if @is_passenger or is_keeping_shelter or not (is_too_cold or is_afraid) { return none }

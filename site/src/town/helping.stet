@@ -85,7 +85,7 @@ fn knock(edit town: Town, helper: HouseholdId, id: HouseholdId) {
   town.see(helper, :welfare(id, :safe))
   has_room = headcount(town.guests(helper)) + town.party_size(id) <= places_by_a_stove
   if has_room and (is_elder(id) or not town.is_warm(id)) {
-    town.put(id, :indoors(helper))
+    town.take_in(id, helper)
     town.note_together(id, :taken_in(helper))
     town.note(helper, :took_in(id))
   } else {

@@ -48,6 +48,25 @@ test "Everett Quimby, who's taken in at 11:55 in storm 1, doesn't walk on to the
   expect town.place(everett) == :indoors(bells)
 }
 
+test "the dam or a relative can still move someone who's been taken in" {
+  (benoits, greers) = (49, 50)
+  is_afraid = each(true, false)
+  var storm = blackout()
+  storm.traits[benoits].is_handy = true
+  if not is_afraid {
+    storm.worries = [Worry { relative: greers, elder: orpha, at: 0 }]
+  }
+
+  var town = nightfall(storm)
+  town.air(:welfare(greers, :needs_visit(true)))
+  town.air(:room(:gym, :plenty))
+  pass_time(edit town, 115)
+  expect town.place(greers) == :indoors(benoits)
+  if is_afraid { town.air(:flood(true)) }
+  pass_time(edit town, 5)
+  expect town.households[greers].goal == if is_afraid { :shelter(:gym) } else { :relative(orpha) }
+}
+
 test "a relative drives across town after two hours, unless they hear that all's well" {
   var town = town_with_handy_keenes()
   is_reassured = each(false, true)

@@ -172,6 +172,20 @@ test "a neighbor takes in all four or none" {
   expect events(town, everett).has(:taken_in(delgados)) == (address == delgados)
 }
 
+test "a party that's taken in stays by the stove, though the neighbor brings word of beds" {
+  var town = home_with_everett()
+  while not town.storm.happens(:find_door, delgados, town.now + 5) { pass_time(edit town, 5) }
+  for fact in [Fact.welfare(fisks, :needs_visit(true)), :room(:diner, :plenty)] {
+    air_to(edit town, fact, [delgados])
+  }
+
+  taken_in_at = town.now + 5
+  pass_time(edit town, dawn)
+  for id in [fisks, everett] {
+    expect places_since(town, id, taken_in_at).all(place => place == :indoors(delgados))
+  }
+}
+
 test "once Everett has been fetched, or has walked to the gym, the Fisks need only three beds" {
   var storm = restless_fisks()
   storm.traits[fisks].patience = 60

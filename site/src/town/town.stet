@@ -65,14 +65,21 @@ pub fn Town.put(edit self, id: HouseholdId, place: Place) {
   if @companions[id] is some(other) { @households[other].place = place }
 }
 
-// Moves someone who's on their own into the warm, between two ticks. This minute is already on
-// record, so the record is put right, and the cold that they've left won't send them out again.
+// Moves a party into the warm. The cold that they've left stops counting at once, since they may
+// have a move to make before the tick ends.
+pub fn Town.take_in(edit self, id: HouseholdId, address: HouseholdId) {
+  @put(id, :indoors(address))
+  @households[id].chill = 0
+  if @companions[id] is some(other) { @households[other].chill = 0 }
+}
+
+// Takes in someone who's on their own, between two ticks. This minute is already on record, so the
+// record is put right.
 pub fn Town.bring_in(edit self, id: HouseholdId, address: HouseholdId) {
   proved require @companions[id] is none and @is_heated(address)
 
-  @put(id, :indoors(address))
+  @take_in(id, address)
   edit household = @households[id]
-  household.chill = 0
   household.trail[household.trail.size - 1] = Snapshot { place: :indoors(address), is_warm: true }
 }
 

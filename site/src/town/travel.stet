@@ -134,8 +134,8 @@ fn consider_leaving(edit town: Town, id: HouseholdId, address: HouseholdId) {
   if is_keeping_shelter or (overdue < 0 and not area.is_riverside) { return }
 
   beliefs = town.beliefs(id)
-  is_too_cold = overdue
-    >= if beliefs.expects_power() { extra_patience_if_power_is_coming } else { 0 }
+  extra_patience = if beliefs.expects_power() { extra_patience_if_power_is_coming } else { 0 }
+  is_too_cold = not town.is_warm(id) and overdue >= extra_patience
   if not is_too_cold and not (area.is_riverside and beliefs.fears_flood()) { return }
   plan = choose_shelter(party(town, id, area), beliefs) else return
   set_out(edit town, id, area, :shelter(plan.shelter))
