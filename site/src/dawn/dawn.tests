@@ -429,3 +429,33 @@ test "a repeat at five to six brings dawn, which lists the time of each repeat" 
   expect tab.texts(css(".timeline time")) == ["6:00 AM"] and tab.count(css(".entries li")) == 1
   expect tab.texts(css(".entries small"))[0] == "repeated 10:15 PM, 10:20 PM, 5:55 AM"
 }
+
+// The gym's offer goes out at ten, and the false alarm about the dam at 3:15.
+fn host_a_false_alarm() -> BrowserTab {
+  tab = open_tab("/")
+  moves = [Move.air(4)] + List.filled(20, Move.play_record) + [Move.air(1), :sign_off]
+  tab.store(:local, "night", "\{\"moves\":{json.encode(moves)}}")
+  tab
+}
+
+test "those who fled the dam are counted under it, and still under the offer that they followed" {
+  tab = host_a_false_alarm()
+  tab.click("Your broadcasts")
+  rows = tab.texts(css(".entries small"))
+  expect rows[0].ends_with(", 92 set out") and rows[1] == "50 listening, 23 told later, 7 set out"
+}
+
+test "their stories tell of the dam, unlike those of people who heard it on the road" {
+  tab = host_a_false_alarm()
+  for surname in ["Tran", "Ostrow"] {
+    expect story_shown(tab, "The {surname}s")[1..4] == [
+      "3:15 AM Heard on the radio that the dam is giving way.",
+      "3:20 AM Left the {surname} house because of the dam.",
+      "3:20 AM Set out for the school gym.",
+    ]
+  }
+
+  for household in ["The Doyles", "The Bixbys"] {
+    expect not story_shown(tab, household).any(line => line.contains("the dam"))
+  }
+}

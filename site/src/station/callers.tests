@@ -1,7 +1,9 @@
 import ../town/routes { Leg }
 import ../town/simulation { nightfall, pass_time }
 import ../town/staging { blackout }
+import ../town/storm { Storm }
 import ../town/town { air_to }
+import ./night { Night, air_line_until }
 
 fn said(town: Town, kind: Kind) -> List<Fact> {
   would_be_calls(town).filter(call => call.kind == kind).map(call => call.says)
@@ -67,4 +69,23 @@ test "someone who rings to say that the dam is sound no longer fears it" {
   pass_time(edit town, 35)
   objectors = would_be_calls(town).filter(call => call.kind == :objection).map(call => call.caller)
   expect objectors == [13] and not town.beliefs(13).fears_flood() and town.beliefs(14).fears_flood()
+}
+
+test "the Greers, who left a cold house before the dam was aired, never say that they fled it" {
+  greers = 50
+  var night = Night(Storm(2))
+  air_line_until(edit night, 1, 285)
+  expect night.town.beliefs(greers).fears_flood()
+  while not night.is_over() {
+    calls = night.board.lines.filter_map(call => call) + would_be_calls(night.town)
+    expect not calls.any(call => call.caller == greers and call.kind == :fled)
+    night.play(:play_record)
+  }
+}
+
+test "the Ostrows, who left a warm house for fear of the dam, do ring to say so" {
+  ostrows = 51
+  var night = Night(Storm(3))
+  air_line_until(edit night, 1, 270)
+  expect night.board.lines[1] is some(call) and call.caller == ostrows and call.kind == :fled
 }
