@@ -13,6 +13,7 @@ import ../town/sight { look }
 import ../town/simulation { end_tick, nightfall, prepare_to_move }
 import ../town/town { Town }
 import ../town/travel
+import ./callers { would_be_calls }
 import ./night { Note }
 
 // `broadcast` is none for something that they saw.
@@ -136,12 +137,15 @@ fn minutes_since_warm(town: Town, id: HouseholdId) -> Int {
   town.now - max(tick * (last_warm + 1), taken_in_at)
 }
 
+fn is_too_cold(town: Town, mind: Mind) -> Bool {
+  patience = town.storm.traits[mind.id].patience + if mind.believes(:power(true)) { 180 } else { 0 }
+  not town.is_warm(mind.id) and minutes_since_warm(town, mind.id) >= patience
+}
+
 fn audit_indoors(edit town: Town, id: HouseholdId, address: HouseholdId) {
   (mind, area) = (read_mind(town, id), home_area(address))
   expect if address % 6 == 0 { knows_how_it_stands(town, id, area.shelter()) }
-  patience = town.storm.traits[id].patience + if mind.believes(:power(true)) { 180 } else { 0 }
-  is_too_cold = not town.is_warm(id) and minutes_since_warm(town, id) >= patience
-  has_reason = is_too_cold or mind.fears_for(area)
+  has_reason = is_too_cold(town, mind) or mind.fears_for(area)
   is_keeping_shelter = address == id and id % 6 == 0 and town.is_warm(id)
   was_visiting = is_visiting(town, id)
   events = move_and_watch(edit town, id)
@@ -272,9 +276,29 @@ pub fn repeat_looks(edit town: Town, notes: [Note]) {
   }
 }
 
+// `warning` is the broadcast that was their newest word of the dam.
+pub data Flight { id: HouseholdId, at: Int, address: HouseholdId, warning: Int }
+
+// What it would be if they left in their move, by when a relative would already have sent them out.
+fn flight_if_leaving(town: Town, id: HouseholdId) -> Flight? {
+  :indoors(address) = town.place(id) else return none
+  mind = read_mind(town, id)
+  if not mind.fears_for(home_area(address)) or is_too_cold(town, mind) { return none }
+  warning = mind.newest.get(:flood)?.broadcast else panic("nobody can see the dam giving way")
+  Flight { id, at: town.now, address, warning }
+}
+
+fn audit_calls_about_fleeing(town: Town, flights: [Flight]) {
+  if not town.broadcasts.any(broadcast => broadcast.fact == :flood(true)) { return }
+  for call in would_be_calls(town) {
+    expect if call.kind == :fled { flights.any(flight => flight.id == call.caller) }
+  }
+}
+
 // Goes through a night again with the same broadcasts and looks, and stops at each decision.
-pub fn audit_decisions(played: Town, notes: [Note]) {
-  var town = nightfall(played.storm)
+// Returns each time that someone fled the dam.
+pub fn audit_decisions(played: Town, notes: [Note]) -> List<Flight> {
+  var town = nightfall(played.storm), flights = List<Flight>()
   while town.now < played.now {
     for index, broadcast in played.broadcasts {
       if broadcast.at == town.now { town.air(broadcast.fact) }
@@ -286,12 +310,16 @@ pub fn audit_decisions(played: Town, notes: [Note]) {
     for id in every_household {
       prepare_to_move(edit town, id)
       audit_worry(edit town, id)
+      leaving = flight_if_leaving(town, id)
       audit_move(edit town, id)
+      if leaving is some(flight) and town.place(id) is :outside(_) { flights.push(flight) }
     }
 
     end_tick(edit town)
+    audit_calls_about_fleeing(town, flights)
   }
 
   // So it's the real night that was audited, and the host touched it in no other way.
   expect town == played
+  flights
 }

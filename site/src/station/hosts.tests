@@ -2,14 +2,16 @@
 import random { Rng }
 import ../town/census { Fate, tally }
 import ../town/facts { Fact }
-import ../town/outcome { hours_of_cold, last_frame, roll_at, silent_night }
+import ../town/outcome { hours_of_cold, last_frame, reach, roll_at, silent_night }
 import ../town/geography { Shelter }
 import ../town/place { Place }
-import ../town/roster { HouseholdId, home_area, keeper_of }
+import ../town/roster { HouseholdId, every_household, headcount, home_area, keeper_of }
 import ../town/town { Town }
 import ../town/storm { Storm, StormNumber }
+import ../words/names { building_name }
+import ../words/story { story_of }
 import ./call { Call }
-import ./decisions { audit_decisions }
+import ./decisions { Flight, audit_decisions }
 import ./dialing { audit_dialing }
 import ./night { Move, Night, Note }
 import ./repeating { audit_repeat }
@@ -154,6 +156,29 @@ fn audit_trips(town: Town) {
   }
 }
 
+// Dawn counts everyone who fled the dam and tells of it, and says so of nobody else.
+fn audit_flights(town: Town, flights: [Flight]) {
+  for index, broadcast in town.broadcasts {
+    if broadcast.fact is not :flood(_) { continue }
+    fled = every_household.filter(
+      id => flights.any(flight => flight.id == id and flight.warning == index)
+    )
+    expect reach(town, index).set_out == headcount(fled)
+  }
+
+  for id in every_household {
+    own = flights.filter(flight => flight.id == id)
+    shown =
+      story_of(town, id).filter(line => not line.is_background and line.text.contains("the dam"))
+    expect shown
+        .filter(line => not line.text.starts_with("Heard"))
+        .map(line => (line.at, line.text))
+      == own.map(flight => (flight.at, "Left {building_name(flight.address)} because of the dam."))
+    expect Set.of(shown.filter(line => line.text.starts_with("Heard")).map(line => some(line.at)))
+      == Set.of(own.map(flight => town.broadcasts[flight.warning].hearings.get(id)?.at))
+  }
+}
+
 fn has_seen(town: Town, id: HouseholdId, fact: Fact, since: Int) -> Bool {
   town.seen[id].any(report => report.fact.subject() == fact.subject() and report.at >= since)
 }
@@ -234,7 +259,7 @@ test "every night keeps the rules, and no shelter or stove is ever overfull" (
   audit_hearings(town)
   audit_eyewitnesses(night)
   audit_trips(town)
-  audit_decisions(town, notes)
+  audit_flights(town, audit_decisions(town, notes))
   audit_false_starts(town)
   audit_parties(town)
   audit_roll(town)
