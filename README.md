@@ -68,6 +68,7 @@ In the first three, the neighbor believes what the note says, and both stories t
 ## How people act
 
 - **Whoever is taken in or fetched is warm from that minute,** alone or as a party, and never sets out because of the cold that they've left. The dam, or worry for a relative, can still move them.
+- **People have fled the dam** if they left a riverside building for fear of it, when neither the cold nor a relative would have sent them out then. Dawn counts them as setting out under the dam broadcast that was their newest word, and under any offer that told them where to go. Their story shows both, and says that they left because of the dam. Only they may ring to say so, wherever they live, once they're in a warm shelter and for as long as they fear it.
 - **Relatives take the old person along,** if they leave that house while the old person is in it. From then until dawn they're one party, who need a bed or a place by a stove for each, and are admitted, turned away, ditched, towed and taken in together. The relatives choose from their own beliefs, and "home" is theirs. The old person is still a household, with their own knowledge, story and line in the roll call. Until they leave, a neighbor may fetch the old person, who may also walk to their own neighborhood's shelter.
 - **A worried household stays awake** for the two hours from when its worry begins. It hears the radio and gossip as any waking household does, so a dead or switched-off radio tells it nothing. Other sleepers may get up to ring, and go back to bed.
 - **A warned driver turns round** at once, if they haven't reached halfway and their newest word is that this road is closed, whether or not that's true. They drive back as far as they came, and think again at the junction. They can't skid, it isn't a setback, and they've seen nothing to believe or to ring in. Their story says why, and dawn's map marks the spot when you follow them. At or past halfway, they carry on.
@@ -134,7 +135,7 @@ It's also tested that careful hosting does better than careless hosting over ten
 - A household or a party stays together, and is turned away unless there's a bed for each of them.
 - After two setbacks, a household won't pick another shelter that it has to drive to, unless it's stranded.
 - Old people who live alone have no radio or car, and at home they hear nothing unless someone knocks or looks in.
-- An old person who's been taken along hears the car radio only while the relatives have it on, and is still left out of the gossip. They aren't counted among those who set out because of a broadcast, since the choice wasn't theirs.
+- An old person who's been taken along hears the car radio only while the relatives have it on, and is still left out of the gossip. They aren't counted among those who set out because of a broadcast, or who fled the dam, since the choice wasn't theirs.
 - A car stays in a ditch until a neighbor with a tractor hears of it.
 - Someone who missed a correction may still ring to object to what they heard.
 - A caller who sees something, or is asked to look at it, believes their eyes from then on, until they have newer word.

@@ -14,6 +14,12 @@ import ./call { Call, Kind }
 const chill_before_ringing = 90
 
 pub fn would_be_calls(town: Town) -> List<Call> {
+  // Only people who fled the dam ring to say so.
+  claim every call in result {
+    call.kind != :fled
+      or any entry in town.households[call.caller].diary { entry.event is :fled_dam(_, _) }
+  }
+
   calls = Shelter.all.filter_map(shelter => from_keeper(town, shelter))
     + rumors(town)
     + witnesses_of_fallen_lines(town).map(one => dial(town, one.id, :witness, one.fact))
@@ -118,7 +124,7 @@ fn call_about(town: Town, id: HouseholdId, event: Event) -> Call? {
 
 fn from_guest(town: Town, id: HouseholdId, shelter: Shelter) -> Call? {
   if town.place(id) != :indoors(keeper_of(shelter)) or not town.is_warm(id) { return none }
-  if home_area(id).is_riverside and town.beliefs(id).fears_flood() {
+  if town.households[id].has_fled() and town.beliefs(id).fears_flood() {
     return dial(town, id, :fled, :flood(true))
   }
 

@@ -147,10 +147,15 @@ fn audit_indoors(edit town: Town, id: HouseholdId, address: HouseholdId) {
   expect if address % 6 == 0 { knows_how_it_stands(town, id, area.shelter()) }
   has_reason = is_too_cold(town, mind) or mind.fears_for(area)
   is_keeping_shelter = address == id and id % 6 == 0 and town.is_warm(id)
-  was_visiting = is_visiting(town, id)
+  var first_events = List<Event>()
+  if flight_if_leaving(town, id) is some(flight) {
+    first_events.push(:fled_dam(address, flight.warning))
+  }
+
+  if is_visiting(town, id) { first_events.push(:left_with(address)) }
   events = move_and_watch(edit town, id)
   if has_reason and not is_keeping_shelter and mind.best_appeal(area) is not none {
-    expect events[..events.size - 1] == if was_visiting { [Event.left_with(address)] } else { [] }
+    expect events[..events.size - 1] == first_events
     audit_new_shelter(events.last(), mind, shelter => mind.appeal(shelter, area))
     expect town.place(id) == :outside(area)
   } else {

@@ -28,15 +28,22 @@ pub spec fn Outlook.party(self, area: Area) -> Party {
   Party { area, size: @people, will_drive: not is_elder(@id) and setbacks < 2 }
 }
 
+pub spec fn Outlook.is_too_cold(self) -> Bool {
+  extra_patience = if @beliefs.newest_word_is(:power(true)) { 180 } else { 0 }
+  not @is_warm and @household.chill >= @patience + extra_patience
+}
+
+pub spec fn Outlook.is_afraid_in(self, area: Area) -> Bool {
+  area.is_riverside and @beliefs.newest_word_is(:flood(true))
+}
+
 // They leave when they've been cold for too long or fear the dam, but keepers stay while there's
 // heat.
 pub spec fn Outlook.plan_to_leave(self, address: HouseholdId) -> Plan? {
   area = home_area(address)
-  extra_patience = if @beliefs.newest_word_is(:power(true)) { 180 } else { 0 }
-  is_too_cold = not @is_warm and @household.chill >= @patience + extra_patience
-  is_afraid = area.is_riverside and @beliefs.newest_word_is(:flood(true))
+  has_reason = @is_too_cold() or @is_afraid_in(area)
   is_keeping_shelter = address == @id and shelter_at(address) is not none and @is_warm
-  if @is_passenger or is_keeping_shelter or not (is_too_cold or is_afraid) { return none }
+  if @is_passenger or is_keeping_shelter or not has_reason { return none }
   choose_shelter(@party(area), @beliefs)
 }
 

@@ -7,9 +7,11 @@ import ./routes { Leg }
 
 pub type Goal = shelter(Shelter) | relative(HouseholdId) | home
 
-// When a household sets out because of something that was on air, `broadcast` is its number.
+// When a household sets out because of something that was on air, `broadcast` is its number. It
+// has fled the dam only if nothing else would have sent it out then.
 pub type Event =
   | lost_heat(address: HouseholdId)
+  | fled_dam(address: HouseholdId, broadcast: Int?)
   | set_out(goal: Goal, broadcast: Int?)
   | left_with(HouseholdId)
   | went_along(relatives: HouseholdId, goal: Goal)
@@ -55,6 +57,8 @@ pub fn Event.for_passenger_of(self, relatives: HouseholdId) -> Event {
     else => self
   }
 }
+
+pub fn Household.has_fled(self) -> Bool { @diary.any(entry => entry.event is :fled_dam(_, _)) }
 
 pub fn Goal.address(self, traveler: HouseholdId) -> HouseholdId {
   match self {

@@ -74,7 +74,9 @@ pub fn reach(town: Town, broadcast: Int) -> Reach {
 }
 
 pub fn was_sent_by(town: Town, id: HouseholdId, broadcast: Int) -> Bool {
-  town.households[id].diary.any(entry => entry.event is :set_out(_, cause) and cause == broadcast)
+  town.households[id].diary.any(
+    entry => entry.event is :set_out(_, cause) | :fled_dam(_, cause) and cause == broadcast
+  )
 }
 
 // This judges only what the storm settles, and not how many beds were left or how someone was

@@ -1,8 +1,8 @@
 // Setting out, driving and arriving. This is where what people believe meets what's so.
-import ./beliefs { Beliefs }
 import ./choice { Party, choose_shelter, seems_safe }
 import ./clock { tick }
 import ./conduct { Outlook, destination, leg_under_way }
+import ./facts { Subject }
 import ./geography { Area, Shelter }
 import ./household { Goal }
 import ./intent { next_journey }
@@ -52,9 +52,7 @@ pub fn move(edit town: Town, id: HouseholdId) {
 
   // Nobody leaves the warm because of the cold, so here it can only be the dam.
   claim if outlook.is_warm and town.place(id) != before.place {
-    before.place.area() is some(area)
-      and area.is_riverside
-      and outlook.beliefs.newest_word_is(:flood(true))
+    before.place.area() is some(area) and outlook.is_afraid_in(area)
   }
 
   claim if outlook.junction() is some(area) { outlook.is_way_on(area, town.households[id]) }
@@ -127,7 +125,21 @@ fn party(town: Town, id: HouseholdId, area: Area) -> Party {
   }
 }
 
+spec fn flights(town: Town, id: HouseholdId) -> Int {
+  town.households[id].diary.count(entry => entry.event is :fled_dam(_, _))
+}
+
 fn consider_leaving(edit town: Town, id: HouseholdId, address: HouseholdId) {
+  proved require town.place(id) == :indoors(address)
+  spec outlook = outlook_of(old town, id)
+
+  // They're put down as fleeing exactly when they go, and the cold wouldn't have sent them.
+  claim if town.place(id) != :indoors(address) and not outlook.is_too_cold() {
+    flights(town, id) == flights(old town, id) + 1 and outlook.is_afraid_in(home_area(address))
+  } else {
+    flights(town, id) == flights(old town, id)
+  }
+
   area = home_area(address)
   is_keeping_shelter = address == id and shelter_at(address) is not none and town.is_warm(id)
   overdue = town.households[id].chill - town.storm.traits[id].patience
@@ -138,19 +150,24 @@ fn consider_leaving(edit town: Town, id: HouseholdId, address: HouseholdId) {
   is_too_cold = not town.is_warm(id) and overdue >= extra_patience
   if not is_too_cold and not (area.is_riverside and beliefs.fears_flood()) { return }
   plan = choose_shelter(party(town, id, area), beliefs) else return
+  if not is_too_cold {
+    town.note(id, :fled_dam(address, broadcast_behind(town, id, :flood)))
+  }
+
   set_out(edit town, id, area, :shelter(plan.shelter))
 }
 
 pub fn set_out(edit town: Town, id: HouseholdId, area: Area, goal: Goal) {
   town.take_along(id)
-  town.note_together(id, :set_out(goal, broadcast_behind(goal, town.beliefs(id), town, id)))
+  offer = if goal is :shelter(shelter) { broadcast_behind(town, id, :room(shelter)) } else { none }
+  town.note_together(id, :set_out(goal, offer))
   town.set_goal(id, goal)
   town.put(id, :outside(area))
 }
 
-fn broadcast_behind(goal: Goal, beliefs: Beliefs, town: Town, id: HouseholdId) -> Int? {
-  :shelter(shelter) = goal else return none
-  reason = try beliefs.latest(:room(shelter))
+// The broadcast that's their newest word on a subject, unless that's something they saw.
+fn broadcast_behind(town: Town, id: HouseholdId, subject: Subject) -> Int? {
+  reason = try town.beliefs(id).latest(subject)
   town.broadcasts.find_where(
     broadcast => broadcast.has_reached(id) and broadcast.report() == reason
   )

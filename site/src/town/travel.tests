@@ -1,10 +1,11 @@
 import ../station/callers { would_be_calls }
 import ../words/story { told_of }
 import ./geography { Road }
+import ./outcome { reach }
 import ./roster { every_household, headcount }
 import ./simulation { nightfall, pass_time }
 import ./staging { blackout, events }
-import ./storm { Storm }
+import ./storm { Storm, Worry }
 import ./town { air_to }
 import ./facts { Fact }
 
@@ -97,7 +98,61 @@ test "fear of the dam drives a family out of a warm house by the river" {
   expect events(town, benoits).is_empty()
   town.air(:flood(true))
   pass_time(edit town, 5)
-  expect events(town, benoits) == [:set_out(:shelter(:gym), 0)]
+  expect events(town, benoits) == [:fled_dam(benoits, 1), :set_out(:shelter(:gym), 0)]
+}
+
+// The Benoits hear of the gym and the dam at 10:25, in a house that has been cold since ten.
+fn alarmed_in_the_cold(patience: Int, take storm: Storm = blackout()) -> Town {
+  storm.traits[benoits].patience = patience
+  var town = nightfall(storm)
+  pass_time(edit town, 25)
+  for fact in [Fact.room(:gym, :beds(36)), :flood(true)] { air_to(edit town, fact, [benoits]) }
+  town
+}
+
+test "a cold family has fled the dam only if the cold wouldn't have sent them out in that minute" {
+  (patience, expects_power, has_fled) =
+    each((30, false, false), (35, false, true), (30, true, true))
+  var town = alarmed_in_the_cold(patience)
+  if expects_power { air_to(edit town, :power(true), [benoits]) }
+  pass_time(edit town, 5)
+  expect town.place(benoits) == :outside(:flats)
+  expect reach(town, 0).set_out == 4 and reach(town, 1).set_out == if has_fled { 4 } else { 0 }
+}
+
+test "nor have they fled if a relative would have" {
+  worry = Worry { relative: benoits, elder: 5, at: -90 }
+  var town = alarmed_in_the_cold(9000, Storm { ..blackout(), worries: [worry] })
+  pass_time(edit town, 5)
+  expect events(town, benoits)[1..] == [:set_out(:relative(5), none)]
+}
+
+test "a flight is put down to their newest word of the dam, and not to one that they missed" {
+  var town = alarmed_in_the_cold(9000)
+  town.now += 5
+  air_to(edit town, :flood(true), [benoits])
+  town.now += 5
+  air_to(edit town, :flood(true), [])
+  move(edit town, benoits)
+  expect [1, 2, 3].map(index => reach(town, index).set_out) == [0, 4, 0]
+}
+
+test "guests who flee a shelter by the river may ring to say so, wherever they live" {
+  var town = nightfall(blackout())
+  town.put(patels, :indoors(keeper_of(:legion)))
+  for fact in [Fact.room(:gym, :beds(36)), :flood(true)] { air_to(edit town, fact, [patels]) }
+  pass_time(edit town, 30)
+  expect told_of(town, patels).has("10:05 PM Left the Legion hall because of the dam.")
+  expect would_be_calls(town).any(call => call.caller == patels and call.kind == :fled)
+}
+
+test "an old person who's taken along hasn't fled, since the choice wasn't theirs" {
+  alma = 53
+  var town = nightfall(blackout())
+  town.put(patels, :indoors(alma))
+  for fact in [Fact.room(:gym, :beds(36)), :flood(true)] { air_to(edit town, fact, [patels]) }
+  pass_time(edit town, 5)
+  expect town.place(alma) == :outside(:flats) and reach(town, 1).set_out == 4
 }
 
 test "someone old and alone will walk to a shelter, but won't drive to one" {

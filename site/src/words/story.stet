@@ -34,6 +34,7 @@ fn narrate(event: Event) -> Text {
     :lost_heat(address) if shelter_at(address) is none =>
       "No power, and no heat, at {building_name(address)}."
     :lost_heat(address) => "The heat failed at {building_name(address)}."
+    :fled_dam(address, _) => "Left {building_name(address)} because of the dam."
     :set_out(:shelter(shelter), some(_)) => "Set out for {shelter.title}."
     :set_out(:shelter(shelter), none) =>
       "Set out for {shelter.title}, having seen that it had room."
