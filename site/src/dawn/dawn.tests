@@ -459,3 +459,29 @@ test "their stories tell of the dam, unlike those of people who heard it on the 
     expect not story_shown(tab, household).any(line => line.contains("the dam"))
   }
 }
+
+const quiet_night = "They had a quiet night, and never left the warm."
+
+test "a swamped keeper's story tells of everyone who came to the door" {
+  tab = open_tab("/")
+  for key in ["1", "a"] { tab.press(key) }
+  sign_off(tab)
+  story = story_shown(tab, "The Thibaults")
+  expect not tab.is_visible(quiet_night) and story.size > 4
+  expect story[..4] == [
+    "10:25 PM Let in the Keenes.",
+    "10:45 PM Let in the Hatches.",
+    "10:55 PM Turned away the Sorensens, for lack of beds.",
+    "11:05 PM Turned away the Burkes, for lack of beds.",
+  ]
+}
+
+test "a household with nothing to tell had a quiet night, whatever it heard" {
+  tab = open_tab("/")
+  if each(false, true) {
+    for key in ["1", "a"] { tab.press(key) }
+  }
+
+  sign_off(tab)
+  expect story_shown(tab, "The Marchettis").is_empty() and tab.is_visible(quiet_night)
+}
