@@ -7,7 +7,7 @@ import ../town/geography { Area, Road, Shelter }
 import ../town/helping
 import ../town/household { Event, Goal }
 import ../town/looking_in { look_in }
-import ../town/roster { HouseholdId, every_household, home_area, is_elder, size }
+import ../town/roster { HouseholdId, every_household, home_area, is_elder, keeper_of, size }
 import ../town/routes { Leg, least_minutes }
 import ../town/sight { look }
 import ../town/simulation { end_tick, nightfall, prepare_to_move }
@@ -300,10 +300,31 @@ fn audit_calls_about_fleeing(town: Town, flights: [Flight]) {
   }
 }
 
+// A party at the door of a keeper who's at home. `event` is what its leader made of it.
+pub data Knock { keeper: HouseholdId, at: Int, party: List<HouseholdId>, event: Event }
+
+// Where this household has just come to, in its move or by being fetched.
+fn knock_just_now(town: Town, id: HouseholdId) -> Knock? {
+  diary = town.households[id].diary
+  entry = try diary.last()
+  keeper = match entry.event {
+    :admitted(shelter) | :turned_away(shelter, _) => keeper_of(shelter)
+    :fetched_by(neighbor, address) if address % 6 == 0 and neighbor != address => address
+    else => return none
+  }
+
+  others = diary.filter_map(earlier => if earlier.event is :left_with(other) { other } else { none })
+  is_passenger = is_elder(id) and not others.is_empty()
+  if entry.at != town.now or is_passenger or town.place(keeper) != :indoors(keeper) { return none }
+  Knock { keeper, at: town.now, party: [id] + others, event: entry.event }
+}
+
+// What dawn ought to report.
+pub data Findings { flights: List<Flight>, knocks: List<Knock> }
+
 // Goes through a night again with the same broadcasts and looks, and stops at each decision.
-// Returns each time that someone fled the dam.
-pub fn audit_decisions(played: Town, notes: [Note]) -> List<Flight> {
-  var town = nightfall(played.storm), flights = List<Flight>()
+pub fn audit_decisions(played: Town, notes: [Note]) -> Findings {
+  var town = nightfall(played.storm), flights = List<Flight>(), knocks = List<Knock>()
   while town.now < played.now {
     for index, broadcast in played.broadcasts {
       if broadcast.at == town.now { town.air(broadcast.fact) }
@@ -311,6 +332,9 @@ pub fn audit_decisions(played: Town, notes: [Note]) -> List<Flight> {
     }
 
     repeat_looks(edit town, notes)
+    knocks += every_household
+      .filter_map(id => knock_just_now(town, id))
+      .filter(knock => knock.event is :fetched_by(_, _))
     town.now += tick
     for id in every_household {
       prepare_to_move(edit town, id)
@@ -318,6 +342,7 @@ pub fn audit_decisions(played: Town, notes: [Note]) -> List<Flight> {
       leaving = flight_if_leaving(town, id)
       audit_move(edit town, id)
       if leaving is some(flight) and town.place(id) is :outside(_) { flights.push(flight) }
+      if knock_just_now(town, id) is some(knock) { knocks.push(knock) }
     }
 
     end_tick(edit town)
@@ -326,5 +351,5 @@ pub fn audit_decisions(played: Town, notes: [Note]) -> List<Flight> {
 
   // So it's the real night that was audited, and the host touched it in no other way.
   expect town == played
-  flights
+  Findings { flights, knocks }
 }

@@ -8,10 +8,10 @@ import ../town/place { Place }
 import ../town/roster { HouseholdId, every_household, headcount, home_area, keeper_of }
 import ../town/town { Town }
 import ../town/storm { Storm, StormNumber }
-import ../words/names { building_name }
+import ../words/names { building_name, household_name }
 import ../words/story { story_of }
 import ./call { Call }
-import ./decisions { Flight, audit_decisions }
+import ./decisions { Flight, Knock, audit_decisions }
 import ./dialing { audit_dialing }
 import ./night { Move, Night, Note }
 import ./repeating { audit_repeat }
@@ -179,6 +179,31 @@ fn audit_flights(town: Town, flights: [Flight]) {
   }
 }
 
+fn as_the_keeper_tells_it(knock: Knock) -> Text {
+  names = knock.party.map(id => household_name(id)).join(" and ")
+  match knock.event {
+    :turned_away(_, :unheated) => "Turned away {names}, for lack of heat."
+    :turned_away(_, _) => "Turned away {names}, for lack of beds."
+    :fetched_by(neighbor, _) => "Let in {names}, whom {household_name(neighbor)} had fetched."
+    else => "Let in {names}."
+  }
+}
+
+// A keeper's story tells once of each party that came while they were at home, and of no other.
+fn audit_keepers(town: Town, knocks: [Knock]) {
+  for id in every_household {
+    shown = story_of(town, id).filter(
+      line => not line.is_background
+        and (line.text.starts_with("Let in") or line.text.starts_with("Turned away"))
+        and not line.text.starts_with("Turned away from")
+    )
+    expect shown.map(line => (line.at, line.text))
+      == knocks
+        .filter(knock => knock.keeper == id)
+        .map(knock => (knock.at, as_the_keeper_tells_it(knock)))
+  }
+}
+
 fn has_seen(town: Town, id: HouseholdId, fact: Fact, since: Int) -> Bool {
   town.seen[id].any(report => report.fact.subject() == fact.subject() and report.at >= since)
 }
@@ -259,7 +284,9 @@ test "every night keeps the rules, and no shelter or stove is ever overfull" (
   audit_hearings(town)
   audit_eyewitnesses(night)
   audit_trips(town)
-  audit_flights(town, audit_decisions(town, notes))
+  findings = audit_decisions(town, notes)
+  audit_flights(town, findings.flights)
+  audit_keepers(town, findings.knocks)
   audit_false_starts(town)
   audit_parties(town)
   audit_roll(town)
