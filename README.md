@@ -30,6 +30,8 @@ Pick up a line. The clock moves only when you do, and callers hold for up to an 
 
 Dawn compares your night with the same storm and a silent station. You can replay it on a map, follow any household, watch each broadcast spread, and look anyone up in the roll call.
 
+A keeper's story tells of each party that was let in, fetched in or turned away while the keeper was at home, even if the shelter had no heat. Only a household with nothing to tell "had a quiet night".
+
 The night is saved in your browser, even in the middle of a call, and your tabs share it. A move in a tab that has fallen behind only catches it up. If the game's rules change, a saved night keeps its clock and its on-air log, though its callers, its notepad, its phone book and its outcome may differ.
 
 ## Saying it again

@@ -225,13 +225,15 @@ test "a household can be followed from the map, the list or the roll call" {
   expect tab.texts(css(".ending")) == ["Orpha. Found at home on North Hill. Time in the cold: 8 h."]
   tab.click(css("#address-0"))
   expect tab.attribute(css(".followed"), "transform") == "translate(125.0 135.0)"
-  expect tab.count(css(".entries li")) == 0
+  at_the_door = tab.texts(css(".entries li"))
+  expect at_the_door.size == 9
   tab.click("Show everything they heard")
-  expect tab.texts(css(".entries li")) == [
-    "10:00 PM Heard on the radio that the Thibault farm has plenty of room.",
-    "10:15 PM Heard on the radio that the school gym has plenty of room.",
-  ]
-  tab.click(css(".entries li:last-child button"))
+  expect tab.texts(css(".entries li"))
+    == [
+      "10:00 PM Heard on the radio that the Thibault farm has plenty of room.",
+      "10:15 PM Heard on the radio that the school gym has plenty of room.",
+    ] + at_the_door
+  tab.click(css(".entries li:nth-child(2) button"))
   expect tab.texts(css(".timeline time")) == ["10:15 PM"]
   tab.type("Household", "The Keenes")
   expect tab.has_text(css(".ending"), "Dale, Joanne, Cody, Beth.")

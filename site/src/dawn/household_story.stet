@@ -11,6 +11,7 @@ import ./playback
 pub view HouseholdStory(town: Town) {
   var shows_all_talk = false
   live id = focus.household
+  live story = story_of(town, @id)
 
   <p class="muted">"Click any house or person on the map to follow them."</p>
   <select aria-label="Household" value={@id} on.change={focus.follow_household(value)}>
@@ -23,11 +24,11 @@ pub view HouseholdStory(town: Town) {
     " Found {whereabouts(@id, town.place(@id))}. Time in the cold: {duration(minutes_cold(town, @id))}."
   </p>
   <label><input type="checkbox" checked={edit @shows_all_talk}/>"Show everything they heard"</label>
-  if town.households[@id].diary.is_empty() {
+  if @story.all(passage => passage.is_background) {
     <p>"They had a quiet night, and never left the warm."</p>
   }
   <ol class="entries" key={@id}>
-    for i, passage in story_of(town, @id) key i {
+    for i, passage in @story key i {
       if passage.is_background and not @shows_all_talk { continue }
       <li>
         <button

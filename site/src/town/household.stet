@@ -36,6 +36,17 @@ pub type Event =
 
 pub data Entry { at: Int, event: Event }
 
+pub type Welcome = let_in | fetched_by(neighbor: HouseholdId) | turned_away(Space)
+
+// A party at the door of a keeper who was at home, and whose diary then had `entries_before`.
+pub data Arrival {
+  keeper: HouseholdId,
+  at: Int,
+  entries_before: Int,
+  party: List<HouseholdId>,
+  welcome: Welcome,
+}
+
 pub data Snapshot { place: Place, is_warm: Bool }
 
 pub data Household {

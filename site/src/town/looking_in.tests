@@ -85,6 +85,14 @@ test "a guest fetches to the roof that they're under, and not to their own house
   expect look_in(edit town, guest, everett) == :fetched and town.place(everett) == :indoors(roof)
 }
 
+test "a keeper's story tells of someone whom a guest fetched in" {
+  var town = cold_on_school_hill()
+  town.put(royces, :indoors(dunleavys))
+  _ = look_in(edit town, royces, everett)
+  expect told_of(town, dunleavys)
+    == ["10:30 PM Let in Everett Quimby, whom the Royces had fetched."]
+}
+
 test "nobody is fetched to a shelter that has no heat" {
   var storm = blackout()
   storm.heat_fails_at[:gym] = 30

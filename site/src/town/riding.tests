@@ -72,6 +72,7 @@ test "the Fisks take Everett to the diner, where he has a bed, a story and a lin
     "10:05 PM Went with the Fisks, who made for Rosie's Diner.",
     "10:50 PM Got in at Rosie's Diner.",
   ]
+  expect told_of(town, keeper_of(:diner)) == ["10:50 PM Let in the Fisks and Everett Quimby."]
 }
 
 test "nobody leaves on word of beds for the Fisks alone" {

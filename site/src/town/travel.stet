@@ -276,9 +276,11 @@ fn ask_for_beds(edit town: Town, id: HouseholdId, shelter: Shelter) {
 
   space = town.space_at(shelter)
   if space is :beds(free) and free >= town.party_size(id) {
+    town.note_arrival(shelter, id, :let_in)
     town.put(id, :indoors(keeper_of(shelter)))
     town.note_together(id, :admitted(shelter))
   } else {
+    town.note_arrival(shelter, id, :turned_away(space))
     town.note_together(id, :turned_away(shelter, space))
   }
 

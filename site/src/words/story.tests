@@ -1,6 +1,8 @@
 import ../town/clock { time_of_night }
+import ../town/routes { Leg }
 import ../town/simulation { nightfall, pass_time }
-import ../town/staging { blackout }
+import ../town/staging { blackout, events }
+import ../town/town { air_to }
 
 // The lines of a story that show until the player asks for everything.
 pub fn told_of(town: Town, id: HouseholdId) -> List<Text> {
@@ -35,4 +37,26 @@ test "what happened before a broadcast is told before it" {
   var town = nightfall(blackout())
   town.air(:flood(false))
   expect story_of(town, 1).map(passage => passage.text.first_bytes(8)) == ["No power", "Heard on"]
+}
+
+test "a keeper tells of those who came before they left, in that same minute, and not after" {
+  (finches, patels, dunleavys, silvas) = (43, 31, 36, 45)
+  var storm = blackout()
+  storm.heat_fails_at[:gym] = 0
+  storm.traits[dunleavys].patience = 5
+  var town = nightfall(storm)
+  air_to(edit town, :room(:diner, :plenty), [dunleavys])
+  for id in [patels, finches, silvas] {
+    town.put(id, :driving(Leg { road: :iron_bridge, from: :village }, 15))
+    town.set_goal(id, :shelter(:gym))
+    air_to(edit town, :room(:gym, :plenty), [id])
+  }
+
+  pass_time(edit town, 5)
+  expect [patels, finches, silvas].all(id => events(town, id).has(:turned_away(:gym, :unheated)))
+  expect told_of(town, dunleavys)[1..] == [
+    "10:00 PM Heard on the radio that Rosie's Diner has plenty of room.",
+    "10:05 PM Turned away the Patels, for lack of heat.",
+    "10:05 PM Set out for Rosie's Diner.",
+  ]
 }
