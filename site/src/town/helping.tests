@@ -75,6 +75,14 @@ test "a relative drives across town after two hours, unless they hear that all's
   expect town.place(patels) == :indoors(if is_reassured { patels } else { orpha })
 }
 
+test "the Keenes, who give up their beds to look for a relative, get them back on the way home" {
+  town = replay(1, [:ask(0, :look_in(orpha)), :sign_off]).town
+  story = told_of(town, keenes)
+  expect story.any(line => line.starts_with("2:20 AM Had no good news"))
+  expect events(town, keenes).count(event => event is :turned_back(_)) == 3
+  expect story.last() == "4:10 AM Got in at the Thibault farm." and town.is_warm(keenes)
+}
+
 test "a car stays in the ditch until someone with a tractor hears of it" {
   var town = town_with_handy_keenes()
   town.put(marchettis, :ditch(Leg { road: :ridge_road, from: :north_hill }))
