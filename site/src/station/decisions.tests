@@ -7,6 +7,7 @@ import ../town/geography { Area, Road, Shelter }
 import ../town/helping
 import ../town/household { Event, Goal }
 import ../town/looking_in { look_in }
+import ../town/place { Place }
 import ../town/roster { HouseholdId, every_household, home_area, is_elder, keeper_of, size }
 import ../town/routes { Leg, least_minutes }
 import ../town/sight { look }
@@ -111,6 +112,13 @@ fn Mind.would_keep_to(self, goal: Goal, from: Area) -> Bool {
 
 fn knows_how_it_stands(town: Town, id: HouseholdId, shelter: Shelter) -> Bool {
   read_mind(town, id).believes(:room(shelter, town.space_at(shelter)))
+}
+
+// Whatever sent them out of a warm shelter, they know how many beds it has without them.
+fn audit_beds_given_up(town: Town, id: HouseholdId, place_before: Place) {
+  :indoors(address) = place_before else return
+  if address % 6 != 0 or not town.is_heated(address) or town.place(id) == place_before { return }
+  expect knows_how_it_stands(town, id, home_area(address).shelter())
 }
 
 // Makes the household's move, and returns what it wrote in its diary.
@@ -338,9 +346,11 @@ pub fn audit_decisions(played: Town, notes: [Note]) -> Findings {
     town.now += tick
     for id in every_household {
       prepare_to_move(edit town, id)
+      place = copy town.place(id)
       audit_worry(edit town, id)
       leaving = flight_if_leaving(town, id)
       audit_move(edit town, id)
+      audit_beds_given_up(town, id, place)
       if leaving is some(flight) and town.place(id) is :outside(_) { flights.push(flight) }
       if knock_just_now(town, id) is some(knock) { knocks.push(knock) }
     }

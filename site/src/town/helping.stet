@@ -136,6 +136,7 @@ pub fn consider_going_to_look(edit town: Town, id: HouseholdId) {
   }
 
   claim travel.changes_only_party_of(id, before, town)
+  claim travel.remembers_beds_given_up(id, before, town)
 
   :indoors(address) = town.place(id) else return
   elder = town.storm.worries.first_where(

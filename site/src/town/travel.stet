@@ -1,4 +1,5 @@
 // Setting out, driving and arriving. This is where what people believe meets what's so.
+import ./beliefs { Report }
 import ./choice { Party, choose_shelter, seems_safe }
 import ./clock { tick }
 import ./conduct { Outlook, destination, leg_under_way }
@@ -30,6 +31,15 @@ pub spec fn changes_only_party_of(id: HouseholdId, before: Town, after: Town) ->
     other == id
       or after.companions[id] == other
       or identical(after.households[other], before.households[other])
+  }
+}
+
+// If they've left a shelter, the last that they saw of it is how it stands without them.
+pub spec fn remembers_beds_given_up(id: HouseholdId, before: Town, after: Town) -> Bool {
+  if before.place(id) is :indoors(address)
+      and after.place(id) != before.place(id)
+      and shelter_at(address) is some(shelter) {
+    after.seen[id].last() == Report { fact: :room(shelter, after.space_at(shelter)), at: after.now }
   }
 }
 
@@ -96,6 +106,7 @@ pub fn move(edit town: Town, id: HouseholdId) {
   }
 
   claim changes_only_party_of(id, old town, town)
+  claim remembers_beds_given_up(id, old town, town)
 
   if town.leader(id) != id { return }
   match town.place(id) {
