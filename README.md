@@ -74,6 +74,7 @@ In the first three, the neighbor believes what the note says, and both stories t
 - **Relatives take the old person along,** if they leave that house while the old person is in it. From then until dawn they're one party, who need a bed or a place by a stove for each, and are admitted, turned away, ditched, towed and taken in together. The relatives choose from their own beliefs, and "home" is theirs. The old person is still a household, with their own knowledge, story and line in the roll call. Until they leave, a neighbor may fetch the old person, who may also walk to their own neighborhood's shelter.
 - **A worried household stays awake** for the two hours from when its worry begins. It hears the radio and gossip as any waking household does, so a dead or switched-off radio tells it nothing. Other sleepers may get up to ring, and go back to bed.
 - **A warned driver turns round** at once, if they haven't reached halfway and their newest word is that this road is closed, whether or not that's true. They drive back as far as they came, and think again at the junction. They can't skid, it isn't a setback, and they've seen nothing to believe or to ring in. Their story says why, and dawn's map marks the spot when you follow them. At or past halfway, they carry on.
+- **People who leave a warm shelter remember its free beds** as they stand once they've gone, their own included. Newer word outweighs that as usual, and no bed is kept for them.
 - **A stranded family drives to a bed.** If it's outdoors, with no shelter that it would otherwise choose and no way home that it believes open, it drives to a shelter that it believes safe and reachable, however far and whatever its setbacks. Among several, it chooses as usual. An old person alone doesn't drive.
 - **A relative with no way to go stays put.** If they believe that every way is closed when the two hours are up, they keep any bed, and don't try later. Their story says so, once. What they're told in that same minute counts.
 - **People who ring in a rumor don't act on it,** unless they hear it broadcast.

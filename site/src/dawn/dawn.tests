@@ -226,7 +226,7 @@ test "a household can be followed from the map, the list or the roll call" {
   tab.click(css("#address-0"))
   expect tab.attribute(css(".followed"), "transform") == "translate(125.0 135.0)"
   at_the_door = tab.texts(css(".entries li"))
-  expect at_the_door.size == 9
+  expect at_the_door.size == 10
   tab.click("Show everything they heard")
   expect tab.texts(css(".entries li"))
     == [

@@ -321,7 +321,8 @@ fn knock_just_now(town: Town, id: HouseholdId) -> Knock? {
     else => return none
   }
 
-  others = diary.filter_map(earlier => if earlier.event is :left_with(other) { other } else { none })
+  others =
+    diary.filter_map(earlier => if earlier.event is :left_with(other) { other } else { none })
   is_passenger = is_elder(id) and not others.is_empty()
   if entry.at != town.now or is_passenger or town.place(keeper) != :indoors(keeper) { return none }
   Knock { keeper, at: town.now, party: [id] + others, event: entry.event }

@@ -308,20 +308,22 @@ fn fingerprint(night: Night) -> (Int, Int, Int) {
   (hours_of_cold(night.town), night.town.broadcasts.sum(sent => sent.hearings.size), callers)
 }
 
-// These figures are from the game as it stood before the host could ring out.
+// These figures are from the game as it stood before the host could ring out, apart from careless
+// storm 4 and careful storm 1, which other rules have changed since.
 test "a night with no ringing out or looking in plays as it did before those moves" {
   numbers = List.filled_by(5, i => StormNumber(i + 1))
   expect numbers.map(number => fingerprint(play_night(number, :careless))) == [
-    (414, 920, 142270), (337, 829, 151880), (302, 851, 122820), (330, 827, 134520),
+    (414, 920, 142270), (337, 829, 151880), (302, 851, 122820), (330, 826, 134520),
     (375, 950, 129325),
   ]
   expect numbers.map(number => fingerprint(play_night(number, :careful))) == [
-    (219, 656, 124335), (314, 695, 159115), (264, 703, 167675), (245, 643, 132765),
+    (212, 652, 108580), (314, 695, 159115), (264, 703, 167675), (245, 643, 132765),
     (304, 699, 154120),
   ]
 }
 
-// These figures are from the game as it stood before the host could repeat anything.
+// These figures are from the game as it stood before the host could repeat anything, apart from
+// ringing round in storm 3, which other rules have changed since.
 test "a night of notes, corrections and ringing out, with no repeats, plays as it did before" {
   numbers = List.filled_by(5, i => StormNumber(i + 1))
   expect numbers.map(number => fingerprint(play_night(number, :erratic))) == [
@@ -329,6 +331,6 @@ test "a night of notes, corrections and ringing out, with no repeats, plays as i
     (371, 948, 122585),
   ]
   expect numbers.map(number => fingerprint(play_night(number, :ringing_round))) == [
-    (510, 476, 48650), (424, 267, 19710), (484, 530, 53780), (484, 198, 8740), (521, 336, 40620),
+    (510, 476, 48650), (424, 267, 19710), (476, 525, 52070), (484, 198, 8740), (521, 336, 40620),
   ]
 }

@@ -169,11 +169,18 @@ fn consider_leaving(edit town: Town, id: HouseholdId, address: HouseholdId) {
 }
 
 pub fn set_out(edit town: Town, id: HouseholdId, area: Area, goal: Goal) {
+  nearby = area.shelter()
+  was_in_shelter = town.place(id) == :indoors(keeper_of(nearby))
   town.take_along(id)
   offer = if goal is :shelter(shelter) { broadcast_behind(town, id, :room(shelter)) } else { none }
   town.note_together(id, :set_out(goal, offer))
   town.set_goal(id, goal)
   town.put(id, :outside(area))
+
+  // They count the beds once they're out, so that their own are among the free ones.
+  if was_in_shelter {
+    see_together(edit town, id, :room(nearby, town.space_at(nearby)))
+  }
 }
 
 // The broadcast that's their newest word on a subject, unless that's something they saw.

@@ -146,6 +146,16 @@ test "guests who flee a shelter by the river may ring to say so, wherever they l
   expect would_be_calls(town).any(call => call.caller == patels and call.kind == :fled)
 }
 
+test "the beds that a family gave up aren't kept for it, and newer word outweighs its count" {
+  var town = nightfall(blackout())
+  town.put(patels, :indoors(keeper_of(:legion)))
+  for fact in [Fact.room(:gym, :beds(36)), :flood(true)] { air_to(edit town, fact, [patels]) }
+  pass_time(edit town, 10)
+  expect town.space_at(:legion) == :beds(24) and town.beliefs(patels).beds_at(:legion) == 24
+  town.air(:room(:legion, :full))
+  expect town.beliefs(patels).beds_at(:legion) == 0
+}
+
 test "an old person who's taken along hasn't fled, since the choice wasn't theirs" {
   alma = 53
   var town = nightfall(blackout())
