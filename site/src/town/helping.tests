@@ -1,4 +1,4 @@
-import ../station/night { replay }
+import ../station/night { Night, replay }
 import ../words/story { told_of }
 import ./clock { dawn, tick }
 import ./outcome { minutes_cold }
@@ -13,6 +13,7 @@ import ./town { air_to }
 const keenes = 1
 const marchettis = 4
 const orpha = 5
+const bixbys = 16
 const patels = 31
 
 fn town_with_handy_keenes() -> Town {
@@ -127,6 +128,23 @@ test "a tractor doesn't cross town" {
   expect town.place(marchettis) is :ditch(_)
 }
 
+test "an appeal that names Cider Lane brings no tractor to the Iron Bridge" {
+  var night = Night(Storm(4))
+  while not night.is_over() {
+    night.play(:ask(1, :press))
+    night.play(if night.allows(:air(1)) { :air(1) } else { :play_record })
+  }
+
+  appeals = night.log.filter(segment => segment.fact.subject() == :welfare(bixbys))
+  expect appeals.map(segment => (segment.at, segment.fact))
+    == [(405, :welfare(bixbys, :in_ditch(:cider_lane)))]
+  story = told_of(night.town, bixbys)
+  expect story.has("4:55 AM Pulled out by the Fisks.")
+  expect story.last()
+    == "5:50 AM Braked for fallen wires on the Iron Bridge, and slid into the ditch."
+  expect night.town.place(bixbys) is :ditch(leg) and leg.road == :iron_bridge
+}
+
 test "a relative who missed the good news still goes to look" {
   var town = town_with_handy_keenes()
   air_to(edit town, :welfare(orpha, :safe), [keenes, orpha])
@@ -189,7 +207,6 @@ test "if their radio is switched off, they go to look unless someone tells them"
   expect events(town, patels).has(:set_out(:relative(orpha), none)) != is_talked_of
 }
 
-const bixbys = 16
 const leo = 47
 const ways_to_leo: List<Road> = [:main_street, :tannery_road, :causeway]
 
