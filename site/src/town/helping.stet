@@ -1,4 +1,5 @@
 // What people do about each other: knocking on doors, towing cars and going to look for relatives.
+import ./beliefs { Beliefs }
 import ./facts { Welfare }
 import ./geography { Road }
 import ./place { Place }
@@ -30,6 +31,11 @@ spec fn is_only_help(helper: HouseholdId, before: Town, after: Town) -> Bool {
   }
 }
 
+spec fn sends_tractor(heard: Beliefs, id: HouseholdId, road: Road) -> Bool {
+  heard.newest_word_is(:welfare(id, :in_ditch(road)))
+    or heard.newest_word_is(:welfare(id, :in_ditch(none)))
+}
+
 // A handy household acts on each appeal that it has heard, if it's near enough to help.
 pub fn answer_appeals(edit town: Town, helper: HouseholdId) {
   spec heard = (old town).beliefs(helper)
@@ -43,6 +49,15 @@ pub fn answer_appeals(edit town: Town, helper: HouseholdId) {
 
   claim before tow(_, driver, id) {
     driver == helper and any road: Road? { heard.newest_word_is(:welfare(id, :in_ditch(road))) }
+  }
+
+  // A car leaves its ditch only if an appeal for someone in it names that road, or names none.
+  claim every id: HouseholdId {
+    if (old town).place(id) is :ditch(leg) and town.place(id) != :ditch(leg) {
+      leg.road.touches(home_area(helper))
+        and (sends_tractor(heard, id, leg.road)
+          or (town.companions[id] is some(other) and sends_tractor(heard, other, leg.road)))
+    }
   }
 
   claim is_only_help(helper, old town, town)

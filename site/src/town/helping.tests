@@ -128,6 +128,18 @@ test "a tractor doesn't cross town" {
   expect town.place(marchettis) is :ditch(_)
 }
 
+test "a tractor comes to any ditch nearby if no road is named, and otherwise just to that road" {
+  road = Road.all[each(0..Road.all.size)]
+  for named in Road.all.map(other => some(other)) + [none] {
+    var town = town_with_handy_keenes()
+    town.put(marchettis, :ditch(Leg { road, from: road.start }))
+    town.air(:welfare(marchettis, :in_ditch(named)))
+    pass_time(edit town, dawn)
+    expect events(town, marchettis).has(:pulled_out(road, keenes))
+      == (road.touches(:north_hill) and (named is none or named == road))
+  }
+}
+
 test "an appeal that names Cider Lane brings no tractor to the Iron Bridge" {
   var night = Night(Storm(4))
   while not night.is_over() {
