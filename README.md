@@ -139,7 +139,7 @@ It's also tested that careful hosting does better than careless hosting over ten
 - After two setbacks, a household won't pick another shelter that it has to drive to, unless it's stranded.
 - Old people who live alone have no radio or car, and at home they hear nothing unless someone knocks or looks in.
 - An old person who's been taken along hears the car radio only while the relatives have it on, and is still left out of the gossip. They aren't counted among those who set out because of a broadcast, or who fled the dam, since the choice wasn't theirs.
-- A car stays in a ditch until a neighbor with a tractor hears of it.
+- A car stays in a ditch until a neighbor with a tractor hears an appeal for it. One that names a road brings the tractor to that road only. One that names none has them search each road that leaves their neighborhood, which takes longer.
 - Someone who missed a correction may still ring to object to what they heard.
 - A caller who sees something, or is asked to look at it, believes their eyes from then on, until they have newer word.
 - Nobody dies. A night is judged by the hours that people spend cold.

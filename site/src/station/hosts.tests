@@ -323,11 +323,11 @@ test "a night with no ringing out or looking in plays as it did before those mov
 }
 
 // These figures are from the game as it stood before the host could repeat anything, apart from
-// ringing round in storm 3, which other rules have changed since.
+// erratic storm 4 and ringing round in storm 3, which other rules have changed since.
 test "a night of notes, corrections and ringing out, with no repeats, plays as it did before" {
   numbers = List.filled_by(5, i => StormNumber(i + 1))
   expect numbers.map(number => fingerprint(play_night(number, :erratic))) == [
-    (250, 821, 74950), (336, 961, 171955), (302, 1033, 131510), (343, 1062, 104900),
+    (250, 821, 74950), (336, 961, 171955), (302, 1033, 131510), (332, 1019, 124200),
     (371, 948, 122585),
   ]
   expect numbers.map(number => fingerprint(play_night(number, :ringing_round))) == [

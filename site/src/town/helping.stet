@@ -47,8 +47,8 @@ pub fn answer_appeals(edit town: Town, helper: HouseholdId) {
     }
   }
 
-  claim before tow(_, driver, id) {
-    driver == helper and any road: Road? { heard.newest_word_is(:welfare(id, :in_ditch(road))) }
+  claim before tow(_, driver, id, named) {
+    driver == helper and heard.newest_word_is(:welfare(id, :in_ditch(named)))
   }
 
   // A car leaves its ditch only if an appeal for someone in it names that road, or names none.
@@ -80,7 +80,11 @@ pub fn answer_appeals(edit town: Town, helper: HouseholdId) {
       continue
     }
 
-    if welfare is :in_ditch(_) { tow(edit town, helper, id) } else { knock(edit town, helper, id) }
+    if welfare is :in_ditch(named) {
+      tow(edit town, helper, id, named)
+    } else {
+      knock(edit town, helper, id)
+    }
   }
 }
 
@@ -108,11 +112,12 @@ fn knock(edit town: Town, helper: HouseholdId, id: HouseholdId) {
   }
 }
 
-fn tow(edit town: Town, helper: HouseholdId, id: HouseholdId) {
+// If the appeal named a road, that's the only one that they look along.
+fn tow(edit town: Town, helper: HouseholdId, id: HouseholdId, named: Road?) {
   proved require town.place(helper) == :indoors(helper)
 
   :ditch(leg) = town.place(id) else return
-  if not leg.road.touches(home_area(helper)) { return }
+  if not leg.road.touches(home_area(helper)) or (named is not none and named != leg.road) { return }
   travel.turn_around(edit town, id, leg)
   town.see(helper, :welfare(id, :safe))
   town.note_together(id, :pulled_out(leg.road, helper))
