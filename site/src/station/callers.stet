@@ -14,12 +14,6 @@ import ./call { Call, Kind }
 const chill_before_ringing = 90
 
 pub fn would_be_calls(town: Town) -> List<Call> {
-  // Only people who fled the dam ring to say so.
-  claim every call in result {
-    call.kind != :fled
-      or any entry in town.households[call.caller].diary { entry.event is :fled_dam(_, _) }
-  }
-
   calls = Shelter.all.filter_map(shelter => from_keeper(town, shelter))
     + rumors(town)
     + witnesses_of_fallen_lines(town).map(one => dial(town, one.id, :witness, one.fact))
@@ -33,6 +27,10 @@ pub fn would_be_calls(town: Town) -> List<Call> {
 }
 
 fn dial(town: Town, caller: HouseholdId, kind: Kind, says: Fact) -> Call {
+  // Every call is made here, and only people who fled the dam ring to say so.
+  proved require kind != :fled
+    or any entry in town.households[caller].diary { entry.event is :fled_dam(_, _) }
+
   Call {
     kind,
     caller,

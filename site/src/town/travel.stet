@@ -169,6 +169,12 @@ fn consider_leaving(edit town: Town, id: HouseholdId, address: HouseholdId) {
 }
 
 pub fn set_out(edit town: Town, id: HouseholdId, area: Area, goal: Goal) {
+  proved require town.place(id).area() == area
+  claim town.place(id) == :outside(area) and town.households[id].goal == goal
+  claim town.companions[id] == ((old town).elder_to_take(id) else (old town).companions[id])
+  claim changes_only_party_of(id, old town, town) and flights(town, id) == flights(old town, id)
+  claim remembers_beds_given_up(id, old town, town)
+
   nearby = area.shelter()
   was_in_shelter = town.place(id) == :indoors(keeper_of(nearby))
   town.take_along(id)
