@@ -84,8 +84,8 @@ In the first three, the neighbor believes what the note says, and both stories t
 
 Each rule says which parts of it are proved, and which are only tested. These gaps are common to all of them:
 - The proofs take the state of the town as given. It's only tested which buildings are warm, which roads are open, how many beds are free, how long someone has been cold, and that no shelter or stove is overfull at any point in a night.
-- The proofs are about one step at a time. It's only tested that every household gets its turn every five minutes, and that nothing moves people but the steps below. Audits check whole nights against a plain model: every departure, junction, warning, choice of shelter, call out, visit and repeat.
-- The page's words and pictures are only tested. That includes dawn's stories, and which broadcast it says that people set out for. [REVIEWS.md](REVIEWS.md) has a known bug in each of those two.
+- The proofs are about one step at a time. It's only tested that every household gets its turn every five minutes, and that nothing moves people but the steps below. Audits check whole nights against a plain model: every departure, flight from the dam, junction, warning, choice of shelter, arrival at a keeper's door, call out, visit and repeat.
+- The page's words and pictures are only tested. That includes dawn's stories, and which broadcast it says that people set out for.
 - Saving and loading a night are only tested, apart from two proved steps: a saved call, note or correction airs the words that were saved with it, and a saved repeat is never aired as something new.
 - The proofs don't rule out a panic. Indexes and ranges that the compiler can't prove are checked at run time.
 
@@ -104,8 +104,21 @@ Each rule says which parts of it are proved, and which are only tested. These ga
 - Proved: someone who's looking for shelter does choose somewhere, if they believe in a safe one in their own neighborhood. So does a family that's outdoors, if a route is found to any that it believes safe.
 - Proved: a driver who's short of halfway, and whose newest word is that the road is closed, drives back, keeps out of the ditch, and chooses again at the junction.
 - Proved: relatives who leave an old person's house while the old person is in it take them along, if neither is in a party already. From then on they're always in the same place. A party that asks at a warm shelter gets in exactly when there's a free bed for each of them.
+- Proved: someone who sets out from a shelter has just seen its free beds as they stand without them.
 - Proved: a household's traveling changes nobody outside its party. Talking and looking move nobody, and change nobody's goal. A neighbor who answers an appeal changes no goal either. They can only bring a party from its own house to theirs, or put its car back on its road.
 - Only tested: which of several shelters wins, that a route is found whenever there is one and is the quickest, and that what someone sees outweighs a broadcast from the same minute. So is that a stranded family prefers home, that a stranded old person doesn't drive, that a warning is no setback and shows a driver nothing, and that a stove has a place for the whole party.
+
+**Nobody leaves the warm because of the cold.**
+- Proved: a household that's warm sets out for a shelter only if it's by the river and its newest word is that the dam is giving way. Whoever a neighbor takes in has their count of minutes in the cold put back to nothing at once, and so has an old person who's with them.
+- Only tested: that the neighbor's house is warm.
+
+**Dawn and the callers say that someone fled the dam only if they did, and dawn counts everyone who did.**
+- Proved: a household that leaves a building for a shelter is put down as fleeing exactly when it wasn't yet too cold to stay, and it was then by the river and feared the dam. No call about fleeing is made for a household that hasn't been put down so.
+- Only tested: that a relative's worry comes first, that nothing else puts anyone down as fleeing, and which broadcast gets the blame. So are dawn's count and the stories, and that people who fled do ring.
+
+**A tractor goes only where an appeal that its owner knows of could have sent it.**
+- Proved: a neighbor gets a car out of a ditch only if its road leaves their neighborhood, and their newest word of someone in it is an appeal that names that road, or names none.
+- Only tested: that the tractor does come.
 
 **Every resident is accounted for exactly once at dawn.**
 - Proved: the roll call lists each resident exactly once, and nobody else. At dawn, each line says where their household really is, and whether it's really warm. Each of the five totals counts the people with that fate, and they add up to the whole roll.
@@ -128,7 +141,7 @@ Each rule says which parts of it are proved, and which are only tested. These ga
 - Proved: a repeat teaches that broadcast to exactly the households that are listening and had missed it. Everyone else keeps how and when they learned it.
 - Proved: a repeat never outweighs what someone saw in a later minute than its first airing.
 - Proved: an entry that's struck out can't be repeated. Working out which entries are struck out is only tested.
-- Only tested: that each entry of the log stands for the right broadcast, and that any entry that isn't struck out can be repeated. That a night with no repeats plays as it did is tested on twenty nights recorded from earlier versions.
+- Only tested: that each entry of the log stands for the right broadcast, and that any entry that isn't struck out can be repeated. That a night with no repeats plays as it did is tested on twenty recorded nights. Sixteen are from before repeats were added, and four were recorded again when other rules changed them.
 
 It's also tested that careful hosting does better than careless hosting over ten storms. No test listens to the sound.
 
@@ -143,6 +156,24 @@ It's also tested that careful hosting does better than careless hosting over ten
 - Someone who missed a correction may still ring to object to what they heard.
 - A caller who sees something, or is asked to look at it, believes their eyes from then on, until they have newer word.
 - Nobody dies. A night is judged by the hours that people spend cold.
+
+## Limits and known bugs
+
+[REVIEWS.md](REVIEWS.md) has the steps to see each of these. It's a record of what was found at the time, and the other bugs in it have been fixed.
+
+These are meant to stay:
+- Relatives don't notice an old person who's in the same shelter, and may give up their beds to go and look for them.
+- A neighbor who knocks and has no room counts the household as safe, stops acting on the appeal, and has nothing of the visit in their own story. Relatives who find an empty house count the old person as safe too.
+- Dawn's "untrue" doesn't judge how many beds were free, or how someone was doing.
+- "Try this storm again" and "Host another storm" erase the finished night without asking.
+- A note goes out as "This just in" however old it is, and counts as word from when it's read.
+- People pass on a broadcast even if they've seen that it's wrong.
+- Relatives may stay until dawn in an old person's cold, empty house. They don't ring from there to say that they're cold, and no appeal can bring them a neighbor.
+
+These are bugs:
+- Within one minute, a story may be out of order, so that news comes before a choice that was made without it.
+- Someone who was turned away from a shelter may ring to say that it has no room, though they've since got in.
+- The phone book's search misses five shelters if they're typed with "the", as in "the school gym", and plurals such as "Hatches".
 
 ## The code
 
