@@ -66,6 +66,17 @@ test "a caller whose family sets out during a question answers it, and no more" 
   expect tab.is_visible(notice) and tab.is_visible("Put on air")
 }
 
+test "a caller in a ditch can only be asked where they are, which puts the road in their appeal" {
+  tab = open_tab("/")
+  for key in ["1", "a", "r", "r", "r", "r", "2"] { tab.press(key) }
+  expect tab.texts(css("#line-2 :is(strong, .origin)")) == ["Michael Brennan", "A car phone"]
+  expect tab.texts(css(".message")) == ["The Brennans are in a ditch somewhere"]
+  expect tab.texts(css(".question")) == ["Where are you, exactly? 5 min"]
+  tab.click("Where are you, exactly?")
+  expect tab.texts(css(".clock time")) == ["11:20 PM"]
+  expect tab.texts(css(".message")) == ["The Brennans are in a ditch by Cider Lane"]
+}
+
 test "a double click makes only one move" {
   tab = open_tab("/")
   tab.double_click("Play a record")

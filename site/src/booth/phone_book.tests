@@ -92,6 +92,20 @@ test "an empty house sounds just like an old person's, and only the last try is 
   expect tries(tab) == ["Ames, Orpha Old, lives alone 10:15 PM, no answer"]
 }
 
+test "a visitor answers at an old person's house, and can be asked to look in on him" {
+  tab = open_tab("/")
+  for _ in 0..15 { tab.press("r") }
+  ring(tab, "Quimby")
+  expect clock(tab) == "1:55 AM"
+  expect tab.texts(css(".desk blockquote"))
+    == ["“Hello? No, this is Tom Fisk. We're only visiting. What do you need?”"]
+  tab.click("Would you look in on Everett Quimby?")
+  expect tab.texts(css(".exchange q")) == [
+    "I'll go and knock… Everett is at home and half frozen, and I've no warm place to offer. Somebody should go to number 9 on School Hill.",
+  ]
+  expect tries(tab) == ["Quimby, Everett Old, lives alone 1:45 AM, Tom Fisk answered"]
+}
+
 test "a house can be found, rung and hung up on from the keyboard" {
   set_time_limit(120s)
   tab = open_tab("/")

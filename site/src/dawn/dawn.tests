@@ -487,3 +487,93 @@ test "a household with nothing to tell had a quiet night, whatever it heard" {
   sign_off(tab)
   expect story_shown(tab, "The Marchettis").is_empty() and tab.is_visible(quiet_night)
 }
+
+test "a keeper's story has those who came to the door in order among its own doings" {
+  tab = open_tab("/")
+  tab.store(:local, "night", `{"storm":4}`)
+  for key in ["6", "a", "6", "a"] { tab.press(key) }
+  sign_off(tab)
+  story = story_shown(tab, "The Dunleavys")
+  first = story.find("2:55 AM Turned away the Burkes, for lack of beds.") else panic("they came")
+  expect story[first + 1..first + 4] == [
+    "3:10 AM The heat failed at the school gym.",
+    "3:35 AM Turned away the Tuttles, for lack of heat.",
+    "4:10 AM Set out for the Pruitt house.",
+  ]
+}
+
+test "dawn opens on whoever did the most, and not on a keeper with a busy door" {
+  tab = open_tab("/")
+  for key in ["5", "a"] { tab.press(key) }
+  sign_off(tab)
+  opening_story = tab.texts(css(".entries li"))
+  expect story_shown(tab, "The Dunleavys").size == 25
+  expect story_shown(tab, "The Doyles") == opening_story and opening_story.size == 11
+}
+
+test "a stove's owner tells of fetching an old person, whose relatives find that he has left" {
+  tab = open_tab("/")
+  for key in ["1", "a", "2", "a", "5", "a"] { tab.press(key) }
+  sign_off(tab)
+  expect story_shown(tab, "The Bells") == ["11:55 PM Fetched Everett Quimby in by the stove."]
+  story = story_shown(tab, "The Fisks")
+  search = story.find("1:50 AM Found that Everett Quimby had already left.") else panic("they went")
+  expect story[search + 1] == "1:55 AM Gave up, and made for home."
+}
+
+test "a true offer that's corrected is marked full, and dawn calls neither broadcast untrue" {
+  tab = open_tab("/")
+  for key in ["5", "a"] { tab.press(key) }
+  tab.click("Correct: The school gym has plenty of room")
+  expect tab.texts(css(".script")) == [
+    "“A correction, folks, and I'm sorry for it. Whatever you heard here earlier, the school gym can't take anyone. Please tell your neighbors.”",
+  ]
+  tab.click("Read it on air")
+  expect tab.texts(css(".pin.shut :is(.beds, .shelter)")) == ["full", "School gym"]
+  sign_off(tab)
+  tab.click("Your broadcasts")
+  expect tab.texts(css(".entries button > :is(span, small)")) == [
+    "The school gym has plenty of room", "116 listening, 23 told later",
+    "The school gym can't take anyone", "116 listening, 23 told later",
+  ]
+  expect tab.has_text(css(".comparison"), "spent 509 hours")
+}
+
+test "a night of nothing but records says so, and the last storm is followed by the first" {
+  tab = open_tab("/")
+  tab.store(:local, "night", `{"storm":9999}`)
+  sign_off(tab)
+  expect tab.has_text(css("header .eyebrow"), "storm no. 9999")
+  tab.click("Your broadcasts")
+  expect tab.is_visible("You aired nothing but records.")
+  tab.click("Host another storm")
+  expect tab.has_text(css(".booth > footer"), "Storm no. 1.") and clock(tab) == "10:00 PM"
+}
+
+// README.md walks a newcomer through this, so change the two together.
+test "a first night goes as README.md tells it" {
+  tab = open_tab("/")
+  tab.press("1")
+  expect tab.texts(css(".desk h2")) == ["Armand Thibault at the Thibault farm on North Hill"]
+  expect tab.texts(css(".message")) == ["The Thibault farm has plenty of room"]
+  tab.press("a")
+  sign_off(tab)
+  expect tab.texts(css("h1")) == ["60 of 145 are warm at sunrise."]
+  expect tab.is_visible("The town would have been warmer with the radio off.")
+  expect tab.has_text(css(".comparison"), "spent 554 hours")
+  expect tab.has_text(css(".comparison"), "would have been 522 hours")
+  tab.click("Your broadcasts")
+  expect tab.texts(css(".entries small")) is [row] and row.ends_with(", 81 set out")
+
+  tab.click("Try this storm again")
+  for key in ["1", "q"] { tab.press(key) }
+  expect tab.has_text(css(".exchange"), "How many beds are there, really?")
+  expect tab.texts(css(".message")) == ["The Thibault farm has room for 8"]
+  tab.press("a")
+  sign_off(tab)
+  expect tab.texts(css("h1")) == ["76 of 145 are warm at sunrise."]
+  expect tab.is_visible("All told, the station made little difference.")
+  expect tab.has_text(css(".comparison"), "spent 497 hours")
+  tab.click("Your broadcasts")
+  expect tab.texts(css(".entries small")) is [row] and row.ends_with(", 17 set out")
+}
