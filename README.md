@@ -180,7 +180,8 @@ These are bugs:
 | In site/src | What it has |
 |-|-|
 | town/ | The town and its rules. Start with broadcast.stet, choice.stet and census.stet. conduct.stet says how a household ought to move, for the proofs |
-| station/ | Callers, the switchboard, the host's own line and the host's moves. hosts.tests, decisions.tests, dialing.tests, repeating.tests and unheard.tests audit whole nights |
+| station/ | Callers, the switchboard, the host's own line and the host's moves |
+| audits/ | Tests that play whole nights and audit them. Start with nights.tests |
 | words/ | What everyone says |
 | game.stet | The night that's being played, and saving it, which saving.tests covers |
 | booth/, dawn/, map/ | The views |

@@ -1,4 +1,4 @@
-import ../station/hosts { play_night }
+import ../audits/hosts { host_show }
 import ../town/census { Resident }
 import ../town/outcome { last_frame, roll_at }
 import ../town/riding { bound_for_the_diner }
@@ -40,7 +40,7 @@ test "two cars that meet on a road don't hide each other" {
 
 test "all night long, every resident has a dot of their own, on the map and near where they are" {
   set_time_limit(120s)
-  town = play_night(each(1, 8, 15), :careless).town
+  town = host_show(each(1, 8, 15), :careless).night.town
   for frame in 0..=last_frame by 4 {
     roll = roll_at(town, frame)
     spots = resident_spots(roll)

@@ -2,43 +2,10 @@
 // false rumor that Ridge Road is closed.
 import ../town/facts { Fact }
 import ../town/roster { HouseholdId }
-import ../town/simulation { pass_time }
-import ./night { Move, Night, Segment, replay }
+import ./night { Move, Night, replay }
 
 const sorensens: HouseholdId = 2
 const delgados: HouseholdId = 7
-
-// Makes the move, and checks what came of it against the rules.
-pub fn audit_repeat(edit night: Night, index: Int) {
-  before = copy night
-  night.play(:repeat(index))
-  (now, entry) = (before.town.now, before.log[index])
-  expect before.log[index + 1..].all(later => later.fact.subject() != entry.fact.subject())
-  var log = copy before.log
-  log[index] = Segment { ..entry, last_repeated_at: now }
-  expect night.log == log and night.notes == before.notes and night.outgoing is none
-  expect night.town.broadcasts.map(sent => (sent.at, sent.fact))
-    == log.map(segment => (segment.at, segment.fact))
-
-  var town = copy before.town
-  town.repeat(index)
-  subject = entry.fact.subject()
-  for id in 0..54 {
-    (old_mind, new_mind) = (before.town.beliefs(id), town.beliefs(id))
-    has_seen_since =
-      town.seen[id].any(report => report.fact.subject() == subject and report.at >= entry.at)
-    if before.town.broadcasts[index].has_reached(id) or not town.is_listening(id) {
-      expect new_mind == old_mind
-    } else if has_seen_since {
-      expect new_mind.latest(subject) == old_mind.latest(subject)
-    } else {
-      expect new_mind.holds(entry.fact) and new_mind.latest(subject)?.at == entry.at
-    }
-  }
-
-  pass_time(edit town, 5)
-  expect night.town == town
-}
 
 fn entries(night: Night) -> List<(Int, Fact, Int?)> {
   night.log.map(segment => (segment.at, segment.fact, segment.last_repeated_at))

@@ -3,14 +3,17 @@ import ./sight { look }
 import ./staging { blackout, events }
 import ./witnesses { objectors }
 
-// These are parts of a tick, so that an audit can stop just before each household's move.
-pub fn prepare_to_move(edit town: Town, id: HouseholdId) {
-  if town.storm.happens(:chat, id, town.now) { chat(edit town, id) }
-  look_around(edit town, id)
-  helping.answer_appeals(edit town, id)
-}
+// Passes one tick, but leaves each household's own decisions to `decide`, so that an audit can
+// watch them. It has to call `consider_going_to_look` and then `move`, as `act` does.
+pub fn pass_tick_with(edit town: Town, decide: fn(edit Town, HouseholdId)) {
+  town.now += tick
+  for id in every_household {
+    if town.storm.happens(:chat, id, town.now) { chat(edit town, id) }
+    look_around(edit town, id)
+    helping.answer_appeals(edit town, id)
+    decide(edit town, id)
+  }
 
-pub fn end_tick(edit town: Town) {
   bear_witness(edit town)
   record_everyone(edit town)
 }

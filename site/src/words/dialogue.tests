@@ -1,5 +1,5 @@
+import ../audits/hosts { Host, host_show }
 import ../station/call { Kind }
-import ../station/hosts { Host, play_night }
 import ./questions { reply }
 
 fn call_of(kind: Kind, says: Fact) -> Call {
@@ -20,7 +20,7 @@ test "a swamped keeper says how many came" {
 }
 
 test "every caller names the road, the shelter or the people that they're ringing about" {
-  for segment in play_night(each(1..=3), each(Host.careless, Host.erratic)).log {
+  for segment in host_show(each(1..=3), each(Host.careless, Host.erratic)).night.log {
     :caller(call) = segment.voice else continue
     if call.says is :power(_) { continue }
     expect opening(call).lower_ascii().contains(subject_name(call.says.subject()).lower_ascii())

@@ -1,28 +1,40 @@
-// An audit of ringing out and looking in, written from the rules and sharing none of their logic.
+// An audit of the host's own moves: ringing out, errands and repeats. It's written from the rules,
+// and shares none of their logic.
+import ../station/call { Question }
+import ../station/night { Night, Segment }
 import ../town/facts { Fact }
 import ../town/place { Place }
 import ../town/roster { HouseholdId, every_household, home_area, size }
 import ../town/simulation { pass_time }
 import ../town/town { Town }
-import ./night { Move, Night }
+import ./hosts { Show }
 
-// Makes the move, and checks what came of it.
-pub fn audit_dialing(edit night: Night, move: Move) {
-  before = copy night
-  night.play(move)
-  match move {
-    :ring(address) => audit_ringing(before, night, address)
-    :ask(line, :look_in(elder)) => {
-      caller = before.board.lines[line]?.caller else panic("someone was asked")
-      audit_visit(before, night, caller, elder)
+// Makes each of the show's moves again, and checks what came of it.
+pub fn audit_moves(show: Show) {
+  var night = Night(show.night.town.storm)
+  for move in show.moves {
+    before = copy night
+    night.play(move)
+    match move {
+      :ring(address) => audit_ringing(before, night, address)
+      :ask(line, question) => {
+        caller = before.board.lines[line]?.caller else panic("someone was asked")
+        audit_question(before, night, caller, question)
+      }
+      :ask_answerer(question) => {
+        call = before.outgoing else panic("someone was asked")
+        expect not is_anyone_holding(night, call.address)
+        audit_question(before, night, call.answerer, question)
+      }
+      :repeat(index) => audit_repeat(before, night, index)
+      else => {}
     }
-    :ask_answerer(question) => {
-      call = before.outgoing else panic("someone was asked")
-      expect not is_anyone_holding(night, call.address)
-      if question is :look_in(elder) { audit_visit(before, night, call.answerer, elder) }
-    }
-    else => panic("that move has an audit of its own")
   }
+}
+
+fn audit_question(before: Night, after: Night, asked: HouseholdId, question: Question) {
+  expect if question is :look(_) { after.notes.last()?.at == before.town.now }
+  if question is :look_in(elder) { audit_visit(before, after, asked, elder) }
 }
 
 fn is_anyone_holding(night: Night, address: HouseholdId) -> Bool {
@@ -98,4 +110,33 @@ fn audit_visit(before: Night, after: Night, neighbor: HouseholdId, elder: Househ
 
     expect if source is some(:neighbor(chat)) { after.town.broadcasts[i].has_reached(chat.teller) }
   }
+}
+
+fn audit_repeat(before: Night, after: Night, index: Int) {
+  (now, entry) = (before.town.now, before.log[index])
+  expect before.log[index + 1..].all(later => later.fact.subject() != entry.fact.subject())
+  var log = copy before.log
+  log[index] = Segment { ..entry, last_repeated_at: now }
+  expect after.log == log and after.notes == before.notes and after.outgoing is none
+  expect after.town.broadcasts.map(sent => (sent.at, sent.fact))
+    == log.map(segment => (segment.at, segment.fact))
+
+  var town = copy before.town
+  town.repeat(index)
+  subject = entry.fact.subject()
+  for id in 0..54 {
+    (old_mind, new_mind) = (before.town.beliefs(id), town.beliefs(id))
+    has_seen_since =
+      town.seen[id].any(report => report.fact.subject() == subject and report.at >= entry.at)
+    if before.town.broadcasts[index].has_reached(id) or not town.is_listening(id) {
+      expect new_mind == old_mind
+    } else if has_seen_since {
+      expect new_mind.latest(subject) == old_mind.latest(subject)
+    } else {
+      expect new_mind.holds(entry.fact) and new_mind.latest(subject)?.at == entry.at
+    }
+  }
+
+  pass_time(edit town, 5)
+  expect after.town == town
 }

@@ -1,5 +1,7 @@
 // Whole nights again, with the air full of broadcasts that go unheard.
 import random { Rng }
+import ../station/call { Call }
+import ../station/callers { would_be_calls }
 import ../town/clock { dawn, tick }
 import ../town/facts { Fact, Space, Welfare }
 import ../town/geography { Road, Shelter }
@@ -7,10 +9,9 @@ import ../town/roster { HouseholdId, every_household, household_count }
 import ../town/simulation { nightfall, pass_time }
 import ../town/storm { Storm, StormNumber }
 import ../town/town { Town, air_to }
-import ./call { Call }
-import ./callers { would_be_calls }
-import ./decisions { repeat_looks }
-import ./hosts { Host, play_and_keep_notes, play_night }
+import ./hosts { Host, host_show }
+import ./moves { audit_moves }
+import ./reruns { rerun_minute }
 
 // One fact of each kind, and one more about someone whose relative is worried.
 fn noise(edit rng: Rng, storm: Storm) -> List<Fact> {
@@ -26,31 +27,18 @@ fn noise(edit rng: Rng, storm: Storm) -> List<Fact> {
   ]
 }
 
-// Repeats whatever was repeated in this minute of the night that was played.
-fn repeat_broadcasts(edit town: Town, played: Town) {
-  for broadcast in played.broadcasts {
-    if not broadcast.repeats.any(repeat => repeat.at == town.now) { continue }
-    index = town.broadcasts.find_where(sent => sent.report() == broadcast.report())
-    town.repeat(index else panic("it was aired here too"))
-  }
-}
-
 test "broadcasts that nobody hears change nobody's night, and nobody's calls" (
   number: StormNumber,
   host: Host,
 ) {
-  (night, notes) = play_and_keep_notes(number, host)
+  // Each test draws its own nights, so these are a second sample for the audit of moves.
+  show = host_show(number, host)
+  audit_moves(show)
+
   var quiet = nightfall(Storm(number)), noisy = nightfall(Storm(number)), rng = random.new(number)
   while noisy.now < dawn {
-    for segment in night.log.filter(segment => segment.at == noisy.now) {
-      quiet.air(segment.fact)
-      noisy.air(segment.fact)
-    }
-
-    repeat_broadcasts(edit quiet, night.town)
-    repeat_broadcasts(edit noisy, night.town)
-    repeat_looks(edit quiet, notes)
-    repeat_looks(edit noisy, notes)
+    rerun_minute(edit quiet, show)
+    rerun_minute(edit noisy, show)
     facts = noise(edit rng, noisy.storm)
     for fact in rng.sample(facts, 2) { air_to(edit noisy, fact, []) }
     pass_time(edit quiet, tick)
@@ -58,7 +46,7 @@ test "broadcasts that nobody hears change nobody's night, and nobody's calls" (
     expect would_be_calls(noisy) == would_be_calls(quiet)
   }
 
-  for id, household in night.town.households {
+  for id, household in show.night.town.households {
     expect noisy.households[id].trail == household.trail
   }
 }
@@ -69,10 +57,10 @@ fn calls_from(town: Town, callers: [HouseholdId]) -> List<Call> {
 }
 
 test "nobody rings, or fails to, because of what only other people heard" (number: StormNumber) {
-  night = play_night(number, :careless)
+  show = host_show(number, :careless)
   var town = nightfall(Storm(number)), rng = random.new(number)
   while town.now < dawn {
-    for segment in night.log.filter(segment => segment.at == town.now) { town.air(segment.fact) }
+    rerun_minute(edit town, show)
     pass_time(edit town, tick)
 
     left_out = rng.sample(every_household, household_count / 2)
