@@ -105,7 +105,7 @@ Each rule says which parts of it are proved, and which are only tested. These ga
 - Proved: a driver who's short of halfway, and whose newest word is that the road is closed, drives back, keeps out of the ditch, and chooses again at the junction.
 - Proved: relatives who leave an old person's house while the old person is in it take them along, if neither is in a party already. From then on they're always in the same place. A party that asks at a warm shelter gets in exactly when there's a free bed for each of them.
 - Proved: someone who sets out from a shelter has just seen its free beds as they stand without them.
-- Proved: a household's traveling changes nobody outside its party. Talking and looking move nobody, and change nobody's goal. A neighbor who answers an appeal changes no goal either. They can only bring a party from its own house to theirs, or put its car back on its road.
+- Proved: a household's traveling changes nobody outside its party, though a keeper who's at home notes that it came to the door. Talking and looking move nobody, and change nobody's goal. A neighbor who answers an appeal changes no goal either. They can only bring a party from its own house to theirs, or put its car back on its road.
 - Only tested: which of several shelters wins, that a route is found whenever there is one and is the quickest, and that what someone sees outweighs a broadcast from the same minute. So is that a stranded family prefers home, that a stranded old person doesn't drive, that a warning is no setback and shows a driver nothing, and that a stove has a place for the whole party.
 
 **Nobody leaves the warm because of the cold.**

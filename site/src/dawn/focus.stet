@@ -20,8 +20,13 @@ pub fn follow_household(id: HouseholdId) {
   @household = id
 }
 
-// Dawn opens on whoever had the most eventful night.
+// Dawn opens on whoever had the most eventful night of their own. Answering the door doesn't count,
+// or a busy keeper would crowd out the people who were on the ice.
 pub fn reset(town: Town) {
   follow_broadcast(0)
-  follow_household(every_household.max_by(id => town.households[id].diary.size) else 0)
+  follow_household(every_household.max_by(id => own_doings(town, id)) else 0)
+}
+
+fn own_doings(town: Town, id: HouseholdId) -> Int {
+  town.households[id].diary.count(entry => not entry.event.is_answering_door())
 }

@@ -2,7 +2,7 @@
 import ./facts { Space }
 import ./geography { Road, Shelter }
 import ./place { Place }
-import ./roster { HouseholdId, keeper_of }
+import ./roster { HouseholdId, keeper_of, shelter_at }
 import ./routes { Leg }
 
 pub type Goal = shelter(Shelter) | relative(HouseholdId) | home
@@ -33,19 +33,11 @@ pub type Event =
   | looked_in_on_by(neighbor: HouseholdId)
   | fetched(elder: HouseholdId, address: HouseholdId)
   | fetched_by(neighbor: HouseholdId, address: HouseholdId)
+  | let_in(guest: HouseholdId, passenger: HouseholdId?)
+  | let_in_fetched(elder: HouseholdId, neighbor: HouseholdId)
+  | sent_away(guest: HouseholdId, passenger: HouseholdId?, space: Space)
 
 pub data Entry { at: Int, event: Event }
-
-pub type Welcome = let_in | fetched_by(neighbor: HouseholdId) | turned_away(Space)
-
-// A party at the door of a keeper who was at home, and whose diary then had `entries_before`.
-pub data Arrival {
-  keeper: HouseholdId,
-  at: Int,
-  entries_before: Int,
-  party: List<HouseholdId>,
-  welcome: Welcome,
-}
 
 pub data Snapshot { place: Place, is_warm: Bool }
 
@@ -67,6 +59,26 @@ pub fn Event.for_passenger_of(self, relatives: HouseholdId) -> Event {
     :came_home => :brought_home(relatives)
     else => self
   }
+}
+
+// If this brought a party to a shelter's door, it returns the keeper and what it was to them. A
+// keeper who did the fetching has it in their diary already.
+pub fn Event.for_keeper(
+  self,
+  guest: HouseholdId,
+  passenger: HouseholdId?,
+) -> (HouseholdId, Event)? {
+  match self {
+    :admitted(shelter) => (keeper_of(shelter), :let_in(guest, passenger))
+    :turned_away(shelter, space) => (keeper_of(shelter), :sent_away(guest, passenger, space))
+    :fetched_by(neighbor, address) if shelter_at(address) is not none and neighbor != address =>
+      (address, :let_in_fetched(guest, neighbor))
+    else => none
+  }
+}
+
+pub fn Event.is_answering_door(self) -> Bool {
+  self is :let_in(_, _) | :let_in_fetched(_, _) | :sent_away(_, _, _)
 }
 
 pub fn Household.has_fled(self) -> Bool { @diary.any(entry => entry.event is :fled_dam(_, _)) }

@@ -85,12 +85,7 @@ pub fn look_in(edit town: Town, neighbor: HouseholdId, elder: HouseholdId) -> Fi
   if finding == :fetched {
     town.bring_in(elder, roof)
     town.note(neighbor, :fetched(elder, roof))
-    town.note(elder, :fetched_by(neighbor, roof))
-
-    // A keeper who did the fetching has it in their diary already.
-    if shelter_at(roof) is some(shelter) and neighbor != roof {
-      town.note_arrival(shelter, elder, :fetched_by(neighbor))
-    }
+    town.note_together(elder, :fetched_by(neighbor, roof))
   } else {
     town.note(neighbor, :looked_in(elder, finding == :warm))
     town.note(elder, :looked_in_on_by(neighbor))

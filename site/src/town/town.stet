@@ -4,7 +4,7 @@ import ./broadcast { Broadcast, Chat, Hearing, reports_heard }
 import ./clock { tick }
 import ./facts { Fact, Space }
 import ./geography { Area, Shelter }
-import ./household { Arrival, Entry, Event, Goal, Household, Snapshot, Welcome }
+import ./household { Entry, Event, Goal, Household, Snapshot }
 import ./place { Place, are_neighbors }
 import ./roster {
   HouseholdId, PartySize, every_household, headcount, home_area, household_count, is_elder,
@@ -27,8 +27,6 @@ pub type Town {
   pub readonly broadcasts: List<Broadcast> = [],
   pub readonly seen: Sightings,
   pub readonly companions: Companions,
-  // These are only for the keepers' stories. They're kept out of the diaries, which people act on.
-  pub readonly arrivals: List<Arrival> = [],
 }
   claim every method except [air, repeat, tell] { identical(@broadcasts, old @broadcasts) }
   // Nothing ever changes what was said, or makes it newer.
@@ -366,20 +364,15 @@ pub fn Town.note(edit self, id: HouseholdId, event: Event) {
   @households[id].diary.push(Entry { at: @now, event })
 }
 
+// Writes it in the diary of everyone who was there: the household, anyone whom it has taken along,
+// and the keeper whose door it has come to. A keeper who's out knows nothing of who came.
 pub fn Town.note_together(edit self, id: HouseholdId, event: Event) {
+  claim identical(self, Town { ..old self, households: @households })
+
   @note(id, event)
   if @companions[id] is some(other) { @note(other, event.for_passenger_of(id)) }
-}
-
-// A keeper who's out knows nothing of who came.
-pub fn Town.note_arrival(edit self, shelter: Shelter, id: HouseholdId, welcome: Welcome) {
-  claim identical(self, Town { ..old self, arrivals: @arrivals })
-
-  keeper = keeper_of(shelter)
-  if @place(keeper) != :indoors(keeper) { return }
-  party: List<HouseholdId> = if @companions[id] is some(other) { [id, other] } else { [id] }
-  entries_before = @households[keeper].diary.size
-  @arrivals.push(Arrival { keeper, at: @now, entries_before, party, welcome })
+  (keeper, at_the_door) = event.for_keeper(id, @companions[id]) else return
+  if keeper != id and @place(keeper) == :indoors(keeper) { @note(keeper, at_the_door) }
 }
 
 pub fn Town.take_stock(edit self, id: HouseholdId) {

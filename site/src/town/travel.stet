@@ -5,7 +5,7 @@ import ./clock { tick }
 import ./conduct { Outlook, destination, leg_under_way }
 import ./facts { Subject }
 import ./geography { Area, Shelter }
-import ./household { Goal }
+import ./household { Goal, Household }
 import ./intent { next_journey }
 import ./roster { HouseholdId, home_area, is_elder, keeper_of, shelter_at, size }
 import ./routes { Leg }
@@ -31,6 +31,23 @@ pub spec fn changes_only_party_of(id: HouseholdId, before: Town, after: Town) ->
     other == id
       or after.companions[id] == other
       or identical(after.households[other], before.households[other])
+  }
+}
+
+// The same, but for one line in the diary of a keeper at home, which says that this party came.
+spec fn changes_only_party_and_door(id: HouseholdId, before: Town, after: Town) -> Bool {
+  every other: HouseholdId {
+    (earlier, later) = (before.households[other], after.households[other])
+    other == id
+      or after.companions[id] == other
+      or identical(later, earlier)
+      or (other % 6 == 0
+        and earlier.place == :indoors(other)
+        and later.diary.last() is some(entry)
+        and entry.event is :let_in(guest, _) | :sent_away(guest, _, _)
+        and guest == id
+        and later.diary == earlier.diary + [entry]
+        and identical(later, Household { ..earlier, diary: later.diary }))
   }
 }
 
@@ -105,7 +122,7 @@ pub fn move(edit town: Town, id: HouseholdId) {
     town.place(address) == town.place(id)
   }
 
-  claim changes_only_party_of(id, old town, town)
+  claim changes_only_party_and_door(id, old town, town)
   claim remembers_beds_given_up(id, old town, town)
 
   if town.leader(id) != id { return }
@@ -200,7 +217,7 @@ fn broadcast_behind(town: Town, id: HouseholdId, subject: Subject) -> Int? {
 fn press_on(edit town: Town, id: HouseholdId, area: Area) {
   proved require town.place(id) == :outside(area)
   claim outlook_of(old town, id).is_way_on(area, town.households[id])
-  claim changes_only_party_of(id, old town, town) and town.companions == old town.companions
+  claim changes_only_party_and_door(id, old town, town) and town.companions == old town.companions
   claim town.place(id) is not :ditch(_)
   claim town.households[id].diary.size > old town.households[id].diary.size
     or town.households[id].diary == old town.households[id].diary
@@ -226,7 +243,7 @@ fn is_warned(town: Town, id: HouseholdId, leg: Leg, minutes_along: Int) -> Bool 
 // They turned as soon as they heard, and have spent this tick driving back.
 fn heed_warning(edit town: Town, id: HouseholdId, leg: Leg, minutes_along: Int) {
   proved require town.place(id) == :driving(leg, minutes_along)
-  claim changes_only_party_of(id, old town, town) and town.place(id) is not :ditch(_)
+  claim changes_only_party_and_door(id, old town, town) and town.place(id) is not :ditch(_)
   claim if minutes_along > tick {
     town.place(id) == :driving(leg.reversed(), leg.road.minutes - minutes_along + tick)
       and town.households[id].goal == old town.households[id].goal
@@ -278,7 +295,7 @@ fn arrive(edit town: Town, id: HouseholdId, goal: Goal) {
   claim destination(old town.households[id], town.households[id]) == goal
   claim town.households[id].diary.size > old town.households[id].diary.size
   claim town.households[id].goal is none and leg_under_way(town.place(id)) is none
-  claim changes_only_party_of(id, old town, town) and town.companions == old town.companions
+  claim changes_only_party_and_door(id, old town, town) and town.companions == old town.companions
 
   town.set_goal(id, none)
   match goal {
@@ -300,11 +317,9 @@ fn ask_for_beds(edit town: Town, id: HouseholdId, shelter: Shelter) {
 
   space = town.space_at(shelter)
   if space is :beds(free) and free >= town.party_size(id) {
-    town.note_arrival(shelter, id, :let_in)
     town.put(id, :indoors(keeper_of(shelter)))
     town.note_together(id, :admitted(shelter))
   } else {
-    town.note_arrival(shelter, id, :turned_away(space))
     town.note_together(id, :turned_away(shelter, space))
   }
 

@@ -1,5 +1,5 @@
 // A household's night, told in order.
-import ../town/household { Arrival, Event, Goal }
+import ../town/household { Event, Goal }
 import ../town/outcome { was_sent_by }
 import ../town/roster { HouseholdId, shelter_at }
 import ../town/town { Town }
@@ -23,15 +23,8 @@ pub fn story_of(town: Town, id: HouseholdId) -> List<Passage> {
     }
   }
 
-  var events =
+  events =
     town.households[id].diary.map(entry => Passage { at: entry.at, text: narrate(entry.event) })
-  for arrival in reverse town.arrivals {
-    if arrival.keeper != id { continue }
-    events.insert(arrival.entries_before, Passage {
-      at: arrival.at,
-      text: narrate_arrival(arrival),
-    })
-  }
 
   // Within one minute, people talk, then they act, and then the station speaks.
   (gossip + events + radio).sorted_by(passage => passage.at)
@@ -76,17 +69,19 @@ fn narrate(event: Event) -> Text {
       "{capitalized(household_name(neighbor))} looked in, and passed on the news."
     :fetched(elder, address) => "Looked in on {household_name(elder)}, who was cold, and fetched {first_name(elder)} to {building_name(address)}."
     :fetched_by(neighbor, address) => "Was fetched to {building_name(address)} by {household_name(neighbor)}, who had come to look in."
+    :let_in(guest, passenger) => "Let in {party_name(guest, passenger)}."
+    :let_in_fetched(elder, neighbor) =>
+      "Let in {household_name(elder)}, whom {household_name(neighbor)} had fetched."
+    :sent_away(guest, passenger, :unheated) =>
+      "Turned away {party_name(guest, passenger)}, for lack of heat."
+    :sent_away(guest, passenger, _) =>
+      "Turned away {party_name(guest, passenger)}, for lack of beds."
   }
 }
 
-fn narrate_arrival(arrival: Arrival) -> Text {
-  names = arrival.party.map(id => household_name(id)).join(" and ")
-  match arrival.welcome {
-    :let_in => "Let in {names}."
-    :fetched_by(neighbor) => "Let in {names}, whom {household_name(neighbor)} had fetched."
-    :turned_away(:unheated) => "Turned away {names}, for lack of heat."
-    :turned_away(_) => "Turned away {names}, for lack of beds."
-  }
+fn party_name(leader: HouseholdId, passenger: HouseholdId?) -> Text {
+  other = passenger else return household_name(leader)
+  "{household_name(leader)} and {household_name(other)}"
 }
 
 fn heading(goal: Goal) -> Text {
