@@ -3,13 +3,11 @@ import ./beliefs { Beliefs }
 import ./facts { Welfare }
 import ./geography { Road }
 import ./place { Place }
-import ./roster { HouseholdId, headcount, home_area, is_elder }
+import ./roster { HouseholdId, home_area, is_elder }
 import ./routes { quickest_route }
 import ./storm { Chance, Worry, minutes_before_going_to_look }
 import ./town { Town }
 import ./travel
-
-pub const places_by_a_stove = 5
 
 // Help brings a family from their own house to the helper's, or puts their car back on its road.
 spec fn is_helped(id: HouseholdId, helper: HouseholdId, before: Place, after: Place) -> Bool {
@@ -102,9 +100,9 @@ fn knock(edit town: Town, helper: HouseholdId, id: HouseholdId) {
   if id == helper or home_area(id) != home_area(helper) or town.place(id) != :indoors(id) { return }
   town.tell(helper, id)
   town.see(helper, :welfare(id, :safe))
-  has_room = headcount(town.guests(helper)) + town.party_size(id) <= places_by_a_stove
+  has_room = town.has_room_by_stove(helper, town.party_size(id))
   if has_room and (is_elder(id) or not town.is_warm(id)) {
-    town.take_in(id, helper)
+    town.take_in_during_tick(id, helper)
     town.note_together(id, :taken_in(helper))
     town.note(helper, :took_in(id))
   } else {

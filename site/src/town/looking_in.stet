@@ -2,7 +2,6 @@
 import ./beliefs { Report }
 import ./clock { tick }
 import ./facts { Fact }
-import ./helping { places_by_a_stove }
 import ./roster { HouseholdId, elder_of, every_household, headcount, home_area, shelter_at, size }
 import ./simulation { is_all_on_record }
 import ./town { Town }
@@ -83,7 +82,7 @@ pub fn look_in(edit town: Town, neighbor: HouseholdId, elder: HouseholdId) -> Fi
   town.tell(neighbor, elder, minutes: tick)
   town.see(neighbor, news)
   if finding == :fetched {
-    town.bring_in(elder, roof)
+    town.take_in_between_ticks(elder, roof)
     town.note(neighbor, :fetched(elder, roof))
     town.note_together(elder, :fetched_by(neighbor, roof))
   } else {
@@ -106,7 +105,7 @@ fn finding_from(town: Town, roof: HouseholdId, elder: HouseholdId) -> Finding {
 
 fn has_warm_place(town: Town, address: HouseholdId) -> Bool {
   if shelter_at(address) is some(shelter) { return town.space_at(shelter) is :beds(_) }
-  town.storm.traits[address].is_handy and headcount(town.guests(address)) < places_by_a_stove
+  town.has_room_by_stove(address, 1)
 }
 
 // The rest is for the proof that fetching overfills nothing.

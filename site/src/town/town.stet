@@ -12,6 +12,8 @@ import ./roster {
 }
 import ./storm { Storm }
 
+const places_by_a_stove = 5
+
 pub type Households = List<Household> where it.size == household_count
 
 pub type Sightings = List<List<Report>> where it.size == household_count
@@ -65,20 +67,20 @@ pub fn Town.put(edit self, id: HouseholdId, place: Place) {
   if @companions[id] is some(other) { @households[other].place = place }
 }
 
-// Moves a party into the warm. The cold that they've left stops counting at once, since they may
-// have a move to make before the tick ends.
-pub fn Town.take_in(edit self, id: HouseholdId, address: HouseholdId) {
+// Moves a party into the warm, while the town is taking its turns. The cold that they've left stops
+// counting at once, since they may have a move to make before the tick ends.
+pub fn Town.take_in_during_tick(edit self, id: HouseholdId, address: HouseholdId) {
   @put(id, :indoors(address))
   @households[id].chill = 0
   if @companions[id] is some(other) { @households[other].chill = 0 }
 }
 
-// Takes in someone who's on their own, between two ticks. This minute is already on record, so the
-// record is put right.
-pub fn Town.bring_in(edit self, id: HouseholdId, address: HouseholdId) {
+// The same for someone who's on their own, when it's the host's turn. This minute is already on
+// record, so the record is put right.
+pub fn Town.take_in_between_ticks(edit self, id: HouseholdId, address: HouseholdId) {
   proved require @companions[id] is none and @is_heated(address)
 
-  @take_in(id, address)
+  @take_in_during_tick(id, address)
   edit household = @households[id]
   household.trail[household.trail.size - 1] = Snapshot { place: :indoors(address), is_warm: true }
 }
@@ -147,6 +149,10 @@ pub fn Town.space_at(self, shelter: Shelter) -> Space {
   if not @storm.has_heat(shelter, @now) { return :unheated }
   free = shelter.beds - headcount(@guests(keeper_of(shelter)))
   if free > 0 { :beds(free) } else { :full }
+}
+
+pub fn Town.has_room_by_stove(self, address: HouseholdId, people: PartySize) -> Bool {
+  @storm.traits[address].is_handy and headcount(@guests(address)) + people <= places_by_a_stove
 }
 
 pub fn Town.has_working_radio(self, id: HouseholdId) -> Bool {
