@@ -70,9 +70,8 @@ pub fn replay(number: StormNumber, moves: [Move], aired: Map<Int, Fact> = Map())
   night
 }
 
-// A move that was saved under other rules may find someone else on the line, or nobody. It still
-// takes as long as it did, and airs what it aired then. A repeat that can't find its entry airs
-// nothing, since airing it afresh would make it newer.
+// A move that was saved under other rules may find someone else on the line, or nobody. The night
+// still keeps its clock and its on-air log.
 fn Night.redo(edit self, move: Move, aired: Fact?) {
   claim if aired is some(fact)
       and move is :air(_) | :correct(_) | :read_note(_)
@@ -83,17 +82,28 @@ fn Night.redo(edit self, move: Move, aired: Fact?) {
   claim if move is :repeat(_) { Town.air never called }
 
   if @is_over() { return }
-  if move.goes_on_air() and aired is some(fact) and @message(move) != fact {
-    if move is not :repeat(_) {
-      @broadcast(fact, if move is :correct(_) { :correction } else { :bulletin })
-    }
+  if @goes_as_saved(move, aired) { @play(move) } else { @stand_in_for(move, aired) }
+}
 
-    @spend(move)
-  } else if move is :ask(_, _) | :ring(_) | :ask_answerer(_) and not @allows(move) {
-    @spend(move)
-  } else {
-    @play(move)
+fn Night.goes_as_saved(self, move: Move, aired: Fact?) -> Bool {
+  if move.goes_on_air() and aired is some(fact) { @message(move) == fact } else { @allows(move) }
+}
+
+// Leaves just the mark that a saved move left on the clock and the log. One that was meant for the
+// air leaves none if its words weren't saved.
+fn Night.stand_in_for(edit self, move: Move, aired: Fact?) {
+  match move {
+    :air(_) | :read_note(_) => @broadcast(aired else return, :bulletin)
+    :correct(_) => @broadcast(aired else return, :correction)
+    // It has lost its entry, and airing the words afresh would make them newer.
+    :repeat(_) => if aired is none { return }
+    // Nothing is learned on the phone, but the time went by all the same.
+    :ask(_, _) | :ring(_) | :ask_answerer(_) | :play_record | :sign_off => {}
+    // There's nobody to hang up on, and it took no time.
+    :hang_up(_) | :ring_off => return
   }
+
+  @spend(move)
 }
 
 pub fn Night.is_over(self) -> Bool { @town.now >= dawn }
@@ -154,6 +164,9 @@ pub fn Night.play(edit self, move: Move) {
     }
   }
 
+  // It's also what `message` said that it would be, which is what gets saved.
+  claim before Town.air(_, fact) { (old self).message(move) == fact }
+
   // Only a repeat repeats anything, and it's the chosen entry, which isn't struck out.
   claim Town.repeat.calls.size == if (old self).allows(move) and move is :repeat(_) { 1 } else { 0 }
   claim before Town.repeat(_, index) {
@@ -179,44 +192,27 @@ pub fn Night.play(edit self, move: Move) {
   claim if (old self).allows(move) and move is not :ring(_) | :ask_answerer(_) { @outgoing is none }
 
   if not @allows(move) { return }
-  began = @town.now
-  if move is not :repeat(_) and @message(move) is some(fact) { @broadcast(fact, @voice(move)) }
   match move {
-    :air(line) | :hang_up(line) => @board.hang_up(line)
-    :ask(line, question) => @ask(line, question)
+    :air(line) => @air_caller(line)
+    :ask(line, question) => @ask_caller(line, question)
+    :hang_up(line) => @hang_up(line)
+    :correct(segment) => @correct(segment)
     :repeat(segment) => @repeat(segment)
-    :read_note(index) => @notes[index].was_read = true
+    :read_note(index) => @read_note(index)
+    :ring(address) => @ring(address)
     :ask_answerer(question) => @ask_answerer(question)
-    :correct(_) | :ring(_) | :ring_off | :play_record | :sign_off => {}
+    :ring_off | :play_record | :sign_off => @spend(move)
   }
-
-  @spend(move)
-  if move is :ring(address) { @connect(address, began) }
 }
 
-// The ringing is over, and it's only now that anyone comes to the phone.
-fn Night.connect(edit self, address: HouseholdId, dialed_at: Int) {
-  answerer = who_answers(@town, address)
-  @last_attempts[address] = Attempt { at: dialed_at, answerer }
-  @outgoing = answerer.map(id => Outgoing { address, answerer: id })
+fn Night.air_caller(edit self, line: Line) {
+  call = copy @board.lines[line] else return
+  @broadcast(call.message(), :caller(call))
+  @board.hang_up(line)
+  @spend(:air(line))
 }
 
-fn Night.broadcast(edit self, take fact: Fact, take voice: Voice) {
-  @town.air(fact)
-  @log.push(Segment { at: @town.now, fact, voice })
-}
-
-fn Night.repeat(edit self, segment: Int) {
-  @town.repeat(segment)
-  @log[segment].last_repeated_at = @town.now
-}
-
-fn Night.voice(self, move: Move) -> Voice {
-  if move is :air(line) and @board.lines[line] is some(call) { return :caller(call) }
-  if move is :correct(_) { :correction } else { :bulletin }
-}
-
-fn Night.ask(edit self, line: Line, question: Question) {
+fn Night.ask_caller(edit self, line: Line, question: Question) {
   call = copy @board.lines[line] else return
   answer = if question == :press {
     Answer.pressed(answer_when_pressed(call, @town))
@@ -225,12 +221,50 @@ fn Night.ask(edit self, line: Line, question: Question) {
   }
 
   @board.record_answer(line, answer)
+  @spend(:ask(line, question))
+}
+
+fn Night.hang_up(edit self, line: Line) {
+  @board.hang_up(line)
+  @spend(:hang_up(line))
+}
+
+fn Night.correct(edit self, segment: Int) {
+  @broadcast(@log[segment].fact.correction(), :correction)
+  @spend(:correct(segment))
+}
+
+fn Night.repeat(edit self, segment: Int) {
+  @town.repeat(segment)
+  @log[segment].last_repeated_at = @town.now
+  @spend(:repeat(segment))
+}
+
+fn Night.read_note(edit self, index: Int) {
+  @broadcast(@notes[index].fact, :bulletin)
+  @notes[index].was_read = true
+  @spend(:read_note(index))
+}
+
+// It's only when the ringing is over that anyone comes to the phone.
+fn Night.ring(edit self, address: HouseholdId) {
+  dialed_at = @town.now
+  @spend(:ring(address))
+  answerer = who_answers(@town, address)
+  @last_attempts[address] = Attempt { at: dialed_at, answerer }
+  @outgoing = answerer.map(id => Outgoing { address, answerer: id })
 }
 
 fn Night.ask_answerer(edit self, question: Question) {
   var call = copy @outgoing else return
   call.answers.push(@send_out(call.answerer, question))
   @outgoing = call
+  @spend(:ask_answerer(question))
+}
+
+fn Night.broadcast(edit self, take fact: Fact, take voice: Voice) {
+  @town.air(fact)
+  @log.push(Segment { at: @town.now, fact, voice })
 }
 
 fn Night.send_out(edit self, witness: HouseholdId, errand: Question) -> Answer {
