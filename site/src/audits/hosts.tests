@@ -76,8 +76,8 @@ fn careful_move(line: Line, call: Call) -> Move {
 
 // This host rings houses at random, and sends whoever answers on an errand or two.
 fn dialing_move(night: Night, edit rng: Rng) -> Move? {
-  if night.outgoing is some(call) and call.open_questions(night.town).last() is some(errand) {
-    if rng.below(3) > 0 { return :ask_answerer(errand) }
+  if night.outgoing is some(call) and call.open_errands(night.town).last() is some(errand) {
+    if rng.below(3) > 0 { return :ask_answerer(:errand(errand)) }
   }
 
   // Shelters have the most comings and goings, so they're rung the most.

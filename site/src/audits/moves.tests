@@ -23,8 +23,8 @@ pub fn audit_moves(show: Show) {
       }
       :ask_answerer(question) => {
         call = before.outgoing else panic("someone was asked")
-        expect not is_anyone_holding(night, call.address)
-        audit_question(before, night, call.answerer, question)
+        expect call.place is :indoors(address) and not is_anyone_holding(night, address)
+        audit_question(before, night, call.speaker, question)
       }
       :repeat(index) => audit_repeat(before, night, index)
       else => {}
@@ -33,8 +33,8 @@ pub fn audit_moves(show: Show) {
 }
 
 fn audit_question(before: Night, after: Night, asked: HouseholdId, question: Question) {
-  expect if question is :look(_) { after.notes.last()?.at == before.town.now }
-  if question is :look_in(elder) { audit_visit(before, after, asked, elder) }
+  expect if question is :errand(:look(_)) { after.notes.last()?.at == before.town.now }
+  if question is :errand(:look_in(elder)) { audit_visit(before, after, asked, elder) }
 }
 
 fn is_anyone_holding(night: Night, address: HouseholdId) -> Bool {
@@ -54,7 +54,7 @@ fn audit_ringing(before: Night, after: Night, address: HouseholdId) {
   answerer = ([address] + every_household).first_where(
     id => id % 6 != 5 and quiet.place(id) == :indoors(address)
   )
-  expect after.outgoing?.answerer == answerer
+  expect after.outgoing?.speaker == answerer
   expect after.last_attempts.get(address) is some(last)
     and last.at == before.town.now
     and last.answerer == answerer

@@ -1,15 +1,15 @@
 // The middle of the booth: the caller who's on the line, or whatever has just gone out.
 import icons { Icon }
 import ../game
-import ../station/call { Answer, Call }
+import ../station/call { Call }
+import ../station/conversation { Conversation }
 import ../station/night { Move, Segment }
-import ../station/outgoing { Outgoing }
 import ../station/switchboard { Line }
 import ../town/clock { time_of_night }
 import ../town/facts { Fact }
 import ../words/dialogue { greeting, opening }
 import ../words/names { full_name, whereabouts }
-import ../words/questions { reply, wording }
+import ../words/questions { Exchange, errand_exchange, errand_wording, exchange, wording }
 import ../words/scripts {
   bulletin_script, correction_script, headline, record_at, repeat_script, statement,
 }
@@ -28,7 +28,7 @@ pub view Desk() {
       match game.desk {
         :welcome => <Welcome/>
         :call(line) => if game.night.board.lines[line] is some(call) {
-          <Conversation line={line} call={call}/>
+          <IncomingCall line={line} call={call}/>
         }
         :outgoing => if game.night.outgoing is some(call) { <OutgoingCall call={call}/> }
         :no_answer => <Interlude
@@ -77,21 +77,20 @@ view Welcome() {
   </div>
 }
 
-view Conversation(line: Line, call: Call) {
-  <header>
-    <p class="eyebrow private">
-      "Line {line + 1} · off the air · rang at {time_of_night(call.at)}"
-    </p>
-    <h2>{full_name(call.caller)} " " <small>{whereabouts(call.caller, call.place)}</small></h2>
-  </header>
-  <blockquote>"“{opening(call)}”"</blockquote>
-  <Exchanges call={call} answers={call.answers} has_left={call.has_left(game.night.town)}/>
-  <div class="questions" role="group" aria-label="Ask in private">
-    for question in call.open_questions(game.night.town) key wording(call, question) {
-      <MoveButton class="question" move={:ask(line, question)} label={wording(call, question)}/>
-    }
-  </div>
-  <div class="decision">
+// A question that can still be asked.
+data Prompt { key label: Text, move: Move }
+
+view IncomingCall(line: Line, call: Call) {
+  live prompts = call.open_questions(game.night.town)
+    .map(question => Prompt { label: wording(call, question), move: :ask(line, question) })
+
+  <OnThePhone
+    call={call.conversation()}
+    heading="Line {line + 1} · off the air · rang at {time_of_night(call.at)}"
+    first_words={opening(call)}
+    exchanges={call.answers.map(answer => exchange(call, answer))}
+    prompts={@prompts}
+  >
     <p>
       "Listeners would hear: " <strong class="message">{headline(call.message())}</strong>
     </p>
@@ -99,39 +98,51 @@ view Conversation(line: Line, call: Call) {
     <MoveButton class="on-air" move={:air(line)} label="Put on air"/>
     <MoveButton move={:hang_up(line)} label="Hang up"/>
     <button class="ghost" on.click={game.put_aside()}>"Hold"</button>
-  </div>
+  </OnThePhone>
 }
 
-view OutgoingCall(call: Outgoing) {
-  <header>
-    <p class="eyebrow private">"Your own line · off the air"</p>
-    <h2>
-      {full_name(call.answerer)} " "
-      <small>{whereabouts(call.answerer, :indoors(call.address))}</small>
-    </h2>
-  </header>
-  <blockquote>"“{greeting(call.answerer, call.address)}”"</blockquote>
-  <Exchanges call={none} answers={call.answers} has_left={call.has_left(game.night.town)}/>
-  <div class="questions" role="group" aria-label="Ask in private">
-    for question in call.open_questions(game.night.town) key wording(none, question) {
-      <MoveButton class="question" move={:ask_answerer(question)} label={wording(none, question)}/>
-    }
-  </div>
-  <div class="decision">
+view OutgoingCall(call: Conversation) {
+  live prompts = call.open_errands(game.night.town)
+    .map(errand => Prompt { label: errand_wording(errand), move: :ask_answerer(:errand(errand)) })
+
+  <OnThePhone
+    call={call}
+    heading="Your own line · off the air"
+    first_words={greeting(call)}
+    exchanges={call.accounts.map(errand_exchange)}
+    prompts={@prompts}
+  >
     <p>"They have no story for the air. What they find goes on your notepad."</p>
     <MoveButton move={:ring_off} label="Hang up"/>
-  </div>
+  </OnThePhone>
 }
 
-view Exchanges(call: read Call?, answers: [Answer], has_left: Bool) {
-  for i, answer in answers key i {
-    <p class="exchange">
-      <span>{wording(call, answer.question())}</span> " " <q>{reply(call, answer)}</q>
-    </p>
+// Either kind of call. `children` has the ways to end it.
+view OnThePhone(
+  call: Conversation,
+  heading: Str,
+  first_words: Str,
+  exchanges: [Exchange],
+  prompts: [Prompt],
+  children: view(),
+) {
+  <header>
+    <p class="eyebrow private">{heading}</p>
+    <h2>{full_name(call.speaker)} " " <small>{whereabouts(call.speaker, call.place)}</small></h2>
+  </header>
+  <blockquote>"“{first_words}”"</blockquote>
+  for i, asked in exchanges key i {
+    <p class="exchange"><span>{asked.question}</span> " " <q>{asked.reply}</q></p>
   }
-  if has_left {
+  if call.has_left(game.night.town) {
     <p class="muted">"They have to go, and can't answer any more."</p>
   }
+  <div class="questions" role="group" aria-label="Ask in private">
+    for prompt in prompts {
+      <MoveButton class="question" move={prompt.move} label={prompt.label}/>
+    }
+  </div>
+  <div class="decision">children()</div>
 }
 
 view Conflict(message: Fact) {

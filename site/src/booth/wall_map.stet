@@ -11,7 +11,7 @@ import ../words/names { capitalized, map_label }
 pub view WallMap() {
   live call: Call? = if game.desk is :call(line) { game.night.board.lines[line] } else { none }
   live caller_area: Area? = if game.desk == :outgoing {
-    game.night.outgoing.map(outgoing => home_area(outgoing.address))
+    game.night.outgoing?.place.area()
   } else {
     @call?.place.area()
   }

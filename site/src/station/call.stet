@@ -1,11 +1,10 @@
-// Someone on the phone, and what they've said so far.
+// Someone who has rung the station with a story, and what they've said so far.
 import json { Json }
 import ../town/facts { Fact, Subject }
-import ../town/looking_in { Finding }
 import ../town/place { Place }
-import ../town/roster { HouseholdId, elder_of, home_area }
-import ../town/sight { in_view_of }
+import ../town/roster { HouseholdId }
 import ../town/town { Town }
+import ./conversation { Account, Conversation, Errand }
 
 // The more urgent kinds get a free line first. A kind of call about one subject isn't made again
 // until `minutes_apart` have passed.
@@ -29,38 +28,32 @@ pub table Kind | urgency: Int | minutes_apart: Int {
   fled         | 40           | 120
 }
 
-pub type Question = press | look(Subject) | look_in(elder: HouseholdId)
+// The host can press a caller on their own story, or send them on an errand.
+pub type Question = press | errand(Errand)
 
-Question is Json
+pub type Answer = pressed(Fact) | errand(Account)
 
-pub type Answer = pressed(Fact) | looked(Fact) | looked_in(elder: HouseholdId, finding: Finding)
+// A saved night writes each kind of errand as a question of its own.
+pub type SavedQuestion = press | look(Subject) | look_in(elder: HouseholdId)
 
-pub fn Answer.question(self) -> Question {
-  match self {
-    :pressed(_) => :press
-    :looked(fact) => :look(fact.subject())
-    :looked_in(elder, _) => :look_in(elder)
+SavedQuestion is Json
+
+pub Question is StandIn {
+  fn stand_in(self) -> SavedQuestion {
+    match self {
+      :press => :press
+      :errand(:look(subject)) => :look(subject)
+      :errand(:look_in(elder)) => :look_in(elder)
+    }
   }
-}
 
-// What the host writes on the notepad.
-pub fn Answer.note(self) -> Fact? {
-  match self {
-    :pressed(_) => none
-    :looked(fact) => fact
-    :looked_in(elder, finding) => finding.news_of(elder)
+  fn from_stand_in(take saved: SavedQuestion) -> Question? {
+    match saved {
+      :press => Question.press
+      :look(subject) => Question.errand(:look(subject))
+      :look_in(elder) => Question.errand(:look_in(elder))
+    }
   }
-}
-
-// What anyone who's in this house can be sent out to do.
-pub fn errands_from(address: HouseholdId) -> List<Question> {
-  area = home_area(address)
-  in_view_of(area).map(subject => Question.look(subject)) + [Question.look_in(elder_of(area))]
-}
-
-// Each question can be asked once in a call.
-pub fn Question.is_among(self, answers: [Answer]) -> Bool {
-  answers.any(answer => answer.question() == self)
 }
 
 pub data Call {
@@ -103,16 +96,18 @@ pub fn Call.is_from(self, house: HouseholdId?) -> Bool {
   @place is :indoors(address) and address == house
 }
 
-pub fn Call.has_left(self, town: Town) -> Bool { town.place(@caller) != @place }
+pub fn Call.conversation(self) -> Conversation {
+  accounts = @answers.filter_map(answer => if answer is :errand(account) { account } else { none })
+  Conversation { speaker: @caller, place: @place, accounts }
+}
 
-// Until they leave, a caller can be pressed on their own story, or sent on any errand but a look
-// at what that's about.
+// Until they leave, a caller can be pressed once on their own story, which takes the place of a
+// look at what that's about.
 pub fn Call.open_questions(self, town: Town) -> List<Question> {
-  if @has_left(town) { return [] }
-  var questions: List<Question> = [:press]
-  if @place is :indoors(address) {
-    questions += errands_from(address).filter(errand => errand != :look(@says.subject()))
-  }
-
-  questions.filter(question => not question.is_among(@answers))
+  conversation = @conversation()
+  if conversation.has_left(town) { return [] }
+  errands = conversation.open_errands(town)
+    .filter(errand => errand != :look(@says.subject()))
+    .map(errand => Question.errand(errand))
+  if @answers.any(answer => answer is :pressed(_)) { errands } else { [Question.press] + errands }
 }

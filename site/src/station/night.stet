@@ -10,7 +10,8 @@ import ../town/simulation { is_all_on_record, nightfall, pass_time }
 import ../town/storm { Storm, StormNumber }
 import ../town/town { Town }
 import ./call { Answer, Call, Question }
-import ./outgoing { Attempt, Outgoing, who_answers }
+import ./conversation { Account, Conversation, Errand }
+import ./outgoing { Attempt, who_answers }
 import ./switchboard { Line, Switchboard }
 
 pub type Move =
@@ -53,7 +54,8 @@ pub type Night {
   pub readonly board: Switchboard,
   pub readonly log: List<Segment> = [],
   pub readonly notes: List<Note> = [],
-  pub readonly outgoing: Outgoing? = none,
+  // The call on the host's own line. Whoever answered has no story to press or to put on air.
+  pub readonly outgoing: Conversation? = none,
   pub readonly last_attempts: Map<HouseholdId, Attempt> = Map(),
 }
   claim is_all_on_record(@town)
@@ -116,7 +118,8 @@ pub fn Night.allows(self, move: Move) -> Bool {
 
   claim if result and move is :ask_answerer(question) {
     @outgoing is some(call)
-      and @town.place(call.answerer) == :indoors(call.address)
+      and call.place is :indoors(_)
+      and @town.place(call.speaker) == call.place
       and question != :press
   }
 
@@ -128,7 +131,9 @@ pub fn Night.allows(self, move: Move) -> Bool {
       0 <= segment < @log.size and not is_superseded(@town.broadcasts, segment)
     :read_note(index) => @notes.get(index) is some(note) and not note.was_read
     :ring(address) => @board.line_from(address, @town) is none
-    :ask_answerer(question) => @outgoing is some(call) and call.open_questions(@town).has(question)
+    :ask_answerer(question) => question is :errand(errand)
+      and @outgoing is some(call)
+      and call.open_errands(@town).has(errand)
     :ring_off => @outgoing is not none
     :play_record | :sign_off => true
   }
@@ -184,7 +189,8 @@ pub fn Night.play(edit self, move: Move) {
   // Ringing leaves the town as ten quiet minutes would, and the host's papers as they were.
   claim if move is :ring(address) and (old self).allows(move) {
     identical(@town, after_quiet_ticks((old self).town, min(10, dawn - (old self).town.now) / tick))
-      and @outgoing?.answerer == who_answers(@town, address)
+      and @outgoing?.speaker == who_answers(@town, address)
+      and (@outgoing is none or @outgoing?.place == :indoors(address))
       and @notes == old @notes
   }
 
@@ -214,10 +220,9 @@ fn Night.air_caller(edit self, line: Line) {
 
 fn Night.ask_caller(edit self, line: Line, question: Question) {
   call = copy @board.lines[line] else return
-  answer = if question == :press {
-    Answer.pressed(answer_when_pressed(call, @town))
-  } else {
-    @send_out(call.caller, question)
+  answer: Answer = match question {
+    :press => :pressed(answer_when_pressed(call, @town))
+    :errand(errand) => :errand(@send_out(call.caller, errand))
   }
 
   @board.record_answer(line, answer)
@@ -252,12 +257,14 @@ fn Night.ring(edit self, address: HouseholdId) {
   @spend(:ring(address))
   answerer = who_answers(@town, address)
   @last_attempts[address] = Attempt { at: dialed_at, answerer }
-  @outgoing = answerer.map(id => Outgoing { address, answerer: id })
+  @outgoing = answerer.map(id => Conversation { speaker: id, place: :indoors(address) })
 }
 
+// The move can hold any question, as a saved night can, but only an errand is allowed.
 fn Night.ask_answerer(edit self, question: Question) {
+  :errand(errand) = question else return
   var call = copy @outgoing else return
-  call.answers.push(@send_out(call.answerer, question))
+  call.accounts.push(@send_out(call.speaker, errand))
   @outgoing = call
   @spend(:ask_answerer(question))
 }
@@ -267,19 +274,18 @@ fn Night.broadcast(edit self, take fact: Fact, take voice: Voice) {
   @log.push(Segment { at: @town.now, fact, voice })
 }
 
-fn Night.send_out(edit self, witness: HouseholdId, errand: Question) -> Answer {
-  answer: Answer = match errand {
+fn Night.send_out(edit self, witness: HouseholdId, errand: Errand) -> Account {
+  account: Account = match errand {
     :look(subject) => :looked(look(edit @town, witness, subject))
     :look_in(elder) => :looked_in(elder, look_in(edit @town, witness, elder))
-    :press => panic("pressing a caller isn't an errand")
   }
 
-  if answer.note() is some(fact) {
+  if account.note() is some(fact) {
     @notes.retain(note => note.fact.subject() != fact.subject())
     @notes.push(Note { at: @town.now, fact, witness })
   }
 
-  answer
+  account
 }
 
 // Nobody lies to the host, but they can only add to what they know at first hand.
@@ -297,7 +303,7 @@ fn Night.spend(edit self, move: Move) {
 
   if move is not :ask_answerer(_) { @outgoing = none }
   talking_to: Line? = if move is :ask(line, _) { line } else { none }
-  engaged: HouseholdId? = if move is :ring(address) { address } else { @outgoing?.address }
+  engaged: HouseholdId? = if move is :ring(address) { address } else { @outgoing?.house() }
   for done in 0..min(move.minutes(), dawn - @town.now) / tick {
     invariant identical(@town, after_quiet_ticks(old @town, done))
 

@@ -5,7 +5,7 @@ import ../town/routes { Leg }
 import ../town/staging { blackout, events }
 import ../town/storm { Worry }
 import ../words/names { first_name }
-import ../words/questions { reply }
+import ../words/questions { exchange }
 import ./callers { would_be_calls }
 import ./switchboard { quiet_board }
 
@@ -47,8 +47,8 @@ test "only the latest word on a subject can be corrected" {
 test "a caller can look only at what's near, and the note can be read once" {
   var night = Night(blackout())
   near = offered_shelter(night, 0).area.roads()[0]
-  expect not night.allows(:ask(0, :look(:room(offered_shelter(night, 1)))))
-  for move in [Move.ask(0, :look(:road(near))), Move.read_note(0), Move.read_note(0)] {
+  expect not night.allows(:ask(0, :errand(:look(:room(offered_shelter(night, 1))))))
+  for move in [Move.ask(0, :errand(:look(:road(near)))), Move.read_note(0), Move.read_note(0)] {
     night.play(move)
   }
 
@@ -59,7 +59,11 @@ test "a caller looks in on their own neighborhood's old person, once in a call" 
   var night = Night(blackout())
   (elder, other) =
     (elder_of(offered_shelter(night, 0).area), elder_of(offered_shelter(night, 1).area))
-  for move in [Move.ask(0, :look_in(other)), :ask(0, :look_in(elder)), :ask(0, :look_in(elder))] {
+  for move in [
+    Move.ask(0, :errand(:look_in(other))),
+    :ask(0, :errand(:look_in(elder))),
+    :ask(0, :errand(:look_in(elder))),
+  ] {
     night.play(move)
   }
 
@@ -79,9 +83,9 @@ test "if the old person is elsewhere, the words are the same and the notepad doe
     ),
   )
   notes = copy night.notes
-  night.play(:ask(0, :look_in(elder)))
+  night.play(:ask(0, :errand(:look_in(elder))))
   call = night.board.lines[0] else panic("they're still on the line")
-  expect call.answers.map(answer => reply(call, answer))
+  expect call.answers.map(answer => exchange(call, answer).reply)
     == ["I'll go and knock… {first_name(elder)} isn't at home."]
   expect night.notes == notes and night.town.now == 5
 }
@@ -98,7 +102,7 @@ test "a caller who drives off between questions can't look again, but can still 
   shelter = offered_shelter(night, 0)
   roads = shelter.area.roads()
   night.town.put(keeper_of(shelter), :driving(Leg { road: roads[0], from: shelter.area }, 0))
-  expect not night.allows(each(Move.ask(0, :press), Move.ask(0, :look(:road(roads[1])))))
+  expect not night.allows(each(Move.ask(0, :press), Move.ask(0, :errand(:look(:road(roads[1]))))))
   expect night.allows(:air(0))
 }
 
@@ -169,6 +173,6 @@ test "a cold caller who's sent to look at a shelter, and finds room, goes there"
   storm.worries = [Worry { relative: 31, elder: 5, at: 0 }]
   var night = Night(storm)
   line = night.board.lines.find_where(call => call?.caller == 31) else panic("they're worried")
-  for move in [Move.ask(line, :look(:room(:church))), :play_record] { night.play(move) }
+  for move in [Move.ask(line, :errand(:look(:room(:church)))), :play_record] { night.play(move) }
   expect night.town.place(31) == :indoors(keeper_of(:church)) and night.town.broadcasts.is_empty()
 }

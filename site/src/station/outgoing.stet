@@ -1,20 +1,9 @@
 // The calls that the host makes, on a line of their own.
 import ../town/roster { HouseholdId, household_count, is_elder }
 import ../town/town { Town }
-import ./call { Answer, Question, errands_from }
 
 // What the phone book keeps of a call. It can't say why nobody answered.
 pub data Attempt { at: Int, answerer: HouseholdId? }
-
-// Whoever answers has no story, so there's nothing here to put on air.
-pub data Outgoing { address: HouseholdId, answerer: HouseholdId, answers: List<Answer> = [] }
-
-pub fn Outgoing.has_left(self, town: Town) -> Bool { town.place(@answerer) != :indoors(@address) }
-
-pub fn Outgoing.open_questions(self, town: Town) -> List<Question> {
-  if @has_left(town) { return [] }
-  errands_from(@address).filter(errand => not errand.is_among(@answers))
-}
 
 spec fn could_answer(town: Town, id: HouseholdId, address: HouseholdId) -> Bool {
   town.place(id) == :indoors(address) and id % 6 != 5

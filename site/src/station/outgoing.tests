@@ -5,6 +5,7 @@ import ../town/routes { Leg }
 import ../town/simulation { nightfall, pass_time }
 import ../town/staging { blackout }
 import ../town/storm { Worry }
+import ./call { Question }
 import ./night { Move, Night, night_of, replay }
 
 // These live in the Orchards, where the Whitcombs keep the Grange hall.
@@ -50,14 +51,17 @@ test "a family that gets home during the ringing does" {
   town.set_goal(cranes, :home)
   var night = night_of(town)
   night.play(:ring(cranes))
-  expect night.outgoing?.answerer == cranes and night.town.now == 10
+  expect night.outgoing?.speaker == cranes and night.town.now == 10
 }
 
 test "someone who leaves during a question answers it, and takes no more" {
   var night = cranes_leaving_at(15)
-  for move in [Move.ring(cranes), :ask_answerer(:look(:road(:cider_lane)))] { night.play(move) }
-  expect night.notes.size == 1 and night.outgoing?.open_questions(night.town).size == 0
-  expect not night.allows(:ask_answerer(:look_in(11))) and night.allows(:ring_off)
+  for move in [Move.ring(cranes), :ask_answerer(:errand(:look(:road(:cider_lane))))] {
+    night.play(move)
+  }
+
+  expect night.notes.size == 1 and night.outgoing?.open_errands(night.town).size == 0
+  expect not night.allows(:ask_answerer(:errand(:look_in(11)))) and night.allows(:ring_off)
 }
 
 test "a sleeper gets up to answer and to look, and still hears nothing" {
@@ -70,8 +74,11 @@ test "a sleeper gets up to answer and to look, and still hears nothing" {
   pass_time(edit town, 120)
   var night = night_of(town)
   night.play(:ring(cranes))
-  expect night.outgoing?.answerer == cranes and night.town.now == 250
-  for move in [Move.ask_answerer(:look(:road(:cider_lane))), :read_note(0)] { night.play(move) }
+  expect night.outgoing?.speaker == cranes and night.town.now == 250
+  for move in [Move.ask_answerer(:errand(:look(:road(:cider_lane)))), :read_note(0)] {
+    night.play(move)
+  }
+
   expect night.log.map(segment => (segment.at, segment.fact)) == [(255, :road(:cider_lane, true))]
   expect night.town.has_working_radio(cranes)
   expect night.town.broadcasts.all(
@@ -80,21 +87,25 @@ test "a sleeper gets up to answer and to look, and still hears nothing" {
 }
 
 test "whoever answers can be sent on each nearby errand once, and has no story to press" {
-  var night = replay(1, [:ring(brennans), :ask_answerer(:look(:room(:church)))])
-  expect night.outgoing?.open_questions(night.town) == [
+  var night = replay(1, [:ring(brennans), :ask_answerer(:errand(:look(:room(:church))))])
+  expect night.outgoing?.open_errands(night.town) == [
     :look(:road(:cider_lane)), :look(:road(:pine_street)), :look(:road(:main_street)),
     :look(:road(:iron_bridge)), :look_in(35),
   ]
   before = copy night
-  night.play(
-    :ask_answerer(each(Question.press, :look(:room(:church)), :look(:flood), :look_in(orpha)))
+  question = each(
+    Question.press,
+    :errand(:look(:room(:church))),
+    :errand(:look(:flood)),
+    :errand(:look_in(orpha)),
   )
+  night.play(:ask_answerer(question))
   expect night == before
 }
 
 test "any move but a question to them ends the call" {
-  var night = replay(1, [:air(2), :ring(brennans), :ask_answerer(:look(:room(:church)))])
-  expect night.outgoing?.answerer == brennans
+  var night = replay(1, [:air(2), :ring(brennans), :ask_answerer(:errand(:look(:room(:church))))])
+  expect night.outgoing?.speaker == brennans
   night.play(
     each(
       Move.ring_off,
@@ -144,7 +155,10 @@ test "nobody rings in from a house until the host has finished ringing it and ta
   }
 
   var night = night_of(nightfall(storm))
-  for move in [Move.ring(whitcombs), :ask_answerer(:look(:room(:grange)))] { night.play(move) }
+  for move in [Move.ring(whitcombs), :ask_answerer(:errand(:look(:room(:grange))))] {
+    night.play(move)
+  }
+
   expect night.town.now == 15 and night.board.lines.all(line => line is none)
   night.play(:read_note(0))
   expect night.board.lines[0]?.caller == whitcombs
@@ -165,9 +179,9 @@ test "a visiting relative answers, and a keeper gives the old person the last be
   fill(edit town, dunleavys, if is_free { 35 } else { 36 })
   var night = night_of(town)
   night.play(:ring(everett))
-  expect night.outgoing?.answerer == fisks
+  expect night.outgoing?.speaker == fisks
   for line in 0..6 { night.play(:hang_up(line)) }
-  for move in [Move.ring(dunleavys), :ask_answerer(:look_in(everett))] { night.play(move) }
+  for move in [Move.ring(dunleavys), :ask_answerer(:errand(:look_in(everett)))] { night.play(move) }
   expect night.notes.map(note => (note.witness, note.fact))
     == [(dunleavys, :welfare(everett, if is_free { :safe } else { :needs_visit(true) }))]
   expect night.town.place(everett) == :indoors(if is_free { dunleavys } else { everett })
@@ -185,6 +199,8 @@ test "ringing at five to six brings dawn at six" {
 test "a saved call that can't be made under other rules still takes as long" {
   // In storm 1, someone at the farm is holding, and Orpha never answers.
   expect replay(1, [:ring(0)]).town.now == 10
-  expect replay(1, [:ring(orpha), :ask_answerer(:look_in(orpha)), :ring_off]).town.now == 15
+  expect replay(1, [:ring(orpha), :ask_answerer(:errand(:look_in(orpha))), :ring_off]).town.now
+    == 15
+  expect replay(1, [:ring(brennans), :ask_answerer(:press)]).town.now == 15
   expect replay(1, [:ring(brennans), :ring(0)]).outgoing is none
 }

@@ -30,7 +30,7 @@ test "a family that missed the gym's offer sets out sooner for hearing it repeat
 test "someone who has seen the road open since hears the rumor repeated, and still believes her eyes" {
   var night = replay(1, [:air(2)])
   expect night.board.lines[3]?.caller == delgados
-  for move in [Move.ask(3, :look(:road(:ridge_road))), :repeat(0)] { night.play(move) }
+  for move in [Move.ask(3, :errand(:look(:road(:ridge_road)))), :repeat(0)] { night.play(move) }
   expect night.town.broadcasts[0].repeats.map(again => (again.at, again.audience.has(delgados)))
     == [(20, true)]
   expect night.town.beliefs(delgados).holds(:road(:ridge_road, true))
@@ -56,15 +56,15 @@ test "an entry that's struck out, or isn't there, can't be repeated" {
 }
 
 test "a note that has been read can be repeated, even after a newer look at the same thing" {
-  look = Move.ask(1, :look(:road(:ridge_road)))
-  night = replay(1, [look, :read_note(0), :ask(0, :look(:road(:ridge_road))), :repeat(0)])
+  look = Move.ask(1, :errand(:look(:road(:ridge_road))))
+  night = replay(1, [look, :read_note(0), :ask(0, :errand(:look(:road(:ridge_road)))), :repeat(0)])
   expect entries(night) == [(5, :road(:ridge_road, true), 15)]
   expect night.notes.map(note => (note.at, note.was_read)) == [(10, false)]
 }
 
 test "a repeat ends the host's own call" {
   var night = replay(1, [:air(4), :ring(4)])
-  expect night.outgoing?.answerer == 4
+  expect night.outgoing?.speaker == 4
   night.play(:repeat(0))
   expect night.outgoing is none and entries(night) == [(0, :room(:gym, :plenty), 25)]
 }

@@ -39,13 +39,13 @@ pub fn Switchboard.advance(edit self, town: Town, talking_to: Line?, engaged: Ho
 }
 
 fn has_given_up(call: Call, town: Town) -> Bool {
-  call.waited >= minutes_callers_hold or call.has_left(town)
+  call.waited >= minutes_callers_hold or call.conversation().has_left(town)
 }
 
 // The lowest line on which someone in this house is holding.
 pub fn Switchboard.line_from(self, address: HouseholdId, town: Town) -> Line? {
   @lines.find_where(
-    line => line is some(call) and call.is_from(address) and not call.has_left(town)
+    line => line is some(call) and call.is_from(address) and not call.conversation().has_left(town)
   )
 }
 

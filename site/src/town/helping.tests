@@ -77,7 +77,7 @@ test "a relative drives across town after two hours, unless they hear that all's
 }
 
 test "the Keenes, who give up their beds to look for a relative, get them back on the way home" {
-  town = replay(1, [:ask(0, :look_in(orpha)), :sign_off]).town
+  town = replay(1, [:ask(0, :errand(:look_in(orpha))), :sign_off]).town
   story = told_of(town, keenes)
   expect story.any(line => line.starts_with("2:20 AM Had no good news"))
   expect events(town, keenes).count(event => event is :turned_back(_)) == 3

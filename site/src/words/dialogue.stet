@@ -1,7 +1,7 @@
 // What callers say when the host picks up.
 import ../station/call { Call }
+import ../station/conversation { Conversation }
 import ../town/facts { Fact }
-import ../town/roster { HouseholdId, family }
 import ./names { capitalized, first_name, full_name, people }
 import ./scripts { headline, statement, subject_name }
 
@@ -63,12 +63,12 @@ pub fn opening(call: Call) -> Text {
 }
 
 // Someone whom the host has rung gives nothing away until they're asked.
-pub fn greeting(answerer: HouseholdId, address: HouseholdId) -> Text {
-  if answerer != address {
-    return "Hello? No, this is {full_name(answerer)}. We're only visiting. What do you need?"
+pub fn greeting(call: Conversation) -> Text {
+  if call.house() != call.speaker {
+    return "Hello? No, this is {full_name(call.speaker)}. We're only visiting. What do you need?"
   }
 
-  "Hello? Yes, this is {first_name(answerer)}. The radio station! What can I do for you?"
+  "Hello? Yes, this is {first_name(call.speaker)}. The radio station! What can I do for you?"
 }
 
 // The same call always gets the same words.

@@ -1,6 +1,6 @@
 import ../audits/hosts { Host, host_show }
 import ../station/call { Kind }
-import ./questions { reply }
+import ./questions { exchange }
 
 fn call_of(kind: Kind, says: Fact) -> Call {
   Call { kind, caller: 31, place: :indoors(31), at: 0, says, party_size: 4 }
@@ -10,8 +10,8 @@ test "only a question tells a rumor from an eyewitness" {
   fact = Fact.road(:causeway, false)
   (rumor, witness) = (call_of(:rumor, fact), call_of(:witness, fact))
   expect opening(rumor) == opening(witness)
-  expect reply(rumor, :pressed(fact)).starts_with("Well, not with my own eyes.")
-  expect reply(witness, :pressed(fact)) == "With my own two eyes."
+  expect exchange(rumor, :pressed(fact)).reply.starts_with("Well, not with my own eyes.")
+  expect exchange(witness, :pressed(fact)).reply == "With my own two eyes."
 }
 
 test "a swamped keeper says how many came" {

@@ -1,6 +1,6 @@
-// What the host asks off the air, and how people answer. There's no `call` if it was the host who
-// rang.
+// What the host asks off the air, and how people answer.
 import ../station/call { Answer, Call, Question }
+import ../station/conversation { Account, Errand }
 import ../town/facts { Fact }
 import ../town/looking_in { Finding }
 import ../town/roster { HouseholdId }
@@ -8,22 +8,42 @@ import ./dialogue { one_of }
 import ./names { first_name, full_name }
 import ./scripts { headline, street_address, subject_name }
 
-pub fn wording(call: read Call?, question: Question) -> Text {
-  if question is :look(subject) { return "Can you see {subject_name(subject)}?" }
-  if question is :look_in(elder) { return "Would you look in on {full_name(elder)}?" }
-  match call?.kind {
-    some(:offer | :thanks) => "How many beds are there, really?"
-    some(:worried | :freezing) => "What's the address?"
-    some(:stuck) => "Where are you, exactly?"
+// A question that has been asked, and its answer.
+pub data Exchange { question: Text, reply: Text }
+
+pub fn errand_wording(errand: Errand) -> Text {
+  match errand {
+    :look(subject) => "Can you see {subject_name(subject)}?"
+    :look_in(elder) => "Would you look in on {full_name(elder)}?"
+  }
+}
+
+pub fn errand_exchange(account: Account) -> Exchange {
+  reply = match account {
+    :looked(fact) => "Hold on, I'll get my coat… {headline(fact)}."
+    :looked_in(elder, finding) => "I'll go and knock… {account_of_visit(elder, finding)}"
+  }
+
+  Exchange { question: errand_wording(account.errand()), reply }
+}
+
+pub fn wording(call: Call, question: Question) -> Text {
+  if question is :errand(errand) { return errand_wording(errand) }
+  match call.kind {
+    :offer | :thanks => "How many beds are there, really?"
+    :worried | :freezing => "What's the address?"
+    :stuck => "Where are you, exactly?"
     else => "Did you see that yourself?"
   }
 }
 
-pub fn reply(call: read Call?, answer: Answer) -> Text {
+pub fn exchange(call: Call, answer: Answer) -> Exchange {
   match answer {
-    :pressed(fact) => reply_when_pressed(call else panic("only a caller has a story"), fact)
-    :looked(fact) => "Hold on, I'll get my coat… {headline(fact)}."
-    :looked_in(elder, finding) => "I'll go and knock… {account_of_visit(elder, finding)}"
+    :pressed(fact) => Exchange {
+      question: wording(call, :press),
+      reply: reply_when_pressed(call, fact),
+    }
+    :errand(account) => errand_exchange(account)
   }
 }
 
