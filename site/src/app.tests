@@ -1,6 +1,7 @@
 // These play storm 1, in which the first line is the Thibaults, who have eight beds. Line 3 has a
 // false rumor that Ridge Road is closed, and line 4 has seen that Cider Lane is.
 import test_tabs { css, open_tab, wait }
+import ./hosting { clock, save_night, sign_off }
 import ./town/geography { Area, Road, Shelter }
 import ./words/names { map_label }
 
@@ -8,7 +9,7 @@ with test_tabs
 
 test "the show opens at ten with six lines blinking" {
   tab = open_tab("/")
-  expect tab.texts(css(".clock time")) == ["10:00 PM"] and tab.is_visible("8 h to dawn")
+  expect clock(tab) == "10:00 PM" and tab.is_visible("8 h to dawn")
   expect tab.count(css(".phone .slip")) == 6
   expect tab.texts(css("#line-1")) == ["1 Armand Thibault North Hill Offering the Thibault farm"]
 }
@@ -18,7 +19,7 @@ test "an offer that's aired unquestioned goes out as plenty of room" {
   tab.click(css("#line-1"))
   tab.click("Put on air")
   expect tab.texts(css(".desk h2")) == ["The Thibault farm has plenty of room"]
-  expect tab.texts(css(".clock time")) == ["10:15 PM"] and tab.is_visible("7 h 45 min to dawn")
+  expect clock(tab) == "10:15 PM" and tab.is_visible("7 h 45 min to dawn")
   expect not tab.has_text(css("#line-1"), "Armand")
 }
 
@@ -26,7 +27,7 @@ test "a question takes five minutes, can be asked once, and changes what goes ou
   tab = open_tab("/")
   tab.click(css("#line-1"))
   tab.click("How many beds are there, really?")
-  expect tab.texts(css(".clock time")) == ["10:05 PM"]
+  expect clock(tab) == "10:05 PM"
   expect tab.texts(css(".question")) == [
     "Can you see Ridge Road? 5 min",
     "Can you see Sugarbush Road? 5 min",
@@ -41,9 +42,9 @@ test "hanging up frees a line at no cost, and it rings again during a record" {
   tab = open_tab("/")
   tab.click(css("#line-3"))
   tab.click("Hang up")
-  expect tab.is_disabled(css("#line-3")) and tab.texts(css(".clock time")) == ["10:00 PM"]
+  expect tab.is_disabled(css("#line-3")) and clock(tab) == "10:00 PM"
   tab.click("Play a record")
-  expect not tab.is_disabled(css("#line-3")) and tab.texts(css(".clock time")) == ["10:15 PM"]
+  expect not tab.is_disabled(css("#line-3")) and clock(tab) == "10:15 PM"
 }
 
 test "a caller who's put back on hold remembers what was asked" {
@@ -73,14 +74,14 @@ test "a caller in a ditch can only be asked where they are, which puts the road 
   expect tab.texts(css(".message")) == ["The Brennans are in a ditch somewhere"]
   expect tab.texts(css(".question")) == ["Where are you, exactly? 5 min"]
   tab.click("Where are you, exactly?")
-  expect tab.texts(css(".clock time")) == ["11:20 PM"]
+  expect clock(tab) == "11:20 PM"
   expect tab.texts(css(".message")) == ["The Brennans are in a ditch by Cider Lane"]
 }
 
 test "a double click makes only one move" {
   tab = open_tab("/")
   tab.double_click("Play a record")
-  expect tab.texts(css(".clock time")) == ["10:15 PM"]
+  expect clock(tab) == "10:15 PM"
 }
 
 test "a correction is shown before it's read, and strikes out what it replaces" {
@@ -120,7 +121,7 @@ test "a keeper who rang in can fetch an old person, and then counts one bed fewe
   tab = open_tab("/")
   tab.click(css("#line-1"))
   tab.click("Would you look in on Orpha Ames?")
-  expect tab.texts(css(".clock time")) == ["10:05 PM"]
+  expect clock(tab) == "10:05 PM"
   expect tab.texts(css(".notepad li span")) == ["Orpha Ames is all right"]
   expect tab.count(css(".question")) == 3 and not tab.has_text(css(".questions"), "Orpha")
   expect tab.texts(css(".message")) == ["The Thibault farm has plenty of room"]
@@ -154,7 +155,7 @@ test "the wall map says which road is which" {
 test "both maps print every road, neighborhood and shelter" {
   tab = open_tab("/")
   map = each(".wall-map", ".town-map")
-  if map == ".town-map" { tab.store(:local, "night", `{"moves":["sign_off"]}`) }
+  if map == ".town-map" { save_night(tab, [:sign_off]) }
   printed = tab.texts(css("{map} text")).join("; ").lower_ascii()
   titles = Road.all.map(road => road.title)
     + Area.all.map(area => area.title)
@@ -171,8 +172,7 @@ test "on a phone, nothing spills sideways and a correction comes into view" {
   wait(1s)
   expect 0.0 <= tab.bounding_box(css(".script")).y < 700.0
   expect not tab.overflows_horizontally(css("html"))
-  tab.click("Sign off")
-  tab.click("Play records until dawn")
+  sign_off(tab)
   expect not tab.overflows_horizontally(css("html"))
 }
 
@@ -196,7 +196,7 @@ test "two tabs share one night, and a call that's taken in one leaves the other'
   expect not other.is_visible("Put on air")
   other.click("Play a record")
   wait(1s)
-  expect one.texts(css(".clock time")) == ["10:30 PM"] and one.count(css(".air-log li")) == 1
+  expect clock(one) == "10:30 PM" and one.count(css(".air-log li")) == 1
 }
 
 test "a damaged save starts a new night" {
@@ -208,7 +208,7 @@ test "a damaged save starts a new night" {
     each("ice", `{"storm":0}`, `{"moves":[{"air":9}]}`, `{"moves":[{"correct":-1}]}`),
   )
   tab.reload()
-  expect tab.texts(css(".clock time")) == ["10:00 PM"]
+  expect clock(tab) == "10:00 PM"
 }
 
 test "the show can be run from the keyboard" {
@@ -217,7 +217,7 @@ test "the show can be run from the keyboard" {
   // The first three find nobody on the line, and the repeats find nothing left to do.
   for key in ["a", "q", "h", "1", "q", "q", "a", "a", "3", "h", "3", "a", "r"] { tab.press(key) }
   expect tab.texts(css(".air-log li span")) == ["The Thibault farm has room for 8"]
-  expect tab.texts(css(".clock time")) == ["10:35 PM"]
+  expect clock(tab) == "10:35 PM"
 }
 
 test "the handbook opens at its top, and explains ringing out, looking in and repeating" {
@@ -234,7 +234,7 @@ test "the keys do nothing while the handbook is open" {
   tab.click("How to host")
   tab.press("r")
   tab.click("Back to the phones")
-  expect tab.texts(css(".clock time")) == ["10:00 PM"]
+  expect clock(tab) == "10:00 PM"
 }
 
 test "no run of clicks and reloads breaks the page" {

@@ -1,44 +1,45 @@
 // Nothing that the host has done is lost, whatever happens to the tab.
 import test_tabs { BrowserTab, css, open_tab, wait }
-import ./booth/phone_book { clock, ring }
+import ./hosting { clicks_to_sign_off, clock, ring, save_night, saved_night }
+import ./station/night { Move }
 
 with test_tabs
 
 test "a tab that slept through some moves catches up, and doesn't save over them" {
   tab = open_tab("/")
-  newer = `{"storm":1,"moves":[{"air":0},{"air":4},"play_record"]}`
+  newer = saved_night([:air(0), :air(4), :play_record])
   tab.store(:local, "night", newer, is_heard: false)
   tab.click("Play a record")
   expect tab.stored(:local, "night") == newer
-  expect tab.texts(css(".clock time")) == ["10:45 PM"] and tab.count(css(".air-log li")) == 2
+  expect clock(tab) == "10:45 PM" and tab.count(css(".air-log li")) == 2
 }
 
 // Each of these has a night that the tab knows of, and the clicks that save something from there.
-const ways_to_save: List<(Text, List<Text>)> = [
-  (`[]`, [css("#line-1"), "Put on air"]),
-  (`[]`, [css("#line-1"), "Hang up"]),
-  (`[]`, [css("#line-1"), "Can you see Ridge Road?"]),
-  (`[{"air":2}]`, ["Correct: Ridge Road is closed", "Read it on air"]),
-  (`[{"air":2}]`, ["Repeat: Ridge Road is closed", "Read it on air"]),
-  (`[]`, ["Phone book", css(".listing", showing: "Marchetti")]),
-  (`[{"ring":4}]`, ["Would you look in on Orpha Ames?"]),
-  (`[{"ring":4}]`, ["Hang up"]),
-  (`[{"ring":4}]`, [css("#line-1")]),
-  (`[]`, ["Sign off", "Play records until dawn"]),
-  (`["sign_off"]`, ["Try this storm again"]),
-  (`["sign_off"]`, ["Host another storm"]),
+const ways_to_save: List<(List<Move>, List<Text>)> = [
+  ([], [css("#line-1"), "Put on air"]),
+  ([], [css("#line-1"), "Hang up"]),
+  ([], [css("#line-1"), "Can you see Ridge Road?"]),
+  ([:air(2)], ["Correct: Ridge Road is closed", "Read it on air"]),
+  ([:air(2)], ["Repeat: Ridge Road is closed", "Read it on air"]),
+  ([], ["Phone book", css(".listing", showing: "Marchetti")]),
+  ([:ring(4)], ["Would you look in on Orpha Ames?"]),
+  ([:ring(4)], ["Hang up"]),
+  ([:ring(4)], [css("#line-1")]),
+  ([], clicks_to_sign_off),
+  ([:sign_off], ["Try this storm again"]),
+  ([:sign_off], ["Host another storm"]),
 ]
 
 test "nothing is saved over a night that this tab hasn't shown" {
   set_time_limit(120s)
   (moves, clicks) = ways_to_save[each(0..ways_to_save.size)]
   tab = open_tab("/")
-  tab.store(:local, "night", "\{\"storm\":1,\"moves\":{moves}}")
-  newer = `{"storm":2,"moves":["play_record","play_record"]}`
+  save_night(tab, moves)
+  newer = saved_night([:play_record, :play_record], storm: 2)
   tab.store(:local, "night", newer, is_heard: false)
   for target in clicks { tab.click(target) }
   expect tab.stored(:local, "night") == newer
-  expect tab.texts(css(".clock time")) == ["10:30 PM"]
+  expect clock(tab) == "10:30 PM"
 }
 
 test "the show goes on while storage is full, and all of it is saved once there's room" {
@@ -46,18 +47,18 @@ test "the show goes on while storage is full, and all of it is saved once there'
   tab.click("Play a record")
   tab.set_storage_full(true)
   for key in ["1", "a", "r"] { tab.press(key) }
-  expect tab.texts(css(".clock time")) == ["10:45 PM"]
+  expect clock(tab) == "10:45 PM"
   tab.set_storage_full(false)
   tab.press("r")
   tab.reload()
-  expect tab.texts(css(".clock time")) == ["11:00 PM"] and tab.count(css(".air-log li")) == 1
+  expect clock(tab) == "11:00 PM" and tab.count(css(".air-log li")) == 1
 }
 
 test "a question about signing off doesn't carry over to the next storm" {
   (one, other) = (open_tab("/"), open_tab("/"))
   one.click("Sign off")
   expect one.is_visible("Play records until dawn")
-  for target in ["Sign off", "Play records until dawn", "Host another storm"] {
+  for target in clicks_to_sign_off + ["Host another storm"] {
     other.click(target)
     wait(1s)
   }
@@ -91,7 +92,7 @@ const ways_to_end: List<List<Text>> = [
 test "a call that was ended by hanging up, or by picking up a line, doesn't come back" {
   set_time_limit(120s)
   tab = open_tab("/")
-  tab.store(:local, "night", `{"moves":[{"ring":4}]}`)
+  save_night(tab, [:ring(4)])
   expect tab.has_text(css(".desk"), "Gina")
   for target in ways_to_end[each(0..ways_to_end.size)] { tab.click(target) }
   expect not tab.has_text(css(".desk"), "Gina")
@@ -173,6 +174,19 @@ test "two tabs that both have a repeat on the desk read it only once" {
   expect other.texts(css(".air-log small")) == ["10:00 PM · repeated 10:15 PM"]
 }
 
+// The other tests have their saves written for them, so this one holds the format still.
+test "every kind of move is read as it has always been written, and the storm can be left out" {
+  saved = `{"moves":[{"air":4},{"ask":[0,"press"]},{"hang_up":0},{"correct":0},{"repeat":1},`
+    + `{"ring":4},{"ask_answerer":{"look_in":5}},"ring_off",{"read_note":0},"play_record"]}`
+  tab = open_tab("/")
+  tab.store(:local, "night", saved)
+  expect clock(tab) == "11:05 PM" and tab.has_text(css(".booth > footer"), "Storm no. 1.")
+  expect tab.texts(css(".air-log small"))
+    == ["10:45 PM", "10:20 PM · correction · repeated 10:25 PM", "10:00 PM"]
+  tab.store(:local, "night", `{"moves":["sign_off"]}`)
+  expect tab.texts(css("h1")) == ["72 of 145 are warm at sunrise."]
+}
+
 // This was saved by the game as it stood before people acted on what they know.
 const night_from_older_rules = `{"storm":1,"moves":[{"ask":[0,"press"]},{"air":0},{"air":1},`
   + `{"ask":[2,"press"]},{"air":2},{"air":3},{"ask":[4,"press"]},{"air":4},{"air":5},`
@@ -192,7 +206,7 @@ test "a night that was really saved under older rules opens with its clock and i
   tab = open_tab("/")
   tab.store(:local, "night", night_from_older_rules)
   tab.reload()
-  expect tab.texts(css(".clock time")) == ["2:40 AM"]
+  expect clock(tab) == "2:40 AM"
   expect tab.texts(css(".air-log li :is(small, span, s)")).chunks(2).map(row => row.join(" ")) == [
     "2:25 AM The power is coming back soon",
     "2:10 AM Amos Gault needs checking on, at number 3 at Quarry End",

@@ -1,11 +1,9 @@
 // These play storm 1, in which line 5 is the gym's offer, and line 3 is a false rumor that Ridge
 // Road is closed.
 import test_tabs { BrowserTab, css, open_tab, wait }
-import ./phone_book { clock, ring }
+import ../hosting { clock, repeat_gym, ring }
 
 with test_tabs
-
-pub const repeat_gym = "Repeat: The school gym has plenty of room"
 
 fn log_entries(tab: BrowserTab) -> List<Text> {
   tab.texts(css(".air-log li :is(small, span, s)")).chunks(2).map(row => row.join(": "))

@@ -1,16 +1,10 @@
 // These play storm 1, in which North Hill is dark from the start and the Marchettis have its stove.
 import test_tabs { BrowserTab, css, open_tab, wait }
+import ../hosting { clock, ring, save_night, sign_off }
 import ../town/geography { Area }
 import ../town/roster { families }
 
 with test_tabs
-
-pub fn ring(tab: BrowserTab, name: Str) {
-  tab.click("Phone book")
-  tab.click(css(".listing", showing: name))
-}
-
-pub fn clock(tab: BrowserTab) -> Text { tab.texts(css(".clock time")).join("") }
 
 // The listings that have something penciled beside them.
 fn tries(tab: BrowserTab) -> List<Text> {
@@ -37,7 +31,7 @@ test "the book reads the same in another storm, and later in the night" {
   tab = open_tab("/")
   tab.press("b")
   printed = tab.texts(css("[role=listbox]"))
-  tab.store(:local, "night", `{"storm":7,"moves":[{"air":0},"play_record",{"air":4},{"air":1}]}`)
+  save_night(tab, [:air(0), :play_record, :air(4), :air(1)], storm: 7)
   tab.reload()
   tab.press("b")
   expect tab.texts(css("[role=listbox]")) == printed
@@ -77,7 +71,7 @@ test "choosing a house that's holding picks up its line, and an old person never
   ring(tab, "Ames, Orpha")
   expect clock(tab) == "10:10 PM" and tab.texts(css(".desk h2")) == ["No answer."]
   expect tries(tab) == ["Ames, Orpha Old, lives alone 10:00 PM, no answer"]
-  for target in ["Sign off", "Play records until dawn"] { tab.click(target) }
+  sign_off(tab)
   expect tab.texts(css("h1")) == ["72 of 145 are warm at sunrise."]
   expect tab.has_text(css(".comparison"), "spent 522 hours")
 }

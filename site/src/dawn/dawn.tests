@@ -1,7 +1,5 @@
-import json
 import test_tabs { BrowserTab, css, open_tab, wait }
-import ../booth/papers { repeat_gym }
-import ../booth/phone_book { clock, ring }
+import ../hosting { clock, repeat_gym, ring, save_night, sign_off }
 import ../station/night { Move, replay }
 import ../station/switchboard { Line }
 import ../town/roster { HouseholdId, every_household, families, shelter_at }
@@ -11,11 +9,6 @@ import ../words/names { capitalized, whereabouts }
 import ./spots { position }
 
 with test_tabs
-
-fn sign_off(tab: BrowserTab) {
-  tab.click("Sign off")
-  tab.click("Play records until dawn")
-}
 
 // The Thibaults' offer goes out unquestioned, then the gym's, and then nothing more.
 fn host_a_short_show() -> BrowserTab {
@@ -44,7 +37,7 @@ test "signing off can be called off" {
   tab = open_tab("/")
   tab.click("Sign off")
   tab.click("Stay on the air")
-  expect tab.texts(css(".clock time")) == ["10:00 PM"]
+  expect clock(tab) == "10:00 PM"
 }
 
 test "a host who says nothing gets just the silent night" {
@@ -116,7 +109,7 @@ fn host_a_busy_night() -> (BrowserTab, Town) {
   expect entries.any(entry => entry.event is :left_with(_))
   expect entries.any(entry => entry.at == 480 and entry.event is :admitted(_))
   tab = open_tab("/")
-  tab.store(:local, "night", "\{\"storm\":24,\"moves\":{json.encode(moves)}}")
+  save_night(tab, moves, storm: 24)
   tab.reload()
   (tab, night.town)
 }
@@ -175,8 +168,7 @@ test "the same storm starts the same way again, and another one doesn't" {
   expect tab.has_text(css("#line-2"), "Everett Quimby") and tab.count(css(".air-log li")) == 0
   sign_off(tab)
   tab.click("Host another storm")
-  expect tab.texts(css(".clock time")) == ["10:00 PM"]
-    and not tab.has_text(css("#line-2"), "Everett Quimby")
+  expect clock(tab) == "10:00 PM" and not tab.has_text(css("#line-2"), "Everett Quimby")
 }
 
 test "the map has a dot for everyone, and shows the true state of things at any hour" {
@@ -286,7 +278,7 @@ test "the map shows where a driver turned round, even on a false rumor" {
   tab = open_tab("/")
 
   // At 10:30 the Keenes are five minutes along Ridge Road, bound for the gym.
-  tab.store(:local, "night", `{"moves":[{"air":4},"play_record",{"air":2},"sign_off"]}`)
+  save_night(tab, [:air(4), :play_record, :air(2), :sign_off])
   tab.reload()
   tab.type("Household", "The Keenes")
   tab.click("10:35 PM Turned round on Ridge Road, when the car radio said that it was closed.")
@@ -363,7 +355,7 @@ test "the map traces someone from their own door, even if they were fetched on t
 test "ringing a house at five to six brings dawn" {
   tab = open_tab("/")
   moves = List.filled(31, Move.play_record) + [Move.ring(5)]
-  tab.store(:local, "night", "\{\"moves\":{json.encode(moves)}}")
+  save_night(tab, moves)
   expect clock(tab) == "5:55 AM"
   ring(tab, "Ames, Orpha")
   expect tab.texts(css("h1")) == ["72 of 145 are warm at sunrise."]
@@ -425,7 +417,7 @@ test "a repeated broadcast has one row, and its figures and its map count each h
 test "a repeat at five to six brings dawn, which lists the time of each repeat" {
   tab = open_tab("/")
   moves = [Move.air(4), :repeat(0), :repeat(0)] + List.filled(30, Move.play_record)
-  tab.store(:local, "night", "\{\"moves\":{json.encode(moves)}}")
+  save_night(tab, moves)
   expect clock(tab) == "5:55 AM"
   for target in [repeat_gym, "Read it on air", "Your broadcasts"] { tab.click(target) }
   expect tab.texts(css(".timeline time")) == ["6:00 AM"] and tab.count(css(".entries li")) == 1
@@ -436,7 +428,7 @@ test "a repeat at five to six brings dawn, which lists the time of each repeat" 
 fn host_a_false_alarm() -> BrowserTab {
   tab = open_tab("/")
   moves = [Move.air(4)] + List.filled(20, Move.play_record) + [Move.air(1), :sign_off]
-  tab.store(:local, "night", "\{\"moves\":{json.encode(moves)}}")
+  save_night(tab, moves)
   tab
 }
 
@@ -490,7 +482,7 @@ test "a household with nothing to tell had a quiet night, whatever it heard" {
 
 test "a keeper's story has those who came to the door in order among its own doings" {
   tab = open_tab("/")
-  tab.store(:local, "night", `{"storm":4}`)
+  save_night(tab, [], storm: 4)
   for key in ["6", "a", "6", "a"] { tab.press(key) }
   sign_off(tab)
   story = story_shown(tab, "The Dunleavys")
@@ -541,7 +533,7 @@ test "a true offer that's corrected is marked full, and dawn calls neither broad
 
 test "a night of nothing but records says so, and the last storm is followed by the first" {
   tab = open_tab("/")
-  tab.store(:local, "night", `{"storm":9999}`)
+  save_night(tab, [], storm: 9999)
   sign_off(tab)
   expect tab.has_text(css("header .eyebrow"), "storm no. 9999")
   tab.click("Your broadcasts")
