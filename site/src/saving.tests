@@ -2,6 +2,7 @@
 import test_tabs { BrowserTab, css, open_tab, wait }
 import ./hosting { clicks_to_sign_off, clock, ring, save_night, saved_night }
 import ./station/night { Move }
+import ./town/cast { marchettis }
 
 with test_tabs
 
@@ -22,9 +23,9 @@ const ways_to_save: List<(List<Move>, List<Text>)> = [
   ([:air(2)], ["Correct: Ridge Road is closed", "Read it on air"]),
   ([:air(2)], ["Repeat: Ridge Road is closed", "Read it on air"]),
   ([], ["Phone book", css(".listing", showing: "Marchetti")]),
-  ([:ring(4)], ["Would you look in on Orpha Ames?"]),
-  ([:ring(4)], ["Hang up"]),
-  ([:ring(4)], [css("#line-1")]),
+  ([:ring(marchettis)], ["Would you look in on Orpha Ames?"]),
+  ([:ring(marchettis)], ["Hang up"]),
+  ([:ring(marchettis)], [css("#line-1")]),
   ([], clicks_to_sign_off),
   ([:sign_off], ["Try this storm again"]),
   ([:sign_off], ["Host another storm"]),
@@ -92,7 +93,7 @@ const ways_to_end: List<List<Text>> = [
 test "a call that was ended by hanging up, or by picking up a line, doesn't come back" {
   set_time_limit(120s)
   tab = open_tab("/")
-  save_night(tab, [:ring(4)])
+  save_night(tab, [:ring(marchettis)])
   expect tab.has_text(css(".desk"), "Gina")
   for target in ways_to_end[each(0..ways_to_end.size)] { tab.click(target) }
   expect not tab.has_text(css(".desk"), "Gina")

@@ -2,6 +2,7 @@ import test_tabs { BrowserTab, css, open_tab, wait }
 import ../hosting { clock, repeat_gym, ring, save_night, sign_off }
 import ../station/night { Move, replay }
 import ../station/switchboard { Line }
+import ../town/cast { delgados, marchettis, orpha, sorensens, thibaults }
 import ../town/roster { HouseholdId, every_household, families, shelter_at }
 import ../town/routes { Leg }
 import ../town/town { Town }
@@ -322,7 +323,8 @@ test "an old person who was fetched is listed once, with the neighbors, and both
     "10:00 PM No power, and no heat, at the Ames house.",
     "10:10 PM Was fetched to the Marchetti house by the Marchettis, who had come to look in.",
   ]
-  expect tab.attribute(css(".followed"), "transform") == position(:indoors(4)).translation()
+  expect tab.attribute(css(".followed"), "transform")
+    == position(:indoors(marchettis)).translation()
 }
 
 test "an appeal that's never read out brings nobody to the door" {
@@ -347,14 +349,14 @@ test "the map traces someone from their own door, even if they were fetched on t
   tab.type("Household", "Orpha Ames")
   points =
     (tab.attribute(css(".footsteps"), "points") else "").split(' ').list().map(point => "{point}")
-  (home, farm) = (position(:indoors(5)), position(:indoors(0)))
+  (home, farm) = (position(:indoors(orpha)), position(:indoors(thibaults)))
   expect Set.of(points) == Set.of([home, farm].map(spot => "{spot.x.round()},{spot.y.round()}"))
   expect tab.attribute(css(".followed"), "transform") == farm.translation()
 }
 
 test "ringing a house at five to six brings dawn" {
   tab = open_tab("/")
-  moves = List.filled(31, Move.play_record) + [Move.ring(5)]
+  moves = List.filled(31, Move.play_record) + [Move.ring(orpha)]
   save_night(tab, moves)
   expect clock(tab) == "5:55 AM"
   ring(tab, "Ames, Orpha")
@@ -373,9 +375,9 @@ test "a story tells of a repeated broadcast once, when they first learned it" {
   tab = host_a_show_with_a_repeat()
   tab.click("Show everything they heard")
   news = "that the school gym has plenty of room."
-  sorensens = story_shown(tab, "The Sorensens")
-  expect sorensens.filter(line => line.ends_with(news)) == ["10:30 PM Heard on the radio {news}"]
-  expect sorensens.has("10:35 PM Set out for the school gym.")
+  story = story_shown(tab, "The Sorensens")
+  expect story.filter(line => line.ends_with(news)) == ["10:30 PM Heard on the radio {news}"]
+  expect story.has("10:35 PM Set out for the school gym.")
   expect story_shown(tab, "The Delgados").filter(line => line.ends_with(news))
     == ["10:00 PM Heard on the radio {news}"]
 }
@@ -383,7 +385,7 @@ test "a story tells of a repeated broadcast once, when they first learned it" {
 test "a repeated broadcast has one row, and its figures and its map count each household once" {
   (tab, town) =
     (host_a_show_with_a_repeat(), replay(1, [:air(4), :play_record, :repeat(0), :sign_off]).town)
-  (offer, sorensens, delgados) = (town.broadcasts[0], 2, 7)
+  offer = town.broadcasts[0]
   again = offer.repeats[0].audience
   expect again.has(sorensens) and not offer.audience.has(sorensens)
   expect again.has(delgados) and offer.audience.has(delgados)

@@ -1,8 +1,9 @@
 import ../audits/hosts { host_show }
+import ../town/cast { dunleavys, everett, fisks, nakamuras }
 import ../town/census { Resident }
 import ../town/outcome { last_frame, roll_at }
-import ../town/riding { bound_for_the_diner }
 import ../town/simulation { pass_time }
+import ../town/staging { bound_for_the_diner, restless_fisks }
 
 test "a car is drawn moving away from the end at which it started" {
   eastward = Leg { road: :causeway, from: :depot }
@@ -12,7 +13,7 @@ test "a car is drawn moving away from the end at which it started" {
 }
 
 test "nobody in a crowd is hidden behind someone else" {
-  place = each(Place.indoors(36), Place.indoors(37), Place.outside(:flats))
+  place = each(Place.indoors(dunleavys), Place.indoors(nakamuras), Place.outside(:flats))
   spots = resident_spots(List.filled_by(38, member => Line {
     resident: Resident { household: 0, member },
     place,
@@ -55,13 +56,13 @@ test "all night long, every resident has a dot of their own, on the map and near
 }
 
 test "an old person who rides along has a dot of their own, beside their relatives'" {
-  var town = bound_for_the_diner()
+  var town = bound_for_the_diner(restless_fisks())
   pass_time(edit town, 60)
   for frame in 1..=12 {
     roll = roll_at(town, frame)
     spots = resident_spots(roll)
-    everett = roll.find_where(line => line.resident.household == 41) else panic("he's on the roll")
-    expect spots.count(other => distance(other, spots[everett]) <= 9.0) == 1
-    expect distance(spots[everett], position(town.households[8].trail[frame].place)) < 35.0
+    dot = roll.find_where(line => line.resident.household == everett) else panic("he's on the roll")
+    expect spots.count(other => distance(other, spots[dot]) <= 9.0) == 1
+    expect distance(spots[dot], position(town.households[fisks].trail[frame].place)) < 35.0
   }
 }

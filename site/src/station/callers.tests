@@ -1,3 +1,6 @@
+import ../town/cast {
+  cobbs, finches, gagnons, greers, oakeses, ostrows, patels, pruitts, royces, silvas, trans,
+}
 import ../town/routes { Leg }
 import ../town/simulation { nightfall, pass_time }
 import ../town/staging { blackout }
@@ -22,13 +25,13 @@ test "keepers offer plenty of room, unless they have no heat" {
 test "a swamped keeper rings back with the size of the crowd" {
   var storm = blackout()
 
-  // The Patels, the Cobbs and the Royces are four people each.
-  for id in [31, 34, 38] { storm.traits[id].patience = 5 }
+  // These are four people each.
+  for id in [patels, cobbs, royces] { storm.traits[id].patience = 5 }
   var town = nightfall(storm)
   town.air(:room(:cottage, :plenty))
   pass_time(edit town, 60)
   swamped = would_be_calls(town).filter(call => call.kind == :swamped)
-  expect swamped.map(call => (call.caller, call.crowd)) == [(48, 12)]
+  expect swamped.map(call => (call.caller, call.crowd)) == [(pruitts, 12)]
   expect said(town, :thanks) == [:room(:cottage, :plenty)]
 }
 
@@ -45,11 +48,11 @@ test "someone objects to a false report, but not to a true one or one that's bee
 
 test "a driver in a ditch rings about nothing else, but doesn't think to say where" {
   var town = nightfall(blackout())
-  town.put(31, :ditch(Leg { road: :iron_bridge, from: :village }))
+  town.put(patels, :ditch(Leg { road: :iron_bridge, from: :village }))
   town.now = 5
-  town.note(31, :turned_back(:cider_lane))
+  town.note(patels, :turned_back(:cider_lane))
   expect said(town, :turned_back).is_empty()
-  expect said(town, :stuck) == [:welfare(31, :in_ditch(none))]
+  expect said(town, :stuck) == [:welfare(patels, :in_ditch(none))]
 }
 
 test "someone who missed a correction still objects to what they heard" {
@@ -58,9 +61,9 @@ test "someone who missed a correction still objects to what they heard" {
   pass_time(edit town, 35)
 
   // The Finches, the Oakeses, the Silvas and the McCabes all overlook it from Depot Square.
-  air_to(edit town, :road(:causeway, true), [43, 44])
+  air_to(edit town, :road(:causeway, true), [finches, oakeses])
   objections = would_be_calls(town).filter(call => call.kind == :objection)
-  expect objections.map(call => call.caller) == [45]
+  expect objections.map(call => call.caller) == [silvas]
 }
 
 test "someone who rings to say that the dam is sound no longer fears it" {
@@ -68,11 +71,12 @@ test "someone who rings to say that the dam is sound no longer fears it" {
   town.air(:flood(true))
   pass_time(edit town, 35)
   objectors = would_be_calls(town).filter(call => call.kind == :objection).map(call => call.caller)
-  expect objectors == [13] and not town.beliefs(13).fears_flood() and town.beliefs(14).fears_flood()
+  expect objectors == [gagnons]
+    and not town.beliefs(gagnons).fears_flood()
+    and town.beliefs(trans).fears_flood()
 }
 
 test "the Greers, who left a cold house before the dam was aired, never say that they fled it" {
-  greers = 50
   var night = Night(Storm(2))
   air_line_until(edit night, 1, 285)
   expect night.town.beliefs(greers).fears_flood()
@@ -84,7 +88,6 @@ test "the Greers, who left a cold house before the dam was aired, never say that
 }
 
 test "the Ostrows, who left a warm house for fear of the dam, do ring to say so" {
-  ostrows = 51
   var night = Night(Storm(3))
   air_line_until(edit night, 1, 270)
   expect night.board.lines[1] is some(call) and call.caller == ostrows and call.kind == :fled

@@ -1,3 +1,4 @@
+import ../town/cast { aldens, orpha, patels }
 import ../town/geography { Shelter }
 import ../town/place { Place }
 import ../town/roster { elder_of, keeper_of }
@@ -92,7 +93,7 @@ test "if the old person is elsewhere, the words are the same and the notepad doe
 
 test "a caller in a ditch can't look in on anyone" {
   var town = nightfall(blackout())
-  town.put(31, :ditch(Leg { road: :causeway, from: :depot }))
+  town.put(patels, :ditch(Leg { road: :causeway, from: :depot }))
   call = would_be_calls(town).first_where(call => call.kind == :stuck) else panic("they're stuck")
   expect call.open_questions(town) == [:press]
 }
@@ -127,27 +128,27 @@ test "nothing happens after dawn" (move: Move) {
 
 test "pressing gets a road from a driver, and an address from a relative" {
   var town = nightfall(blackout())
-  town.put(31, :ditch(Leg { road: :causeway, from: :depot }))
+  town.put(patels, :ditch(Leg { road: :causeway, from: :depot }))
   driver = Call {
     kind: :stuck,
-    caller: 31,
-    place: town.place(31),
+    caller: patels,
+    place: town.place(patels),
     at: 0,
-    says: :welfare(31, :in_ditch(none)),
+    says: :welfare(patels, :in_ditch(none)),
     party_size: 4,
   }
 
   relative = Call {
     kind: :worried,
-    caller: 32,
-    place: town.place(32),
+    caller: aldens,
+    place: town.place(aldens),
     at: 0,
-    says: :welfare(5, :needs_visit(false)),
+    says: :welfare(orpha, :needs_visit(false)),
     party_size: 2,
   }
 
-  expect answer_when_pressed(driver, town) == :welfare(31, :in_ditch(:causeway))
-  expect answer_when_pressed(relative, town) == :welfare(5, :needs_visit(true))
+  expect answer_when_pressed(driver, town) == :welfare(patels, :in_ditch(:causeway))
+  expect answer_when_pressed(relative, town) == :welfare(orpha, :needs_visit(true))
 }
 
 test "a family that rings about a blocked road doesn't then drive into it" {
@@ -169,10 +170,11 @@ test "a family that rings about a blocked road doesn't then drive into it" {
 
 test "a cold caller who's sent to look at a shelter, and finds room, goes there" {
   var storm = blackout()
-  storm.traits[31].patience = 5
-  storm.worries = [Worry { relative: 31, elder: 5, at: 0 }]
+  storm.traits[patels].patience = 5
+  storm.worries = [Worry { relative: patels, elder: orpha, at: 0 }]
   var night = Night(storm)
-  line = night.board.lines.find_where(call => call?.caller == 31) else panic("they're worried")
+  line = night.board.lines.find_where(call => call?.caller == patels) else panic("they're worried")
   for move in [Move.ask(line, :errand(:look(:room(:church)))), :play_record] { night.play(move) }
-  expect night.town.place(31) == :indoors(keeper_of(:church)) and night.town.broadcasts.is_empty()
+  expect night.town.place(patels) == :indoors(keeper_of(:church))
+    and night.town.broadcasts.is_empty()
 }

@@ -1,21 +1,16 @@
+// The Whitcombs keep the Grange hall in the Orchards, where the Yoders and the Cranes live too.
+import ../town/cast {
+  brennans, chester, cranes, dunleavys, everett, fisks, marchettis, orpha, royces, thibaults,
+  whitcombs, winifred, yoders,
+}
 import ../town/clock { dawn }
 import ../town/geography { Shelter }
-import ../town/looking_in { cold_on_school_hill, dunleavys, everett, fill, fisks, royces }
 import ../town/routes { Leg }
 import ../town/simulation { nightfall, pass_time }
-import ../town/staging { blackout }
+import ../town/staging { blackout, cold_on_school_hill, fill }
 import ../town/storm { Worry }
 import ./call { Question }
 import ./night { Move, Night, night_of, replay }
-
-// These live in the Orchards, where the Whitcombs keep the Grange hall.
-const whitcombs = 6
-const yoders = 9
-const cranes = 10
-
-const marchettis = 4
-const orpha = 5
-const brennans = 30
 
 test "the family who live there answer, or else the first visitors in the book, but nobody old" {
   var town = nightfall(blackout())
@@ -61,7 +56,7 @@ test "someone who leaves during a question answers it, and takes no more" {
   }
 
   expect night.notes.size == 1 and night.outgoing?.open_errands(night.town).size == 0
-  expect not night.allows(:ask_answerer(:errand(:look_in(11)))) and night.allows(:ring_off)
+  expect not night.allows(:ask_answerer(:errand(:look_in(chester)))) and night.allows(:ring_off)
 }
 
 test "a sleeper gets up to answer and to look, and still hears nothing" {
@@ -90,7 +85,7 @@ test "whoever answers can be sent on each nearby errand once, and has no story t
   var night = replay(1, [:ring(brennans), :ask_answerer(:errand(:look(:room(:church))))])
   expect night.outgoing?.open_errands(night.town) == [
     :look(:road(:cider_lane)), :look(:road(:pine_street)), :look(:road(:main_street)),
-    :look(:road(:iron_bridge)), :look_in(35),
+    :look(:road(:iron_bridge)), :look_in(winifred),
   ]
   before = copy night
   question = each(
@@ -198,9 +193,9 @@ test "ringing at five to six brings dawn at six" {
 
 test "a saved call that can't be made under other rules still takes as long" {
   // In storm 1, someone at the farm is holding, and Orpha never answers.
-  expect replay(1, [:ring(0)]).town.now == 10
+  expect replay(1, [:ring(thibaults)]).town.now == 10
   expect replay(1, [:ring(orpha), :ask_answerer(:errand(:look_in(orpha))), :ring_off]).town.now
     == 15
   expect replay(1, [:ring(brennans), :ask_answerer(:press)]).town.now == 15
-  expect replay(1, [:ring(brennans), :ring(0)]).outgoing is none
+  expect replay(1, [:ring(brennans), :ring(thibaults)]).outgoing is none
 }

@@ -1,11 +1,9 @@
 // Saying it again. The tests play storm 1, in which line 5 is the gym's offer, and line 3 is a
 // false rumor that Ridge Road is closed.
+import ../town/cast { delgados, marchettis, sorensens }
 import ../town/facts { Fact }
 import ../town/roster { HouseholdId }
 import ./night { Move, Night, replay }
-
-const sorensens: HouseholdId = 2
-const delgados: HouseholdId = 7
 
 fn entries(night: Night) -> List<(Int, Fact, Int?)> {
   night.log.map(segment => (segment.at, segment.fact, segment.last_repeated_at))
@@ -63,8 +61,8 @@ test "a note that has been read can be repeated, even after a newer look at the 
 }
 
 test "a repeat ends the host's own call" {
-  var night = replay(1, [:air(4), :ring(4)])
-  expect night.outgoing?.speaker == 4
+  var night = replay(1, [:air(4), :ring(marchettis)])
+  expect night.outgoing?.speaker == marchettis
   night.play(:repeat(0))
   expect night.outgoing is none and entries(night) == [(0, :room(:gym, :plenty), 25)]
 }

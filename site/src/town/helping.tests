@@ -1,21 +1,18 @@
 import ../station/night { Night, replay }
-import ../words/story { told_of }
+import ./cast {
+  bells, benoits, bixbys, delgados, everett, greers, hatches, keenes, leo, marchettis, orpha,
+  patels,
+}
 import ./clock { dawn, tick }
 import ./outcome { minutes_cold }
 import ./roster { keeper_of }
 import ./routes { Leg }
 import ./simulation { nightfall, pass_time }
-import ./staging { blackout, events }
+import ./staging { blackout, events, told_of }
 import ./storm { Storm, Worry }
 import ./town { air_to }
 
-// The first three live on North Hill.
-const keenes = 1
-const marchettis = 4
-const orpha = 5
-const bixbys = 16
-const patels = 31
-
+// The Keenes live on North Hill, as the Marchettis and Orpha do.
 fn town_with_handy_keenes() -> Town {
   var storm = blackout()
   storm.traits[keenes].is_handy = true
@@ -36,21 +33,18 @@ test "a neighbor who hears an appeal takes people in, until there's no room by t
 }
 
 test "Orpha Ames, who's taken in at 1:10 in storm 2, is by that stove at dawn" {
-  hatches = 3
   town = replay(2, [:air(0), :air(1), :air(2), :sign_off]).town
   expect told_of(town, orpha).last() == "1:10 AM Taken in by the Hatches, who have a woodstove."
   expect town.place(orpha) == :indoors(hatches) and minutes_cold(town, orpha) == 190
 }
 
 test "Everett Quimby, who's taken in at 11:55 in storm 1, doesn't walk on to the gym" {
-  (bells, everett) = (39, 41)
   town = replay(1, [:air(0), :air(1), :air(4), :sign_off]).town
   expect told_of(town, everett).last() == "11:55 PM Taken in by the Bells, who have a woodstove."
   expect town.place(everett) == :indoors(bells)
 }
 
 test "the dam or a relative can still move someone who's been taken in" {
-  (benoits, greers) = (49, 50)
   is_afraid = each(true, false)
   var storm = blackout()
   storm.traits[benoits].is_handy = true
@@ -179,7 +173,7 @@ test "whoever comes to the door brings the news, be it a neighbor or a relative"
 
 test "an appeal that only other people heard sends no help" {
   var town = town_with_handy_keenes()
-  air_to(edit town, :welfare(orpha, :needs_visit(true)), [orpha, 7])
+  air_to(edit town, :welfare(orpha, :needs_visit(true)), [orpha, delgados])
   pass_time(edit town, 60)
   expect events(town, keenes).is_empty()
 }
@@ -219,7 +213,6 @@ test "if their radio is switched off, they go to look unless someone tells them"
   expect events(town, patels).has(:set_out(:relative(orpha), none)) != is_talked_of
 }
 
-const leo = 47
 const ways_to_leo: List<Road> = [:main_street, :tannery_road, :causeway]
 
 // The Bixbys are in the gym, and their two hours of worry about Leo Duffy are up at midnight.

@@ -1,38 +1,13 @@
-import ../words/story { told_of }
+// The Fisks are Everett's relatives, and the rest live on School Hill. The Dunleavys keep the gym.
+import ./cast { bells, dunleavys, everett, fisks, royces }
 import ./clock { dawn }
 import ./place { Place }
-import ./roster { every_household, keeper_of, size }
+import ./roster { every_household, keeper_of }
 import ./routes { Leg }
-import ./simulation { nightfall, pass_time }
-import ./staging { blackout, events }
-import ./storm { Storm, Worry }
+import ./simulation { pass_time }
+import ./staging { blackout, cold_on_school_hill, events, fill, told_of }
+import ./storm { Worry }
 import ./town { air_to }
-
-// The Fisks are Everett's relatives, and the rest live on School Hill. The Dunleavys keep the gym.
-pub const fisks = 8
-pub const dunleavys = 36
-pub const royces = 38
-const bells = 39
-pub const everett = 41
-
-// The Bells have a stove. Everett has been cold for longer than his patience, and knows of no bed.
-pub fn cold_on_school_hill(take storm: Storm = blackout()) -> Town {
-  storm.traits[bells].is_handy = true
-  storm.traits[everett].radio = :missing
-  storm.traits[everett].patience = 20
-  var town = nightfall(storm)
-  pass_time(edit town, 30)
-  town
-}
-
-// Brings in families from the other neighborhoods, until there are this many guests.
-pub fn fill(edit town: Town, address: HouseholdId, guests: Int) {
-  for id in every_household.filter(id => id % 6 != 0 and id != fisks and id / 6 != address / 6) {
-    if headcount(town.guests(address)) + size(id) <= guests { town.put(id, :indoors(address)) }
-  }
-
-  expect headcount(town.guests(address)) == guests
-}
 
 test "an old person learns what the neighbor knows, and not what the neighbor missed" {
   var town = cold_on_school_hill()

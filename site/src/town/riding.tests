@@ -1,7 +1,8 @@
-// Relatives who leave an old person's house take them along.
+// Relatives who leave an old person's house take them along. The three Fisks live in the Orchards,
+// as the Delgados do. The Nakamuras are Everett's neighbors on School Hill.
 import ../station/callers { would_be_calls }
 import ../words/dialogue { opening }
-import ../words/story { told_of }
+import ./cast { chester, cranes, delgados, everett, fisks, marchettis, nakamuras }
 import ./clock { dawn }
 import ./facts { Fact }
 import ./geography { Shelter }
@@ -10,37 +11,8 @@ import ./place { Place }
 import ./roster { HouseholdId, keeper_of }
 import ./routes { Leg }
 import ./simulation { nightfall, pass_time }
-import ./staging { blackout, events }
-import ./storm { Storm }
+import ./staging { at_everetts, blackout, bound_for_the_diner, events, restless_fisks, told_of }
 import ./town { Town, air_to }
-
-// The three Fisks live in the Orchards, as the Delgados do. The Nakamuras are Everett's neighbors
-// on School Hill.
-const delgados = 7
-const fisks = 8
-const nakamuras = 37
-const everett = 41
-
-fn restless_fisks() -> Storm {
-  var storm = blackout()
-  storm.traits[fisks].patience = 5
-  storm.traits[everett].radio = :missing
-  for id in [delgados, nakamuras] { storm.traits[id].is_handy = true }
-  storm
-}
-
-fn at_everetts(take storm: Storm, word: Fact) -> Town {
-  var town = nightfall(storm)
-  town.put(fisks, :indoors(everett))
-  air_to(edit town, word, [fisks])
-  town
-}
-
-// The gym has no heat, so that nothing they see on the way out can change their minds.
-pub fn bound_for_the_diner(take storm: Storm = restless_fisks()) -> Town {
-  storm.heat_fails_at[:gym] = 0
-  at_everetts(storm, :room(:diner, :beds(14)))
-}
 
 fn leave_three_beds_at_the_gym(edit town: Town) {
   for id in [1, 2, 3, 4, 9, 10, 13, 15, 20] { town.put(id, :indoors(keeper_of(:gym))) }
@@ -57,7 +29,7 @@ fn places_on_the_roll(town: Town, id: HouseholdId) -> List<Place> {
 }
 
 test "the Fisks take Everett to the diner, where he has a bed, a story and a line of his own" {
-  var town = bound_for_the_diner()
+  var town = bound_for_the_diner(restless_fisks())
   pass_time(edit town, dawn)
   expect places_since(town, everett, 5) == places_since(town, fisks, 5)
   expect town.space_at(:diner) == :beds(10)
@@ -99,7 +71,6 @@ test "all four are turned away from three beds, which stay free" {
 }
 
 test "the five Marchettis and Everett need six beds" {
-  marchettis = 4
   var storm = blackout()
   storm.traits[marchettis].patience = 5
   var town = nightfall(storm)
@@ -165,7 +136,7 @@ test "a neighbor takes in all four or none" {
   var town = home_with_everett()
 
   // Chester Lyman leaves four places by the stove, and the two Cranes leave three.
-  (guest, address) = each((11, delgados), (10, fisks))
+  (guest, address) = each((chester, delgados), (cranes, fisks))
   town.put(guest, :indoors(delgados))
   town.air(:welfare(fisks, :needs_visit(true)))
   pass_time(edit town, 60)

@@ -1,19 +1,15 @@
+// The Patels of the Village, the Benoits of the Flats and the Gagnons of Millside are families of
+// four.
 import ../station/callers { would_be_calls }
-import ../words/story { told_of }
+import ./cast { alma, benoits, gagnons, orpha, patels, winifred }
 import ./geography { Road }
 import ./outcome { reach }
 import ./roster { every_household, headcount }
 import ./simulation { nightfall, pass_time }
-import ./staging { blackout, events }
+import ./staging { blackout, events, told_of }
 import ./storm { Storm, Worry }
 import ./town { air_to }
 import ./facts { Fact }
-
-// They're a family of four in the Village.
-const patels = 31
-
-// They're a family of four from the Flats.
-const benoits = 49
 
 fn only_patels_restless() -> Storm {
   var storm = blackout()
@@ -121,10 +117,10 @@ test "a cold family has fled the dam only if the cold wouldn't have sent them ou
 }
 
 test "nor have they fled if a relative would have" {
-  worry = Worry { relative: benoits, elder: 5, at: -90 }
+  worry = Worry { relative: benoits, elder: orpha, at: -90 }
   var town = alarmed_in_the_cold(9000, Storm { ..blackout(), worries: [worry] })
   pass_time(edit town, 5)
-  expect events(town, benoits)[1..] == [:set_out(:relative(5), none)]
+  expect events(town, benoits)[1..] == [:set_out(:relative(orpha), none)]
 }
 
 test "a flight is put down to their newest word of the dam, and not to one that they missed" {
@@ -157,7 +153,6 @@ test "the beds that a family gave up aren't kept for it, and newer word outweigh
 }
 
 test "an old person who's taken along hasn't fled, since the choice wasn't theirs" {
-  alma = 53
   var town = nightfall(blackout())
   town.put(patels, :indoors(alma))
   for fact in [Fact.room(:gym, :beds(36)), :flood(true)] { air_to(edit town, fact, [patels]) }
@@ -166,7 +161,6 @@ test "an old person who's taken along hasn't fled, since the choice wasn't their
 }
 
 test "someone old and alone will walk to a shelter, but won't drive to one" {
-  winifred = 35
   var storm = blackout()
   storm.traits[winifred].patience = 5
   var town = nightfall(storm)
@@ -219,8 +213,6 @@ test "a family by the river sleeps through a dam rumor that it never heard" {
   expect town.place(benoits) == :indoors(benoits)
 }
 
-// They're a family of four in Millside.
-const gagnons = 13
 const to_school_hill = Leg { road: :mill_street, from: :millside }
 
 // The Gagnons, who are bound for the gym, are this far along Mill Street at 11:15 PM, when the
@@ -333,7 +325,6 @@ test "a stranded family weighs beds against minutes, among the shelters that see
 }
 
 test "someone old and alone doesn't drive, even if they're stranded" {
-  alma = 53
   var town = stranded(alma, [:room(:lodge, :beds(8))])
   pass_time(edit town, 65)
   expect town.place(alma) == :outside(:north_hill)

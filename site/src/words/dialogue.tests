@@ -1,9 +1,10 @@
 import ../audits/hosts { Host, host_show }
 import ../station/call { Kind }
+import ../town/cast { patels }
 import ./questions { exchange }
 
 fn call_of(kind: Kind, says: Fact) -> Call {
-  Call { kind, caller: 31, place: :indoors(31), at: 0, says, party_size: 4 }
+  Call { kind, caller: patels, place: :indoors(patels), at: 0, says, party_size: 4 }
 }
 
 test "only a question tells a rumor from an eyewitness" {

@@ -1,26 +1,19 @@
-import ../town/clock { time_of_night }
+import ../town/cast { dunleavys, finches, keenes, patels, silvas, thibaults }
 import ../town/routes { Leg }
 import ../town/simulation { nightfall, pass_time }
-import ../town/staging { blackout, events }
+import ../town/staging { blackout, events, told_of }
 import ../town/town { air_to }
-
-// The lines of a story that show until the player asks for everything.
-pub fn told_of(town: Town, id: HouseholdId) -> List<Text> {
-  story_of(town, id)
-    .filter(passage => not passage.is_background)
-    .map(passage => "{time_of_night(passage.at)} {passage.text}")
-}
 
 test "a story says who passed the news on, and what came of it" {
   var storm = blackout(radio: :missing)
-  storm.traits[1].patience = 5
+  storm.traits[keenes].patience = 5
   var town = nightfall(storm)
   town.air(:room(:grange, :plenty))
   town.air(:power(false))
   town.now = 5
-  town.tell(0, 1)
+  town.tell(thibaults, keenes)
   pass_time(edit town, 60)
-  story = story_of(town, 1)
+  story = story_of(town, keenes)
   expect story
       .filter(passage => not passage.is_background)
       .map(passage => "{passage.at} {passage.text}")
@@ -36,11 +29,11 @@ test "a story says who passed the news on, and what came of it" {
 test "what happened before a broadcast is told before it" {
   var town = nightfall(blackout())
   town.air(:flood(false))
-  expect story_of(town, 1).map(passage => passage.text.first_bytes(8)) == ["No power", "Heard on"]
+  expect story_of(town, keenes).map(passage => passage.text.first_bytes(8))
+    == ["No power", "Heard on"]
 }
 
 test "a keeper tells of those who came before they left, in that same minute, and not after" {
-  (finches, patels, dunleavys, silvas) = (43, 31, 36, 45)
   var storm = blackout()
   storm.heat_fails_at[:gym] = 0
   storm.traits[dunleavys].patience = 5
