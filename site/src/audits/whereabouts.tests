@@ -37,23 +37,23 @@ pub fn audit_false_starts(town: Town) {
 }
 
 pub fn audit_roll(town: Town) {
-  for line in roll_at(town, last_frame) {
-    id = HouseholdId(line.resident.household)
-    expect line.place == town.place(id) and line.fate.is_warm == town.is_warm(id)
+  for entry in roll_at(town, last_frame) {
+    id = HouseholdId(entry.resident.household)
+    expect entry.place == town.place(id) and entry.fate.is_warm == town.is_warm(id)
   }
 
   for frame in 0..=last_frame {
     roll = roll_at(town, frame)
-    expect Set.of(roll.map(line => line.resident)).size == 145
+    expect Set.of(roll.map(entry => entry.resident)).size == 145
     expect Fate.all.sum(fate => tally(roll, fate)) == 145
     for shelter in Shelter.all {
       // Every keeper's household is two people.
-      expect roll.count(line => line.place == :indoors(keeper_of(shelter))) <= shelter.beds + 2
+      expect roll.count(entry => entry.place == :indoors(keeper_of(shelter))) <= shelter.beds + 2
     }
 
     for host, traits in town.storm.traits {
       expect if traits.is_handy {
-        roll.count(line => line.place == :indoors(host) and line.resident.household != host) <= 5
+        roll.count(entry => entry.place == :indoors(host) and entry.resident.household != host) <= 5
       }
     }
   }

@@ -37,7 +37,7 @@ pub view Booth() {
     class="booth dark"
     on.keydown={
       if not event.repeat and @listener.press(event, commands) is some(shortcut) {
-        if shortcut == :open_book { @shows_book = true } else { run_shortcut(shortcut) }
+        run_shortcut(shortcut, () => @shows_book = true)
       }
     }
   >

@@ -20,8 +20,9 @@ pub const commands: List<Command<Shortcut>> = desk_commands
     keys: "{line + 1}",
   })
 
-pub fn run_shortcut(shortcut: Shortcut) {
+pub fn run_shortcut(shortcut: Shortcut, open_book: fn()) {
   match (shortcut, game.desk) {
+    (:open_book, _) => open_book()
     (:pick_up(line), _) => game.pick_up(line)
     (:play_record, _) => game.play(:play_record)
     (:question, :call(line)) => game.play(:ask(line, :press))
@@ -29,6 +30,7 @@ pub fn run_shortcut(shortcut: Shortcut) {
     (:hang_up, :outgoing) => game.play(:ring_off)
     (:air, :call(line)) => game.play(:air(line))
     (:air, :script(move)) => game.play(move)
-    else => {}
+    // There's nothing on the desk for these to act on.
+    (:question | :hang_up | :air, _) => {}
   }
 }

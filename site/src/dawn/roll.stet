@@ -1,7 +1,7 @@
 // Every resident by name, with where dawn found them.
 import fields
 import extra/data_table { DataTable }
-import ../town/census { Line }
+import ../town/census { RollEntry }
 import ../town/outcome { last_frame, minutes_cold, roll_at }
 import ../town/roster { HouseholdId, family, home_area }
 import ../town/town { Town }
@@ -19,14 +19,14 @@ pub data Row {
 
 pub Row is fields.Fields
 
-fn row_for(line: Line, town: Town) -> Row {
-  id = HouseholdId(line.resident.household)
+fn row_for(entry: RollEntry, town: Town) -> Row {
+  id = HouseholdId(entry.resident.household)
   Row {
     household: id,
-    name: "{family(id).surname}, {family(id).names[line.resident.member]}",
+    name: "{family(id).surname}, {family(id).names[entry.resident.member]}",
     home: capitalized(home_area(id).title),
-    fate: line.fate.label,
-    found: capitalized(whereabouts(id, line.place)),
+    fate: entry.fate.label,
+    found: capitalized(whereabouts(id, entry.place)),
     minutes_cold: minutes_cold(town, id),
   }
 }
@@ -44,7 +44,7 @@ pub view RollCall(town: Town) {
     data_table.column("found", "Where"),
     data_table.column("minutes_cold", "Time in the cold", numeric: true, searchable: false),
   ]
-  live rows = roll_at(town, last_frame).map(line => row_for(line, town))
+  live rows = roll_at(town, last_frame).map(entry => row_for(entry, town))
   live table = data_table.table(@rows, row => row.name, @columns, default_sort: "name")
 
   <section class="panel stack roll">

@@ -1,6 +1,6 @@
 // Where each building and each resident is drawn.
 import ../map/layout { Point, along, center, distance, slope }
-import ../town/census { Line }
+import ../town/census { RollEntry }
 import ../town/place { Place }
 import ../town/roster { HouseholdId, home_area, households_per_area, shelter_at }
 import ../town/routes { Leg }
@@ -19,12 +19,12 @@ pub fn building(address: HouseholdId) -> Point {
   Point { x: lot.x, y: lot.y - 5.0 }
 }
 
-// Returns a point for each line of the roll.
-pub fn resident_spots(roll: [Line]) -> List<Point> {
+// Returns a point for each entry of the roll.
+pub fn resident_spots(roll: [RollEntry]) -> List<Point> {
   var spots = List<Point>()
-  for i, line in roll {
-    rank = roll[..i].count(other => other.place == line.place)
-    wanted = spot(line.place, rank, roll.count(other => other.place == line.place))
+  for i, entry in roll {
+    rank = roll[..i].count(other => other.place == entry.place)
+    wanted = spot(entry.place, rank, roll.count(other => other.place == entry.place))
     spots.push(free_spot_near(wanted, spots))
   }
 

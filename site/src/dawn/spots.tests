@@ -14,7 +14,7 @@ test "a car is drawn moving away from the end at which it started" {
 
 test "nobody in a crowd is hidden behind someone else" {
   place = each(Place.indoors(dunleavys), Place.indoors(nakamuras), Place.outside(:flats))
-  spots = resident_spots(List.filled_by(38, member => Line {
+  spots = resident_spots(List.filled_by(38, member => RollEntry {
     resident: Resident { household: 0, member },
     place,
     fate: :in_shelter,
@@ -30,7 +30,7 @@ test "two cars that meet on a road don't hide each other" {
     :driving(Leg { road: :iron_bridge, from: :village }, 5),
     :driving(Leg { road: :iron_bridge, from: :school_hill }, 15),
   ]
-  spots = resident_spots(List.filled_by(2, household => Line {
+  spots = resident_spots(List.filled_by(2, household => RollEntry {
     resident: Resident { household, member: 0 },
     place: places[household],
     fate: :on_the_ice,
@@ -61,7 +61,8 @@ test "an old person who rides along has a dot of their own, beside their relativ
   for frame in 1..=12 {
     roll = roll_at(town, frame)
     spots = resident_spots(roll)
-    dot = roll.find_where(line => line.resident.household == everett) else panic("he's on the roll")
+    dot = roll.find_where(entry => entry.resident.household == everett)
+      else panic("he's on the roll")
     expect spots.count(other => distance(other, spots[dot]) <= 9.0) == 1
     expect distance(spots[dot], position(town.households[fisks].trail[frame].place)) < 35.0
   }

@@ -4,7 +4,7 @@ import ../town/census { Fate, tally }
 import ../town/outcome { hours_of_cold, last_frame, roll_at }
 import ../town/town { Town }
 
-fn warm_at_dawn(town: Town) -> Int { roll_at(town, last_frame).count(line => line.fate.is_warm) }
+fn warm_at_dawn(town: Town) -> Int { roll_at(town, last_frame).count(entry => entry.fate.is_warm) }
 
 fn verdict(hours: Int, silent_hours: Int, on_the_ice: Int) -> Text {
   if hours > silent_hours { return "The town would have been warmer with the radio off." }

@@ -98,16 +98,16 @@ view Residents(town: Town) {
   live roll = roll_at(town, playback.frame)
   live spots = resident_spots(@roll)
 
-  for i, line in @roll key i {
-    source = source_so_far(town, line.resident.household)
+  for i, entry in @roll key i {
+    source = source_so_far(town, entry.resident.household)
     <circle
-      class="resident fate-{line.fate.name}"
+      class="resident fate-{entry.fate.name}"
       class.by-radio={source is some(:radio)}
       class.by-neighbor={source is some(:neighbor(_))}
       class.unaware={focus.lens == :broadcasts and source is none}
       r="5"
       role="presentation"
-      on.click={focus.follow_household(line.resident.household)}
+      on.click={focus.follow_household(entry.resident.household)}
       style.translate="{@spots[i].x.round()}px {@spots[i].y.round()}px"
     />
   }

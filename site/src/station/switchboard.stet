@@ -15,7 +15,7 @@ pub type Switchboard { pub readonly lines: [Call?; line_count], history: List<Ca
 // Every line is already ringing when the show starts.
 pub fn Switchboard.new(town: Town) -> Switchboard {
   var board = Switchboard { lines: [none; line_count] }
-  for _ in 0..line_count { board.ring(town, none) }
+  for _ in 0..line_count { board.take_next_call(town, none) }
   board
 }
 
@@ -35,7 +35,7 @@ pub fn Switchboard.advance(edit self, town: Town, talking_to: Line?, engaged: Ho
     if @lines[line] is some(call) and has_given_up(call, town) { @lines[line] = none }
   }
 
-  @ring(town, engaged)
+  @take_next_call(town, engaged)
 }
 
 fn has_given_up(call: Call, town: Town) -> Bool {
@@ -58,7 +58,8 @@ pub fn Switchboard.record_answer(edit self, line: Line, answer: Answer) {
   }
 }
 
-fn Switchboard.ring(edit self, town: Town, engaged: HouseholdId?) {
+// Puts the most pressing of the people who are trying to get through on the first free line.
+fn Switchboard.take_next_call(edit self, town: Town, engaged: HouseholdId?) {
   line = @lines.find_where(call => call is none) else return
   dialing = would_be_calls(town).filter(one => not one.is_from(engaged) and @is_new(one))
   highest = dialing.map(one => @priority(one)).max()
@@ -75,12 +76,12 @@ fn Switchboard.is_new(self, call: Call) -> Bool {
   is_holding = @lines.any(
     line => line is some(other) and (other.caller == call.caller or other.says == call.says)
   )
-  is_repeat = @history.any(
+  is_too_soon = @history.any(
     other => other.kind == call.kind
       and other.says.subject() == subject
       and call.at < other.at + call.kind.minutes_apart
   )
-  not is_holding and not is_repeat
+  not is_holding and not is_too_soon
 }
 
 // A kind of call that hasn't been heard for a while goes first, which keeps the show varied.

@@ -14,7 +14,7 @@ pub table Fate   | label: Str        | is_warm: Bool {
 // A resident is known by their household, and by their position in its list of names.
 pub data Resident { household: Int, member: Int }
 
-pub data Line { resident: Resident, place: Place, fate: Fate }
+pub data RollEntry { resident: Resident, place: Place, fate: Fate }
 
 // What each fate means. Every sixth address is a shelter, whose keepers are at home in it.
 pub spec fn is_fate_of(household: Int, snapshot: Snapshot, fate: Fate) -> Bool {
@@ -52,13 +52,13 @@ pub spec fn lives_here(resident: Resident, families: [Family]) -> Bool {
 spec fn lists_everyone_before(
   household: Int,
   member: Int,
-  lines: [Line],
+  roll: [RollEntry],
   families: [Family],
 ) -> Bool {
   every resident: Resident {
     is_earlier = resident.household < household
       or (resident.household == household and resident.member < member)
-    lines.count(line => line.resident == resident)
+    roll.count(entry => entry.resident == resident)
       == if is_earlier and lives_here(resident, families) { 1 } else { 0 }
   }
 }
@@ -71,19 +71,19 @@ spec fn people_with(fate: Fate, households: Int, families: [Family], snapshots: 
     .sum(id => if is_fate_of(id, snapshots[id], fate) { families[id].names.size } else { 0 })
 }
 
-pub fn roll_call(families: [Family], snapshots: [Snapshot]) -> List<Line> {
+pub fn roll_call(families: [Family], snapshots: [Snapshot]) -> List<RollEntry> {
   require snapshots.size == families.size
 
   // Every resident is listed exactly once, and nobody else is listed at all.
   claim every resident: Resident {
-    result.count(line => line.resident == resident)
+    result.count(entry => entry.resident == resident)
       == if lives_here(resident, families) { 1 } else { 0 }
   }
 
-  claim every line in result {
-    snapshots.get(line.resident.household) is some(snapshot)
-      and line.place == snapshot.place
-      and is_fate_of(line.resident.household, snapshot, line.fate)
+  claim every entry in result {
+    snapshots.get(entry.resident.household) is some(snapshot)
+      and entry.place == snapshot.place
+      and is_fate_of(entry.resident.household, snapshot, entry.fate)
   }
 
   // Each of dawn's totals is the number of people in the households that had that fate.
@@ -91,35 +91,35 @@ pub fn roll_call(families: [Family], snapshots: [Snapshot]) -> List<Line> {
     tally(result, fate) == people_with(fate, families.size, families, snapshots)
   }
 
-  var lines = List<Line>()
+  var roll = List<RollEntry>()
   for household, family in families {
     snapshot = snapshots[household]
     fate = fate_of(household, snapshot)
     for member in 0..family.names.size {
-      invariant lists_everyone_before(household, member, lines, families)
+      invariant lists_everyone_before(household, member, roll, families)
       invariant every kind: Fate {
-        tally(lines, kind)
+        tally(roll, kind)
           == people_with(kind, household, families, snapshots)
             + if kind == fate { member } else { 0 }
       }
 
-      lines.push(Line { resident: Resident { household, member }, place: snapshot.place, fate })
+      roll.push(RollEntry { resident: Resident { household, member }, place: snapshot.place, fate })
     }
   }
 
-  lines
+  roll
 }
 
-pub fn tally(lines: [Line], fate: Fate) -> Int { lines.count(line => line.fate == fate) }
+pub fn tally(roll: [RollEntry], fate: Fate) -> Int { roll.count(entry => entry.fate == fate) }
 
 // The five totals that are shown at dawn add up to the whole roll.
-pub proof fn totals_add_up(lines: [Line]) {
-  claim tally(lines, :warm_at_home)
-      + tally(lines, :in_shelter)
-      + tally(lines, :with_neighbors)
-      + tally(lines, :in_cold_house)
-      + tally(lines, :on_the_ice)
-    == lines.size
+pub proof fn totals_add_up(roll: [RollEntry]) {
+  claim tally(roll, :warm_at_home)
+      + tally(roll, :in_shelter)
+      + tally(roll, :with_neighbors)
+      + tally(roll, :in_cold_house)
+      + tally(roll, :on_the_ice)
+    == roll.size
 
-  if lines.size > 0 { totals_add_up(lines[1..]) }
+  if roll.size > 0 { totals_add_up(roll[1..]) }
 }

@@ -7,6 +7,6 @@ test "each resident gets the fate of their household" {
     Snapshot { place: :indoors(6), is_warm: false },
     Snapshot { place: :outside(:flats), is_warm: false },
   ]
-  lines = roll_call(families, snapshots)
-  expect Fate.all.map(fate => tally(lines, fate)) == [1, 2, 3, 4, 5]
+  roll = roll_call(families, snapshots)
+  expect Fate.all.map(fate => tally(roll, fate)) == [1, 2, 3, 4, 5]
 }

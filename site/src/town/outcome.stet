@@ -1,6 +1,6 @@
 // The figures that dawn reveals. A frame is one tick of the night, counted from 0.
 import ./broadcast { Broadcast }
-import ./census { Line, Resident, is_fate_of, lives_here, roll_call }
+import ./census { Resident, RollEntry, is_fate_of, lives_here, roll_call }
 import ./clock { dawn, tick }
 import ./roster { HouseholdId, every_household, families, headcount }
 import ./simulation { is_all_on_record, nightfall, pass_time }
@@ -9,18 +9,18 @@ import ./town { Town }
 
 pub const last_frame = dawn / tick
 
-pub fn roll_at(town: Town, frame: Int) -> List<Line> {
+pub fn roll_at(town: Town, frame: Int) -> List<RollEntry> {
   claim every resident: Resident {
-    result.count(line => line.resident == resident)
+    result.count(entry => entry.resident == resident)
       == if lives_here(resident, families) { 1 } else { 0 }
   }
 
-  // Each line comes from that household's own record of that moment.
-  claim every line in result {
-    town.households.get(line.resident.household) is some(household)
+  // Each entry comes from that household's own record of that moment.
+  claim every entry in result {
+    town.households.get(entry.resident.household) is some(household)
       and household.trail.get(frame) is some(snapshot)
-      and line.place == snapshot.place
-      and is_fate_of(line.resident.household, snapshot, line.fate)
+      and entry.place == snapshot.place
+      and is_fate_of(entry.resident.household, snapshot, entry.fate)
   }
 
   roll_call(families, town.households.map(household => household.trail[frame]))
@@ -29,10 +29,10 @@ pub fn roll_at(town: Town, frame: Int) -> List<Line> {
 // So the roll at dawn has everyone where they really are, and as warm as they really are.
 pub proof fn roll_at_dawn_is_true(town: Town) {
   require is_all_on_record(town), town.now >= dawn
-  claim every line in roll_at(town, last_frame) {
-    HouseholdId.of(line.resident.household) is some(id)
-      and line.place == town.place(id)
-      and line.fate.is_warm == town.is_warm(id)
+  claim every entry in roll_at(town, last_frame) {
+    HouseholdId.of(entry.resident.household) is some(id)
+      and entry.place == town.place(id)
+      and entry.fate.is_warm == town.is_warm(id)
   }
 }
 

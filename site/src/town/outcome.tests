@@ -7,7 +7,7 @@ test "North Hill's fifteen people, dark for the last two hours, make thirty hour
   expect people_in_the_cold(town)[71..73] == [0, 15]
   expect minutes_cold(town, 1) == 120 and minutes_cold(town, 0) == 0
   expect hours_of_cold(town) == 30
-  expect roll_at(town, last_frame).count(line => line.fate == :in_cold_house) == 15
+  expect roll_at(town, last_frame).count(entry => entry.fate == :in_cold_house) == 15
 }
 
 test "a broadcast's reach counts those who listened, were told and set out" {

@@ -25,7 +25,9 @@ fn places_since(town: Town, id: HouseholdId, minute: Int) -> List<Place> {
 }
 
 fn places_on_the_roll(town: Town, id: HouseholdId) -> List<Place> {
-  roll_at(town, last_frame).filter(line => line.resident.household == id).map(line => line.place)
+  roll_at(town, last_frame)
+    .filter(entry => entry.resident.household == id)
+    .map(entry => entry.place)
 }
 
 test "the Fisks take Everett to the diner, where he has a bed, a story and a line of his own" {

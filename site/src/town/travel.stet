@@ -170,13 +170,18 @@ fn consider_leaving(edit town: Town, id: HouseholdId, address: HouseholdId) {
 
   area = home_area(address)
   is_keeping_shelter = address == id and shelter_at(address) is not none and town.is_warm(id)
+  if is_keeping_shelter { return }
+
+  // This only saves time. Gathering beliefs is slow, and no belief can move people who still have
+  // patience left and are away from the river.
   overdue = town.households[id].chill - town.storm.traits[id].patience
-  if is_keeping_shelter or (overdue < 0 and not area.is_riverside) { return }
+  if overdue < 0 and not area.is_riverside { return }
 
   beliefs = town.beliefs(id)
   extra_patience = if beliefs.expects_power() { extra_patience_if_power_is_coming } else { 0 }
   is_too_cold = not town.is_warm(id) and overdue >= extra_patience
-  if not is_too_cold and not (area.is_riverside and beliefs.fears_flood()) { return }
+  is_afraid = area.is_riverside and beliefs.fears_flood()
+  if not is_too_cold and not is_afraid { return }
   plan = choose_shelter(party(town, id, area), beliefs) else return
   if not is_too_cold {
     town.note(id, :fled_dam(address, broadcast_behind(town, id, :flood)))
