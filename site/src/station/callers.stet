@@ -96,9 +96,11 @@ fn worries(town: Town) -> List<Call> {
 }
 
 fn recent_events(town: Town, id: HouseholdId) -> List<Event> {
-  town.households[id].diary
-    .filter(entry => entry.at > 0 and is_fresh(town, entry.at))
-    .map(entry => entry.event)
+  town.households[id].diary.filter_map(entry => if entry.at > 0 and is_fresh(town, entry.at) {
+    entry.event
+  } else {
+    none
+  })
 }
 
 fn recent_news(town: Town, id: HouseholdId) -> List<Call> {
