@@ -6,10 +6,18 @@ import ../town/simulation { nightfall, pass_time }
 import ../town/staging { blackout }
 import ../town/storm { Storm }
 import ../town/town { air_to }
-import ./night { Night, air_line_until }
+import ./night { Night }
+import ./switchboard { Line }
 
 fn said(town: Town, kind: Kind) -> List<Fact> {
   would_be_calls(town).filter(call => call.kind == kind).map(call => call.says)
+}
+
+// Airs whoever is on this line, and plays a record whenever it's empty.
+fn air_line_until(edit night: Night, line: Line, minute: Int) {
+  while night.town.now < minute {
+    night.play(if night.allows(:air(line)) { :air(line) } else { :play_record })
+  }
 }
 
 test "keepers offer plenty of room, unless they have no heat" {

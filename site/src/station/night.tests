@@ -19,13 +19,6 @@ fn offered_shelter(night: Night, line: Line) -> Shelter {
 // A night that has got this far, before anyone has rung.
 pub fn night_of(take town: Town) -> Night { Night { board: quiet_board(), town } }
 
-// Airs whoever is on this line, and plays a record whenever it's empty.
-pub fn air_line_until(edit night: Night, line: Line, minute: Int) {
-  while night.town.now < minute {
-    night.play(if night.allows(:air(line)) { :air(line) } else { :play_record })
-  }
-}
-
 test "a private question reaches nobody, but makes the offer exact when it's aired" {
   var night = Night(blackout())
   shelter = offered_shelter(night, 2)
